@@ -1,0 +1,42 @@
+const facing_north = Pose { place: sand.middle, heading: sand.north }
+
+fn heard_from(right: Int, ahead: Int) -> Reading {
+  hear(facing_north, Place { x: sand.middle.x + right, y: sand.middle.y - ahead })
+}
+
+test "a scratch in line with the nose reaches both ears alike, from in front or behind" {
+  pulse = Pulse { strength: 50, lag_ms: 0 }
+  expect heard_from(0, each(3000, -3000)) == Reading { left: pulse, right: pulse }
+}
+
+test "a scratch to one side reaches the other ear late and faint" {
+  (near, far) = (Pulse { strength: 50, lag_ms: 0 }, Pulse { strength: 20, lag_ms: 360 })
+  expect heard_from(3000, 0) == Reading { left: far, right: near }
+  expect heard_from(-3000, 0) == Reading { left: near, right: far }
+}
+
+test "a scratch underfoot fills both meters" {
+  pulse = Pulse { strength: 100, lag_ms: 0 }
+  expect heard_from(0, 0) == Reading { left: pulse, right: pulse }
+}
+
+test "a scratch in the opposite corner still reaches both ears" {
+  listener = Pose { place: Place { x: 0, y: 0 }, heading: each(0..sand.heading_count) }
+  reading = hear(listener, Place { x: sand.width - 1, y: sand.height - 1 })
+  expect reading.strength() == 5 and min(reading.left.strength, reading.right.strength) >= 2
+}
+
+test "the lag follows the true angle" (listener: Pose, source: Place) {
+  if listener.place == source { return }
+  bearing = F64(source.y - listener.place.y).atan2(F64(source.x - listener.place.x))
+  degrees = (bearing - F64(listener.heading * 15).to_radians()).sin().asin().to_degrees()
+
+  // The slant is off by 4.1 degrees at most, and is then rounded up.
+  expect (F64(hear(listener, source).right_lead_ms()) / 4.0 - degrees).abs() < 5.1
+}
+
+test "a pulse waits for its lag, holds and fades" {
+  pulse = Pulse { strength: 80, lag_ms: 100 }
+  ages: List<Size> = [50, 100, 500, 600, 700]
+  expect ages.map(age => pulse.level(age)) == [0, 80, 80, 40, 0]
+}
