@@ -1,0 +1,104 @@
+// A beetle under the sand. Each kind has a habit that can be learned, so its path isn't random.
+import random { Rng }
+import ./fox { Footstep, Side }
+import ./sand { Distance, Heading, Place, Pose }
+
+// `pace` is how far it digs in a tick, and `bites` is how much of a supper it makes.
+pub table Kind | bites: Size | pace: Distance | scratch_ticks: Size | habit: Str {
+  darkling     | 1           | 10             | 24                  | "plods in a straight line"
+  scarab       | 2           | 16             | 27                  | "rolls along in wide circles"
+  tiger        | 3           | 22             | 21                  | "races in long zigzags"
+}
+
+const scarab_turn_ticks = 30
+const tiger_leg_ticks = 160
+const tiger_turns = 4
+
+const bolt_pace = 60
+
+// This is longer than the time between any two scratches, so the fox always hears a bolt.
+const bolt_ticks = 30
+
+// A new beetle is farther from the fox than any leap.
+const min_arrival_distance = 3500
+
+pub type Beetle {
+  pub readonly kind: Kind,
+  pub readonly pose: Pose,
+  pub readonly bolt_ticks_left: Size = 0,
+  next_turn: Side = :right,
+  age: Size = 0,
+}
+
+pub fn Beetle.new(kind: Kind, pose: Pose) -> Beetle { Beetle { kind, pose } }
+
+pub fn Beetle.arrive(kind: Kind, fox_place: Place, edit rng: Rng) -> Beetle {
+  claim result.kind == kind and not result.is_bolting()
+
+  loop {
+    place = Place { x: rng.below(sand.width), y: rng.below(sand.height) }
+    if not place.is_within(min_arrival_distance, fox_place) {
+      pose = Pose { place, heading: rng.below(sand.heading_count) }
+      return Beetle { kind, pose, next_turn: Side.all[rng.below(Side.all.size)] }
+    }
+  }
+}
+
+pub fn Beetle.is_bolting(self) -> Bool { @bolt_ticks_left > 0 }
+
+pub fn Beetle.is_scratching(self) -> Bool { @age % @kind.scratch_ticks == 0 }
+
+pub spec fn reaches(footstep: Footstep, beetle: Beetle) -> Bool {
+  sand.squared_gap(footstep.place, beetle.pose.place) <= footstep.reach * footstep.reach
+}
+
+pub fn Beetle.react_to(edit self, footstep: Footstep) {
+  claim if reaches(footstep, old self) { @is_bolting() } else { self == old self }
+
+  if footstep.place.is_within(footstep.reach, @pose.place) {
+    @pose.heading = footstep.place.heading_to(@pose.place)
+    @bolt_ticks_left = bolt_ticks
+  }
+}
+
+pub fn Beetle.tick(edit self) {
+  // Time alone never starts a bolt, or draws one out.
+  claim @bolt_ticks_left == max(old @bolt_ticks_left - 1, 0)
+
+  @age += 1
+  if @is_bolting() {
+    @bolt_ticks_left -= 1
+    @pose = dug(@pose, bolt_pace)
+  } else {
+    @follow_habit()
+    @pose = dug(@pose, @kind.pace)
+  }
+}
+
+fn Beetle.follow_habit(edit self) {
+  match @kind {
+    :darkling => {}
+    :scarab => if @age % scarab_turn_ticks == 0 {
+      @pose.heading = sand.turned(@pose.heading, @next_turn.turns)
+    }
+    :tiger => if @age % tiger_leg_ticks == 0 {
+      @pose.heading = sand.turned(@pose.heading, @next_turn.turns * tiger_turns)
+      @next_turn = if @next_turn is :left { :right } else { :left }
+    }
+  }
+}
+
+// Moves ahead, or rebounds like a ball from the edge of the sand.
+fn dug(from: Pose, length: Distance) -> Pose {
+  headings: [Heading; 4] = [
+    from.heading,
+    sand.turned(sand.west, -from.heading),
+    sand.turned(sand.east, -from.heading),
+    sand.turned(sand.west, from.heading),
+  ]
+  for heading in headings {
+    if Pose { ..from, heading }.ahead(length) is some(place) { return Pose { place, heading } }
+  }
+
+  panic("even in a corner, one of the four leads away from both edges")
+}
