@@ -1,0 +1,73 @@
+// One beetle, with what the fox last heard of it and the trail that it has left.
+import ./beetle { Beetle, Kind }
+import ./fox { Footstep }
+import ./hearing { Reading }
+import ./sand { Place, Pose }
+import ./ticks
+
+// A beetle's pulses are over before it scratches again, so no scratch cuts another short.
+claim every kind: Kind { kind.scratch_ticks * ticks.ms >= hearing.reading_ms }
+
+const remembered_readings = 3
+
+// A scratch as it was heard. It doesn't hold the beetle's place, so it's safe to show.
+pub data Scratch {
+  kind: Kind,
+  reading: Reading,
+  listener: Pose,
+  is_scurry: Bool,
+  // The readings before this one that were heard from the same pose, oldest first.
+  earlier: List<Reading>,
+  age_ms: Size = 0,
+}
+
+// Where a beetle was in one tick.
+pub data Track { place: Place, is_bolting: Bool }
+
+pub type Prey {
+  pub readonly beetle: Beetle,
+  pub readonly last_scratch: Scratch? = none,
+  pub readonly trail: List<Track> = [],
+}
+
+pub fn Prey.new(beetle: Beetle) -> Prey { Prey { beetle } }
+
+// Whether the ears have just been given the true reading of where this beetle is now.
+pub spec fn is_heard_truly(prey: Prey, listener: Pose) -> Bool {
+  prey.last_scratch is some(scratch)
+    and scratch.age_ms == 0
+    and scratch.kind == prey.beetle.kind
+    and scratch.reading == hearing.hear(listener, prey.beetle.pose.place)
+}
+
+pub fn Prey.dig(edit self, listener: Pose) {
+  claim if @beetle.is_scratching() {
+    is_heard_truly(self, listener)
+  } else {
+    @last_scratch == old @last_scratch
+  }
+
+  @beetle.tick()
+  @trail.push(Track { place: @beetle.pose.place, is_bolting: @beetle.is_bolting() })
+  if @beetle.is_scratching() {
+    @last_scratch = Scratch {
+      kind: @beetle.kind,
+      reading: hearing.hear(listener, @beetle.pose.place),
+      listener,
+      is_scurry: @beetle.is_bolting(),
+      earlier: @readings_from(listener),
+    }
+  }
+}
+
+fn Prey.readings_from(self, listener: Pose) -> List<Reading> {
+  scratch = @last_scratch else return []
+  if scratch.listener != listener { return [] }
+  scratch.earlier.last_items(remembered_readings - 1) + [scratch.reading]
+}
+
+pub fn Prey.age_scratch(edit self) {
+  if edit @last_scratch is some(scratch) { scratch.age_ms += ticks.ms }
+}
+
+pub fn Prey.react_to(edit self, footstep: Footstep) { @beetle.react_to(footstep) }
