@@ -1,28 +1,55 @@
-// One night's hunt. The prey are private to this module, so the screen can't give them away.
+// One night's hunt. The prey only leave this module in an Attempt, after a pounce, so the screen
+// can't give them away.
 import random { Rng }
-import ./beetle { Beetle }
+import ./beetle { Beetle, Kind }
 import ./fox { Footstep, Fox, Leap, Side }
 import ./prey { Prey, Scratch }
-import ./sand { Pose }
+import ./sand { Place, Pose }
 
+pub const paw_radius = 400
 pub const ripple_ticks = 12
+
+// The trails take this long to appear, which also lets the last sounds play out.
+pub const reveal_ticks = 24
 
 pub type Move = turn(Side) | step | choose(Leap) | pounce
 
 // A footstep that's still to be seen, spreading over the sand.
 pub data Ripple { footstep: Footstep, age: Size = 0 }
 
+// A place where the fox stopped to listen. `tick` is the position in each trail when it first heard
+// something there.
+pub data Stop { place: Place, tick: Size }
+
+// What a pounce reveals. The quarry is the beetle that was nearest to the landing.
+pub data Attempt { quarry: Prey, is_catch: Bool, others: List<Prey>, age: Size = 0 }
+
+pub type Phase = hunting | revealing(Attempt)
+
 pub type Hunt {
+  pub readonly phase: Phase = :hunting,
   pub readonly fox: Fox = Fox(Pose { place: sand.middle, heading: sand.north }),
   pub readonly ripples: List<Ripple> = [],
+  // These are the stops since the last pounce.
+  pub readonly stops: List<Stop> = [],
+  pub readonly supper: List<Kind> = [],
   prey: List<Prey>,
   rng: Rng,
 }
 
 pub fn Hunt.new(seed: u64) -> Hunt {
   var hunt = Hunt { prey: [], rng: random.new(seed) }
-  hunt.prey.push(Prey(Beetle.arrive(:darkling, hunt.fox.pose.place, edit hunt.rng)))
+  hunt.restock()
   hunt
+}
+
+// There's one beetle of each kind that's awake, and each catch wakes another kind.
+fn Hunt.restock(edit self) {
+  for kind in Kind.all.first_items(@supper.size + 1) {
+    if not @prey.any(each => each.beetle.kind == kind) {
+      @prey.push(Prey(Beetle.arrive(kind, @fox.pose.place, edit @rng)))
+    }
+  }
 }
 
 // The latest scratch of each beetle that has been heard.
@@ -41,6 +68,14 @@ spec fn is_reached(hunt: Hunt, target: Prey) -> Bool {
     and beetle.reaches(ripple.footstep, target.beetle)
 }
 
+spec fn has_landed(before: Hunt, after: Hunt) -> Bool {
+  before.fox.flight is not none and after.fox.flight is none
+}
+
+spec fn is_under_paws(hunter: Fox, target: Prey) -> Bool {
+  sand.squared_gap(hunter.pose.place, target.beetle.pose.place) <= paw_radius * paw_radius
+}
+
 pub fn Hunt.make(edit self, move: Move) {
   // A step scares just the beetles that it reaches, and no other move affects any.
   claim @prey.size == old @prey.size
@@ -52,10 +87,14 @@ pub fn Hunt.make(edit self, move: Move) {
     }
   }
 
+  // No move catches anything by itself.
+  claim @supper == old @supper
+
   // The fox never gets anywhere without a ripple, and can't steer in the air.
   claim if @fox.pose.place != old @fox.pose.place { @ripples.size > old @ripples.size }
   claim if old @fox.flight is not none { @fox == old @fox }
 
+  if @phase is not :hunting { return }
   match move {
     :turn(side) => @fox.turn(side)
     :step => if @fox.step() is some(footstep) { @sound(footstep) }
@@ -74,18 +113,78 @@ pub fn Hunt.tick(edit self) {
   claim @prey.size == old @prey.size
   claim every i in 0..@prey.size {
     is_no_more_scared((old @prey)[i], @prey[i])
-      or (old @fox.flight is not none and @fox.flight is none and is_reached(self, @prey[i]))
+      or (has_landed(old self, self) and is_reached(self, @prey[i]))
   }
 
   // Every scratch reaches the ears, from where the beetle and the fox really are.
   claim every each in @prey {
-    if each.beetle.is_scratching() { prey.is_heard_truly(each, @fox.pose) }
+    if old @phase is :hunting and each.beetle.is_scratching() {
+      prey.is_heard_truly(each, @fox.pose)
+    }
+  }
+
+  // A landing catches one beetle if there are any under the paws. Nothing else is ever caught.
+  claim if has_landed(old self, self) and @prey.any(each => is_under_paws(@fox, each)) {
+    any each in @prey {
+      is_under_paws(@fox, each) and @supper == old @supper + [each.beetle.kind]
+    }
+  } else {
+    @supper == old @supper
   }
 
   @age_sounds()
+  if edit @phase is :revealing(attempt) { attempt.age += 1 }
+  if @phase is not :hunting { return }
+
   landing = @fox.tick()
   for edit each in @prey { each.dig(@fox.pose) }
-  if landing is some(thump) { @sound(thump) }
+  @note_stop()
+  if landing is some(thump) {
+    @sound(thump)
+    @catch_nearest()
+  }
+}
+
+fn Hunt.note_stop(edit self) {
+  place = @fox.pose.place
+  if not @fox.is_frozen() or @stops.last()?.place == place { return }
+  if @prey.first_where(each => each.beetle.is_scratching()) is some(heard) {
+    @stops.push(Stop { place, tick: heard.trail.size - 1 })
+  }
+}
+
+fn Hunt.catch_nearest(edit self) {
+  paws = @fox.pose.place
+  nearest = @prey.find_min_by(each => paws.squared_distance(each.beetle.pose.place))
+    else panic("the sand is restocked after every catch")
+
+  var others = @prey
+  quarry = others.remove(nearest)
+  is_catch = paws.is_within(paw_radius, quarry.beetle.pose.place)
+  if is_catch { @supper.push(quarry.beetle.kind) }
+  @phase = :revealing(Attempt { quarry, is_catch, others })
+}
+
+// Hides the trails and goes back to the hunt, once they've been shown in full.
+pub fn Hunt.carry_on(edit self) {
+  claim @supper == old @supper
+
+  // This scares nothing: a beetle that's bolting afterward is just as it was before.
+  claim every each in @prey {
+    if each.beetle.is_bolting() { (old @prey).any(before => before.beetle == each.beetle) }
+  }
+
+  :revealing(attempt) = @phase else return
+  if attempt.age < reveal_ticks { return }
+
+  if attempt.is_catch {
+    @prey.retain(each => each.beetle.kind != attempt.quarry.beetle.kind)
+  }
+
+  for edit each in @prey { each.clear_trail() }
+  @stops.clear()
+  @restock()
+  @phase = :hunting
 }
 
 fn Hunt.age_sounds(edit self) {

@@ -65,3 +65,77 @@ test "a beetle digs right under a fox that only turns" {
     expect hunt.bolting() == [false]
   }
 }
+
+// The usual leap lands 2200 ahead after 28 ticks, in which a darkling digs 280 and a scarab 448.
+fn Hunt.pounce(edit self) -> Attempt {
+  @make(:pounce)
+  @wait(@fox.leap.ticks)
+  :revealing(attempt) = @phase else panic("the fox should have landed")
+  attempt
+}
+
+test "a pounce catches a beetle where it is on landing, up to the edge of the paws" {
+  (right, is_catch) = each((-681, false), (-680, true), (120, true), (121, false))
+  var hunt = hunt_for([beetle_at(:darkling, right, 2200)])
+  expect hunt.pounce().is_catch == is_catch
+  expect hunt.supper.size == if is_catch { 1 } else { 0 }
+}
+
+test "of two beetles under the paws, the nearer is caught and the other bolts" {
+  var hunt = hunt_for([beetle_at(:darkling, -280, 2300), beetle_at(:scarab, -448, 2200)])
+  expect hunt.pounce().others.size == 1
+  hunt.wait(reveal_ticks)
+  hunt.carry_on()
+  expect hunt.supper == [:scarab] and hunt.bolting() == [true, false]
+  expect hunt.prey[0].beetle.pose.place.distance(hunt.fox.pose.place) == 100
+}
+
+test "of two beetles in the very same place, only one is caught" {
+  var hunt = hunt_for([beetle_at(:darkling, -280, 2200), beetle_at(:scarab, -448, 2200)])
+  _ = hunt.pounce()
+  hunt.wait(reveal_ticks)
+  hunt.carry_on()
+  expect hunt.supper == [:darkling] and hunt.prey[0].beetle.pose.place == hunt.fox.pose.place
+}
+
+test "a landing scares only what it reaches" {
+  var hunt = hunt_for([beetle_at(:darkling, 2720, 2200), beetle_at(:scarab, 2553, 2200)])
+  _ = hunt.pounce()
+  expect hunt.bolting() == [true, false]
+}
+
+test "each place where the fox froze and heard something is noted once" {
+  var hunt = hunt_for([beetle_at(:darkling, -4000, 0)])
+  hunt.wait(50)
+  for _ in 0..4 {
+    hunt.make(:step)
+    hunt.wait(10)
+  }
+
+  hunt.wait(60)
+  expect hunt.stops.map(stop => (stop.place.y, stop.tick)) == [(3800, 23), (2600, 95)]
+  expect hunt.pounce().quarry.trail[95].place == Place { x: 1960, y: 3800 }
+}
+
+test "nothing moves while the trails are shown, and they can't be skipped" {
+  var hunt = hunt_for([beetle_at(:darkling, 2000, 2200)])
+  attempt = hunt.pounce()
+  landed = hunt.fox
+  hunt.wait(reveal_ticks - 1)
+  hunt.carry_on()
+  hunt.make(each(Move.step, Move.pounce, Move.turn(:left)))
+  expect hunt.fox == landed and hunt.prey[0].beetle == attempt.quarry.beetle
+
+  hunt.wait(1)
+  hunt.carry_on()
+  expect hunt.phase is :hunting and hunt.prey[0].trail.is_empty() and hunt.stops.is_empty()
+}
+
+test "a catch is replaced, and wakes the next kind" {
+  var hunt = hunt_for([beetle_at(:darkling, -280, 2200)])
+  _ = hunt.pounce()
+  hunt.wait(reveal_ticks)
+  hunt.carry_on()
+  expect hunt.prey.map(each => each.beetle.kind) == [:darkling, :scarab]
+  expect hunt.bolting() == [false, false]
+}

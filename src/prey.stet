@@ -71,3 +71,5 @@ pub fn Prey.age_scratch(edit self) {
 }
 
 pub fn Prey.react_to(edit self, footstep: Footstep) { @beetle.react_to(footstep) }
+
+pub fn Prey.clear_trail(edit self) { @trail.clear() }
