@@ -5,7 +5,10 @@ import ./beetle { Beetle, Kind }
 import ./fox { Footstep, Fox, Leap, Side }
 import ./prey { Prey, Scratch }
 import ./sand { Place, Pose }
+import ./ticks
 
+pub const night_ticks = 180 * ticks.per_second
+pub const full_belly_bites = 12
 pub const paw_radius = 400
 pub const ripple_ticks = 12
 
@@ -24,15 +27,17 @@ pub data Stop { place: Place, tick: Size }
 // What a pounce reveals. The quarry is the beetle that was nearest to the landing.
 pub data Attempt { quarry: Prey, is_catch: Bool, others: List<Prey>, age: Size = 0 }
 
-pub type Phase = hunting | revealing(Attempt)
+pub type Phase = hunting | revealing(Attempt) | over
 
 pub type Hunt {
   pub readonly phase: Phase = :hunting,
+  pub readonly ticks_to_dawn: Size = night_ticks,
   pub readonly fox: Fox = Fox(Pose { place: sand.middle, heading: sand.north }),
   pub readonly ripples: List<Ripple> = [],
   // These are the stops since the last pounce.
   pub readonly stops: List<Stop> = [],
   pub readonly supper: List<Kind> = [],
+  pub readonly pounces: Size = 0,
   prey: List<Prey>,
   rng: Rng,
 }
@@ -51,6 +56,10 @@ fn Hunt.restock(edit self) {
     }
   }
 }
+
+pub fn Hunt.bites(self) -> Int { @supper.sum(kind => kind.bites) }
+
+pub fn Hunt.is_belly_full(self) -> Bool { @bites() >= full_belly_bites }
 
 // The latest scratch of each beetle that has been heard.
 pub fn Hunt.scratches(self) -> List<Scratch> { @prey.filter_map(each => each.last_scratch) }
@@ -143,6 +152,10 @@ pub fn Hunt.tick(edit self) {
     @sound(thump)
     @catch_nearest()
   }
+
+  // Dawn waits for a fox that's in the air.
+  if @ticks_to_dawn > 0 { @ticks_to_dawn -= 1 }
+  if @ticks_to_dawn == 0 and @phase is :hunting and @fox.flight is none { @phase = :over }
 }
 
 fn Hunt.note_stop(edit self) {
@@ -162,10 +175,11 @@ fn Hunt.catch_nearest(edit self) {
   quarry = others.remove(nearest)
   is_catch = paws.is_within(paw_radius, quarry.beetle.pose.place)
   if is_catch { @supper.push(quarry.beetle.kind) }
+  @pounces += 1
   @phase = :revealing(Attempt { quarry, is_catch, others })
 }
 
-// Hides the trails and goes back to the hunt, once they've been shown in full.
+// Once the trails have been shown in full, this goes back to the hunt or ends the night.
 pub fn Hunt.carry_on(edit self) {
   claim @supper == old @supper
 
@@ -176,6 +190,10 @@ pub fn Hunt.carry_on(edit self) {
 
   :revealing(attempt) = @phase else return
   if attempt.age < reveal_ticks { return }
+  if @ticks_to_dawn == 0 or @is_belly_full() {
+    @phase = :over
+    return
+  }
 
   if attempt.is_catch {
     @prey.retain(each => each.beetle.kind != attempt.quarry.beetle.kind)

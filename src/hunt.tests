@@ -139,3 +139,39 @@ test "a catch is replaced, and wakes the next kind" {
   expect hunt.prey.map(each => each.beetle.kind) == [:darkling, :scarab]
   expect hunt.bolting() == [false, false]
 }
+
+test "the night lasts three minutes, and nothing moves after it" {
+  var hunt = Hunt(1)
+  hunt.wait(3599)
+  expect hunt.phase is :hunting
+  hunt.wait(1)
+  hunt.make(:pounce)
+  hunt.carry_on()
+  expect hunt.phase is :over and hunt.fox.flight is none
+}
+
+test "looking at the trails costs no time" {
+  var hunt = Hunt(1)
+  _ = hunt.pounce()
+  hunt.wait(500)
+  expect hunt.ticks_to_dawn == night_ticks - 28
+}
+
+test "a leap that begins before dawn still counts" {
+  var hunt = hunt_for([beetle_at(:darkling, -280, 2200)])
+  hunt.ticks_to_dawn = each(1, 28)
+  expect hunt.pounce().is_catch
+  hunt.wait(reveal_ticks)
+  hunt.carry_on()
+  expect hunt.phase is :over and hunt.bites() == 1 and hunt.pounces == 1
+}
+
+test "a full belly ends the night early" {
+  var hunt = hunt_for([beetle_at(:darkling, -280, 2200)])
+  hunt.supper = [:tiger, :tiger, :tiger, :scarab]
+  expect not hunt.is_belly_full()
+  _ = hunt.pounce()
+  hunt.wait(reveal_ticks)
+  hunt.carry_on()
+  expect hunt.phase is :over and hunt.is_belly_full()
+}
