@@ -1,0 +1,11 @@
+// The colors of a desert night. Nothing is told by color alone.
+import extra/tui { Color, Style }
+
+pub const night: Color = :rgb(14, 16, 34)
+pub const moonlight: Color = :rgb(226, 228, 240)
+pub const dusk: Color = :rgb(128, 130, 164)
+pub const fur: Color = :rgb(255, 208, 138)
+pub const dry_grass: Color = :rgb(176, 150, 112)
+pub const alarm: Color = :rgb(255, 104, 84)
+
+pub fn on_night(color: Color) -> Style { Style { color, background: night } }
