@@ -1,5 +1,6 @@
 // The colors of a desert night. Nothing is told by color alone.
 import extra/tui { Color, Style }
+import ./beetle { Kind }
 
 pub const night: Color = :rgb(14, 16, 34)
 pub const moonlight: Color = :rgb(226, 228, 240)
@@ -9,3 +10,11 @@ pub const dry_grass: Color = :rgb(176, 150, 112)
 pub const alarm: Color = :rgb(255, 104, 84)
 
 pub fn on_night(color: Color) -> Style { Style { color, background: night } }
+
+pub data Look { glyph: Str, color: Color }
+
+pub table look(kind: Kind) -> Look {
+  :darkling => Look { glyph: "●", color: :rgb(120, 204, 255) }
+  :scarab   => Look { glyph: "◆", color: :rgb(132, 236, 148) }
+  :tiger    => Look { glyph: "■", color: :rgb(240, 148, 255) }
+}

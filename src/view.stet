@@ -2,6 +2,7 @@
 import extra/term_ui as ui
 import extra/tui { Key }
 import ./app { App }
+import ./ears_view
 import ./hunt { Hunt, Move }
 import ./palette { on_night }
 import ./plot { Plot }
@@ -52,9 +53,15 @@ fn play(edit game: App) {
 }
 
 fn hunt_screen(night: Hunt, columns: Size, rows: Size) {
-  var picture = Plot(columns - 2, rows - 3)
+  var picture = Plot(columns - ears_view.columns - 2, rows - 3)
   sand_view.draw(edit picture, night)
-  ui.row(() => sand_panel(picture))
+  ui.row(() => {
+    sand_panel(picture)
+    ui.canvas(:fixed(ears_view.columns), :fixed(ears_view.rows), (edit frame) => {
+      ears_view.draw(edit frame, night)
+    })
+  })
+
   ui.label(" ←→ turn   ↑ creep   1 2 3 leap length   Space pounce   q quit", on_night(palette.dusk))
 }
 

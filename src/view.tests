@@ -1,5 +1,6 @@
 // These tests play through the real view, with no terminal.
 import extra/tui { Frame }
+import ./beetle { Kind }
 import ./sand
 
 const up = "\x1b[A"
@@ -73,4 +74,31 @@ test "the night waits while the terminal is too small" {
   expect player.sees(`\▼/`)
   player.wait(10)
   expect player.game.night.ticks_to_dawn == hunt.night_ticks - 10
+}
+
+// Reads the height of one bar of an ear meter off the screen, in eighths of a row.
+fn bar_height(screen: Str, column: Size) -> Int {
+  blocks = " ▁▂▃▄▅▆▇█".char_list()
+  top = screen.lines().find_where(line => line.contains(`/\`)) else panic("there are no ears")
+  screen.lines()[top + 2..top + 10].sum(line => blocks.find(line.char_list()[column]) else 0)
+}
+
+fn Player.bars(edit self, kind: Kind) -> (Int, Int) {
+  screen = @frame().text()
+  (bar_height(screen, 53 + 3 * Int(kind)), bar_height(screen, 71 + 3 * Int(kind)))
+}
+
+test "the nearer ear's meter jumps sooner and higher" {
+  var player = Player()
+  var seen = List<(Int, Int)>()
+  for _ in 0..47 {
+    player.wait(1)
+    seen.push(player.bars(:darkling))
+  }
+
+  // A full meter is 64 eighths high.
+  reading = player.game.night.scratches()[0].reading
+  expect (reading.left.strength, reading.right.strength) == (32, 16)
+  seen.dedup()
+  expect seen[..3] == [(0, 0), (21, 0), (21, 11)] and seen.last() == (0, 0)
 }
