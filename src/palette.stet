@@ -11,10 +11,10 @@ pub const alarm: Color = :rgb(255, 104, 84)
 
 pub fn on_night(color: Color) -> Style { Style { color, background: night } }
 
-pub data Look { glyph: Str, color: Color }
+pub data Look { glyph: Str, color: Color, faint_color: Color }
 
 pub table look(kind: Kind) -> Look {
-  :darkling => Look { glyph: "●", color: :rgb(120, 204, 255) }
-  :scarab   => Look { glyph: "◆", color: :rgb(132, 236, 148) }
-  :tiger    => Look { glyph: "■", color: :rgb(240, 148, 255) }
+  :darkling => Look { glyph: "●", color: :rgb(120, 204, 255), faint_color: :rgb(88, 126, 156) }
+  :scarab   => Look { glyph: "◆", color: :rgb(132, 236, 148), faint_color: :rgb(94, 142, 98) }
+  :tiger    => Look { glyph: "■", color: :rgb(240, 148, 255), faint_color: :rgb(150, 100, 156) }
 }

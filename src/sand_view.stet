@@ -1,8 +1,10 @@
-// Draws the sand, with the fox, its aim and its footsteps.
+// Draws the sand, with the fox, its aim and its footsteps, and after a pounce the hidden trails.
+import extra/tui { Color }
 import ./fox { Flight, Fox }
-import ./hunt { Hunt, Ripple }
+import ./hunt { Attempt, Hunt, Ripple, Stop }
 import ./palette
 import ./plot { Plot }
+import ./prey { Prey }
 import ./sand { Place }
 
 const fox_sprite = `\▼/`
@@ -10,10 +12,70 @@ const fox_sprite = `\▼/`
 // A ripple spreads for this long, and then rests at the footstep's true reach.
 const spread_ticks = 4
 
+// A stop's number has to fit in one cell, so any stops before the latest nine have a plain mark.
+const numbered_stops = 9
+
 pub fn draw(edit picture: Plot, night: Hunt) {
   for ripple in night.ripples { draw_ripple(edit picture, ripple) }
-  draw_aim(edit picture, night.fox)
-  draw_fox(edit picture, night.fox)
+  if night.phase is :revealing(attempt) {
+    draw_attempt(edit picture, attempt, night.stops, night.fox.pose.place)
+  } else {
+    draw_stops(edit picture, night.stops)
+    draw_aim(edit picture, night.fox)
+    draw_fox(edit picture, night.fox)
+  }
+}
+
+// Later marks cover earlier ones, so these go from the least important to the most.
+fn draw_attempt(edit picture: Plot, attempt: Attempt, stops: [Stop], landing: Place) {
+  picture.ring(landing, hunt.paw_radius, 90, palette.fur)
+  for other in attempt.others {
+    color = palette.look(other.beetle.kind).faint_color
+    draw_trail(edit picture, other, attempt.age, color)
+    draw_beetle(edit picture, other, attempt.age, color)
+  }
+
+  quarry = attempt.quarry
+  color = palette.look(quarry.beetle.kind).color
+  draw_trail(edit picture, quarry, attempt.age, color)
+  for i, stop in stops.last_items(numbered_stops) {
+    if stop.tick < shown_tracks(quarry, attempt.age) {
+      picture.mark(quarry.trail[stop.tick].place, "{i + 1}", color)
+    }
+  }
+
+  picture.mark(landing, fox_sprite, palette.fur)
+  draw_stops(edit picture, stops)
+  draw_beetle(edit picture, quarry, attempt.age, color)
+}
+
+fn draw_stops(edit picture: Plot, stops: [Stop]) {
+  // All the brackets go first, so that none covers the number of a stop that's one step away.
+  for stop in stops { picture.mark(stop.place, "(·)", palette.moonlight) }
+  for i, stop in stops.last_items(numbered_stops) {
+    picture.mark(stop.place, "{i + 1}", palette.moonlight)
+  }
+}
+
+// The reveal replays each trail from its start.
+fn shown_tracks(revealed: Prey, age: Size) -> Int {
+  revealed.trail.size * min(age, hunt.reveal_ticks) / hunt.reveal_ticks
+}
+
+fn draw_trail(edit picture: Plot, revealed: Prey, age: Size, color: Color) {
+  for tick, track in revealed.trail[..shown_tracks(revealed, age)] {
+    if not track.is_bolting {
+      picture.dot(track.place, color)
+    } else if tick % 3 == 0 {
+      picture.dot(track.place, palette.alarm)
+    }
+  }
+}
+
+fn draw_beetle(edit picture: Plot, revealed: Prey, age: Size, color: Color) {
+  if revealed.trail[..shown_tracks(revealed, age)].last() is some(track) {
+    picture.mark(track.place, palette.look(revealed.beetle.kind).glyph, color)
+  }
 }
 
 fn draw_ripple(edit picture: Plot, ripple: Ripple) {

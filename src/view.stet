@@ -1,12 +1,13 @@
 // The layout of the screen, and what each key does.
 import extra/term_ui as ui
-import extra/tui { Key }
+import extra/tui { Key, Style }
 import ./app { App }
 import ./ears_view
 import ./hunt { Hunt, Move }
 import ./palette { on_night }
 import ./plot { Plot }
 import ./sand_view
+import ./status
 import ./ticks
 
 const min_columns = 80
@@ -53,7 +54,7 @@ fn play(edit game: App) {
 }
 
 fn hunt_screen(night: Hunt, columns: Size, rows: Size) {
-  var picture = Plot(columns - ears_view.columns - 2, rows - 3)
+  var picture = Plot(columns - ears_view.columns - 2, rows - 4)
   sand_view.draw(edit picture, night)
   ui.row(() => {
     sand_panel(picture)
@@ -62,7 +63,17 @@ fn hunt_screen(night: Hunt, columns: Size, rows: Size) {
     })
   })
 
-  ui.label(" ←→ turn   ↑ creep   1 2 3 leap length   Space pounce   q quit", on_night(palette.dusk))
+  ui.label(" {status.message(night)}", Style { ..on_night(palette.moonlight), bold: true })
+  ui.label(" {key_line(night)}", on_night(palette.dusk))
+}
+
+fn key_line(night: Hunt) -> Text {
+  match night.phase {
+    :hunting =>
+      "←→ turn   ↑ creep   Space pounce   1 2 3 leap: {night.fox.leap.name.pad_end(6)}   q quit"
+    :revealing(_) => "(1) you listened here   1 it was there then   ⠂⠂⠂ it bolted   Space go on"
+    :over => "q quit"
+  }
 }
 
 fn sand_panel(picture: Plot) {

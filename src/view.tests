@@ -102,3 +102,55 @@ test "the nearer ear's meter jumps sooner and higher" {
   seen.dedup()
   expect seen[..3] == [(0, 0), (21, 0), (21, 11)] and seen.last() == (0, 0)
 }
+
+fn Player.sand_text(edit self) -> Text {
+  lines = @frame().text().lines().filter(line => line.starts_with("│")).map(line => "{line}")
+  lines.map(line => line.split_text("│").list()[1]).join("\n")
+}
+
+test "until the fox lands, the sand looks the same wherever the beetle is" {
+  var one = Player(1), other = Player(2)
+  for keys in ["", "w", "dd", "w", "3", " "] {
+    one.press(keys)
+    other.press(keys)
+    for _ in 0..30 {
+      one.wait(1)
+      other.wait(1)
+      expect one.sand_text() == other.sand_text()
+    }
+  }
+
+  one.wait(30)
+  other.wait(30)
+  expect one.sand_text() != other.sand_text()
+}
+
+// At 80 by 24, a cell is 200 by 400 millimeters.
+fn Player.glyph_at(edit self, place: sand.Place) -> Char {
+  @sand_text().lines()[place.y / 400].char_list()[place.x / 200]
+}
+
+test "a pounce reveals the whole trail beside the places where the fox listened" {
+  var player = Player()
+  player.wait(100)
+  for _ in 0..3 {
+    player.press("w")
+    player.wait(10)
+  }
+
+  player.wait(100)
+  player.press(" ")
+  player.wait(28 + hunt.reveal_ticks)
+  :revealing(attempt) = copy player.game.night.phase else panic("the fox has landed")
+  (trail, stops) = (attempt.quarry.trail, player.game.night.stops)
+  expect trail.size == 258 and stops.map(stop => stop.place.y) == [3800, 2900]
+  for track in trail { expect player.glyph_at(track.place) != ' ' }
+  for i, number in ['1', '2'] {
+    expect player.glyph_at(stops[i].place) == number
+    expect player.glyph_at(trail[stops[i].tick].place) == number
+  }
+
+  expect player.glyph_at(attempt.quarry.beetle.pose.place) == '●' and player.sees("Only sand.")
+  player.press(each(" ", "\r"))
+  expect not player.sand_text().contains("●") and not player.sand_text().contains("1")
+}

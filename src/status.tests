@@ -1,0 +1,27 @@
+import ./beetle { Beetle }
+import ./prey { Prey }
+
+fn verdict_on(right: Int, ahead: Int, is_catch: Bool) -> Text {
+  place = sand.Place { x: sand.middle.x + right, y: sand.middle.y - ahead }
+  quarry = Prey(Beetle(:scarab, Pose { place, heading: sand.east }))
+  verdict(
+    Attempt { quarry, is_catch, others: [] },
+    Pose { place: sand.middle, heading: sand.north },
+  )
+}
+
+expect verdict_on(0, 0, true) == "Crunch! A scarab beetle: 2 bites."
+expect verdict_on(0, 1249, false) == "Only sand. The scarab beetle was 1.2 m ahead of you."
+expect verdict_on(300, -400, false) == "Only sand. The scarab beetle was 0.5 m behind you."
+expect verdict_on(400, 300, false) == "Only sand. The scarab beetle was 0.5 m to your right."
+expect verdict_on(-950, 0, false) == "Only sand. The scarab beetle was 1.0 m to your left."
+
+test "each step says how far it carries" {
+  var night = Hunt(1)
+  expect message(night) == "Frozen, and listening."
+  night.make(:step)
+  expect message(night) == "A soft step. It carries 1.4 m."
+  for _ in 0..6 { night.tick() }
+  night.make(:step)
+  expect message(night) == "A hurried step! It carries 3.2 m."
+}
