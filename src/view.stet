@@ -3,6 +3,7 @@ import extra/term_ui as ui
 import extra/tui { Key, Style }
 import ./app { App }
 import ./ears_view
+import ./guide
 import ./hunt { Hunt, Move }
 import ./palette { on_night }
 import ./plot { Plot }
@@ -32,9 +33,11 @@ pub fn show(edit game: App) {
     if columns < min_columns or rows < min_rows {
       ui.text("Paused. Make the terminal at least {min_columns} by {min_rows}, or press q to quit.")
     } else {
-      play(edit game)
+      if game.is_showing_guide { read_guide(edit game) } else { play(edit game) }
       ui.column(height: :fill, style: on_night(palette.moonlight), () => {
-        hunt_screen(game.night, columns, rows)
+        ui.spacer()
+        if game.is_showing_guide { guide_screen() } else { hunt_screen(game.night, columns, rows) }
+        ui.spacer()
       })
     }
   })
@@ -42,15 +45,38 @@ pub fn show(edit game: App) {
   if ui.is_pressed(:char('q')) { ui.quit() }
 }
 
+fn is_going_on() -> Bool { ui.is_pressed(:char(' ')) or ui.is_pressed(:enter) }
+
+fn is_pause_pressed() -> Bool { ui.is_pressed(:char('p')) or ui.is_pressed(:char('?')) }
+
+fn read_guide(edit game: App) {
+  if is_going_on() or is_pause_pressed() { game.is_showing_guide = false }
+}
+
 fn play(edit game: App) {
+  if is_pause_pressed() { game.is_showing_guide = true }
   if ui.every("tick", Duration.from_ms(ticks.ms)) { game.night.tick() }
   match game.night.phase {
     :hunting => for (key, move) in controls {
       if ui.is_pressed(key) { game.night.make(move) }
     }
-    :revealing(_) => if ui.is_pressed(:char(' ')) or ui.is_pressed(:enter) { game.night.carry_on() }
+    :revealing(_) => if is_going_on() { game.night.carry_on() }
     :over => {}
   }
+}
+
+fn guide_screen() {
+  centered(() => {
+    ui.canvas(:fixed(guide.columns), :fixed(guide.rows), (edit frame) => guide.draw(edit frame))
+  })
+}
+
+fn centered(children: fn()) {
+  ui.row(height: :fit, () => {
+    ui.spacer()
+    children()
+    ui.spacer()
+  })
 }
 
 fn hunt_screen(night: Hunt, columns: Size, rows: Size) {
@@ -69,8 +95,7 @@ fn hunt_screen(night: Hunt, columns: Size, rows: Size) {
 
 fn key_line(night: Hunt) -> Text {
   match night.phase {
-    :hunting =>
-      "←→ turn   ↑ creep   Space pounce   1 2 3 leap: {night.fox.leap.name.pad_end(6)}   q quit"
+    :hunting => "←→ turn   ↑ creep   Space pounce   1 2 3 leap: {night.fox.leap.name.pad_end(6)}   p pause   q quit"
     :revealing(_) => "(1) you listened here   1 it was there then   ⠂⠂⠂ it bolted   Space go on"
     :over => "q quit"
   }

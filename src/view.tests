@@ -11,7 +11,8 @@ type Player { game: App, session: ui.Session }
 
 fn Player.new(seed: u64 = 1) -> Player {
   var player = Player { game: App(seed), session: ui.Session.new((80, 24)) }
-  _ = player.frame()
+  expect player.sees("E A R S")
+  player.press(" ")
   player
 }
 
@@ -153,4 +154,15 @@ test "a pounce reveals the whole trail beside the places where the fox listened"
   expect player.glyph_at(attempt.quarry.beetle.pose.place) == '●' and player.sees("Only sand.")
   player.press(each(" ", "\r"))
   expect not player.sand_text().contains("●") and not player.sand_text().contains("1")
+}
+
+test "the guide pauses the night, and leaving it isn't a pounce" {
+  var player = Player()
+  player.press(each("p", "?"))
+  player.press("w")
+  player.wait(40)
+  expect player.sees("races in long zigzags (3 bites)")
+  player.press(each(" ", "\r", "p"))
+  expect player.sees("Frozen") and player.game.night.fox == Hunt(1).fox
+  expect player.game.night.ticks_to_dawn == hunt.night_ticks
 }

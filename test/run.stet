@@ -29,9 +29,11 @@ fn main() {
   :started(child) = exec.start(program, options) else panic("it didn't start")
   terminal = Exec.stream(child, :input) else panic("it has no terminal")
   var screen = tui.Pane.new(80, 24, 0)
-  wait_for(terminal, edit screen, "creep")
+  wait_for(terminal, edit screen, "E A R S")
   terminal.add(" ".bytes)
-  wait_for(terminal, edit screen, "▂▂▂")
+  wait_for(terminal, edit screen, "██")
+  terminal.add(" ".bytes)
+  wait_for(terminal, edit screen, "Only sand.")
   terminal.add("q".bytes)
 
   // Read to the end, since it can't end while the terminal's buffer is full.
