@@ -1,13 +1,64 @@
-// The words above and below the sand.
-import ./hunt { Attempt, Hunt }
-import ./sand { Pose }
+// The words around the sand: the time, the supper, what just happened and how the night ended.
+import extra/tui { Run }
 import ./fox
+import ./hunt { Attempt, Hunt }
+import ./palette { on_night }
+import ./sand { Pose }
+import ./ticks
+
+const sky_columns = 33
+
+// The moon crosses the sky as the night passes.
+pub fn sky(night: Hunt) -> List<Run> {
+  to_go = (night.ticks_to_dawn * sky_columns).ceil_div(hunt.night_ticks)
+  [
+    Run { text: " dusk {"·".repeat(sky_columns - to_go)}", style: on_night(palette.dusk) },
+    Run { text: "☾", style: on_night(palette.moonlight) },
+    Run { text: "{"·".repeat(to_go)} dawn ", style: on_night(palette.dusk) },
+    Run { text: time_to_dawn(night), style: on_night(palette.moonlight) },
+  ]
+}
+
+fn time_to_dawn(night: Hunt) -> Text {
+  seconds = night.ticks_to_dawn.ceil_div(ticks.per_second)
+  "{seconds / 60}:{(seconds % 60).zero_pad(2)}"
+}
+
+// There's a mark for each bite.
+pub fn belly(night: Hunt) -> List<Run> {
+  var runs: List<Run> = [Run { text: " supper ", style: on_night(palette.dusk) }]
+  for kind in night.supper {
+    look = palette.look(kind)
+    runs.push(Run { text: look.glyph.repeat(kind.bites), style: on_night(look.color) })
+  }
+
+  room = "·".repeat(max(hunt.full_belly_bites - night.bites(), 0))
+  count = "{night.bites()}/{hunt.full_belly_bites}"
+  runs + [Run { text: "{room} {count}", style: on_night(palette.dusk) }]
+}
+
+// The lines of the card that ends a night.
+pub fn ending(night: Hunt) -> List<Text> {
+  beetles = night.supper.size.with_noun("beetle", "beetles")
+  tally = "{beetles} in {night.pounces.with_noun("pounce", "pounces")}"
+  if night.is_belly_full() {
+    ["A full belly!", "You trot home with {time_to_dawn(night)} to spare.", "", tally]
+  } else {
+    ["The sun is up.", appetite(night.bites()), "", tally]
+  }
+}
+
+fn appetite(bites: Int) -> Text {
+  if bites == 0 { return "You creep home with an empty belly." }
+  if bites * 2 < hunt.full_belly_bites { return "That was only a snack." }
+  "A light supper, but enough to sleep on."
+}
 
 pub fn message(night: Hunt) -> Text {
   match night.phase {
     :hunting => advice(night)
     :revealing(attempt) => verdict(attempt, night.fox.pose)
-    :over => ""
+    :over => "The night is over."
   }
 }
 

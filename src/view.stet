@@ -1,6 +1,6 @@
 // The layout of the screen, and what each key does.
 import extra/term_ui as ui
-import extra/tui { Key, Style }
+import extra/tui { Frame, Key, Style }
 import ./app { App }
 import ./ears_view
 import ./guide
@@ -13,6 +13,7 @@ import ./ticks
 
 const min_columns = 80
 const min_rows = 24
+const card_columns = 44
 
 const controls: List<(Key, Move)> = [
   (:left, :turn(:left)),
@@ -61,7 +62,8 @@ fn play(edit game: App) {
       if ui.is_pressed(key) { game.night.make(move) }
     }
     :revealing(_) => if is_going_on() { game.night.carry_on() }
-    :over => {}
+    // Space might be a pounce that came just too late.
+    :over => if ui.is_pressed(:enter) { game.start_next_night() }
   }
 }
 
@@ -82,29 +84,67 @@ fn centered(children: fn()) {
 fn hunt_screen(night: Hunt, columns: Size, rows: Size) {
   var picture = Plot(columns - ears_view.columns - 2, rows - 4)
   sand_view.draw(edit picture, night)
-  ui.row(() => {
-    sand_panel(picture)
-    ui.canvas(:fixed(ears_view.columns), :fixed(ears_view.rows), (edit frame) => {
-      ears_view.draw(edit frame, night)
-    })
-  })
+  sand_columns = picture.columns + 2
 
-  ui.label(" {status.message(night)}", Style { ..on_night(palette.moonlight), bold: true })
-  ui.label(" {key_line(night)}", on_night(palette.dusk))
+  // The card waits for the last footstep to fade, so as not to cover it.
+  card: List<Text> = if night.phase is :over and night.ripples.is_empty() {
+    status.ending(night)
+  } else {
+    []
+  }
+
+  centered(() => ui.column(width: :fixed(sand_columns + ears_view.columns), () => {
+    ui.row(() => {
+      ui.column(width: :fixed(sand_columns), () => ui.styled_text(status.sky(night)))
+      ui.styled_text(status.belly(night))
+    })
+
+    ui.row(height: :fixed(picture.rows + 2), () => {
+      sand_panel(picture, card)
+      ears_panel(night)
+    })
+
+    ui.label(" {status.message(night)}", Style { ..on_night(palette.moonlight), bold: true })
+    ui.label(" {key_line(night)}", on_night(palette.dusk))
+  }))
 }
 
 fn key_line(night: Hunt) -> Text {
   match night.phase {
     :hunting => "←→ turn   ↑ creep   Space pounce   1 2 3 leap: {night.fox.leap.name.pad_end(6)}   p pause   q quit"
     :revealing(_) => "(1) you listened here   1 it was there then   ⠂⠂⠂ it bolted   Space go on"
-    :over => "q quit"
+    :over => "Enter another night   q quit"
   }
 }
 
-fn sand_panel(picture: Plot) {
+fn sand_panel(picture: Plot, card: [Text]) {
   ui.panel("", border_style: on_night(palette.dry_grass), () => {
     ui.canvas(:fixed(picture.columns), :fixed(picture.rows), (edit frame) => {
       frame.put_frame(0, 0, picture.frame())
+      if not card.is_empty() { draw_card(edit frame, card) }
     })
+  })
+}
+
+fn draw_card(edit frame: Frame, lines: [Text]) {
+  (left, top) = ((frame.columns - card_columns) / 2, (frame.rows - lines.size) / 2)
+  style = on_night(palette.fur)
+  for row in (top - 1)..=(top + lines.size) {
+    frame.put(left, row, " ".repeat(card_columns), style)
+  }
+
+  for i, line in lines {
+    frame.put((frame.columns - line.char_count()) / 2, top + i, line, Style {
+      ..style,
+      bold: i == 0,
+    })
+  }
+}
+
+fn ears_panel(night: Hunt) {
+  ui.column(width: :fixed(ears_view.columns), () => {
+    ui.spacer()
+    ui.canvas(height: :fixed(ears_view.rows), (edit frame) => ears_view.draw(edit frame, night))
+    ui.spacer()
   })
 }

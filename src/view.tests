@@ -166,3 +166,17 @@ test "the guide pauses the night, and leaving it isn't a pounce" {
   expect player.sees("Frozen") and player.game.night.fox == Hunt(1).fox
   expect player.game.night.ticks_to_dawn == hunt.night_ticks
 }
+
+test "the moon sets, and Enter starts a different night" {
+  var player = Player()
+  player.wait(24)
+  first = copy player.game.night.scratches()
+  expect player.sees("dusk ☾···") and player.sees("dawn 2:59") and player.sees("· 0/12")
+  for _ in 0..hunt.night_ticks { player.game.night.tick() }
+  player.press(" ")
+  expect player.sees("☾ dawn 0:00") and player.sees("empty belly") and player.sees("in 0 pounces")
+
+  player.press("\r")
+  player.wait(24)
+  expect player.sees("dawn 2:59") and player.game.night.scratches() != first
+}
