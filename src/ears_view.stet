@@ -51,7 +51,7 @@ pub fn draw(edit frame: Frame, night: Hunt) {
   eyes = if night.fox.is_frozen() { "──    ──" } else { " ●    ● " }
   frame.put(ear_columns, eye_row, eyes, on_night(palette.moonlight))
 
-  draw_leap_mark(edit frame, night)
+  if night.phase is :hunting and night.fox.flight is none { draw_leap_mark(edit frame, night) }
   for scratch in night.scratches() {
     draw_pulse(edit frame, left_ear_column, scratch, scratch.reading.left)
     draw_pulse(edit frame, right_ear_column, scratch, scratch.reading.right)
@@ -72,7 +72,7 @@ fn draw_leap_mark(edit frame: Frame, night: Hunt) {
   strength = hearing.strength_between(night.fox.pose.place, night.fox.landing_place())
   row = meter_top_row + meter_rows - bar_eighths(strength).ceil_div(8)
   for ear in [left_ear_column, right_ear_column] {
-    frame.put(ear + 1, row, "╌".repeat(ear_columns - 2), on_night(palette.dusk))
+    frame.put(ear + 1, row, "…".repeat(ear_columns - 2), on_night(palette.dusk))
   }
 
   frame.put(ear_columns, row, "leap {strength}".pad_start(8), on_night(palette.moonlight))

@@ -25,35 +25,45 @@ pub fn Plot.new(max_columns: Size, max_rows: Size) -> Plot {
   Plot { columns, rows, cells: List.filled(columns * rows, Cell {}) }
 }
 
-// Returns the column and the row.
-pub fn Plot.cell_of(self, place: Place) -> (Int, Int) {
-  (place.x * @columns / sand.width, place.y * @rows / sand.height)
+// Counts dots across and down.
+fn Plot.dot_of(self, place: Place) -> (Int, Int) {
+  (place.x * @columns * 2 / sand.width, place.y * @rows * 4 / sand.height)
 }
 
-pub fn Plot.dot(edit self, place: Place, color: Color) {
-  (across, down) = (place.x * @columns * 2 / sand.width, place.y * @rows * 4 / sand.height)
+fn Plot.set_dot(edit self, across: Size, down: Size, color: Color) {
   edit cell = @cells[down / 4 * @columns + across / 2]
   cell.dots |= dot_bits[down % 4][across % 2]
   if cell.glyph is none { cell.color = color }
 }
 
-// Draws the part of a circle that's on the sand, with dots `spacing` apart.
+pub fn Plot.dot(edit self, place: Place, color: Color) {
+  (across, down) = @dot_of(place)
+  @set_dot(across, down, color)
+}
+
+// Draws the part of a circle that's on the sand, with dots `spacing` apart. It's measured from the
+// center's dot, so that its shape is the same wherever it is.
 pub fn Plot.ring(edit self, center: Place, radius: Distance, spacing: Distance, color: Color) {
   require spacing > 0
+
+  (center_across, center_down) = @dot_of(center)
+  radius_in_dots = F64(radius * @columns * 2) / F64(sand.width)
 
   // A quarter of a circle is about 11/7 of its radius. Whole quarters keep the ring symmetric.
   count = 4 * (11 * radius).ceil_div(7 * spacing)
   for i in 0..count {
     angle = tau * F64(i) / F64(count)
-    x = (F64(center.x) + F64(radius) * angle.cos()).round().to_int(0, sand.width - 1) else continue
-    y = (F64(center.y) + F64(radius) * angle.sin()).round().to_int(0, sand.height - 1) else continue
-    @dot(Place { x, y }, color)
+    across = center_across + nearest_dot(radius_in_dots * angle.cos())
+    down = center_down + nearest_dot(radius_in_dots * angle.sin())
+    if 0 <= across < @columns * 2 and 0 <= down < @rows * 4 { @set_dot(across, down, color) }
   }
 }
 
+fn nearest_dot(dots: F64) -> Int { dots.round().to_int() else panic("a radius is finite") }
+
 // Centers narrow characters on a place, and leaves out any that are past the edge.
 pub fn Plot.mark(edit self, place: Place, text: Str, color: Color) {
-  (center, row) = @cell_of(place)
+  (center, row) = (place.x * @columns / sand.width, place.y * @rows / sand.height)
   for i, char in text.char_list() {
     column = center - text.char_count() / 2 + i
     if 0 <= column < @columns {

@@ -21,10 +21,10 @@ test "a mark covers dots, and is cut off at the edge" {
   expect plot.frame().text().trim_end() == "bc"
 }
 
-test "a ring is round" {
+test "a ring is round, wherever in a dot its center is" {
   var plot = smallest()
-  plot.ring(Place { x: 400, y: 400 }, 350, 50, :red)
-  expect plot.frame().text().trim_end().lines() == ["⡴⠋⠙⢦", "⠳⣄⣠⠞"]
+  plot.ring(Place { x: each(300, 399), y: each(300, 399) }, 300, 120, :red)
+  expect plot.frame().text().trim_end().lines() == ["⡔⠉⠑⡄", "⠑⠤⠔⠁"]
 }
 
 test "a ring may run off the sand" (center: Place, radius: Distance) {

@@ -28,7 +28,7 @@ pub fn draw(edit picture: Plot, night: Hunt) {
 
 // Later marks cover earlier ones, so these go from the least important to the most.
 fn draw_attempt(edit picture: Plot, attempt: Attempt, stops: [Stop], landing: Place) {
-  picture.ring(landing, hunt.paw_radius, 90, palette.fur)
+  draw_paws(edit picture, landing)
   for other in attempt.others {
     color = palette.look(other.beetle.kind).faint_color
     draw_trail(edit picture, other, attempt.age, color)
@@ -93,7 +93,11 @@ fn draw_aim(edit picture: Plot, hunter: Fox) {
     }
   }
 
-  picture.ring(landing, hunt.paw_radius, 90, palette.fur)
+  draw_paws(edit picture, landing)
+}
+
+fn draw_paws(edit picture: Plot, landing: Place) {
+  picture.ring(landing, hunt.paw_radius, 110, palette.fur)
 }
 
 fn draw_fox(edit picture: Plot, hunter: Fox) {
