@@ -8,8 +8,8 @@ import ./sand { Place, Pose }
 import ./ticks
 
 pub const night_ticks = 180 * ticks.per_second
-pub const full_belly_bites = 12
-pub const paw_radius = 400
+pub const full_belly_bites = 8
+pub const paw_radius = 450
 pub const ripple_ticks = 12
 
 // The trails take this long to appear, which also lets the last sounds play out.

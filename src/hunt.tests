@@ -75,7 +75,7 @@ fn Hunt.pounce(edit self) -> Attempt {
 }
 
 test "a pounce catches a beetle where it is on landing, up to the edge of the paws" {
-  (right, is_catch) = each((-681, false), (-680, true), (120, true), (121, false))
+  (right, is_catch) = each((-731, false), (-730, true), (170, true), (171, false))
   var hunt = hunt_for([beetle_at(:darkling, right, 2200)])
   expect hunt.pounce().is_catch == is_catch
   expect hunt.supper.size == if is_catch { 1 } else { 0 }
@@ -168,7 +168,7 @@ test "a leap that begins before dawn still counts" {
 
 test "a full belly ends the night early" {
   var hunt = hunt_for([beetle_at(:darkling, -280, 2200)])
-  hunt.supper = [:tiger, :tiger, :tiger, :scarab]
+  hunt.supper = [:tiger, :scarab, :scarab]
   expect not hunt.is_belly_full()
   _ = hunt.pounce()
   hunt.wait(reveal_ticks)

@@ -171,7 +171,7 @@ test "the moon sets, and Enter starts a different night" {
   var player = Player()
   player.wait(24)
   first = copy player.game.night.scratches()
-  expect player.sees("dusk ☾···") and player.sees("dawn 2:59") and player.sees("· 0/12")
+  expect player.sees("dusk ☾···") and player.sees("dawn 2:59") and player.sees("· 0/8")
   for _ in 0..hunt.night_ticks { player.game.night.tick() }
   player.press(" ")
   expect player.sees("☾ dawn 0:00") and player.sees("empty belly") and player.sees("in 0 pounces")
