@@ -68,9 +68,9 @@ fn try_pounce(edit night: Hunt, kind: Kind, before: Guess, now: Guess, does_lead
   night.carry_on()
 }
 
-fn play(seed: u64, does_lead: Bool) -> Hunt {
+pub fn play(seed: u64, does_lead: Bool, until_catches: Size? = none) -> Hunt {
   var night = Hunt(seed)
-  while listen(edit night) is some(scratch) {
+  while until_catches != night.supper.size and listen(edit night) is some(scratch) {
     reading = scratch.reading
     turns = reading.right_lead_ms() / 60
     if turns.abs() >= 2 {

@@ -50,8 +50,9 @@ fn draw_attempt(edit picture: Plot, attempt: Attempt, stops: [Stop], landing: Pl
 }
 
 fn draw_stops(edit picture: Plot, stops: [Stop]) {
-  // All the brackets go first, so that none covers the number of a stop that's one step away.
-  for stop in stops { picture.mark(stop.place, "(·)", palette.moonlight) }
+  // All the brackets go first, so that none covers a stop that's one step away.
+  for stop in stops { picture.mark(stop.place, "( )", palette.moonlight) }
+  for stop in stops { picture.mark(stop.place, "·", palette.moonlight) }
   for i, stop in stops.last_items(numbered_stops) {
     picture.mark(stop.place, "{i + 1}", palette.moonlight)
   }

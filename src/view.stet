@@ -82,7 +82,8 @@ fn centered(children: fn()) {
 }
 
 fn hunt_screen(night: Hunt, columns: Size, rows: Size) {
-  var picture = Plot(columns - ears_view.columns - 2, rows - 4)
+  // The sand has a border, with one row above it and two below.
+  var picture = Plot(columns - 2 - ears_view.columns, rows - 2 - 3)
   sand_view.draw(edit picture, night)
   sand_columns = picture.columns + 2
 

@@ -1,5 +1,7 @@
 // These tests play through the real view, with no terminal.
+import random
 import extra/tui { Frame }
+import ./balance
 import ./beetle { Kind }
 import ./sand
 
@@ -84,9 +86,10 @@ fn bar_height(screen: Str, column: Size) -> Int {
   screen.lines()[top + 2..top + 10].sum(line => blocks.find(line.char_list()[column]) else 0)
 }
 
-fn Player.bars(edit self, kind: Kind) -> (Int, Int) {
+// Returns the left and right bars of each kind of beetle.
+fn Player.bars(edit self) -> List<(Int, Int)> {
   screen = @frame().text()
-  (bar_height(screen, 53 + 3 * Int(kind)), bar_height(screen, 71 + 3 * Int(kind)))
+  [0, 3, 6].map(lane => (bar_height(screen, 53 + lane), bar_height(screen, 71 + lane)))
 }
 
 test "the nearer ear's meter jumps sooner and higher" {
@@ -94,7 +97,7 @@ test "the nearer ear's meter jumps sooner and higher" {
   var seen = List<(Int, Int)>()
   for _ in 0..47 {
     player.wait(1)
-    seen.push(player.bars(:darkling))
+    seen.push(player.bars()[0])
   }
 
   // A full meter is 64 eighths high.
@@ -179,4 +182,95 @@ test "the moon sets, and Enter starts a different night" {
   player.press("\r")
   player.wait(24)
   expect player.sees("dawn 2:59") and player.game.night.scratches() != first
+}
+
+table Press  | keys: Str {
+  turn_left  | "a"
+  turn_right | "d"
+  creep      | "w"
+  shorten    | "1"
+  lengthen   | "3"
+  space      | " "
+}
+
+type Pause = Size where it <= 30
+type Script = List<(Press, Pause)> where it.size <= 12
+
+test "each scratch of three beetles is held at its full height in both ears" (script: Script) {
+  var player = Player()
+  player.game.night = balance.play(1, does_lead: true, until_catches: 2)
+
+  // Every script ends with a pounce, and with going on from it as early as the game allows.
+  var keys = List<Text>()
+  for (press, pause) in script {
+    keys.push(press.keys)
+    keys.grow_by(pause, "")
+  }
+
+  keys.grow_by(100, " ")
+  var heard = List<(Int, Kind, Int, Int)>(), bars = List<List<(Int, Int)>>()
+  for tick, key in keys {
+    player.press(key)
+    player.wait(1)
+    bars.push(player.bars())
+    for scratch in player.game.night.scratches().filter(each => each.age_ms == 0) {
+      heard.push(
+        (tick, scratch.kind, scratch.reading.left.strength, scratch.reading.right.strength)
+      )
+    }
+  }
+
+  expect Kind.all.all(kind => heard.any(each => each.1 == kind))
+  for (tick, kind, in_left, in_right) in heard.filter(each => each.0 + 20 <= bars.size) {
+    next_second = bars[tick..tick + 20].map(each => each[Int(kind)])
+    expect next_second.count(each => each.0 == (in_left * 64).ceil_div(100)) >= 8
+    expect next_second.count(each => each.1 == (in_right * 64).ceil_div(100)) >= 8
+  }
+}
+
+test "a footstep's ring spreads to exactly its reach, and then goes" {
+  var player = Player()
+  player.press("w")
+  player.wait(4)
+  (on_ring, outside) = (sand.Place { x: 6400, y: 3500 }, sand.Place { x: 6600, y: 3500 })
+  expect player.glyph_at(on_ring) != ' ' and player.glyph_at(outside) == ' '
+  player.wait(8)
+  expect player.glyph_at(on_ring) == ' '
+}
+
+test "a landing's ring spreads while the trails appear" {
+  var player = Player()
+  player.press(" ")
+  player.wait(28 + 4)
+  expect player.glyph_at(sand.Place { x: 8000, y: 1600 }) != ' '
+  expect player.glyph_at(sand.Place { x: 8200, y: 1600 }) == ' '
+}
+
+test "a whole night of random keys can be drawn at any size" {
+  size = each((80, 24), (81, 50), (133, 37))
+  var player = Player(u64(size.0)), rng = random.new(size.0)
+  player.resize(size)
+  while player.game.night.phase is not :over {
+    player.press(
+      rng.choice(["a", "ddd", "w", "w", "w", "w", "w", "1", "3", " "]) else panic("it has keys")
+    )
+    for _ in 0..rng.below(40) { player.game.night.tick() }
+  }
+
+  player.wait(hunt.ripple_ticks)
+  expect player.sees("The sun is up.") and player.sees("Enter another night")
+}
+
+test "only the latest nine stops have numbers" {
+  var player = Player()
+  player.press("dddddd")
+  for _ in 0..11 {
+    player.wait(48)
+    player.press("w")
+  }
+
+  player.press("dddddd ")
+  player.wait(28 + hunt.reveal_ticks)
+  stops = copy player.game.night.stops
+  expect stops.map(stop => player.glyph_at(stop.place)) == "··123456789".char_list()
 }
