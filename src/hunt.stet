@@ -113,6 +113,13 @@ pub fn Hunt.make(edit self, move: Move) {
 }
 
 fn Hunt.sound(edit self, footstep: Footstep) {
+  claim @prey.size == old @prey.size
+  claim every i in 0..@prey.size {
+    @prey[i] == (old @prey)[i] or beetle.reaches(footstep, @prey[i].beetle)
+  }
+
+  claim every i in 0..@prey.size { @prey[i].last_scratch == (old @prey)[i].last_scratch }
+
   @ripples.push(Ripple { footstep })
   for edit each in @prey { each.react_to(footstep) }
 }
@@ -132,6 +139,19 @@ pub fn Hunt.tick(edit self) {
     }
   }
 
+  // A reading is kept until that beetle's next scratch.
+  claim every i in 0..@prey.size {
+    @prey[i].beetle.is_scratching()
+      or @prey[i].last_scratch?.reading == (old @prey)[i].last_scratch?.reading
+  }
+
+  // A leap keeps its aim until it lands there, and a fox on the ground stays put.
+  claim if old @fox.flight is some(flight) {
+    flight.to == (@fox.flight?.to else @fox.pose.place)
+  } else {
+    @fox.flight is none and @fox.pose == old @fox.pose
+  }
+
   // A landing catches one beetle if there are any under the paws. Nothing else is ever caught.
   claim if has_landed(old self, self) and @prey.any(each => is_under_paws(@fox, each)) {
     any each in @prey {
@@ -147,9 +167,14 @@ pub fn Hunt.tick(edit self) {
 
   landing = @fox.tick()
   for edit each in @prey { each.dig(@fox.pose) }
+  prove every i in 0..@prey.size { is_no_more_scared((old @prey)[i], @prey[i]) }
   @note_stop()
   if landing is some(thump) {
     @sound(thump)
+    prove every i in 0..@prey.size {
+      is_no_more_scared((old @prey)[i], @prey[i]) or is_reached(self, @prey[i])
+    }
+
     @catch_nearest()
   }
 
@@ -206,6 +231,12 @@ pub fn Hunt.carry_on(edit self) {
 }
 
 fn Hunt.age_sounds(edit self) {
+  claim @prey.size == old @prey.size
+  claim every i in 0..@prey.size {
+    @prey[i].beetle == (old @prey)[i].beetle
+      and @prey[i].last_scratch?.reading == (old @prey)[i].last_scratch?.reading
+  }
+
   for edit each in @prey { each.age_scratch() }
   for edit ripple in @ripples { ripple.age += 1 }
   @ripples.retain(ripple => ripple.age < ripple_ticks)
