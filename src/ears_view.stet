@@ -104,7 +104,7 @@ fn draw_note(edit frame: Frame, scratch: Scratch, is_stale: Bool) {
   style = on_night(if is_stale { palette.dusk } else { look.color })
   frame.put(1, row, "{look.glyph} {scratch.kind.name}", on_night(look.color))
   words = if is_stale and not scratch.is_scurry { "(you've moved)" } else { drift(scratch) }
-  frame.put(columns - words.size, row, words, style)
+  frame.put(columns - words.char_count(), row, words, style)
 
   (left, right) = (scratch.reading.left.strength, scratch.reading.right.strength)
   frame.put(1, row + 1, "{left}".pad_start(3), style)
@@ -132,12 +132,12 @@ fn drift(scratch: Scratch) -> Text {
 
   var words = List<Text>()
   if swing != 0 {
-    words.push(if swing < 0 { "left" } else { "right" })
+    words.push(if swing < 0 { "←" } else { "→" })
   }
 
   if gain != 0 {
     words.push(if gain < 0 { "away" } else { "nearer" })
   }
 
-  if words.is_empty() { "steady" } else { words.join(", ") }
+  if words.is_empty() { "steady" } else { words.join(" ") }
 }

@@ -23,7 +23,7 @@ fn note(scratch: Scratch, is_stale: Bool) -> List<Text> {
 
 test "a note keeps both strengths, and leans toward the ear that was first" {
   scratch = Scratch { ..from_the_right, earlier: [reading((45, 0), (42, 40))] }
-  expect note(scratch, false) == ["● darkling    right, nearer", "40 ────────•┼──●────── 50"]
+  expect note(scratch, false) == ["● darkling         → nearer", "40 ────────•┼──●────── 50"]
   expect note(scratch, true)[0] == "● darkling   (you've moved)"
 }
 
@@ -37,4 +37,4 @@ test "the loudest and most lopsided notes fit" {
 expect drift(from_the_right) == ""
 expect drift(Scratch { ..from_the_right, is_scurry: true }) == "scurrying!"
 expect drift(Scratch { ..from_the_right, earlier: [from_the_right.reading] }) == "steady"
-expect drift(Scratch { ..from_the_right, earlier: [reading((40, 160), (55, 0))] }) == "left, away"
+expect drift(Scratch { ..from_the_right, earlier: [reading((40, 160), (55, 0))] }) == "← away"

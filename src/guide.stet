@@ -17,7 +17,7 @@ const lessons: List<(Text, Text)> = [
   ("Creep   ↑", "Close in until the pulses reach the leap line. Tap slowly:"),
   ("", "hurried steps ring out farther, and what they reach bolts."),
   ("Aim     1 2 3", "Choose a short, middle or long leap. Longer is slower."),
-  ("Pounce  Space", "Watch the needle drift, and leap to where the sound will be."),
+  ("Pounce  Space", "The needle under the ears drifts. Leap to where it will be."),
 ]
 
 pub fn draw(edit frame: Frame) {
