@@ -12,3 +12,16 @@
 4. One pounce catches one beetle at most, and only one that's under my paws as I land.
 5. Once I leap, I can't steer.
 6. I see no beetle until I've pounced. Then I see its true trail, beside the places where I stopped to listen.
+
+## Other rules
+- Two ears can't tell in front from behind. Turning toward the earlier ear settles it.
+- The night starts with a darkling beetle (1 bite). The first catch wakes a scarab (2), and the second a tiger beetle (3). A caught beetle is replaced by one of its kind, at least 3.5 m from the fox.
+- Beetles rebound from the edge of the sand. The fox can't step over it, and a leap stops short there.
+- A step carries 1.4 m after half a second's rest, and up to 4.55 m if it's hurried. A step within 0.15 s of the last is ignored. A landing carries 3 m.
+- A beetle bolts away from the footstep for a second and a half, and can be caught while it does.
+- The paws cover 0.45 m around the landing. If several beetles are there, the nearest is caught.
+- The fox has stopped to listen once it hears a scratch after 0.8 s without a step. Only the latest nine stops are numbered.
+- A pounce reveals every beetle's trail since the last pounce. The one nearest the landing is bright, and has the stops' numbers. The first 1.2 s of that can't be skipped.
+- The night stands still while the trails or the guide are shown, and while the terminal is too small.
+- A full belly ends the night early. A leap that begins before dawn still counts.
+- Nothing is saved between runs.
