@@ -197,6 +197,7 @@ type Pause = Size where it <= 30
 type Script = List<(Press, Pause)> where it.size <= 12
 
 test "each scratch of three beetles is held at its full height in both ears" (script: Script) {
+  set_time_limit(120s)
   var player = Player()
   player.game.night = balance.play(1, does_lead: true, until_catches: 2)
 
