@@ -34,6 +34,40 @@ pub spec fn leads(first: Pulse, second: Pulse) -> Bool {
   first.lag_ms < second.lag_ms and first.strength > second.strength
 }
 
+// Whether this is the strength of a scratch at that squared distance, rounded down. It's 100
+// underfoot, 50 at 3 m and 20 at 6 m.
+spec fn tells_distance(strength: Int, gap: Int) -> Bool {
+  strength * (9_000_000 + gap) <= 900_000_000 < (strength + 1) * (9_000_000 + gap)
+}
+
+// How far `source` is from the line through the nose and the tail.
+spec fn off_the_spine(listener: Pose, source: Place) -> Int {
+  forward = sand.direction(listener.heading)
+  (forward.x * (source.y - listener.place.y) - forward.y * (source.x - listener.place.x)).abs()
+}
+
+// How far `source` is from the line through both ears.
+spec fn off_the_ears(listener: Pose, source: Place) -> Int {
+  forward = sand.direction(listener.heading)
+  (forward.x * (source.x - listener.place.x) + forward.y * (source.y - listener.place.y)).abs()
+}
+
+// Whether this is the sideways share of the way to `source`, out of 90 and rounded up.
+spec fn tells_direction(degrees: Int, listener: Pose, source: Place) -> Bool {
+  sideways = off_the_spine(listener, source)
+  whole = sideways + off_the_ears(listener, source)
+  if sideways == 0 {
+    degrees == 0
+  } else {
+    (degrees - 1) * whole < 90 * sideways <= degrees * whole
+  }
+}
+
+// Whether `far` is `near` less 60% for a right angle, and in proportion for less, rounded down.
+spec fn is_shadowed(far: Int, near: Int, degrees: Int) -> Bool {
+  far * 150 <= near * (150 - degrees) < (far + 1) * 150
+}
+
 pub fn hear(listener: Pose, source: Place) -> Reading {
   spec to_left = gap_to_ear(listener, -1, source)
   spec to_right = gap_to_ear(listener, 1, source)
@@ -45,6 +79,13 @@ pub fn hear(listener: Pose, source: Place) -> Reading {
 
   // The stronger pulse tells the distance, whichever way the fox faces.
   claim result.strength() == strength_between(listener.place, source)
+  claim tells_distance(result.strength(), sand.squared_gap(listener.place, source))
+
+  // One ear responds at once. The other's lag and its strength both tell the direction.
+  spec lag_ms = max(result.left.lag_ms, result.right.lag_ms)
+  claim min(result.left.lag_ms, result.right.lag_ms) == 0
+  claim lag_ms % 4 == 0 and tells_direction(lag_ms / 4, listener, source)
+  claim is_shadowed(min(result.left.strength, result.right.strength), result.strength(), lag_ms / 4)
 
   near = Pulse { strength: strength_between(listener.place, source), lag_ms: 0 }
   far = shadowed(near.strength, slant(listener, source))
@@ -58,6 +99,7 @@ pub fn hear(listener: Pose, source: Place) -> Reading {
 // How strongly the nearer ear responds.
 pub fn strength_between(listener: Place, source: Place) -> Strength {
   claim result >= 5
+  claim tells_distance(result, sand.squared_gap(listener, source))
 
   half = half_strength_distance * half_strength_distance
   100 * half / (half + listener.squared_distance(source))
@@ -68,10 +110,19 @@ pub proof fn farther_is_never_stronger(listener: Place, near: Place, far: Place)
   claim strength_between(listener, near) >= strength_between(listener, far)
 }
 
+// Out to 7 m, a scratch that crosses a band 0.3 m wide toward the fox gets stronger.
+pub proof fn nearer_is_stronger(listener: Place, near: Place, far: Place, decimeters: Int) {
+  require 3 <= decimeters <= 70
+  require sand.squared_gap(listener, far) >= 10_000 * decimeters * decimeters
+  require sand.squared_gap(listener, near) <= 10_000 * (decimeters - 3) * (decimeters - 3)
+  claim strength_between(listener, near) > strength_between(listener, far) by { cases decimeters }
+}
+
 // The sideways share of the offset is within 5 degrees of the true angle. It's rounded up, so that
 // only a sound that's exactly in line has no slant.
 fn slant(listener: Pose, source: Place) -> Slant {
   claim (result == 0) == (listener.right_offset(source) == 0)
+  claim tells_direction(result, listener, source)
 
   sideways = listener.right_offset(source).abs()
   if sideways == 0 { return 0 }
@@ -81,6 +132,7 @@ fn slant(listener: Pose, source: Place) -> Slant {
 fn shadowed(strength: Strength, degrees: Slant) -> Pulse {
   require strength >= 5
   claim if degrees == 0 { result.strength == strength } else { result.strength < strength }
+  claim is_shadowed(result.strength, strength, degrees)
 
   loss = (strength * degrees * max_shadow_percent).ceil_div(right_angle * 100)
   Pulse { strength: strength - loss, lag_ms: degrees * lag_ms_per_degree }

@@ -26,13 +26,39 @@ test "a scratch in the opposite corner still reaches both ears" {
   expect reading.strength() == 5 and min(reading.left.strength, reading.right.strength) >= 2
 }
 
+// How far to the right of the fox's spine a sound is, by trigonometry.
+fn true_degrees(listener: Pose, source: Place) -> F64 {
+  bearing = F64(source.y - listener.place.y).atan2(F64(source.x - listener.place.x))
+  (bearing - F64(listener.heading * 15).to_radians()).sin().asin().to_degrees()
+}
+
 test "the lag follows the true angle" (listener: Pose, source: Place) {
   if listener.place == source { return }
-  bearing = F64(source.y - listener.place.y).atan2(F64(source.x - listener.place.x))
-  degrees = (bearing - F64(listener.heading * 15).to_radians()).sin().asin().to_degrees()
+  degrees = true_degrees(listener, source)
 
   // The slant is off by 4.1 degrees at most, and is then rounded up.
   expect (F64(hear(listener, source).right_lead_ms()) / 4.0 - degrees).abs() < 5.1
+}
+
+test "all over the sand, both strengths follow the true distance and angle" {
+  listener = Pose { place: Place { x: 3010, y: 2490 }, heading: each(0..sand.heading_count) }
+  for x in 0..sand.width by 250 {
+    for y in 0..sand.height by 250 {
+      meters = F64(x - listener.place.x).hypot(F64(y - listener.place.y)) / 1000.0
+      degrees = true_degrees(listener, Place { x, y })
+      Reading { left, right } = hear(listener, Place { x, y })
+
+      // A heading's whole numbers put the spine up to 0.01 degrees from where trigonometry has it.
+      if degrees.abs() > 0.01 { expect (right.strength > left.strength) == (degrees > 0.0) }
+      (near, far) = if right.strength > left.strength { (right, left) } else { (left, right) }
+      expect F64(near.strength) == (900.0 / (9.0 + meters * meters)).floor()
+
+      // The slant is within 5.1 degrees, as above, and the strength is rounded down.
+      per_degree = F64(near.strength) * 0.6 / 90.0
+      error = F64(far.strength) - (F64(near.strength) - per_degree * degrees.abs())
+      expect -5.1 * per_degree - 1.0 < error < 5.1 * per_degree
+    }
+  }
 }
 
 test "a pulse waits for its lag, holds and fades" {

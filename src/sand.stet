@@ -40,6 +40,17 @@ fn component(fraction: F64) -> Component {
 
 pub fn direction(heading: Heading) -> Direction { directions[heading] }
 
+// The headings start at the east. Each is a unit long, and 15 degrees clockwise of the one before,
+// an angle whose sine is 0.259 and whose cosine is 0.966.
+claim direction(east) == Direction { x: 1000, y: 0 }
+
+claim every heading: Heading {
+  (this, next) = (direction(heading), direction(turned(heading, 1)))
+  (this.x * this.x + this.y * this.y - 1_000_000).abs() < 1000
+    and (this.x * next.y - this.y * next.x - 259_000).abs() < 1000
+    and (this.x * next.x + this.y * next.y - 966_000).abs() < 1000
+}
+
 // Turns clockwise, or the other way if `turns` is negative.
 pub fn turned(heading: Heading, turns: Int) -> Heading {
   (heading + turns).floor_mod(heading_count)
