@@ -34,6 +34,7 @@ pub fn Beetle.new(kind: Kind, pose: Pose) -> Beetle { Beetle { kind, pose } }
 
 pub fn Beetle.arrive(kind: Kind, fox_place: Place, edit rng: Rng) -> Beetle {
   claim result.kind == kind and not result.is_bolting()
+  claim not result.pose.place.is_within(min_arrival_distance, fox_place)
 
   loop {
     place = Place { x: rng.below(sand.width), y: rng.below(sand.height) }

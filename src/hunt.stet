@@ -41,6 +41,15 @@ pub type Hunt {
   prey: List<Prey>,
   rng: Rng,
 }
+  // No two beetles are of one kind, so each has its own bar in the ears.
+  claim every i in 0..@prey.size {
+    every j in 0..i { @prey[i].beetle.kind != @prey[j].beetle.kind }
+  }
+
+  // The quarry stays in the sand for as long as it's shown.
+  claim if @phase is :revealing(attempt) {
+    any each in @prey { each.beetle == attempt.quarry.beetle }
+  }
 
 pub fn Hunt.new(seed: u64) -> Hunt {
   var hunt = Hunt { prey: [], rng: random.new(seed) }
@@ -50,6 +59,9 @@ pub fn Hunt.new(seed: u64) -> Hunt {
 
 // There's one beetle of each kind that's awake, and each catch wakes another kind.
 fn Hunt.restock(edit self) {
+  claim every each in old @prey { @prey.has(each) }
+  claim every each in @prey { (old @prey).has(each) or is_newcomer(@fox, each) }
+
   for kind in Kind.all.first_items(@supper.size + 1) {
     if not @prey.any(each => each.beetle.kind == kind) {
       @prey.push(Prey(Beetle.arrive(kind, @fox.pose.place, edit @rng)))
@@ -62,7 +74,16 @@ pub fn Hunt.bites(self) -> Int { @supper.sum(kind => kind.bites) }
 pub fn Hunt.is_belly_full(self) -> Bool { @bites() >= full_belly_bites }
 
 // The latest scratch of each beetle that has been heard.
-pub fn Hunt.scratches(self) -> List<Scratch> { @prey.filter_map(each => each.last_scratch) }
+pub fn Hunt.scratches(self) -> List<Scratch> {
+  // None is left out, and none is made up.
+  claim every each in @prey {
+    if each.last_scratch is some(scratch) { result.has(scratch) }
+  }
+
+  claim every scratch in result { @prey.any(each => each.last_scratch == scratch) }
+
+  @prey.filter_map(each => each.last_scratch)
+}
 
 // A scare starts a bolt, or starts it over.
 spec fn is_no_more_scared(before: Prey, after: Prey) -> Bool {
@@ -113,6 +134,7 @@ pub fn Hunt.make(edit self, move: Move) {
 }
 
 fn Hunt.sound(edit self, footstep: Footstep) {
+  proved require @phase is :hunting
   claim @prey.size == old @prey.size
   claim every i in 0..@prey.size {
     @prey[i] == (old @prey)[i] or beetle.reaches(footstep, @prey[i].beetle)
@@ -204,9 +226,45 @@ fn Hunt.catch_nearest(edit self) {
   @phase = :revealing(Attempt { quarry, is_catch, others })
 }
 
+spec fn is_eaten(hunt: Hunt, target: Prey) -> Bool {
+  hunt.phase is :revealing(attempt) and attempt.is_catch and attempt.quarry.beetle == target.beetle
+}
+
+spec fn is_undisturbed(before: Prey, after: Prey) -> Bool {
+  after.beetle == before.beetle and after.last_scratch == before.last_scratch
+}
+
+// It's calm, hasn't been heard yet, and is more than 3.5 m from the fox.
+spec fn is_newcomer(hunter: Fox, target: Prey) -> Bool {
+  not target.beetle.is_bolting()
+    and target.last_scratch is none
+    and sand.squared_gap(target.beetle.pose.place, hunter.pose.place) > 3500 * 3500
+}
+
 // Once the trails have been shown in full, this goes back to the hunt or ends the night.
 pub fn Hunt.carry_on(edit self) {
-  claim @supper == old @supper
+  claim @supper == old @supper and @fox == old @fox and @ripples == old @ripples
+
+  spec does_resume = old @phase is :revealing(shown)
+    and shown.age >= reveal_ticks
+    and old @ticks_to_dawn > 0
+    and not (old self).is_belly_full()
+  claim if does_resume { @phase is :hunting } else { @prey == old @prey }
+
+  // Every beetle but the caught one stays as it was, with its readings.
+  claim every before in old @prey {
+    is_eaten(old self, before) or @prey.any(each => is_undisturbed(before, each))
+  }
+
+  // The caught one leaves.
+  claim if does_resume {
+    every each in @prey {
+      is_newcomer(@fox, each)
+        or (old @prey).any(
+          before => is_undisturbed(before, each) and not is_eaten(old self, before)
+        )
+    }
+  }
 
   // This scares nothing: a beetle that's bolting afterward is just as it was before.
   claim every each in @prey {
@@ -226,8 +284,8 @@ pub fn Hunt.carry_on(edit self) {
 
   for edit each in @prey { each.clear_trail() }
   @stops.clear()
-  @restock()
   @phase = :hunting
+  @restock()
 }
 
 fn Hunt.age_sounds(edit self) {

@@ -131,6 +131,22 @@ test "nothing moves while the trails are shown, and they can't be skipped" {
   expect hunt.phase is :hunting and hunt.prey[0].trail.is_empty() and hunt.stops.is_empty()
 }
 
+test "going on from the trails keeps the other beetles and their readings" {
+  (right, survivors) = each((-448, 2), (1000, 3))
+  var hunt = hunt_for([
+    beetle_at(:darkling, -4000, 0),
+    beetle_at(:scarab, right, 2200),
+    beetle_at(:tiger, 0, 0),
+  ])
+  _ = hunt.pounce()
+  hunt.wait(reveal_ticks)
+  kept = hunt.prey.filter(each => not hunt.supper.has(each.beetle.kind))
+  hunt.carry_on()
+  expect hunt.phase is :hunting and hunt.scratches().size == survivors
+  expect hunt.prey[..survivors].map(each => each.beetle) == kept.map(each => each.beetle)
+  expect hunt.scratches() == kept.filter_map(each => each.last_scratch)
+}
+
 test "a catch is replaced, and wakes the next kind" {
   var hunt = hunt_for([beetle_at(:darkling, -280, 2200)])
   _ = hunt.pounce()
