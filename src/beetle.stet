@@ -53,8 +53,13 @@ pub spec fn reaches(footstep: Footstep, beetle: Beetle) -> Bool {
   sand.squared_gap(footstep.place, beetle.pose.place) <= footstep.reach * footstep.reach
 }
 
+// Whether it has all of a bolt still to run.
+pub spec fn has_just_bolted(beetle: Beetle) -> Bool {
+  beetle.is_bolting() and beetle.bolt_ticks_left == bolt_ticks
+}
+
 pub fn Beetle.react_to(edit self, footstep: Footstep) {
-  claim if reaches(footstep, old self) { @is_bolting() } else { self == old self }
+  claim if reaches(footstep, old self) { has_just_bolted(self) } else { self == old self }
 
   if footstep.place.is_within(footstep.reach, @pose.place) {
     @pose.heading = footstep.place.heading_to(@pose.place)

@@ -90,11 +90,16 @@ spec fn is_no_more_scared(before: Prey, after: Prey) -> Bool {
   after.beetle.bolt_ticks_left <= before.beetle.bolt_ticks_left
 }
 
-// Whether the fox has just put its foot down, and the ripple of that reaches this beetle.
-spec fn is_reached(hunt: Hunt, target: Prey) -> Bool {
+// Whether the fox has just put its foot down, and a ripple is starting from there.
+spec fn has_new_ripple(hunt: Hunt) -> Bool {
   hunt.ripples.last() is some(ripple)
     and ripple.age == 0
     and ripple.footstep.place == hunt.fox.pose.place
+}
+
+spec fn is_reached(hunt: Hunt, target: Prey) -> Bool {
+  has_new_ripple(hunt)
+    and hunt.ripples.last() is some(ripple)
     and beetle.reaches(ripple.footstep, target.beetle)
 }
 
@@ -111,7 +116,7 @@ pub fn Hunt.make(edit self, move: Move) {
   claim @prey.size == old @prey.size
   claim every i in 0..@prey.size {
     if move is :step and @ripples.size > old @ripples.size and is_reached(self, (old @prey)[i]) {
-      @prey[i].beetle.is_bolting()
+      beetle.has_just_bolted(@prey[i].beetle)
     } else {
       @prey[i] == (old @prey)[i]
     }
@@ -121,7 +126,10 @@ pub fn Hunt.make(edit self, move: Move) {
   claim @supper == old @supper
 
   // The fox never gets anywhere without a ripple, and can't steer in the air.
-  claim if @fox.pose.place != old @fox.pose.place { @ripples.size > old @ripples.size }
+  claim if @fox.pose.place != old @fox.pose.place {
+    @ripples.size > old @ripples.size and has_new_ripple(self)
+  }
+
   claim if old @fox.flight is not none { @fox == old @fox }
 
   if @phase is not :hunting { return }
@@ -140,6 +148,10 @@ fn Hunt.sound(edit self, footstep: Footstep) {
     @prey[i] == (old @prey)[i] or beetle.reaches(footstep, @prey[i].beetle)
   }
 
+  claim every each in @prey {
+    if beetle.reaches(footstep, each.beetle) { beetle.has_just_bolted(each.beetle) }
+  }
+
   claim every i in 0..@prey.size { @prey[i].last_scratch == (old @prey)[i].last_scratch }
 
   @ripples.push(Ripple { footstep })
@@ -152,6 +164,15 @@ pub fn Hunt.tick(edit self) {
   claim every i in 0..@prey.size {
     is_no_more_scared((old @prey)[i], @prey[i])
       or (has_landed(old self, self) and is_reached(self, @prey[i]))
+  }
+
+  // Every landing makes a thump that carries 3 m, and scares all that it reaches.
+  claim if has_landed(old self, self) {
+    has_new_ripple(self) and @ripples.last()?.footstep.reach == 3000
+  }
+
+  claim every each in @prey {
+    if has_landed(old self, self) and is_reached(self, each) { beetle.has_just_bolted(each.beetle) }
   }
 
   // Every scratch reaches the ears, from where the beetle and the fox really are.

@@ -104,6 +104,18 @@ test "a landing scares only what it reaches" {
   expect hunt.bolting() == [true, false]
 }
 
+test "a landing scares every beetle that it reaches, even one that's already bolting" {
+  var hunt = hunt_for([
+    beetle_at(:darkling, 0, 1000),
+    beetle_at(:scarab, -2000, 2500),
+    beetle_at(:tiger, 2000, 2500),
+  ])
+  hunt.make(:step)
+  expect hunt.bolting() == [true, false, false]
+  _ = hunt.pounce()
+  expect hunt.prey.map(each => each.beetle.bolt_ticks_left) == [30, 30, 30]
+}
+
 test "each place where the fox froze and heard something is noted once" {
   var hunt = hunt_for([beetle_at(:darkling, -4000, 0)])
   hunt.wait(50)
