@@ -46,12 +46,22 @@ pub type Hunt {
     every j in 0..i { @prey[i].beetle.kind != @prey[j].beetle.kind }
   }
 
+  // The trails keep time with each other, and each has a track for every stop.
+  claim every each in @prey { each.trail.size == @prey[0].trail.size }
+  claim every each in @prey { @stops.all(stop => stop.tick < each.trail.size) }
+
   // The quarry stays in the sand for as long as it's shown.
   claim if @phase is :revealing(attempt) {
     any each in @prey { each.beetle == attempt.quarry.beetle }
   }
 
+spec fn is_fresh_attempt(hunt: Hunt) -> Bool {
+  hunt.phase is :hunting and hunt.stops.is_empty() and hunt.prey.all(each => each.trail.is_empty())
+}
+
 pub fn Hunt.new(seed: u64) -> Hunt {
+  claim is_fresh_attempt(result)
+
   var hunt = Hunt { prey: [], rng: random.new(seed) }
   hunt.restock()
   hunt
@@ -59,6 +69,8 @@ pub fn Hunt.new(seed: u64) -> Hunt {
 
 // There's one beetle of each kind that's awake, and each catch wakes another kind.
 fn Hunt.restock(edit self) {
+  proved require is_fresh_attempt(self)
+  claim is_fresh_attempt(self)
   claim every each in old @prey { @prey.has(each) }
   claim every each in @prey { (old @prey).has(each) or is_newcomer(@fox, each) }
 
@@ -111,6 +123,13 @@ spec fn is_under_paws(hunter: Fox, target: Prey) -> Bool {
   sand.squared_gap(hunter.pose.place, target.beetle.pose.place) <= paw_radius * paw_radius
 }
 
+spec fn is_at_most_scared(before: Prey, after: Prey) -> Bool {
+  after.beetle.kind == before.beetle.kind
+    and after.beetle.pose.place == before.beetle.pose.place
+    and after.last_scratch == before.last_scratch
+    and after.trail == before.trail
+}
+
 pub fn Hunt.make(edit self, move: Move) {
   // A step scares just the beetles that it reaches, and no other move affects any.
   claim @prey.size == old @prey.size
@@ -122,8 +141,12 @@ pub fn Hunt.make(edit self, move: Move) {
     }
   }
 
-  // No move catches anything by itself.
-  claim @supper == old @supper
+  // No move catches or reveals anything by itself.
+  claim @supper == old @supper and @phase == old @phase
+
+  // Nor does it shift a beetle, or change a reading, a trail or a stop.
+  claim every i in 0..@prey.size { is_at_most_scared((old @prey)[i], @prey[i]) }
+  claim @stops == old @stops
 
   // The fox never gets anywhere without a ripple, and can't steer in the air.
   claim if @fox.pose.place != old @fox.pose.place {
@@ -143,6 +166,7 @@ pub fn Hunt.make(edit self, move: Move) {
 
 fn Hunt.sound(edit self, footstep: Footstep) {
   proved require @phase is :hunting
+  claim @ripples == old @ripples + [Ripple { footstep }]
   claim @prey.size == old @prey.size
   claim every i in 0..@prey.size {
     @prey[i] == (old @prey)[i] or beetle.reaches(footstep, @prey[i].beetle)
@@ -152,10 +176,33 @@ fn Hunt.sound(edit self, footstep: Footstep) {
     if beetle.reaches(footstep, each.beetle) { beetle.has_just_bolted(each.beetle) }
   }
 
-  claim every i in 0..@prey.size { @prey[i].last_scratch == (old @prey)[i].last_scratch }
+  claim every i in 0..@prey.size { is_at_most_scared((old @prey)[i], @prey[i]) }
 
   @ripples.push(Ripple { footstep })
   for edit each in @prey { each.react_to(footstep) }
+}
+
+// Whether a frozen fox has just heard a scratch, somewhere other than at its last stop.
+spec fn has_stopped_to_listen(before: Hunt, after: Hunt) -> Bool {
+  before.phase is :hunting
+    and after.fox.is_frozen()
+    and after.prey.any(each => each.beetle.is_scratching())
+    and before.stops.last()?.place != after.fox.pose.place
+}
+
+// Whether the stop is where the fox is now, and picks out of each trail where that beetle is now.
+spec fn marks_this_moment(stop: Stop, hunt: Hunt) -> Bool {
+  stop.place == hunt.fox.pose.place
+    and hunt.prey.all(each => each.trail.get(stop.tick)?.place == each.beetle.pose.place)
+}
+
+// Whether the attempt has every beetle just as it is, with the nearest as its quarry.
+spec fn is_true_account(attempt: Attempt, hunt: Hunt) -> Bool {
+  paws = hunt.fox.pose.place
+  miss = sand.squared_gap(paws, attempt.quarry.beetle.pose.place)
+  is_permutation(attempt.others + [attempt.quarry], hunt.prey)
+    and hunt.prey.all(each => miss <= sand.squared_gap(paws, each.beetle.pose.place))
+    and attempt.is_catch == is_under_paws(hunt.fox, attempt.quarry)
 }
 
 pub fn Hunt.tick(edit self) {
@@ -204,6 +251,37 @@ pub fn Hunt.tick(edit self) {
     @supper == old @supper
   }
 
+  // Each trail grows by where its beetle now is. Outside the hunt, both stand still.
+  claim every i in 0..@prey.size {
+    if old @phase is :hunting {
+      prey.has_left_track((old @prey)[i], @prey[i])
+    } else {
+      @prey[i].beetle == (old @prey)[i].beetle and @prey[i].trail == (old @prey)[i].trail
+    }
+  }
+
+  // A stop is noted just when the fox listens in a new place, and no earlier stop changes.
+  claim if has_stopped_to_listen(old self, self) {
+    @stops.last() is some(stop) and @stops == old @stops + [stop] and marks_this_moment(stop, self)
+  } else {
+    @stops == old @stops
+  }
+
+  // A landing reveals the true beetles. Nothing else reveals any, or changes what was revealed.
+  claim if has_landed(old self, self) {
+    @phase is :revealing(shown)
+      and shown.age == 0
+      and is_true_account(shown, self)
+      and @supper
+        == if shown.is_catch { old @supper + [shown.quarry.beetle.kind] } else { old @supper }
+  } else if old @phase is :revealing(earlier) {
+    @phase is :revealing(shown)
+      and shown.age == earlier.age + 1
+      and shown == Attempt { ..earlier, age: shown.age }
+  } else {
+    @phase is not :revealing(_)
+  }
+
   @age_sounds()
   if edit @phase is :revealing(attempt) { attempt.age += 1 }
   if @phase is not :hunting { return }
@@ -214,8 +292,9 @@ pub fn Hunt.tick(edit self) {
   @note_stop()
   if landing is some(thump) {
     @sound(thump)
+    prove has_new_ripple(self) and @ripples.last() == Ripple { footstep: thump }
     prove every i in 0..@prey.size {
-      is_no_more_scared((old @prey)[i], @prey[i]) or is_reached(self, @prey[i])
+      is_no_more_scared((old @prey)[i], @prey[i]) or beetle.reaches(thump, @prey[i].beetle)
     }
 
     @catch_nearest()
@@ -270,7 +349,11 @@ pub fn Hunt.carry_on(edit self) {
     and shown.age >= reveal_ticks
     and old @ticks_to_dawn > 0
     and not (old self).is_belly_full()
-  claim if does_resume { @phase is :hunting } else { @prey == old @prey }
+  claim if does_resume {
+    is_fresh_attempt(self)
+  } else {
+    @prey == old @prey and @stops == old @stops and (@phase == old @phase or @phase is :over)
+  }
 
   // Every beetle but the caught one stays as it was, with its readings.
   claim every before in old @prey {

@@ -40,7 +40,15 @@ pub spec fn is_heard_truly(prey: Prey, listener: Pose) -> Bool {
     and scratch.reading == hearing.hear(listener, prey.beetle.pose.place)
 }
 
+// Whether the trail has grown by one track, which is where the beetle now is.
+pub spec fn has_left_track(before: Prey, after: Prey) -> Bool {
+  is_bolting = before.beetle.bolt_ticks_left > 1
+  after.beetle.kind == before.beetle.kind
+    and after.trail == before.trail + [Track { place: after.beetle.pose.place, is_bolting }]
+}
+
 pub fn Prey.dig(edit self, listener: Pose) {
+  claim has_left_track(old self, self)
   claim if @beetle.is_scratching() {
     is_heard_truly(self, listener)
   } else {
