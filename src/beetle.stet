@@ -49,6 +49,8 @@ pub fn Beetle.is_bolting(self) -> Bool { @bolt_ticks_left > 0 }
 
 pub fn Beetle.is_scratching(self) -> Bool { @age % @kind.scratch_ticks == 0 }
 
+pub spec fn ticks_since_scratch(beetle: Beetle) -> Int { beetle.age % beetle.kind.scratch_ticks }
+
 pub spec fn reaches(footstep: Footstep, beetle: Beetle) -> Bool {
   sand.squared_gap(footstep.place, beetle.pose.place) <= footstep.reach * footstep.reach
 }

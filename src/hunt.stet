@@ -50,6 +50,11 @@ pub type Hunt {
   claim every each in @prey { each.trail.size == @prey[0].trail.size }
   claim every each in @prey { @stops.all(stop => stop.tick < each.trail.size) }
 
+  // Scratches go on fading while the trails are shown.
+  claim every each in @prey {
+    prey.has_scratch_aged(each, if @phase is :revealing(attempt) { attempt.age } else { 0 })
+  }
+
   // The quarry stays in the sand for as long as it's shown.
   claim if @phase is :revealing(attempt) {
     any each in @prey { each.beetle == attempt.quarry.beetle }
@@ -115,6 +120,10 @@ spec fn is_reached(hunt: Hunt, target: Prey) -> Bool {
     and beetle.reaches(ripple.footstep, target.beetle)
 }
 
+spec fn has_spread(before: Ripple, after: Ripple) -> Bool {
+  after.footstep == before.footstep and after.age == before.age + 1
+}
+
 spec fn has_landed(before: Hunt, after: Hunt) -> Bool {
   before.fox.flight is not none and after.fox.flight is none
 }
@@ -126,6 +135,7 @@ spec fn is_under_paws(hunter: Fox, target: Prey) -> Bool {
 spec fn is_at_most_scared(before: Prey, after: Prey) -> Bool {
   after.beetle.kind == before.beetle.kind
     and after.beetle.pose.place == before.beetle.pose.place
+    and after.beetle.is_scratching() == before.beetle.is_scratching()
     and after.last_scratch == before.last_scratch
     and after.trail == before.trail
 }
@@ -148,10 +158,12 @@ pub fn Hunt.make(edit self, move: Move) {
   claim every i in 0..@prey.size { is_at_most_scared((old @prey)[i], @prey[i]) }
   claim @stops == old @stops
 
-  // The fox never gets anywhere without a ripple, and can't steer in the air.
+  // The fox never gets anywhere without a ripple, cuts no other short, and can't steer in the air.
   claim if @fox.pose.place != old @fox.pose.place {
     @ripples.size > old @ripples.size and has_new_ripple(self)
   }
+
+  claim every ripple in old @ripples { @ripples.has(ripple) }
 
   claim if old @fox.flight is not none { @fox == old @fox }
 
@@ -229,10 +241,18 @@ pub fn Hunt.tick(edit self) {
     }
   }
 
-  // A reading is kept until that beetle's next scratch.
+  // A reading is kept until that beetle's next scratch, and by then its pulses are over.
   claim every i in 0..@prey.size {
-    @prey[i].beetle.is_scratching()
-      or @prey[i].last_scratch?.reading == (old @prey)[i].last_scratch?.reading
+    if old @phase is :hunting and @prey[i].beetle.is_scratching() {
+      prey.is_silent_in((old @prey)[i], 1)
+    } else {
+      prey.is_still_heard((old @prey)[i], @prey[i])
+    }
+  }
+
+  // Every ripple lasts its full time.
+  claim every before in old @ripples {
+    before.age + 1 >= ripple_ticks or @ripples.any(ripple => has_spread(before, ripple))
   }
 
   // A leap keeps its aim until it lands there, and a fox on the ground stays put.
@@ -287,7 +307,7 @@ pub fn Hunt.tick(edit self) {
   if @phase is not :hunting { return }
 
   landing = @fox.tick()
-  for edit each in @prey { each.dig(@fox.pose) }
+  @dig()
   prove every i in 0..@prey.size { is_no_more_scared((old @prey)[i], @prey[i]) }
   @note_stop()
   if landing is some(thump) {
@@ -305,6 +325,22 @@ pub fn Hunt.tick(edit self) {
   if @ticks_to_dawn == 0 and @phase is :hunting and @fox.flight is none { @phase = :over }
 }
 
+fn Hunt.dig(edit self) {
+  proved require @phase is :hunting and @prey.all(each => prey.has_scratch_aged(each, 1))
+  claim @prey.size == old @prey.size
+  claim every i in 0..@prey.size { prey.has_left_track((old @prey)[i], @prey[i]) }
+  claim every i in 0..@prey.size { is_no_more_scared((old @prey)[i], @prey[i]) }
+  claim every i in 0..@prey.size {
+    if @prey[i].beetle.is_scratching() {
+      prey.is_silent_in((old @prey)[i], 0) and prey.is_heard_truly(@prey[i], @fox.pose)
+    } else {
+      @prey[i].last_scratch == (old @prey)[i].last_scratch
+    }
+  }
+
+  for edit each in @prey { each.dig(@fox.pose) }
+}
+
 fn Hunt.note_stop(edit self) {
   place = @fox.pose.place
   if not @fox.is_frozen() or @stops.last()?.place == place { return }
@@ -314,6 +350,8 @@ fn Hunt.note_stop(edit self) {
 }
 
 fn Hunt.catch_nearest(edit self) {
+  claim @phase is :revealing(shown) and is_true_account(shown, self)
+
   paws = @fox.pose.place
   nearest = @prey.find_min_by(each => paws.squared_distance(each.beetle.pose.place))
     else panic("the sand is restocked after every catch")
@@ -360,7 +398,11 @@ pub fn Hunt.carry_on(edit self) {
     is_eaten(old self, before) or @prey.any(each => is_undisturbed(before, each))
   }
 
-  // The caught one leaves.
+  // The caught one leaves, but not before its pulses are over.
+  claim every before in old @prey {
+    prey.is_silent_in(before, 0) or @prey.any(each => is_undisturbed(before, each))
+  }
+
   claim if does_resume {
     every each in @prey {
       is_newcomer(@fox, each)
@@ -396,7 +438,8 @@ fn Hunt.age_sounds(edit self) {
   claim @prey.size == old @prey.size
   claim every i in 0..@prey.size {
     @prey[i].beetle == (old @prey)[i].beetle
-      and @prey[i].last_scratch?.reading == (old @prey)[i].last_scratch?.reading
+      and @prey[i].trail == (old @prey)[i].trail
+      and prey.is_still_heard((old @prey)[i], @prey[i])
   }
 
   for edit each in @prey { each.age_scratch() }

@@ -29,6 +29,7 @@ pub type Prey {
   pub readonly last_scratch: Scratch? = none,
   pub readonly trail: List<Track> = [],
 }
+  claim if @last_scratch is some(scratch) { scratch.kind == @beetle.kind }
 
 pub fn Prey.new(beetle: Beetle) -> Prey { Prey { beetle } }
 
@@ -40,6 +41,28 @@ pub spec fn is_heard_truly(prey: Prey, listener: Pose) -> Bool {
     and scratch.reading == hearing.hear(listener, prey.beetle.pose.place)
 }
 
+// Whether its last scratch has aged along with the beetle, and for this many ticks besides.
+pub spec fn has_scratch_aged(prey: Prey, extra_ticks: Int) -> Bool {
+  if prey.last_scratch is some(scratch) {
+    scratch.age_ms >= (beetle.ticks_since_scratch(prey.beetle) + extra_ticks) * ticks.ms
+  }
+}
+
+// Whether its last scratch is the same one, a tick later.
+pub spec fn is_still_heard(before: Prey, after: Prey) -> Bool {
+  earlier = before.last_scratch else return after.last_scratch is none
+  after.last_scratch is some(later)
+    and later.age_ms == earlier.age_ms + ticks.ms
+    and later == Scratch { ..earlier, age_ms: later.age_ms }
+}
+
+// Whether both pulses of its last scratch will be over in this many ticks.
+pub spec fn is_silent_in(prey: Prey, more_ticks: Int) -> Bool {
+  if prey.last_scratch is some(scratch) {
+    scratch.age_ms + more_ticks * ticks.ms >= hearing.reading_ms
+  }
+}
+
 // Whether the trail has grown by one track, which is where the beetle now is.
 pub spec fn has_left_track(before: Prey, after: Prey) -> Bool {
   is_bolting = before.beetle.bolt_ticks_left > 1
@@ -49,6 +72,10 @@ pub spec fn has_left_track(before: Prey, after: Prey) -> Bool {
 
 pub fn Prey.dig(edit self, listener: Pose) {
   claim has_left_track(old self, self)
+  claim if has_scratch_aged(old self, 1) {
+    has_scratch_aged(self, 0) and (is_silent_in(old self, 0) or not @beetle.is_scratching())
+  }
+
   claim if @beetle.is_scratching() {
     is_heard_truly(self, listener)
   } else {
