@@ -239,6 +239,19 @@ test "a footstep's ring spreads to exactly its reach, and then goes" {
   expect player.glyph_at(on_ring) == ' '
 }
 
+test "a hurried step's ring shows its whole reach, around the soft step's" {
+  var player = Player()
+  player.press("w")
+  player.wait(3)
+  player.press("w")
+  player.wait(4)
+  side = each(-1, 1)
+  expect player.sees("It carries 4.6 m.")
+  expect player.glyph_at(sand.Place { x: 5000 + side * 1400, y: 3500 }) != ' '
+  expect player.glyph_at(sand.Place { x: 5000 + side * 4550, y: 3200 }) != ' '
+  expect player.glyph_at(sand.Place { x: 5000 + side * each(4300, 4800), y: 3200 }) == ' '
+}
+
 test "a landing's ring spreads while the trails appear" {
   var player = Player()
   player.press(" ")

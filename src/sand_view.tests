@@ -1,0 +1,120 @@
+// These tests read the picture of the sand back, and measure it in millimeters.
+import math { tau }
+import ./fox { Footstep }
+import ./sand
+
+const sizes: List<(Size, Size)> = [(50, 19), (84, 32)]
+
+fn drawn(night: Hunt, size: (Size, Size) = sizes[0]) -> Plot {
+  var picture = Plot(size.0, size.1)
+  draw(edit picture, night)
+  picture
+}
+
+data Point { x: F64, y: F64 }
+
+fn point_of(place: Place) -> Point { Point { x: F64(place.x), y: F64(place.y) } }
+
+fn Point.distance(self, other: Point) -> F64 { (@x - other.x).hypot(@y - other.y) }
+
+// The middles of a picture's Braille dots, and of its other characters.
+data Ink { dots: List<Point> = [], glyphs: List<Point> = [], dot_size: F64 }
+
+fn ink_of(picture: Plot) -> Ink {
+  // Unicode numbers a cell's dots in this order.
+  offsets = [(0, 0), (0, 1), (0, 2), (1, 0), (1, 1), (1, 2), (0, 3), (1, 3)]
+  (wide, high) = (5000.0 / F64(picture.columns), 1900.0 / F64(picture.rows))
+  var ink = Ink { dot_size: wide }
+  for row, line in picture.frame().text().lines() {
+    for column, char in line.char_list() {
+      (x, y) = (F64(column * 2) * wide, F64(row * 4) * high)
+      if char is '\u{2800}'..='⣿' {
+        for bit, (across, down) in offsets {
+          if ((Int(char) >> bit) & 1) == 0 { continue }
+          ink.dots.push(Point {
+            x: x + (F64(across) + 0.5) * wide,
+            y: y + (F64(down) + 0.5) * high,
+          })
+        }
+      } else if char != ' ' {
+        ink.glyphs.push(Point { x: x + wide, y: y + 2.0 * high })
+      }
+    }
+  }
+
+  ink
+}
+
+data Circle { center: Point, radius: F64 }
+
+// Rounding the center to a dot, and then each point, moves it by up to a dot's diagonal.
+fn Circle.passes(self, dot: Point, dot_size: F64) -> Bool {
+  (dot.distance(@center) - @radius).abs() < 1.5 * dot_size
+}
+
+// Whether the circle is dotted all the way around, except off the sand and beside a glyph. A fading
+// ring's dots are up to 305 mm apart.
+fn Ink.shows(self, circle: Circle) -> Bool {
+  own = @dots.filter(dot => circle.passes(dot, @dot_size))
+  slack = 153.0 + 1.5 * @dot_size
+  for i in 0..48 {
+    angle = tau * F64(i) / 48.0
+    x = circle.center.x + circle.radius * angle.cos()
+    y = circle.center.y + circle.radius * angle.sin()
+    if not (slack < x < 10_000.0 - slack and slack < y < 7600.0 - slack) { continue }
+    if @glyphs.any(glyph => glyph.distance(Point { x, y }) < slack + 2.0 * @dot_size) { continue }
+    if not own.any(dot => dot.distance(Point { x, y }) < slack) { return false }
+  }
+
+  true
+}
+
+// The fox turns right this many times, takes a step, and rests for this many ticks.
+data Stride { turns: sand.Heading, rest: Rest }
+type Rest = Size where 3 <= it <= 13
+type Walk = List<Stride> where 1 <= it.size <= 6
+
+// In every tick, each step's ring has to be whole, and there can be no other dots but the aim's.
+fn check_rings(walk: [Stride], size: (Size, Size)) {
+  var night = Hunt(1), steps = List<(Footstep, Int)>(), now = 0, rested = 10
+  for stride in walk {
+    for _ in 0..stride.turns { night.make(:turn(:right)) }
+    night.make(:step)
+    reach = 1400 + 450 * max(10 - rested, 0)
+    steps.push((Footstep { place: night.fox.pose.place, reach }, now))
+    rested = stride.rest
+
+    var aim = Plot(size.0, size.1)
+    draw_aim(edit aim, night.fox)
+    aim_dots = ink_of(aim).dots
+    for _ in 0..stride.rest {
+      // A ring reaches its full size in its fourth tick, and lasts for twelve.
+      steps.retain(((_, then)) => now - then < 12)
+      circles = steps.map(((step, then)) => Circle {
+        center: point_of(step.place),
+        radius: F64(step.reach * min(now - then + 1, 4)) / 4.0,
+      })
+
+      ink = ink_of(drawn(night, size))
+      for circle in circles { expect ink.shows(circle) }
+      for dot in ink.dots {
+        expect circles.any(circle => circle.passes(dot, ink.dot_size)) or aim_dots.has(dot)
+      }
+
+      night.tick()
+      now += 1
+    }
+  }
+}
+
+test "the rings of a run of steps overlap, and each is whole at its true reach" {
+  rest = each(3, 6, 9, 10)
+  check_rings(
+    List.filled(4, Stride { turns: 2, rest }) + [Stride { turns: 0, rest: 13 }],
+    each(sizes),
+  )
+}
+
+test "any walk's rings are whole, and no others are drawn" (walk: Walk) {
+  check_rings(walk, sizes[0])
+}
