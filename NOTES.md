@@ -24,4 +24,5 @@
 - A pounce reveals every beetle's trail since the last pounce. The one nearest the landing is bright, and has the stops' numbers. The first 1.2 s of that can't be skipped.
 - The night stands still while the trails or the guide are shown, and while the terminal is too small.
 - A full belly ends the night early. A leap that begins before dawn still counts.
+- Another night can't be started until the last one's sounds have played out, which takes a second at most.
 - Nothing is saved between runs.

@@ -3,6 +3,7 @@
 import random { Rng }
 import ./beetle { Beetle, Kind }
 import ./fox { Footstep, Fox, Leap, Side }
+import ./hearing
 import ./prey { Prey, Scratch }
 import ./sand { Place, Pose }
 import ./ticks
@@ -100,6 +101,11 @@ pub fn Hunt.scratches(self) -> List<Scratch> {
   claim every scratch in result { @prey.any(each => each.last_scratch == scratch) }
 
   @prey.filter_map(each => each.last_scratch)
+}
+
+// Whether every ripple and every pulse has played out.
+pub fn Hunt.is_silent(self) -> Bool {
+  @ripples.is_empty() and @scratches().all(scratch => scratch.age_ms >= hearing.reading_ms)
 }
 
 // A scare starts a bolt, or starts it over.

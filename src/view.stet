@@ -62,8 +62,8 @@ fn play(edit game: App) {
       if ui.is_pressed(key) { game.night.make(move) }
     }
     :revealing(_) => if is_going_on() { game.night.carry_on() }
-    // Space might be a pounce that came just too late.
-    :over => if ui.is_pressed(:enter) { game.start_next_night() }
+    // Space might be a pounce that came just too late. Enter waits for the last sounds to end.
+    :over => if game.night.is_silent() and ui.is_pressed(:enter) { game.start_next_night() }
   }
 }
 
@@ -114,7 +114,7 @@ fn key_line(night: Hunt) -> Text {
   match night.phase {
     :hunting => "←→ turn   ↑ creep   Space pounce   1 2 3 leap: {night.fox.leap.name.pad_end(6)}   p pause   q quit"
     :revealing(_) => "(1) you listened here   1 it was there then   ⠂⠂⠂ it bolted   Space go on"
-    :over => "Enter another night   q quit"
+    :over => if night.is_silent() { "Enter another night   q quit" } else { "q quit" }
   }
 }
 

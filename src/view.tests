@@ -184,6 +184,25 @@ test "the moon sets, and Enter starts a different night" {
   expect player.sees("dawn 2:59") and player.game.night.scratches() != first
 }
 
+test "Enter can't cut short a sound that was made just before dawn" {
+  var player = Player()
+  for _ in 1..hunt.night_ticks { player.game.night.tick() }
+  player.press("w")
+
+  // The night is a whole number of a darkling's scratches long, so it ends with one.
+  player.wait(1)
+  expect player.game.night.scratches()[0].age_ms == 0
+  for _ in 0..20 {
+    player.press("\r")
+    expect player.sees("The night is over.") and not player.sees("Enter")
+    player.wait(1)
+  }
+
+  expect player.sees("Enter another night") and player.bars()[0] == (0, 0)
+  player.press("\r")
+  expect player.sees("dawn 3:00")
+}
+
 table Press  | keys: Str {
   turn_left  | "a"
   turn_right | "d"
