@@ -61,9 +61,18 @@ pub fn Plot.ring(edit self, center: Place, radius: Distance, spacing: Distance, 
 
 fn nearest_dot(dots: F64) -> Int { dots.round().to_int() else panic("a radius is finite") }
 
-// Centers narrow characters on a place, and leaves out any that are past the edge.
+// Returns the column and the row that a place is in.
+pub fn Plot.cell_of(self, place: Place) -> (Int, Int) {
+  (place.x * @columns / sand.width, place.y * @rows / sand.height)
+}
+
 pub fn Plot.mark(edit self, place: Place, text: Str, color: Color) {
-  (center, row) = (place.x * @columns / sand.width, place.y * @rows / sand.height)
+  (column, row) = @cell_of(place)
+  @put(column, row, text, color)
+}
+
+// Centers narrow characters on a cell, and leaves out any that are past the edge.
+pub fn Plot.put(edit self, center: Int, row: Int, text: Str, color: Color) {
   for i, char in text.char_list() {
     column = center - text.char_count() / 2 + i
     if 0 <= column < @columns {

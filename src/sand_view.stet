@@ -2,6 +2,7 @@
 import extra/tui { Color }
 import ./fox { Flight, Fox }
 import ./hunt { Attempt, Hunt, Ripple, Stop }
+import ./labels { Grid, Label, Shape }
 import ./palette
 import ./plot { Plot }
 import ./prey { Prey }
@@ -20,7 +21,8 @@ pub fn draw(edit picture: Plot, night: Hunt) {
   if night.phase is :revealing(attempt) {
     draw_attempt(edit picture, attempt, night.stops, night.fox.pose.place)
   } else {
-    draw_stops(edit picture, night.stops)
+    numbers = arrange(picture, stop_labels(picture, night.stops), [])
+    draw_stops(edit picture, night.stops, numbers)
     draw_aim(edit picture, night.fox)
     draw_fox(edit picture, night.fox)
   }
@@ -30,31 +32,74 @@ pub fn draw(edit picture: Plot, night: Hunt) {
 fn draw_attempt(edit picture: Plot, attempt: Attempt, stops: [Stop], landing: Place) {
   draw_paws(edit picture, landing)
   for other in attempt.others {
-    color = palette.look(other.beetle.kind).faint_color
-    draw_trail(edit picture, other, attempt.age, color)
-    draw_beetle(edit picture, other, attempt.age, color)
+    draw_trail(edit picture, other, attempt.age, palette.look(other.beetle.kind).faint_color)
   }
 
   quarry = attempt.quarry
   color = palette.look(quarry.beetle.kind).color
   draw_trail(edit picture, quarry, attempt.age, color)
-  for i, stop in stops.last_items(numbered_stops) {
-    if stop.tick < shown_tracks(quarry, attempt.age) {
-      picture.mark(quarry.trail[stop.tick].place, "{i + 1}", color)
+
+  numbered = stops.last_items(numbered_stops)
+  numbers = attempt_numbers(picture, attempt, numbered, landing)
+  draw_stops(edit picture, stops, numbers)
+  for i, label in numbers[numbered.size..] {
+    if numbered[i].tick < shown_tracks(quarry, attempt.age) {
+      picture.put(label.column, label.row, "{i + 1}", color)
     }
   }
 
   picture.mark(landing, fox_sprite, palette.fur)
-  draw_stops(edit picture, stops)
+  for other in attempt.others {
+    draw_beetle(edit picture, other, attempt.age, palette.look(other.beetle.kind).faint_color)
+  }
+
   draw_beetle(edit picture, quarry, attempt.age, color)
 }
 
-fn draw_stops(edit picture: Plot, stops: [Stop]) {
-  // All the brackets go first, so that none covers a stop that's one step away.
-  for stop in stops { picture.mark(stop.place, "( )", palette.moonlight) }
-  for stop in stops { picture.mark(stop.place, "·", palette.moonlight) }
-  for i, stop in stops.last_items(numbered_stops) {
-    picture.mark(stop.place, "{i + 1}", palette.moonlight)
+// Returns where the stops' numbers go, and then where those on the quarry's trail do. They avoid
+// where the beetles end up, so that they keep still while the trails are replayed.
+fn attempt_numbers(
+  picture: Plot,
+  attempt: Attempt,
+  numbered: [Stop],
+  landing: Place,
+) -> List<Label> {
+  var fixed = attempt.others.map(other => label_at(picture, other.beetle.pose.place, :symbol))
+  fixed.push(label_at(picture, attempt.quarry.beetle.pose.place, :symbol))
+  fixed.push(label_at(picture, landing, :wide))
+  on_trail = numbered.map(stop => label_at(picture, attempt.quarry.trail[stop.tick].place, :digit))
+  arrange(picture, stop_labels(picture, numbered) + on_trail, fixed)
+}
+
+fn stop_labels(picture: Plot, stops: [Stop]) -> List<Label> {
+  stops.last_items(numbered_stops).map(stop => label_at(picture, stop.place, :wide))
+}
+
+fn label_at(picture: Plot, place: Place, shape: Shape) -> Label {
+  (column, row) = picture.cell_of(place)
+  Label { column, row, shape }
+}
+
+fn arrange(picture: Plot, wanted: [Label], fixed: [Label]) -> List<Label> {
+  Grid { columns: picture.columns, rows: picture.rows }.arrange(wanted, fixed)
+}
+
+// `numbers` has all of the picture's numbers, starting with those of the stops.
+fn draw_stops(edit picture: Plot, stops: [Stop], numbers: [Label]) {
+  count = min(stops.size, numbered_stops)
+  older = stops[..stops.size - count]
+
+  // Brackets around a number on the trail would make it look like a stop's.
+  for stop in older {
+    if label_at(picture, stop.place, :wide).is_clear_of(numbers) {
+      picture.mark(stop.place, "( )", palette.moonlight)
+    }
+  }
+
+  // These go after all the brackets, so that none covers a stop that's one step away.
+  for stop in older { picture.mark(stop.place, "·", palette.moonlight) }
+  for i, label in numbers[..count] {
+    picture.put(label.column, label.row, "({i + 1})", palette.moonlight)
   }
 }
 

@@ -20,6 +20,8 @@ fn Point.distance(self, other: Point) -> F64 { (@x - other.x).hypot(@y - other.y
 // The middles of a picture's Braille dots, and of its other characters.
 data Ink { dots: List<Point> = [], glyphs: List<Point> = [], dot_size: F64 }
 
+fn is_braille(char: Char) -> Bool { char is '\u{2800}'..='⣿' }
+
 fn ink_of(picture: Plot) -> Ink {
   // Unicode numbers a cell's dots in this order.
   offsets = [(0, 0), (0, 1), (0, 2), (1, 0), (1, 1), (1, 2), (0, 3), (1, 3)]
@@ -28,7 +30,7 @@ fn ink_of(picture: Plot) -> Ink {
   for row, line in picture.frame().text().lines() {
     for column, char in line.char_list() {
       (x, y) = (F64(column * 2) * wide, F64(row * 4) * high)
-      if char is '\u{2800}'..='⣿' {
+      if is_braille(char) {
         for bit, (across, down) in offsets {
           if ((Int(char) >> bit) & 1) == 0 { continue }
           ink.dots.push(Point {
@@ -117,4 +119,46 @@ test "the rings of a run of steps overlap, and each is whole at its true reach" 
 
 test "any walk's rings are whole, and no others are drawn" (walk: Walk) {
   check_rings(walk, sizes[0])
+}
+
+// Plays a night by its keys. A dot waits until a scratch has been heard, and a space pounces and
+// waits for the whole of the trails.
+fn played(keys: Str, seed: u64 = 1) -> Hunt {
+  var night = Hunt(seed)
+  for key in keys.chars {
+    (move, ticks): (hunt.Move?, Size) = match key {
+      'a' => (:turn(:left), 0)
+      'd' => (:turn(:right), 0)
+      'w' => (:step, fox.quiet_step_ticks)
+      ' ' => (:pounce, night.fox.leap.ticks + hunt.reveal_ticks)
+      else => (none, 30)
+    }
+
+    if move is some(chosen) { night.make(chosen) }
+    for _ in 0..ticks { night.tick() }
+  }
+
+  night
+}
+
+// The cells around the place where the fox starts, which is the middle one, without their dots.
+fn around_the_start(night: Hunt) -> List<Text> {
+  lines = drawn(night).frame().text().lines().map(line => line.pad_end(50))
+  lines[7..12].map(
+    line => line.char_list()[20..31]
+      .map(char => if is_braille(char) { " " } else { "{char}" })
+      .join("")
+  )
+}
+
+test "two stops in cells side by side don't read as one number" {
+  night = played(".ddddddww.ddddddddddddw.{each("wwwwwwww", " ")}")
+  expect night.stops.map(stop => stop.place.x / 200) == [25, 28, 26]
+  expect around_the_start(night)[1..3] == ["     (3)   ", "    (1)(2) "]
+}
+
+test "two stops in the same cell are both shown" {
+  night = played("w.w.dddddd{each("wwwwww", " ")}")
+  expect night.stops.map(stop => stop.place.y / 400) == [8, 8]
+  expect around_the_start(night)[..2] == ["    (2)    ", "    (1)    "]
 }

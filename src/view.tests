@@ -305,5 +305,9 @@ test "only the latest nine stops have numbers" {
   player.press("dddddd ")
   player.wait(28 + hunt.reveal_ticks)
   stops = copy player.game.night.stops
-  expect stops.map(stop => player.glyph_at(stop.place)) == "··123456789".char_list()
+  expect stops.map(stop => stop.place.x / 200) == [25, 26, 28, 29, 31, 32, 34, 35, 37, 38, 40]
+  expect player.sand_text().lines()[8..10] == [
+    "                            (2)(4)(6)(8)          ",
+    "                        (··(1)(3)(5)(7)(9)        ",
+  ]
 }
