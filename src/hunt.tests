@@ -203,3 +203,6 @@ test "a full belly ends the night early" {
   hunt.carry_on()
   expect hunt.phase is :over and hunt.is_belly_full()
 }
+
+// This lets the screen's tests look under the sand.
+pub fn hidden_beetles(hunt: Hunt) -> List<Beetle> { hunt.prey.map(each => each.beetle) }

@@ -11,23 +11,29 @@ fn drawn(night: Hunt, size: (Size, Size) = sizes[0]) -> Plot {
   picture
 }
 
-data Point { x: F64, y: F64 }
+pub data Point { x: F64, y: F64 }
 
 fn point_of(place: Place) -> Point { Point { x: F64(place.x), y: F64(place.y) } }
 
 fn Point.distance(self, other: Point) -> F64 { (@x - other.x).hypot(@y - other.y) }
 
 // The middles of a picture's Braille dots, and of its other characters.
-data Ink { dots: List<Point> = [], glyphs: List<Point> = [], dot_size: F64 }
+pub data Ink { dots: List<Point> = [], glyphs: List<Point> = [], dot_size: F64 }
 
 fn is_braille(char: Char) -> Bool { char is '\u{2800}'..='⣿' }
 
+pub fn is_mark(char: Char) -> Bool { char != ' ' and not is_braille(char) }
+
 fn ink_of(picture: Plot) -> Ink {
+  read_ink(picture.frame().text(), picture.columns, picture.rows)
+}
+
+pub fn read_ink(text: Str, columns: Size, rows: Size) -> Ink {
   // Unicode numbers a cell's dots in this order.
   offsets = [(0, 0), (0, 1), (0, 2), (1, 0), (1, 1), (1, 2), (0, 3), (1, 3)]
-  (wide, high) = (5000.0 / F64(picture.columns), 1900.0 / F64(picture.rows))
+  (wide, high) = (5000.0 / F64(columns), 1900.0 / F64(rows))
   var ink = Ink { dot_size: wide }
-  for row, line in picture.frame().text().lines() {
+  for row, line in text.lines() {
     for column, char in line.char_list() {
       (x, y) = (F64(column * 2) * wide, F64(row * 4) * high)
       if is_braille(char) {
@@ -38,7 +44,7 @@ fn ink_of(picture: Plot) -> Ink {
             y: y + (F64(down) + 0.5) * high,
           })
         }
-      } else if char != ' ' {
+      } else if is_mark(char) {
         ink.glyphs.push(Point { x: x + wide, y: y + 2.0 * high })
       }
     }

@@ -1,6 +1,6 @@
 // These tests play through the real view, with no terminal.
 import random
-import extra/tui { Frame }
+import extra/tui { Frame, Style }
 import ./balance
 import ./beetle { Kind }
 import ./sand
@@ -9,9 +9,9 @@ const up = "\x1b[A"
 const right = "\x1b[C"
 const left = "\x1b[D"
 
-type Player { game: App, session: ui.Session }
+pub type Player { pub game: App, session: ui.Session }
 
-fn Player.new(seed: u64 = 1) -> Player {
+pub fn Player.new(seed: u64 = 1) -> Player {
   var player = Player { game: App(seed), session: ui.Session.new((80, 24)) }
   expect player.sees("E A R S")
   player.press(" ")
@@ -22,13 +22,13 @@ fn Player.frame(edit self) -> Frame {
   @session.render((edit provider) => with ui.View = edit provider { show(edit @game) })
 }
 
-fn Player.sees(edit self, text: Str) -> Bool { @frame().text().contains(text) }
+pub fn Player.sees(edit self, text: Str) -> Bool { @frame().text().contains(text) }
 
 fn Player.row_of(edit self, text: Str) -> Int? {
   @frame().text().lines().find_where(line => line.contains(text))
 }
 
-fn Player.press(edit self, keys: Str) {
+pub fn Player.press(edit self, keys: Str) {
   @session.send_keys(keys)
   _ = @frame()
 }
@@ -107,9 +107,22 @@ test "the nearer ear's meter jumps sooner and higher" {
   expect seen[..3] == [(0, 0), (21, 0), (21, 11)] and seen.last() == (0, 0)
 }
 
-fn Player.sand_text(edit self) -> Text {
+pub fn Player.sand_text(edit self) -> Text {
   lines = @frame().text().lines().filter(line => line.starts_with("│")).map(line => "{line}")
   lines.map(line => line.split_text("│").list()[1]).join("\n")
+}
+
+pub data Cell { char: Char, style: Style }
+
+fn Player.cells(edit self) -> List<List<Cell>> {
+  @frame().runs().map(line => line.flat_map(run => {
+    run.text.char_list().map(char => Cell { char, style: run.style })
+  }))
+}
+
+// The cells inside the sand's border, at 80 by 24.
+pub fn Player.sand_cells(edit self) -> List<List<Cell>> {
+  @cells()[2..21].map(line => copy line[1..51])
 }
 
 test "until the fox lands, the sand looks the same wherever the beetle is" {

@@ -1,0 +1,164 @@
+// A witness who can see under the sand keeps its own notes of a night, and holds the screen against
+// them after every pounce. It never looks at the game's own trails, stops or attempts.
+import random
+import extra/tui { Color }
+import ./balance
+import ./beetle { Beetle }
+import ./fox { Leap }
+import ./hunt { Hunt }
+import ./palette
+import ./sand { Place }
+import ./sand_view { is_mark }
+import ./view { Cell, Player }
+
+// Where the fox and the beetles were when it stopped to listen.
+data Sighting { fox_place: Place, beetles: List<Beetle> }
+
+// What has happened since the last pounce. `moments` has the beetles of each tick.
+data Notes { moments: List<List<Beetle>> = [], sightings: List<Sighting> = [], rested: Int = 0 }
+
+fn Notes.watch(edit self, edit night: Hunt, ticks: Size) {
+  for _ in 0..ticks {
+    @rested = if night.fox.flight is none { @rested + 1 } else { 0 }
+    night.tick()
+    (fox_place, beetles) = (night.fox.pose.place, hunt.hidden_beetles(night))
+    @moments.push(beetles)
+    is_new_place = @sightings.last()?.fox_place != fox_place
+    if @rested >= 16 and is_new_place and beetles.any(each => each.is_scratching()) {
+      @sightings.push(Sighting { fox_place, beetles })
+    }
+  }
+}
+
+// Turns the fox to a leap that will catch something, or else all the way around.
+fn aim(edit night: Hunt) {
+  for _ in 0..sand.heading_count {
+    var trial = copy night
+    trial.make(:pounce)
+    for _ in 0..night.fox.leap.ticks { trial.tick() }
+    if trial.supper != night.supper { return }
+    night.make(:turn(:right))
+  }
+}
+
+// At 80 by 24, a cell is 200 by 400 millimeters.
+fn cell_of(place: Place) -> (Int, Int) { (place.x / 200, place.y / 400) }
+
+fn check_trails(screen: Str, notes: Notes, landing: Place) {
+  ink = sand_view.read_ink(screen, 50, 19)
+  lines = screen.lines().map(line => line.char_list())
+  dotted =
+    Set.of(ink.dots.map(dot => (dot.x.to_int_clamped(0, 9999), dot.y.to_int_clamped(0, 7599))))
+  var visited = Set<(Int, Int)>()
+  for tick, beetles in notes.moments {
+    for each in beetles {
+      place = each.pose.place
+      dot = (place.x / 100 * 100 + 50, place.y / 100 * 100 + 50)
+      visited.add(dot)
+
+      // A bolt is drawn as every third place.
+      if each.is_bolting() and (tick % 3 != 0) { continue }
+      (column, row) = cell_of(place)
+      expect dotted.has(dot) or is_mark(lines[row][column])
+    }
+  }
+
+  // The only other dots are those around the paws.
+  for (x, y) in dotted {
+    expect visited.has((x, y)) or (Place { x, y }.distance(landing) - 450).abs() < 150
+  }
+}
+
+// A number that should be shown, and the cell of its place. `arm` is 1 if it has brackets.
+data Number { digit: Char, color: Color, cell: (Int, Int), arm: Int }
+
+fn Number.is_in(self, cell: Cell) -> Bool { cell.char == @digit and cell.style.color == @color }
+
+fn Number.squared_distance(self, column: Int, row: Int) -> Int {
+  (column - @cell.0).pow(2) + (2 * (row - @cell.1)).pow(2)
+}
+
+// The number has to be shown just once, by itself, and with no room for it nearer its place.
+fn check_number(take cells: List<List<Cell>>, number: Number, others: [Number]) {
+  expect cells.sum(line => line.count(cell => number.is_in(cell))) == 1
+  row = cells.find_where(line => line.any(cell => number.is_in(cell))) else panic("it's there")
+  column = cells[row].find_where(cell => number.is_in(cell)) else panic("it's there")
+  beside = [-1, 1].map(side => cells[row].get(column + side)?.char else ' ')
+  expect (beside == ['(', ')']) == (number.arm == 1) and not beside.any(char => char.is_digit())
+
+  for side in -number.arm..=number.arm { cells[row][column + side].char = ' ' }
+  for down, line in cells {
+    for across in number.arm..line.size - number.arm {
+      if number.squared_distance(across, down) >= number.squared_distance(column, row) { continue }
+      is_covered = line[across - number.arm..=across + number.arm].any(cell => is_mark(cell.char))
+      is_by_digit = [-1, 1].any(side => line.get(across + side)?.char.is_digit() else false)
+      is_reserved = (across, down) != number.cell
+        and others.any(other => other.cell.1 == down and (other.cell.0 - across).abs() <= 2)
+      expect is_covered or is_by_digit or is_reserved
+    }
+  }
+}
+
+fn check_marks(cells: [List<Cell>], notes: Notes, landing: Place) {
+  beetles = notes.moments.last() else panic("a leap takes time")
+  quarry = beetles.find_min_by(each => each.pose.place.squared_distance(landing))
+    else panic("there are beetles")
+  color = palette.look(beetles[quarry].kind).color
+
+  for i, each in beetles {
+    (column, row) = cell_of(each.pose.place)
+    look = palette.look(each.kind)
+    if i == quarry or beetles.count(other => cell_of(other.pose.place) == (column, row)) == 1 {
+      expect "{cells[row][column].char}" == look.glyph
+      expect cells[row][column].style.color == if i == quarry { color } else { look.faint_color }
+    }
+  }
+
+  var numbers = List<Number>()
+  for i, sighting in notes.sightings.last_items(9) {
+    digit = "123456789".char_list()[i]
+    (stop, heard) = (cell_of(sighting.fox_place), cell_of(sighting.beetles[quarry].pose.place))
+    numbers.push(Number { digit, color: palette.moonlight, cell: stop, arm: 1 })
+    numbers.push(Number { digit, color, cell: heard, arm: 0 })
+  }
+
+  expect cells.sum(line => line.count(cell => cell.char.is_digit())) == numbers.size
+  for number in numbers {
+    check_number(copy cells, number, numbers.filter(other => other != number))
+  }
+}
+
+test "every pounce shows where three beetles went, and where the quarry was at each stop" {
+  start = balance.play(1, does_lead: true, until_catches: 2)
+  var catches = 0, most_stops = 0
+  for seed in 0..12 {
+    var player = Player(), rng = random.new(seed)
+    player.game.night = start
+    while player.game.night.phase is :hunting and player.game.night.ticks_to_dawn > 900 {
+      edit night = player.game.night
+      var notes = Notes {}
+      for _ in 0..rng.below(15) {
+        for _ in 0..rng.below(sand.heading_count) { night.make(:turn(:right)) }
+        night.make(:step)
+        if night.ripples.last()?.age == 0 { notes.rested = 0 }
+        notes.watch(edit night, if rng.below(5) == 0 { 3 } else { 30 + rng.below(30) })
+      }
+
+      night.make(:choose(Leap.all[rng.below(3)]))
+      aim(edit night)
+      night.make(:pounce)
+      notes.watch(edit night, night.fox.leap.ticks)
+      for _ in 0..hunt.reveal_ticks { night.tick() }
+
+      landing = night.fox.pose.place
+      expect notes.moments.all(beetles => beetles.size == 3)
+      check_trails(player.sand_text(), notes, landing)
+      check_marks(player.sand_cells(), notes, landing)
+      if player.sees("Crunch!") { catches += 1 }
+      most_stops = max(most_stops, notes.sightings.size)
+      player.press(" ")
+    }
+  }
+
+  expect catches >= 5 and most_stops > 9
+}
