@@ -2,8 +2,8 @@
 // Each kind of beetle has its own bar in each ear, so one sound never covers another.
 import extra/tui { Frame, Style }
 import ./beetle { Kind }
+import ./fox { Fox }
 import ./hearing { Pulse, Reading }
-import ./hunt { Hunt }
 import ./palette { on_night }
 import ./prey { Scratch }
 
@@ -40,7 +40,8 @@ const blocks = [' ', '▁', '▂', '▃', '▄', '▅', '▆', '▇', '█']
 const needle_notches = 9
 const needle_column = 14
 
-pub fn draw(edit frame: Frame, night: Hunt) {
+// This isn't given the Hunt, so all that it can know of the beetles is their scratches.
+pub fn draw(edit frame: Frame, hunter: Fox, is_hunting: Bool, scratches: [Scratch]) {
   for row in 0..rows {
     frame.put(0, row, " ".repeat(columns), on_night(palette.fur))
   }
@@ -48,14 +49,14 @@ pub fn draw(edit frame: Frame, night: Hunt) {
   for row, line in head { frame.put(0, row, line, on_night(palette.fur)) }
 
   // A frozen fox shuts its eyes to listen.
-  eyes = if night.fox.is_frozen() { "──    ──" } else { " ●    ● " }
+  eyes = if hunter.is_frozen() { "──    ──" } else { " ●    ● " }
   frame.put(ear_columns, eye_row, eyes, on_night(palette.moonlight))
 
-  if night.phase is :hunting and night.fox.flight is none { draw_leap_mark(edit frame, night) }
-  for scratch in night.scratches() {
+  if is_hunting and hunter.flight is none { draw_leap_mark(edit frame, hunter) }
+  for scratch in scratches {
     draw_pulse(edit frame, left_ear_column, scratch, scratch.reading.left)
     draw_pulse(edit frame, right_ear_column, scratch, scratch.reading.right)
-    draw_note(edit frame, scratch, is_stale: scratch.listener != night.fox.pose)
+    draw_note(edit frame, scratch, is_stale: scratch.listener != hunter.pose)
   }
 }
 
@@ -68,8 +69,8 @@ fn bar_eighths(level: Int) -> Int {
 }
 
 // Marks how strong a scratch would be if it came from where the fox would land.
-fn draw_leap_mark(edit frame: Frame, night: Hunt) {
-  strength = hearing.strength_between(night.fox.pose.place, night.fox.landing_place())
+fn draw_leap_mark(edit frame: Frame, hunter: Fox) {
+  strength = hearing.strength_between(hunter.pose.place, hunter.landing_place())
   row = meter_top_row + meter_rows - bar_eighths(strength).ceil_div(8)
   for ear in [left_ear_column, right_ear_column] {
     frame.put(ear + 1, row, "…".repeat(ear_columns - 2), on_night(palette.dusk))

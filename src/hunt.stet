@@ -103,6 +103,15 @@ pub fn Hunt.scratches(self) -> List<Scratch> {
   @prey.filter_map(each => each.last_scratch)
 }
 
+// Whether two nights differ only under the sand, and in what the ears have heard from there.
+pub spec fn are_alike_above_ground(a: Hunt, b: Hunt) -> Bool {
+  a.phase is not :revealing(_)
+    and (a.phase, a.ticks_to_dawn, a.fox, a.pounces) == (b.phase, b.ticks_to_dawn, b.fox, b.pounces)
+    and a.ripples == b.ripples
+    and a.stops == b.stops
+    and a.supper == b.supper
+}
+
 // Whether every ripple and every pulse has played out.
 pub fn Hunt.is_silent(self) -> Bool {
   @ripples.is_empty() and @scratches().all(scratch => scratch.age_ms >= hearing.reading_ms)

@@ -204,5 +204,14 @@ test "a full belly ends the night early" {
   expect hunt.phase is :over and hunt.is_belly_full()
 }
 
-// This lets the screen's tests look under the sand.
+// These let the screen's tests look under the sand, and meddle there.
 pub fn hidden_beetles(hunt: Hunt) -> List<Beetle> { hunt.prey.map(each => each.beetle) }
+
+pub fn with_beetles_elsewhere(hunt: Hunt, edit rng: Rng) -> Hunt {
+  doubles = hunt.prey.map(each => prey.double_of(each, edit rng))
+  Hunt { ..hunt, prey: doubles, rng: random.new(rng.next()) }
+}
+
+pub fn with_readings_to_match(hunt: Hunt) -> Hunt {
+  Hunt { ..hunt, prey: hunt.prey.map(each => prey.heard_anew(each)) }
+}

@@ -17,7 +17,7 @@ const spread_ticks = 4
 const numbered_stops = 9
 
 pub fn draw(edit picture: Plot, night: Hunt) {
-  for ripple in night.ripples { draw_ripple(edit picture, ripple) }
+  draw_ripples(edit picture, night.ripples)
   if night.phase is :revealing(attempt) {
     draw_attempt(edit picture, attempt, night.stops, night.fox.pose.place)
   } else {
@@ -26,6 +26,18 @@ pub fn draw(edit picture: Plot, night: Hunt) {
     draw_aim(edit picture, night.fox)
     draw_fox(edit picture, night.fox)
   }
+}
+
+// Outside a reveal, no dot, mark or color on the sand depends on the beetles.
+pub fn hides_the_beetles(blank: Plot, night: Hunt, other_night: Hunt) -> ProofOnly<Bool> {
+  claim result
+
+  var picture = copy blank, other_picture = copy blank
+  draw(edit picture, night)
+  draw(edit other_picture, other_night)
+  proof_only(
+    if hunt.are_alike_above_ground(night, other_night) { identical(picture, other_picture) }
+  )
 }
 
 // Later marks cover earlier ones, so these go from the least important to the most.
@@ -124,11 +136,13 @@ fn draw_beetle(edit picture: Plot, revealed: Prey, age: Size, color: Color) {
   }
 }
 
-fn draw_ripple(edit picture: Plot, ripple: Ripple) {
-  reach = ripple.footstep.reach
-  radius = reach * min(ripple.age + 1, spread_ticks) / spread_ticks
-  color = if reach > fox.quiet_reach { palette.alarm } else { palette.dry_grass }
-  picture.ring(ripple.footstep.place, radius, 140 + 15 * ripple.age, color)
+fn draw_ripples(edit picture: Plot, ripples: [Ripple]) {
+  for ripple in ripples {
+    reach = ripple.footstep.reach
+    radius = reach * min(ripple.age + 1, spread_ticks) / spread_ticks
+    color = if reach > fox.quiet_reach { palette.alarm } else { palette.dry_grass }
+    picture.ring(ripple.footstep.place, radius, 140 + 15 * ripple.age, color)
+  }
 }
 
 fn draw_aim(edit picture: Plot, hunter: Fox) {

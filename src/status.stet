@@ -62,6 +62,15 @@ pub fn message(night: Hunt) -> Text {
   }
 }
 
+// Outside a reveal, the words depend on the beetles only through whether any has been heard.
+pub proof fn hides_the_beetles(night: Hunt, other_night: Hunt) {
+  require hunt.are_alike_above_ground(night, other_night)
+  require night.scratches().is_empty() == other_night.scratches().is_empty()
+  claim message(night) == message(other_night) and ending(night) == ending(other_night)
+  claim identical(sky(night), sky(other_night))
+  claim identical(belly(night), belly(other_night))
+}
+
 // This is drawn from the fox and its ears alone.
 fn advice(night: Hunt) -> Text {
   if night.fox.flight is not none { return "In the air…" }

@@ -145,7 +145,10 @@ fn draw_card(edit frame: Frame, lines: [Text]) {
 fn ears_panel(night: Hunt) {
   ui.column(width: :fixed(ears_view.columns), () => {
     ui.spacer()
-    ui.canvas(height: :fixed(ears_view.rows), (edit frame) => ears_view.draw(edit frame, night))
+    ui.canvas(height: :fixed(ears_view.rows), (edit frame) => {
+      ears_view.draw(edit frame, night.fox, night.phase is :hunting, night.scratches())
+    })
+
     ui.spacer()
   })
 }

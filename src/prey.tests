@@ -1,0 +1,23 @@
+import random { Rng }
+
+// Returns one that has sounded just the same, but has been somewhere else, doing something else.
+pub fn double_of(original: Prey, edit rng: Rng) -> Prey {
+  var double = Prey(Beetle.arrive(original.beetle.kind, original.beetle.pose.place, edit rng))
+  for _ in original.trail { double.dig(original.beetle.pose) }
+  if not original.beetle.is_bolting() {
+    double.react_to(Footstep { place: double.beetle.pose.place, reach: 0 })
+  }
+
+  Prey { ..double, last_scratch: original.last_scratch }
+}
+
+// Returns one that scratched at the same moment, but was heard from where it is now.
+pub fn heard_anew(take changed: Prey) -> Prey {
+  if edit changed.last_scratch is some(scratch) {
+    scratch.reading = hearing.hear(scratch.listener, changed.beetle.pose.place)
+    scratch.is_scurry = changed.beetle.is_bolting()
+    scratch.earlier.clear()
+  }
+
+  changed
+}
