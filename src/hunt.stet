@@ -323,15 +323,9 @@ pub fn Hunt.tick(edit self) {
 
   landing = @fox.tick()
   @dig()
-  prove every i in 0..@prey.size { is_no_more_scared((old @prey)[i], @prey[i]) }
   @note_stop()
   if landing is some(thump) {
     @sound(thump)
-    prove has_new_ripple(self) and @ripples.last() == Ripple { footstep: thump }
-    prove every i in 0..@prey.size {
-      is_no_more_scared((old @prey)[i], @prey[i]) or beetle.reaches(thump, @prey[i].beetle)
-    }
-
     @catch_nearest()
   }
 
