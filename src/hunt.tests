@@ -57,6 +57,15 @@ test "a quiet step scares only what's close, and a hurried one scares more" {
   expect hunt.ripples.is_empty()
 }
 
+test "the night isn't silent until a step's ripple is gone" {
+  var hunt = Hunt(1)
+  hunt.make(:step)
+  hunt.wait(ripple_ticks - 1)
+  expect not hunt.is_silent()
+  hunt.wait(1)
+  expect hunt.is_silent()
+}
+
 test "a beetle digs right under a fox that only turns" {
   var hunt = hunt_for([beetle_at(:darkling, -500, 0)])
   for _ in 0..100 {

@@ -44,6 +44,9 @@ fn aim(edit night: Hunt) {
 // At 80 by 24, a cell is 200 by 400 millimeters.
 fn cell_of(place: Place) -> (Int, Int) { (place.x / 200, place.y / 400) }
 
+// A bolt is drawn as every third place.
+fn is_dotted(digger: Beetle, tick: Int) -> Bool { not digger.is_bolting() or tick % 3 == 0 }
+
 fn check_trails(screen: Str, notes: Notes, landing: Place) {
   ink = sand_view.read_ink(screen, 50, 19)
   lines = screen.lines().map(line => line.char_list())
@@ -55,9 +58,7 @@ fn check_trails(screen: Str, notes: Notes, landing: Place) {
       place = each.pose.place
       dot = (place.x / 100 * 100 + 50, place.y / 100 * 100 + 50)
       visited.add(dot)
-
-      // A bolt is drawn as every third place.
-      if each.is_bolting() and (tick % 3 != 0) { continue }
+      if not is_dotted(each, tick) { continue }
       (column, row) = cell_of(place)
       expect dotted.has(dot) or is_mark(lines[row][column])
     }
@@ -66,6 +67,24 @@ fn check_trails(screen: Str, notes: Notes, landing: Place) {
   // The only other dots are those around the paws.
   for (x, y) in dotted {
     expect visited.has((x, y)) or (Place { x, y }.distance(landing) - 450).abs() < 150
+  }
+}
+
+// A cell has one color, so where trails cross it may be that of any of them.
+fn check_trail_colors(cells: [List<Cell>], notes: Notes, quarry: Int) {
+  var allowed = Map<(Int, Int), List<Color>>()
+  for tick, beetles in notes.moments {
+    for i, each in beetles {
+      if not is_dotted(each, tick) { continue }
+      look = palette.look(each.kind)
+      calm_color = if i == quarry { look.color } else { look.faint_color }
+      color = if each.is_bolting() { palette.alarm } else { calm_color }
+      allowed.get_or_insert(cell_of(each.pose.place), []).push(color)
+    }
+  }
+
+  for (column, row), colors in allowed {
+    expect is_mark(cells[row][column].char) or colors.has(cells[row][column].style.color)
   }
 }
 
@@ -104,6 +123,7 @@ fn check_marks(cells: [List<Cell>], notes: Notes, landing: Place) {
   quarry = beetles.find_min_by(each => each.pose.place.squared_distance(landing))
     else panic("there are beetles")
   color = palette.look(beetles[quarry].kind).color
+  check_trail_colors(cells, notes, quarry)
 
   for i, each in beetles {
     (column, row) = cell_of(each.pose.place)

@@ -168,3 +168,28 @@ test "two stops in the same cell are both shown" {
   expect night.stops.map(stop => stop.place.y / 400) == [8, 8]
   expect around_the_start(night)[..2] == ["    (2)    ", "    (1)    "]
 }
+
+test "an older stop's brackets never enclose a number on the trail" {
+  var picture = Plot(50, 19)
+  stops = List.filled_by(10, i => Stop { place: Place { x: 200, y: 400 * i }, tick: 0 })
+  (column, shown) = each((1, " ·"), (3, "(·)"))
+  on_trail = Label { column, row: 0, shape: :digit }
+  numbers = stop_labels(picture, stops) + [on_trail]
+  draw_stops(edit picture, stops, numbers)
+  expect picture.frame().text().lines()[0] == shown
+}
+
+test "a number appears on the trail once the replay has passed it" {
+  var night = played("dddddd.ww.")
+  night.make(:pounce)
+  for _ in 0..night.fox.leap.ticks { night.tick() }
+  var seen = List<(Int, Int)>()
+  for _ in 0..=hunt.reveal_ticks {
+    text = drawn(night).frame().text()
+    seen.push((text.count("1"), text.count("2")))
+    night.tick()
+  }
+
+  seen.dedup()
+  expect seen == [(1, 1), (2, 1), (2, 2)]
+}

@@ -298,6 +298,22 @@ test "each scratch of three beetles is held at its full height in both ears" (sc
   }
 }
 
+test "each of three beetles has its own note, which a turn makes stale" {
+  var player = Player()
+  player.game.night = balance.play(1, does_lead: true, until_catches: 2)
+  player.wait(30)
+  lines = player.frame().text().lines().map(line => "{line}")
+  expect player.game.night.scratches().size == 3 and not player.sees("you've moved")
+  for scratch in player.game.night.scratches() {
+    row = player.row_of(scratch.kind.name) else panic("it has no note")
+    strengths = lines[row + 1].words().filter_map(word => word.to_int())
+    expect strengths == [scratch.reading.left.strength, scratch.reading.right.strength]
+  }
+
+  player.press("a")
+  expect player.frame().text().count("you've moved") == 3
+}
+
 test "a footstep's ring spreads to exactly its reach, and then goes" {
   var player = Player()
   player.press("w")
