@@ -21,15 +21,29 @@ It needs a UTF-8 terminal of at least 80 by 24.
 Each scratch pulses in both ears, sooner and higher in the nearer one. Turn until they're even, and creep until they reach the leap line. Then keep still, see which way the needle drifts, and leap to where the sound will be. After each pounce you see the beetles' trails: `(1)` is where you stopped to listen, and `1` is where the beetle was then.
 
 ## What's proved
-- Each scratch's reading is made from where the beetle and the fox are at that moment. The nearer ear is sooner and stronger, and ears that are equally near agree. The stronger pulse depends only on the distance, and is never stronger from farther away.
-- A beetle starts to bolt only when a step or a landing reaches it. The fox never takes a step without a noise.
-- A landing adds exactly one beetle to the supper if any are under the paws, and it's one of those. Nothing else adds to it.
-- No move changes a leap that has begun, and it lands on the place that was fixed at takeoff.
+- **The ears.** Each scratch's reading is made from where the beetle and the fox are at that moment. The nearer ear is sooner and stronger, and ears that are equally near agree.
+  - The nearer ear's strength is 900 / (9 + d²) at d meters, rounded down. It's never stronger from farther away.
+  - The far ear is up to 360 ms later and 60% weaker, in proportion to the sideways share of the way to the beetle. The 24 headings are 15 degrees apart, clockwise from the east.
+- **No sound is lost.** The hunt hands over every beetle's latest scratch, and no other. Within a night, a scratch isn't replaced or removed until both of its pulses are over, and a footstep's ripple lasts its full time.
+- **Footsteps.** A step or a landing scares every beetle that it reaches, and nothing else starts a bolt. The fox never takes a step without a noise, and a landing carries 3 m.
+- **Catching.** A landing adds exactly one beetle to the supper if any are under the paws, and it's the nearest. Nothing else adds to it. When the hunt goes on, that beetle is gone, and the others and their readings are as they were.
+- **Leaping.** No move changes a leap that has begun, and it lands on the place that was fixed at takeoff.
+- **The trails.** A trail holds where its beetle was in every tick since the last pounce. A stop holds where the fox listened, and picks out of each trail where that beetle was then. A landing hands over all the beetles with those trails, and nothing else starts a reveal.
+- **Staying unseen.** Outside a reveal, no dot, mark or color in the picture of the sand depends on the hidden beetles. Nor do the sky, the supper, the message or the closing card, apart from a hint once something has been heard.
 
 ## What's only tested
-- All that's drawn: that each pulse is held at its full height even with three beetles scratching, that a footstep's ring shows its reach, and that the trails are hidden until a pounce and then shown beside the stops.
-- That the lag between the ears gives the angle to about 5 degrees, and that the headings point the right way.
-- That only the caught beetle leaves the sand.
-- The keys, the beetles' habits and the end of the night, and that a fox that plays by ear can win.
+The proofs stop at what's handed to the drawing code, apart from the last one. These are read back off the screen:
+- That each pulse is held at its full height, and each beetle has its own note, even with three scratching.
+- That each footstep's ring is whole and at its true reach, even where rings overlap.
+- That the trails, the beetles and the stops' numbers are drawn where they belong, after any pounce and with three beetles, and that a crowded number takes the nearest room.
+- That the screen as a whole gives no beetle away, except through the readings in the ears.
+- That starting another night cuts no sound short.
 
-Arithmetic and indexes are checked at run time wherever the compiler couldn't prove them safe.
+These are only tested too:
+- That the sideways share gives the true angle to about 5 degrees.
+- How far a step carries, and how long the fox must keep still for a stop.
+- The keys, the beetles' habits and how often they scratch, the end of the night, and that a fox that plays by ear can win.
+
+## What's checked at run time
+- Each number's room is checked as it's placed, and it's proved that those checks keep the numbers whole and apart. That there's always room is only tested, and drawing would panic if there were none.
+- Arithmetic and indexes are checked wherever the compiler couldn't prove them safe.
