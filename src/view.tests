@@ -377,3 +377,18 @@ test "only the latest nine stops have numbers" {
     "                        (··(1)(3)(5)(7)(9)        ",
   ]
 }
+
+test "a place is revealed if the fox heard a scratch there just before it froze" {
+  var player = Player()
+  player.wait(9)
+  player.press("w")
+  place = player.game.night.fox.pose.place
+
+  // The darkling scratches in the 24th tick and the 48th.
+  player.wait(16)
+  expect player.game.night.fox.is_frozen() and player.bars()[0].0 > 0
+  player.wait(22)
+  player.press(" ")
+  player.wait(28 + hunt.reveal_ticks)
+  expect player.glyph_at(place) == '1'
+}
