@@ -138,6 +138,45 @@ test "each place where the fox froze and heard something is noted once" {
   expect hunt.pounce().quarry.trail[95].place == Place { x: 1960, y: 3800 }
 }
 
+// The fox turns right this many times, gets to a new place, and keeps still there for `ticks`.
+data Stay { turns: sand.Heading, is_leap: Bool, ticks: StayTicks }
+type StayTicks = Size where 3 <= it <= 50
+type Stays = List<Stay> where it.size <= 10
+
+test "each stay of 0.8 s with a scratch in it is a stop, dated by its first scratch" (
+  stays: Stays,
+) {
+  var hunt = hunt_for(Kind.all.first_items(each(1, 3)).map(kind => beetle_at(kind, -4000, 0)))
+  var expected = List<Stop>(), now = 0
+  for stay in stays {
+    for _ in 0..stay.turns { hunt.make(:turn(:right)) }
+    while hunt.fox.pose.ahead(300) is none { hunt.make(:turn(:right)) }
+    if stay.is_leap {
+      _ = hunt.pounce()
+      hunt.wait(reveal_ticks)
+      hunt.carry_on()
+      if hunt.phase is :over { return }
+      (expected, now) = ([], 0)
+    } else {
+      hunt.make(:step)
+    }
+
+    var heard = List<Int>()
+    for _ in 0..stay.ticks {
+      hunt.tick()
+      if hunt.scratches().any(scratch => scratch.age_ms == 0) { heard.push(now) }
+      now += 1
+    }
+
+    place = hunt.fox.pose.place
+    if stay.ticks >= 16 and expected.last()?.place != place and heard.first() is some(tick) {
+      expected.push(Stop { place, tick })
+    }
+
+    expect hunt.stops == expected
+  }
+}
+
 test "nothing moves while the trails are shown, and they can't be skipped" {
   var hunt = hunt_for([beetle_at(:darkling, 2000, 2200)])
   attempt = hunt.pounce()
