@@ -209,18 +209,28 @@ fn Hunt.sound(edit self, footstep: Footstep) {
   for edit each in @prey { each.react_to(footstep) }
 }
 
-// Whether a frozen fox has just heard a scratch, somewhere other than at its last stop.
+// Whether the fox heard its last scratch from where it is now, and since the last pounce.
+spec fn was_heard_here(hunter: Fox, target: Prey) -> Bool {
+  target.last_scratch is some(scratch)
+    and scratch.listener.place == hunter.pose.place
+    and scratch.age_ms < target.trail.size * ticks.ms
+}
+
+// Whether the fox is frozen where it has heard a scratch, somewhere other than at its last stop.
 spec fn has_stopped_to_listen(before: Hunt, after: Hunt) -> Bool {
   before.phase is :hunting
     and after.fox.is_frozen()
-    and after.prey.any(each => each.beetle.is_scratching())
+    and after.prey.any(each => was_heard_here(after.fox, each))
     and before.stops.last()?.place != after.fox.pose.place
 }
 
-// Whether the stop is where the fox is now, and picks out of each trail where that beetle is now.
-spec fn marks_this_moment(stop: Stop, hunt: Hunt) -> Bool {
-  stop.place == hunt.fox.pose.place
-    and hunt.prey.all(each => each.trail.get(stop.tick)?.place == each.beetle.pose.place)
+// Whether the stop is where the fox is, and is as far back in the trails as a scratch heard there.
+spec fn marks_a_scratch(stop: Stop, hunt: Hunt) -> Bool {
+  stop.place == hunt.fox.pose.place and any each in hunt.prey {
+    was_heard_here(hunt.fox, each)
+      and each.last_scratch is some(scratch)
+      and each.trail.size - 1 - stop.tick == scratch.age_ms / ticks.ms
+  }
 }
 
 // Whether the attempt has every beetle just as it is, with the nearest as its quarry.
@@ -297,7 +307,7 @@ pub fn Hunt.tick(edit self) {
 
   // A stop is noted just when the fox listens in a new place, and no earlier stop changes.
   claim if has_stopped_to_listen(old self, self) {
-    @stops.last() is some(stop) and @stops == old @stops + [stop] and marks_this_moment(stop, self)
+    @stops.last() is some(stop) and @stops == old @stops + [stop] and marks_a_scratch(stop, self)
   } else {
     @stops == old @stops
   }
@@ -353,8 +363,8 @@ fn Hunt.dig(edit self) {
 fn Hunt.note_stop(edit self) {
   place = @fox.pose.place
   if not @fox.is_frozen() or @stops.last()?.place == place { return }
-  if @prey.first_where(each => each.beetle.is_scratching()) is some(heard) {
-    @stops.push(Stop { place, tick: heard.trail.size - 1 })
+  if @prey.filter_map(each => each.tick_heard_from(place)).min() is some(tick) {
+    @stops.push(Stop { place, tick })
   }
 }
 

@@ -38,6 +38,7 @@ pub spec fn is_heard_truly(prey: Prey, listener: Pose) -> Bool {
   prey.last_scratch is some(scratch)
     and scratch.age_ms == 0
     and scratch.kind == prey.beetle.kind
+    and scratch.listener == listener
     and scratch.reading == hearing.hear(listener, prey.beetle.pose.place)
 }
 
@@ -99,6 +100,13 @@ fn Prey.readings_from(self, listener: Pose) -> List<Reading> {
   scratch = @last_scratch else return []
   if scratch.listener != listener { return [] }
   scratch.earlier.last_items(remembered_readings - 1) + [scratch.reading]
+}
+
+// Where in the trail its last scratch is, if that was heard from `place` and since the trail began.
+pub fn Prey.tick_heard_from(self, place: Place) -> Size? {
+  scratch = try @last_scratch
+  if scratch.listener.place != place { return none }
+  Size.of(@trail.size - 1 - scratch.age_ms / ticks.ms)
 }
 
 pub fn Prey.age_scratch(edit self) {

@@ -15,7 +15,13 @@ import ./view { Cell, Player }
 data Sighting { fox_place: Place, beetles: List<Beetle> }
 
 // What has happened since the last pounce. `moments` has the beetles of each tick.
-data Notes { moments: List<List<Beetle>> = [], sightings: List<Sighting> = [], rested: Int = 0 }
+data Notes {
+  moments: List<List<Beetle>> = [],
+  sightings: List<Sighting> = [],
+  rested: Int = 0,
+  // The first scratch in the latest place where one was heard.
+  first_heard: Sighting? = none,
+}
 
 fn Notes.watch(edit self, edit night: Hunt, ticks: Size) {
   for _ in 0..ticks {
@@ -23,9 +29,14 @@ fn Notes.watch(edit self, edit night: Hunt, ticks: Size) {
     night.tick()
     (fox_place, beetles) = (night.fox.pose.place, hunt.hidden_beetles(night))
     @moments.push(beetles)
+    if @first_heard?.fox_place != fox_place and beetles.any(each => each.is_scratching()) {
+      @first_heard = Sighting { fox_place, beetles }
+    }
+
+    sighting = @first_heard else continue
     is_new_place = @sightings.last()?.fox_place != fox_place
-    if @rested >= 16 and is_new_place and beetles.any(each => each.is_scratching()) {
-      @sightings.push(Sighting { fox_place, beetles })
+    if @rested >= 16 and is_new_place and sighting.fox_place == fox_place {
+      @sightings.push(sighting)
     }
   }
 }

@@ -180,7 +180,7 @@ test "an older stop's brackets never enclose a number on the trail" {
 }
 
 test "a number appears on the trail once the replay has passed it" {
-  var night = played("dddddd.ww.")
+  var night = played("dddddd..ww.")
   night.make(:pounce)
   for _ in 0..night.fox.leap.ticks { night.tick() }
   var seen = List<(Int, Int)>()
