@@ -263,3 +263,14 @@ pub fn with_beetles_elsewhere(hunt: Hunt, edit rng: Rng) -> Hunt {
 pub fn with_readings_to_match(hunt: Hunt) -> Hunt {
   Hunt { ..hunt, prey: hunt.prey.map(each => prey.heard_anew(each)) }
 }
+
+test "a beetle that's scared near the edge doesn't run back to the fox" {
+  var hunt = hunt_for([beetle_at(:darkling, -280, 3700)])
+  _ = hunt.pounce()
+  paws = hunt.fox.pose.place
+  expect hunt.prey[0].beetle.pose.place.distance(paws) == 1500
+  hunt.wait(reveal_ticks)
+  hunt.carry_on()
+  hunt.wait(30)
+  expect hunt.prey[0].beetle.pose.place.distance(paws) > 1500
+}
