@@ -60,8 +60,15 @@ pub spec fn has_just_bolted(beetle: Beetle) -> Bool {
   beetle.is_bolting() and beetle.bolt_ticks_left == bolt_ticks
 }
 
+// Whether it heads away from `threat`, or at least not toward it, both across and down the sand.
+spec fn faces_away(pose: Pose, threat: Place) -> Bool {
+  forward = sand.direction(pose.heading)
+  forward.x * (pose.place.x - threat.x) >= 0 and forward.y * (pose.place.y - threat.y) >= 0
+}
+
 pub fn Beetle.react_to(edit self, footstep: Footstep) {
   claim if reaches(footstep, old self) { has_just_bolted(self) } else { self == old self }
+  claim if reaches(footstep, old self) { faces_away(@pose, footstep.place) }
 
   if footstep.place.is_within(footstep.reach, @pose.place) {
     @pose.heading = footstep.place.heading_to(@pose.place)
@@ -72,6 +79,14 @@ pub fn Beetle.react_to(edit self, footstep: Footstep) {
 pub fn Beetle.tick(edit self) {
   // Time alone never starts a bolt, or draws one out.
   claim @bolt_ticks_left == max(old @bolt_ticks_left - 1, 0)
+
+  // A bolt never turns back toward what it set out from, or gets any nearer to it.
+  claim every threat: Place {
+    if (old self).is_bolting() and faces_away(old @pose, threat) {
+      faces_away(@pose, threat)
+        and sand.squared_gap(@pose.place, threat) >= sand.squared_gap(old @pose.place, threat)
+    }
+  }
 
   @age += 1
   if @is_bolting() {

@@ -52,6 +52,18 @@ test "a beetle bolts away from a footstep that just reaches it, and then calms d
   expect not calmed.is_bolting() and calmed.pose.place == Place { x: 5000, y: 2000 }
 }
 
+test "a bolt gains ground in every tick, unless the edge stops it" (pose: Pose, threat: Place) {
+  var beetle = Beetle(each(Kind.all), pose)
+  beetle.react_to(Footstep { place: threat, reach: sand.max_distance })
+  while beetle.is_bolting() {
+    before = beetle.pose.place.distance(threat)
+    beetle.tick()
+    place = beetle.pose.place
+    is_at_edge = place.x == 0 or place.x == 9999 or place.y == 0 or place.y == 7599
+    expect place.distance(threat) >= before + if is_at_edge { 0 } else { 55 }
+  }
+}
+
 test "a new beetle is out of leaping range" (seed: u32, fox_place: Place) {
   var rng = random.new(seed)
   expect Beetle.arrive(:scarab, fox_place, edit rng).pose.place.distance(fox_place) >= 3500
