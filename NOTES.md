@@ -9,7 +9,7 @@
 ## Rules that must always hold
 1. My ears never lie. Both readings come from where the beetle really is, and the nearer ear responds sooner and more strongly.
 2. I see every sound in full. No scratch or footstep is dropped, cut short or hidden by another.
-3. A beetle bolts only from a footstep that's loud enough to reach it.
+3. A beetle bolts only from a footstep that's loud enough to reach it, and never toward that footstep.
 4. One pounce catches one beetle at most, and only one that's under my paws as I land.
 5. Once I leap, I can't steer.
 6. I see no beetle until I've pounced. Then I see its true trail, beside the places where I stopped to listen.
@@ -17,7 +17,7 @@
 ## Other rules
 - Two ears can't tell in front from behind. Turning toward the earlier ear settles it.
 - The night starts with a darkling beetle (1 bite). The first catch wakes a scarab (2), and the second a tiger beetle (3). A caught beetle is replaced by one of its kind, at least 3.5 m from the fox.
-- Beetles rebound from the edge of the sand. The fox can't step over it, and a leap stops short there.
+- A calm beetle rebounds from the edge of the sand. A bolting one slides along it, or stays there if it's cornered or met it head on. The fox can't step over it, and a leap stops short there.
 - A step carries 1.4 m after half a second's rest, and up to 4.55 m if it's hurried. A step within 0.15 s of the last is ignored. A landing carries 3 m.
 - A beetle bolts away from the footstep for a second and a half, and can be caught while it does.
 - The paws cover 0.45 m around the landing. If several beetles are there, the nearest is caught.

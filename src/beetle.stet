@@ -91,7 +91,9 @@ pub fn Beetle.tick(edit self) {
   @age += 1
   if @is_bolting() {
     @bolt_ticks_left -= 1
-    @pose = dug(@pose, bolt_pace)
+
+    // It slides along an edge, since a rebound would take it back toward the footstep.
+    @pose.place = @pose.ahead_or_edge(bolt_pace)
   } else {
     @follow_habit()
     @pose = dug(@pose, @kind.pace)

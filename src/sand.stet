@@ -93,6 +93,15 @@ pub fn Pose.ahead(self, length: Distance) -> Place? {
   Place { x, y }
 }
 
+// Returns the place on the sand that's nearest to being this far ahead.
+pub fn Pose.ahead_or_edge(self, length: Distance) -> Place {
+  forward = direction(@heading)
+  Place {
+    x: (@place.x + forward.x * length / unit).clamp(0, width - 1),
+    y: (@place.y + forward.y * length / unit).clamp(0, height - 1),
+  }
+}
+
 // How far `target` lies in front, in micrometers. It's negative for a place behind.
 pub fn Pose.forward_offset(self, target: Place) -> Int {
   forward = direction(@heading)
