@@ -1,4 +1,5 @@
-import ./sand { Pose }
+import ./sand { Place, Pose }
+import ./view { bar_height }
 
 fn reading(left: (Int, Int), right: (Int, Int)) -> Reading {
   Reading {
@@ -38,3 +39,24 @@ expect drift(from_the_right) == ""
 expect drift(Scratch { ..from_the_right, is_scurry: true }) == "scurrying!"
 expect drift(Scratch { ..from_the_right, earlier: [from_the_right.reading] }) == "steady"
 expect drift(Scratch { ..from_the_right, earlier: [reading((40, 160), (55, 0))] }) == "← away"
+
+// Reads the left and right bars off the screen, in each tick of the second after one scratch.
+fn bars_seen(kind: Kind, listener: Pose, source: Place) -> (List<Int>, List<Int>) {
+  reading = hearing.hear(listener, source)
+  var left = List<Int>(), right = List<Int>()
+  for age_ms in 0..=1000 by 50 {
+    var frame = Frame.new((columns, rows))
+    scratch = Scratch { kind, reading, listener, is_scurry: false, earlier: [], age_ms }
+    draw(edit frame, Fox(listener), is_hunting: true, scratches: [scratch])
+    left.push(bar_height(frame.text(), 1 + 3 * Int(kind)))
+    right.push(bar_height(frame.text(), 19 + 3 * Int(kind)))
+  }
+
+  (left, right)
+}
+
+test "a faint scratch from 12 degrees to the left is higher in the left ear" {
+  listener = Pose { place: Place { x: 500, y: 3800 }, heading: sand.east }
+  (left, right) = bars_seen(:darkling, listener, Place { x: 9300, y: 1900 })
+  expect (left.max(), right.max()) == (6, 5)
+}

@@ -80,7 +80,7 @@ test "the night waits while the terminal is too small" {
 }
 
 // Reads the height of one bar of an ear meter off the screen, in eighths of a row.
-fn bar_height(screen: Str, column: Size) -> Int {
+pub fn bar_height(screen: Str, column: Size) -> Int {
   blocks = " ▁▂▃▄▅▆▇█".char_list()
   top = screen.lines().find_where(line => line.contains(`/\`)) else panic("there are no ears")
   screen.lines()[top + 2..top + 10].sum(line => blocks.find(line.char_list()[column]) else 0)
