@@ -60,3 +60,28 @@ test "a faint scratch from 12 degrees to the left is higher in the left ear" {
   (left, right) = bars_seen(:darkling, listener, Place { x: 9300, y: 1900 })
   expect (left.max(), right.max()) == (6, 5)
 }
+
+fn check_bars(kind: Kind, listener: Pose, source: Place) {
+  (left, right) = bars_seen(kind, listener, source)
+  side = listener.right_offset(source)
+  (near, far) = if side > 0 { (right, left) } else { (left, right) }
+  far_start = far.find_where(height => height > 0) else panic("the far ear never responded")
+  if side == 0 { expect near == far } else { expect far_start > 0 and near[0] > far[far_start] }
+
+  // Each is within a tick and an eighth of a row of what was heard.
+  heard = hearing.hear(listener, source)
+  expect far_start == heard.right_lead_ms().abs().ceil_div(50)
+  expect (100 * near[0] - 64 * heard.strength()).abs() < 100
+  expect (100 * far[far_start] - 64 * min(heard.left.strength, heard.right.strength)).abs() < 100
+}
+
+test "from anywhere, the nearer ear's bar is sooner and higher" (listener: Pose, source: Place) {
+  check_bars(each(Kind.all), listener, source)
+}
+
+// Drawn places are seldom this close to the line of the nose, where the ears differ least.
+test "the nearer ear's bar is sooner and higher at every distance, however slight the angle" {
+  listener = Pose { place: Place { x: 0, y: 3800 }, heading: sand.east }
+  y = 3800 + each(-500, -1, 0, 1, 500)
+  for x in 0..sand.width by 100 { check_bars(:darkling, listener, Place { x, y }) }
+}
