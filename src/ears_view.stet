@@ -68,6 +68,18 @@ fn bar_eighths(level: Int) -> Int {
   (level * meter_rows * 8).ceil_div(100)
 }
 
+// A meter has fewer heights than there are strengths. So where both pulses would round up to the
+// same height, the weaker is rounded down.
+fn peak_eighths(pulse: Pulse, reading: Reading) -> Int {
+  claim result > 0 and (100 * result - 64 * pulse.strength).abs() < 100
+  claim if pulse.strength == reading.strength() { result == bar_eighths(pulse.strength) }
+  claim if pulse.strength < reading.strength() { result < bar_eighths(reading.strength()) }
+
+  eighths = bar_eighths(pulse.strength)
+  is_weaker = pulse.strength < reading.strength()
+  if is_weaker and eighths == bar_eighths(reading.strength()) { eighths - 1 } else { eighths }
+}
+
 // Marks how strong a scratch would be if it came from where the fox would land.
 fn draw_leap_mark(edit frame: Frame, hunter: Fox) {
   strength = hearing.strength_between(hunter.pose.place, hunter.landing_place())
@@ -82,7 +94,7 @@ fn draw_leap_mark(edit frame: Frame, hunter: Fox) {
 fn draw_pulse(edit frame: Frame, ear_column: Int, scratch: Scratch, pulse: Pulse) {
   level = pulse.level(scratch.age_ms)
   style = on_night(palette.look(scratch.kind).color)
-  eighths = bar_eighths(level)
+  eighths = min(bar_eighths(level), peak_eighths(pulse, scratch.reading))
   for height in 0..eighths.ceil_div(8) {
     block = blocks[min(eighths - height * 8, 8)]
     row = meter_top_row + meter_rows - 1 - height

@@ -265,6 +265,12 @@ table Press  | keys: Str {
 type Pause = Size where it <= 30
 type Script = List<(Press, Pause)> where it.size <= 12
 
+// A bar is rounded up, but stays below the other ear's if that's stronger.
+fn full_height(strength: Int, in_other_ear: Int) -> Int {
+  height = (strength * 64).ceil_div(100)
+  if strength < in_other_ear { min(height, (in_other_ear * 64).ceil_div(100) - 1) } else { height }
+}
+
 test "each scratch of three beetles is held at its full height in both ears" (script: Script) {
   set_time_limit(120s)
   var player = Player()
@@ -293,8 +299,8 @@ test "each scratch of three beetles is held at its full height in both ears" (sc
   expect Kind.all.all(kind => heard.any(each => each.1 == kind))
   for (tick, kind, in_left, in_right) in heard.filter(each => each.0 + 20 <= bars.size) {
     next_second = bars[tick..tick + 20].map(each => each[Int(kind)])
-    expect next_second.count(each => each.0 == (in_left * 64).ceil_div(100)) >= 8
-    expect next_second.count(each => each.1 == (in_right * 64).ceil_div(100)) >= 8
+    expect next_second.count(each => each.0 == full_height(in_left, in_right)) >= 8
+    expect next_second.count(each => each.1 == full_height(in_right, in_left)) >= 8
   }
 }
 
