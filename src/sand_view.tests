@@ -169,6 +169,12 @@ test "two stops in the same cell are both shown" {
   expect around_the_start(night)[..2] == ["    (2)    ", "    (1)    "]
 }
 
+test "the first of ten stops isn't hidden by the next one's number" {
+  night = played("dddddd{".w".repeat(9)}.dddddd ")
+  expect night.stops.size == 10 and night.stops[..2].map(stop => stop.place.x / 200) == [25, 26]
+  expect drawn(night).frame().text().count("·") == 1
+}
+
 test "an older stop's brackets never enclose a number on the trail" {
   var picture = Plot(50, 19)
   stops = List.filled_by(10, i => Stop { place: Place { x: 200, y: 400 * i }, tick: 0 })
