@@ -159,6 +159,26 @@ fn check_marks(cells: [List<Cell>], notes: Notes, landing: Place) {
   }
 }
 
+// Each cell with an unnumbered stop has a mark, which is close by if something else is in that
+// cell.
+fn check_older_stops(cells: [List<Cell>], notes: Notes) {
+  older = notes.sightings[..max(notes.sightings.size - 9, 0)]
+  places = Set.of(older.map(sighting => cell_of(sighting.fox_place)))
+  var marks = Set<(Int, Int)>()
+  for row, line in cells {
+    for column, cell in line {
+      if cell.char == '·' { marks.add((column, row)) }
+    }
+  }
+
+  expect marks.size == places.size
+  moved = marks.difference(places)
+  for (column, row) in places.difference(marks) {
+    expect is_mark(cells[row][column].char)
+    expect moved.any(((across, down)) => (across - column).abs() <= 4 and (down - row).abs() <= 2)
+  }
+}
+
 test "every pounce shows where three beetles went, and where the quarry was at each stop" {
   start = balance.play(1, does_lead: true, until_catches: 2)
   var catches = 0, most_stops = 0
@@ -185,6 +205,7 @@ test "every pounce shows where three beetles went, and where the quarry was at e
       expect notes.moments.all(beetles => beetles.size == 3)
       check_trails(player.sand_text(), notes, landing)
       check_marks(player.sand_cells(), notes, landing)
+      check_older_stops(player.sand_cells(), notes)
       if player.sees("Crunch!") { catches += 1 }
       most_stops = max(most_stops, notes.sightings.size)
       player.press(" ")
