@@ -1,4 +1,4 @@
-// Finds room among a plot's cells for the stops' numbers, so that each can be read by itself.
+// Finds room among a plot's cells for the stops' numbers and marks, so that each can be read.
 
 // `arm` is how many cells it takes on each side of its middle.
 pub table Shape | arm: Size {
@@ -11,9 +11,10 @@ pub data Label { column: Int, row: Int, shape: Shape }
 pub data Grid { columns: Size, rows: Size }
 
 // Every way that a label may be shifted, as columns and rows, shortest first. A row is as long as
-// two columns. Even from a corner, it would take 36 labels to block them all.
+// two columns. They span the smallest plot, so even from a corner it would take over 250 stops to
+// block them all, which is more than a night has time for.
 const shifts: List<(Int, Int)> = List
-  .filled_by(33 * 17, i => (i % 33 - 16, i / 33 - 8))
+  .filled_by(99 * 37, i => (i % 99 - 49, i / 99 - 18))
   .sorted_by(((across, down)) => (across * across + 4 * down * down, across.abs()))
 
 pub spec fn covers(label: Label, column: Int, row: Int) -> Bool {

@@ -1,3 +1,6 @@
+import ./fox
+import ./hunt
+
 const grid = Grid { columns: 50, rows: 19 }
 
 fn arranged(shape: Shape, cells: [(Int, Int)]) -> List<(Int, Int)> {
@@ -25,4 +28,14 @@ test "there's room for all of a picture's labels, even if they all want one corn
   wanted = List.filled(9, wide) + List.filled(9, Label { ..wide, shape: :digit })
   fixed = List.filled(3, Label { ..wide, shape: :symbol }) + [wide]
   expect grid.arrange(wanted, fixed).size == 18
+}
+
+test "there's room even if a whole night's older stops are spaced so as to leave the least" {
+  wide = Label { column: 0, row: 0, shape: :wide }
+  most_stops = hunt.night_ticks / fox.freeze_ticks + 1
+  plain =
+    List.filled_by(most_stops, i => Label { column: 2 + i % 16 * 3, row: i / 16, shape: :symbol })
+  wanted = List.filled(9, wide) + List.filled(9, Label { ..wide, shape: :digit }) + plain
+  fixed = List.filled_by(4, i => Label { column: 3 + 5 * i, row: 18, shape: :wide })
+  expect grid.arrange(wanted, fixed).size == wanted.size
 }

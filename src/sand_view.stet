@@ -16,13 +16,15 @@ const spread_ticks = 4
 // A stop's number has to fit in one cell, so any stops before the latest nine have a plain mark.
 const numbered_stops = 9
 
+// Where the stops' numbers go, and the same numbers on the quarry's trail, and the plain marks.
+data Layout { numbers: List<Label>, on_trail: List<Label>, plain: List<Label> }
+
 pub fn draw(edit picture: Plot, night: Hunt) {
   draw_ripples(edit picture, night.ripples)
   if night.phase is :revealing(attempt) {
     draw_attempt(edit picture, attempt, night.stops, night.fox.pose.place)
   } else {
-    numbers = arrange(picture, stop_labels(picture, night.stops), [])
-    draw_stops(edit picture, night.stops, numbers)
+    draw_stops(edit picture, lay_out(picture, night.stops, on_trail: [], fixed: []))
     draw_aim(edit picture, night.fox)
     draw_fox(edit picture, night.fox)
   }
@@ -52,9 +54,9 @@ fn draw_attempt(edit picture: Plot, attempt: Attempt, stops: [Stop], landing: Pl
   draw_trail(edit picture, quarry, attempt.age, color)
 
   numbered = stops.last_items(numbered_stops)
-  numbers = attempt_numbers(picture, attempt, numbered, landing)
-  draw_stops(edit picture, stops, numbers)
-  for i, label in numbers[numbered.size..] {
+  layout = lay_out_attempt(picture, attempt, stops, landing)
+  draw_stops(edit picture, layout)
+  for i, label in layout.on_trail {
     if numbered[i].tick < shown_tracks(quarry, attempt.age) {
       picture.put(label.column, label.row, "{i + 1}", color)
     }
@@ -68,23 +70,30 @@ fn draw_attempt(edit picture: Plot, attempt: Attempt, stops: [Stop], landing: Pl
   draw_beetle(edit picture, quarry, attempt.age, color)
 }
 
-// Returns where the stops' numbers go, and then where those on the quarry's trail do. They avoid
-// where the beetles end up, so that they keep still while the trails are replayed.
-fn attempt_numbers(
-  picture: Plot,
-  attempt: Attempt,
-  numbered: [Stop],
-  landing: Place,
-) -> List<Label> {
+// The labels avoid where the beetles end up, so that they keep still while the trails are replayed.
+fn lay_out_attempt(picture: Plot, attempt: Attempt, stops: [Stop], landing: Place) -> Layout {
   var fixed = attempt.others.map(other => label_at(picture, other.beetle.pose.place, :symbol))
   fixed.push(label_at(picture, attempt.quarry.beetle.pose.place, :symbol))
   fixed.push(label_at(picture, landing, :wide))
-  on_trail = numbered.map(stop => label_at(picture, attempt.quarry.trail[stop.tick].place, :digit))
-  arrange(picture, stop_labels(picture, numbered) + on_trail, fixed)
+  heard_at = stops.last_items(numbered_stops).map(stop => attempt.quarry.trail[stop.tick].place)
+  lay_out(picture, stops, heard_at.map(place => label_at(picture, place, :digit)), fixed)
 }
 
-fn stop_labels(picture: Plot, stops: [Stop]) -> List<Label> {
-  stops.last_items(numbered_stops).map(stop => label_at(picture, stop.place, :wide))
+fn lay_out(picture: Plot, stops: [Stop], on_trail: [Label], fixed: [Label]) -> Layout {
+  numbers = stops.last_items(numbered_stops).map(stop => label_at(picture, stop.place, :wide))
+  var plain = List<Label>()
+  for stop in stops[..stops.size - numbers.size] {
+    plain.push_unique(label_at(picture, stop.place, :symbol))
+  }
+
+  grid = Grid { columns: picture.columns, rows: picture.rows }
+  placed = grid.arrange(numbers + on_trail + plain, fixed)
+  first_plain = numbers.size + on_trail.size
+  Layout {
+    numbers: placed[..numbers.size],
+    on_trail: placed[numbers.size..first_plain],
+    plain: placed[first_plain..],
+  }
 }
 
 fn label_at(picture: Plot, place: Place, shape: Shape) -> Label {
@@ -92,25 +101,18 @@ fn label_at(picture: Plot, place: Place, shape: Shape) -> Label {
   Label { column, row, shape }
 }
 
-fn arrange(picture: Plot, wanted: [Label], fixed: [Label]) -> List<Label> {
-  Grid { columns: picture.columns, rows: picture.rows }.arrange(wanted, fixed)
-}
-
-// `numbers` has all of the picture's numbers, starting with those of the stops.
-fn draw_stops(edit picture: Plot, stops: [Stop], numbers: [Label]) {
-  count = min(stops.size, numbered_stops)
-  older = stops[..stops.size - count]
-
+fn draw_stops(edit picture: Plot, layout: Layout) {
   // Brackets around a number on the trail would make it look like a stop's.
-  for stop in older {
-    if label_at(picture, stop.place, :wide).is_clear_of(numbers) {
-      picture.mark(stop.place, "( )", palette.moonlight)
+  digits = layout.numbers + layout.on_trail
+  for label in layout.plain {
+    if Label { ..label, shape: :wide }.is_clear_of(digits) {
+      picture.put(label.column, label.row, "( )", palette.moonlight)
     }
   }
 
   // These go after all the brackets, so that none covers a stop that's one step away.
-  for stop in older { picture.mark(stop.place, "·", palette.moonlight) }
-  for i, label in numbers[..count] {
+  for label in layout.plain { picture.put(label.column, label.row, "·", palette.moonlight) }
+  for i, label in layout.numbers {
     picture.put(label.column, label.row, "({i + 1})", palette.moonlight)
   }
 }

@@ -177,11 +177,10 @@ test "the first of ten stops isn't hidden by the next one's number" {
 
 test "an older stop's brackets never enclose a number on the trail" {
   var picture = Plot(50, 19)
-  stops = List.filled_by(10, i => Stop { place: Place { x: 200, y: 400 * i }, tick: 0 })
-  (column, shown) = each((1, " ·"), (3, "(·)"))
+  (column, shown) = each((1, " ·"), (2, " ·"), (3, "(·)"))
   on_trail = Label { column, row: 0, shape: :digit }
-  numbers = stop_labels(picture, stops) + [on_trail]
-  draw_stops(edit picture, stops, numbers)
+  mark = Label { column: 1, row: 0, shape: :symbol }
+  draw_stops(edit picture, Layout { numbers: [], on_trail: [on_trail], plain: [mark] })
   expect picture.frame().text().lines()[0] == shown
 }
 
