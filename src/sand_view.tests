@@ -123,6 +123,11 @@ test "the rings of a run of steps overlap, and each is whole at its true reach" 
   )
 }
 
+test "hurried rings are at their true reach on a terminal of 25 rows" {
+  walk = List.filled(6, Stride { turns: 0, rest: 3 }) + [Stride { turns: 0, rest: 13 }]
+  check_rings(walk, (53, 20))
+}
+
 test "any walk's rings are whole, and no others are drawn" (walk: Walk) {
   check_rings(walk, sizes[0])
 }
