@@ -33,3 +33,31 @@ test "a ring may run off the sand" (center: Place, radius: Distance) {
   plot.mark(center, "x", :red)
   expect plot.frame().text().count("x") == 1
 }
+
+// `count` dots make up `length` millimeters, and the ring is centered on the middle one.
+fn check_span(dots: [Int], count: Int, length: Int, radius: Int) {
+  for end in [dots.min(), dots.max()] {
+    reach = ((end else panic("it has dots")) - count / 2).abs()
+    expect (reach * length - radius * count).abs() <= length / 2
+  }
+}
+
+test "at any size, a ring reaches as far as its radius all four ways, to the nearest dot" {
+  var plot = Plot(300, each(min_rows..=70))
+  radius = each(450, 1400, 3000, 3650)
+  plot.ring(sand.middle, radius, 140, :red)
+
+  var across = List<Int>(), down = List<Int>()
+  for i, cell in plot.cells {
+    for y, bits in dot_bits {
+      for x, bit in bits {
+        if (cell.dots & bit) == 0 { continue }
+        across.push(i % plot.columns * 2 + x)
+        down.push(i / plot.columns * 4 + y)
+      }
+    }
+  }
+
+  check_span(across, plot.columns * 2, 10_000, radius)
+  check_span(down, plot.rows * 4, 7600, radius)
+}
