@@ -47,14 +47,15 @@ pub fn Plot.ring(edit self, center: Place, radius: Distance, spacing: Distance, 
   require spacing > 0
 
   (center_across, center_down) = @dot_of(center)
-  radius_in_dots = F64(radius * @columns * 2) / F64(sand.width)
+  radius_across = F64(radius * @columns * 2) / F64(sand.width)
+  radius_down = F64(radius * @rows * 4) / F64(sand.height)
 
   // A quarter of a circle is about 11/7 of its radius. Whole quarters keep the ring symmetric.
   count = 4 * (11 * radius).ceil_div(7 * spacing)
   for i in 0..count {
     angle = tau * F64(i) / F64(count)
-    across = center_across + nearest_dot(radius_in_dots * angle.cos())
-    down = center_down + nearest_dot(radius_in_dots * angle.sin())
+    across = center_across + nearest_dot(radius_across * angle.cos())
+    down = center_down + nearest_dot(radius_down * angle.sin())
     if 0 <= across < @columns * 2 and 0 <= down < @rows * 4 { @set_dot(across, down, color) }
   }
 }
