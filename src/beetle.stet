@@ -80,6 +80,9 @@ pub fn Beetle.tick(edit self) {
   // Time alone never starts a bolt, or draws one out.
   claim @bolt_ticks_left == max(old @bolt_ticks_left - 1, 0)
 
+  // Nor does a beetle run without one: it keeps to half a meter a second.
+  claim if not (old self).is_bolting() { sand.squared_gap(@pose.place, old @pose.place) <= 25 * 25 }
+
   // A bolt never turns back toward what it set out from, or gets any nearer to it.
   claim every threat: Place {
     if (old self).is_bolting() and faces_away(old @pose, threat) {

@@ -72,6 +72,12 @@ pub fn Fox.step(edit self) -> Footstep? {
   claim if old @flight is not none { result is none }
   claim if result is some(footstep) { footstep.place == @pose.place } else { self == old self }
 
+  // Every step can be heard, none fills the sand, and a rested one carries less far than any leap.
+  claim if result is some(footstep) { 1000 <= footstep.reach <= 5000 }
+  claim every leap: Leap {
+    if old @ticks_at_rest >= 10 and result is some(footstep) { footstep.reach < leap.length }
+  }
+
   if @flight is not none or @ticks_at_rest < min_step_ticks { return none }
   @pose.place = try @pose.ahead(step_length)
   hurried_ticks = max(quiet_step_ticks - @ticks_at_rest, 0)
@@ -92,6 +98,9 @@ pub fn Fox.landing_place(self) -> Place {
 pub fn Fox.pounce(edit self) {
   claim if old @flight is not none { self == old self }
 
+  // A fox on the ground always takes off, for the place that it was aiming at.
+  claim @flight is some(flight) and flight.to == (old self).landing_place()
+
   if @flight is none {
     @flight = Flight { from: @pose.place, to: @landing_place(), ticks: @leap.ticks }
   }
@@ -108,6 +117,11 @@ pub fn Fox.tick(edit self) -> Footstep? {
     }
   } else {
     result is none and @pose == old @pose
+  }
+
+  // It can't hang in the air.
+  claim if old @flight is some(flight) and @flight is some(later) {
+    later.ticks == flight.ticks and later.ticks_flown == flight.ticks_flown + 1
   }
 
   flight = @flight else {

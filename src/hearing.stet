@@ -147,6 +147,9 @@ pub fn Reading.right_lead_ms(self) -> Int { @left.lag_ms - @right.lag_ms }
 const hold_ms = 400
 const fade_ms = 200
 
+// Any shorter, and a blink could hide it.
+claim hold_ms >= 300
+
 // By this long after a scratch, both of its pulses are over.
 pub const reading_ms = max_lag_ms + hold_ms + fade_ms
 

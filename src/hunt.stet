@@ -13,6 +13,10 @@ pub const full_belly_bites = 8
 pub const paw_radius = 450
 pub const ripple_ticks = 12
 
+// The claims below share these with the code, so they'd say little without limits of their own.
+claim 200 <= paw_radius <= 500
+claim ripple_ticks * ticks.ms >= 500
+
 // The trails take this long to appear, which also lets the last sounds play out.
 pub const reveal_ticks = 24
 
@@ -181,6 +185,9 @@ pub fn Hunt.make(edit self, move: Move) {
   claim every ripple in old @ripples { @ripples.has(ripple) }
 
   claim if old @fox.flight is not none { @fox == old @fox }
+
+  // A pounce isn't refused, and heads for where the fox was aiming.
+  claim if move is :pounce and @phase is :hunting { @fox.flight?.to == (old @fox).landing_place() }
 
   if @phase is not :hunting { return }
   match move {
@@ -402,14 +409,15 @@ spec fn is_newcomer(hunter: Fox, target: Prey) -> Bool {
 pub fn Hunt.carry_on(edit self) {
   claim @supper == old @supper and @fox == old @fox and @ripples == old @ripples
 
-  spec does_resume = old @phase is :revealing(shown)
-    and shown.age >= reveal_ticks
-    and old @ticks_to_dawn > 0
-    and not (old self).is_belly_full()
+  // It can't cut the trails short, and only ends the night at dawn or with a full belly.
+  spec has_shown_all = old @phase is :revealing(shown) and shown.age >= reveal_ticks
+  spec does_resume = has_shown_all and old @ticks_to_dawn > 0 and not (old self).is_belly_full()
   claim if does_resume {
     is_fresh_attempt(self)
   } else {
-    @prey == old @prey and @stops == old @stops and (@phase == old @phase or @phase is :over)
+    @prey == old @prey
+      and @stops == old @stops
+      and if has_shown_all { @phase is :over } else { @phase == old @phase }
   }
 
   // Every beetle but the caught one stays as it was, with its readings.
