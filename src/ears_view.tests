@@ -85,3 +85,18 @@ test "the nearer ear's bar is sooner and higher at every distance, however sligh
   y = 3800 + each(-500, -1, 0, 1, 500)
   for x in 0..sand.width by 100 { check_bars(:darkling, listener, Place { x, y }) }
 }
+
+test "a scratch from where the fox would land just reaches the leap line" {
+  var hunter = Fox(Pose { place: sand.middle, heading: each(0..sand.heading_count) })
+  hunter.choose_leap(each(fox.Leap.all))
+  heard = hearing.hear(hunter.pose, hunter.landing_place())
+  var frame = Frame.new((columns, rows))
+  draw(edit frame, hunter, is_hunting: true, scratches: [
+    Scratch { ..from_the_right, reading: heard },
+  ])
+
+  // The line's dots are about a quarter of the way up their row.
+  screen = frame.text()
+  line = screen.lines().first_where(each => each.contains("……")) else panic("there's no line")
+  expect line.contains("▂▂") and line.contains("leap {heard.strength()}")
+}

@@ -132,6 +132,17 @@ test "any walk's rings are whole, and no others are drawn" (walk: Walk) {
   check_rings(walk, sizes[0])
 }
 
+test "the paws are drawn around where the leap really lands, even if the edge cuts it short" {
+  var hunter = Fox(sand.Pose { place: Place { x: 2000, y: 3800 }, heading: each(0..24) })
+  hunter.choose_leap(each(fox.Leap.all))
+  var picture = Plot(50, 19)
+  draw_aim(edit picture, hunter)
+
+  hunter.pounce()
+  while hunter.tick() is none {}
+  expect ink_of(picture).shows(Circle { center: point_of(hunter.pose.place), radius: 450.0 })
+}
+
 // Plays a night by its keys. A dot waits until a scratch has been heard, and a space pounces and
 // waits for the whole of the trails.
 fn played(keys: Str, seed: u64 = 1) -> Hunt {

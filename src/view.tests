@@ -253,6 +253,16 @@ test "Enter can't cut short a sound that was made just before dawn" {
   expect player.sees("dawn 3:00")
 }
 
+test "the closing card waits for the last footstep's ring" {
+  var player = Player()
+  for _ in 1..hunt.night_ticks { player.game.night.tick() }
+  player.press("w")
+  player.wait(11)
+  expect player.sees("The night is over.") and not player.sees("The sun is up.")
+  player.wait(1)
+  expect player.sees("The sun is up.")
+}
+
 table Press  | keys: Str {
   turn_left  | "a"
   turn_right | "d"
