@@ -4,7 +4,10 @@
 - Is the landing of a pounce a footstep? It's taken to be one: it's drawn like any other, and the beetles that it reaches bolt.
 - "Every footstep warns the prey", yet they flee only from those that reach them. So every footstep makes a noise, and a beetle beyond its reach takes no notice.
 - Does the fox hear while it moves? "Every sound is fully shown", so it does. Freezing makes the next step quiet, and shows which way a sound is drifting.
-- Where does a stop's number go when stops are closer together than the screen can show? I put being readable before being exact, so it moves aside. That's usually one cell or two, but nine stops in one corner can push a number over a meter from its place.
+- Where does a stop's number go when stops are closer together than the screen can show? I put being readable before being exact, so it moves aside. That's usually one cell or two, but nine stops in one corner can push a number over a meter from its place. The alternative is one label for a crowd, such as `(1-9)`.
+- What does a beetle do when it flees into the edge? It slides along it, so one that's cornered or meets it head on stays there, and is easier to catch. The alternative is to let it leave the sand.
+- Should time spent looking at the trails count as rest? It doesn't, so a step within half a second of going on is a hurried one, however long the trails were shown.
+- Should a long stay put more than one number on the trail? It has one, at the first scratch, though a player aims by the last. The alternative is to mark every scratch heard there.
 
 ## Rules that must always hold
 1. My ears never lie. Both readings come from where the beetle really is, and the nearer ear responds sooner and more strongly.

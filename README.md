@@ -15,35 +15,38 @@ It needs a UTF-8 terminal of at least 80 by 24.
 | 1 2 3 | Choose a short, middle or long leap |
 | Space | Pounce, or go on from the trails |
 | p or ? | Pause, and show the guide |
-| Enter | Start another night, once one is over |
+| Enter | Go on from the trails, or start another night once one is over |
 | q | Quit |
 
-Each scratch pulses in both ears, sooner and higher in the nearer one. Turn until they're even, and creep until they reach the leap line. Then keep still, see which way the needle drifts, and leap to where the sound will be. After each pounce you see the beetles' trails: `(1)` is where you stopped to listen, and `1` is where the beetle was then.
+Each scratch pulses in both ears, sooner and higher in the nearer one. Turn until they're even, and creep until they reach the leap line. Then keep still, see which way the needle drifts, and leap to where the sound will be. After each pounce you see the beetles' trails: `(1)` is where you stopped to listen, and `1` is where the beetle was then. Stops before the latest nine are marked `(·)`.
 
 ## What's proved
 - **The ears.** Each scratch's reading is made from where the beetle and the fox are at that moment. The nearer ear is sooner and stronger, and ears that are equally near agree.
   - The nearer ear's strength is 900 / (9 + d²) at d meters, rounded down. It's never stronger from farther away.
   - The far ear is up to 360 ms later and 60% weaker, in proportion to the sideways share of the way to the beetle. The 24 headings are 15 degrees apart, clockwise from the east.
-- **No sound is lost.** The hunt hands over every beetle's latest scratch, and no other. Within a night, a scratch isn't replaced or removed until both of its pulses are over, and a footstep's ripple lasts its full time.
-- **Footsteps.** A step or a landing scares every beetle that it reaches, and nothing else starts a bolt. The fox never takes a step without a noise, and a landing carries 3 m.
+- **No sound is lost.** The hunt hands over every beetle's latest scratch, and no other. Within a night, a scratch isn't replaced or removed until both of its pulses are over, each pulse holds its full strength for at least 0.3 s, and a footstep's ripple lasts at least half a second.
+- **Footsteps.** A step or a landing scares every beetle that it reaches, and nothing else starts a bolt. A bolt never brings a beetle nearer to the footstep that started it, and a calm beetle goes half a meter a second at most. Every step makes a noise that carries between 1 and 5 m, and after half a second's rest it carries less far than the short leap. A landing carries 3 m.
 - **Catching.** A landing adds exactly one beetle to the supper if any are under the paws, and it's the nearest. Nothing else adds to it. When the hunt goes on, that beetle is gone, and the others and their readings are as they were.
-- **Leaping.** No move changes a leap that has begun, and it lands on the place that was fixed at takeoff.
-- **The trails.** A trail holds where its beetle was in every tick since the last pounce. A stop holds where the fox listened, and picks out of each trail where that beetle was then. A landing hands over all the beetles with those trails, and nothing else starts a reveal.
+- **Leaping.** While hunting, a fox on the ground can always pounce. No move changes a leap that has begun, and it lands where the fox was aiming.
+- **The trails.** A trail holds where its beetle was in every tick since the last pounce. A stop holds where the fox listened, and is as far back in the trails as a scratch that was heard there. A landing hands over all the beetles with those trails, and nothing else starts a reveal. It can't be left until its time is up.
 - **Staying unseen.** Outside a reveal, no dot, mark or color in the picture of the sand depends on the hidden beetles. Nor do the sky, the supper, the message or the closing card, apart from a hint once something has been heard.
 
 ## What's only tested
 The proofs stop at what's handed to the drawing code, apart from the last one. These are read back off the screen:
 - That each pulse is held at its full height, and each beetle has its own note, even with three scratching.
+- That the nearer ear's bar is sooner and higher, however slight the angle.
+- That the leap line and the paws show where the fox would land.
 - That each footstep's ring is whole and at its true reach, even where rings overlap.
-- That the trails, the beetles and the stops' numbers are drawn where they belong, after any pounce and with three beetles, and that a crowded number takes the nearest room.
+- That the trails, the beetles and the stops' numbers are drawn where they belong, after any pounce and with three beetles, that a crowded number takes the nearest room, and that no older stop is hidden.
 - That the screen as a whole gives no beetle away, except through the readings in the ears.
 - That starting another night cuts no sound short.
 
 These are only tested too:
 - That the sideways share gives the true angle to about 5 degrees.
-- How far a step carries, and how long the fox must keep still for a stop.
+- Exactly how far a step carries, and that a bolting beetle gains ground unless the edge stops it.
+- How long the fox must keep still for a stop, and that it's dated by the first scratch heard there.
 - The keys, the beetles' habits and how often they scratch, the end of the night, and that a fox that plays by ear can win.
 
 ## What's checked at run time
-- Each number's room is checked as it's placed, and it's proved that those checks keep the numbers whole and apart. That there's always room is only tested, and drawing would panic if there were none.
+- Each number's room is checked as it's placed, and it's proved that those checks give the numbers and marks rooms that don't overlap. During the hunt, the fox is still drawn over them. That there's always room is only tested, and drawing would panic if there were none.
 - Arithmetic and indexes are checked wherever the compiler couldn't prove them safe.

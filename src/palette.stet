@@ -1,4 +1,5 @@
-// The colors of a desert night. Nothing is told by color alone.
+// The colors of a desert night. Color alone tells only the quarry's trail from the others, and a
+// stale scurry from a fresh one.
 import extra/tui { Color, Style }
 import ./beetle { Kind }
 
