@@ -177,6 +177,19 @@ test "each stay of 0.8 s with a scratch in it is a stop, dated by its first scra
   }
 }
 
+test "a scratch that was heard in passing doesn't make a stop of a later stay in that place" {
+  var hunt = hunt_for([beetle_at(:darkling, -4000, 0)])
+  stays: List<(Int, Size)> = [(0, 20), (0, 4), (0, 3), (12, 16)]
+  for (turns, rest) in stays {
+    for _ in 0..turns { hunt.make(:turn(:right)) }
+    hunt.make(:step)
+    hunt.wait(rest)
+  }
+
+  expect hunt.scratches()[0].listener.place == hunt.fox.pose.place and hunt.fox.is_frozen()
+  expect hunt.stops.is_empty()
+}
+
 test "nothing moves while the trails are shown, and they can't be skipped" {
   var hunt = hunt_for([beetle_at(:darkling, 2000, 2200)])
   attempt = hunt.pounce()
