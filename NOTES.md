@@ -24,7 +24,7 @@
 - A step carries 1.4 m after half a second's rest, and up to 4.55 m if it's hurried. A step within 0.15 s of the last is ignored. A landing carries 3 m.
 - A beetle bolts away from the footstep for a second and a half, and can be caught while it does.
 - The paws cover 0.45 m around the landing. If several beetles are there, the nearest is caught.
-- The fox has stopped to listen wherever it stays for 0.8 s and hears a scratch, in either order. The number on the trail is where the beetle was at the first scratch heard there. Only the latest nine stops are numbered.
+- The fox has stopped to listen wherever it stays for 0.8 s and hears a scratch at any time in that stay. The number on the trail is where the beetle was at the stay's first scratch. Only the latest nine stops are numbered.
 - Older stops have a plain mark, one to a cell. A number or a mark is drawn in the cell of its place. If it would cover another, the fox's landing or a beetle there, or run into a digit or off the edge, it goes to the nearest room instead.
 - A pounce reveals every beetle's trail since the last pounce. The one nearest the landing is bright, and has the stops' numbers. The first 1.2 s of that can't be skipped.
 - The night stands still while the trails or the guide are shown, and while the terminal is too small.

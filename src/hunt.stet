@@ -216,11 +216,12 @@ fn Hunt.sound(edit self, footstep: Footstep) {
   for edit each in @prey { each.react_to(footstep) }
 }
 
-// Whether the fox heard its last scratch from where it is now, and since the last pounce.
+// Whether the fox heard its last scratch from where it is now, since the last pounce, and within
+// the time that it takes to freeze.
 spec fn was_heard_here(hunter: Fox, target: Prey) -> Bool {
   target.last_scratch is some(scratch)
     and scratch.listener.place == hunter.pose.place
-    and scratch.age_ms < target.trail.size * ticks.ms
+    and scratch.age_ms < min(target.trail.size, fox.freeze_ticks) * ticks.ms
 }
 
 // Whether the fox is frozen where it has heard a scratch, somewhere other than at its last stop.
@@ -370,9 +371,8 @@ fn Hunt.dig(edit self) {
 fn Hunt.note_stop(edit self) {
   place = @fox.pose.place
   if not @fox.is_frozen() or @stops.last()?.place == place { return }
-  if @prey.filter_map(each => each.tick_heard_from(place)).min() is some(tick) {
-    @stops.push(Stop { place, tick })
-  }
+  heard = @prey.filter_map(each => each.tick_heard_from(place, last_ticks: fox.freeze_ticks))
+  if heard.min() is some(tick) { @stops.push(Stop { place, tick }) }
 }
 
 fn Hunt.catch_nearest(edit self) {

@@ -102,11 +102,12 @@ fn Prey.readings_from(self, listener: Pose) -> List<Reading> {
   scratch.earlier.last_items(remembered_readings - 1) + [scratch.reading]
 }
 
-// Where in the trail its last scratch is, if that was heard from `place` and since the trail began.
-pub fn Prey.tick_heard_from(self, place: Place) -> Size? {
+// Where in the trail its last scratch is, if that was heard from `place` in these last few ticks.
+pub fn Prey.tick_heard_from(self, place: Place, last_ticks: Size) -> Size? {
   scratch = try @last_scratch
-  if scratch.listener.place != place { return none }
-  Size.of(@trail.size - 1 - scratch.age_ms / ticks.ms)
+  age = scratch.age_ms / ticks.ms
+  if scratch.listener.place != place or age >= last_ticks { return none }
+  Size.of(@trail.size - 1 - age)
 }
 
 pub fn Prey.age_scratch(edit self) {
