@@ -19,7 +19,7 @@ data Notes {
   moments: List<List<Beetle>> = [],
   sightings: List<Sighting> = [],
   rested: Int = 0,
-  // The first scratch in the latest place where one was heard.
+  // The first scratch since the fox last moved.
   first_heard: Sighting? = none,
 }
 
@@ -29,13 +29,13 @@ fn Notes.watch(edit self, edit night: Hunt, ticks: Size) {
     night.tick()
     (fox_place, beetles) = (night.fox.pose.place, hunt.hidden_beetles(night))
     @moments.push(beetles)
-    if @first_heard?.fox_place != fox_place and beetles.any(each => each.is_scratching()) {
+    if @rested <= 1 { @first_heard = none }
+    if @first_heard is none and beetles.any(each => each.is_scratching()) {
       @first_heard = Sighting { fox_place, beetles }
     }
 
-    sighting = @first_heard else continue
     is_new_place = @sightings.last()?.fox_place != fox_place
-    if @rested >= 16 and is_new_place and sighting.fox_place == fox_place {
+    if @rested >= 16 and is_new_place and @first_heard is some(sighting) {
       @sightings.push(sighting)
     }
   }
