@@ -255,9 +255,13 @@ test "a leap that begins before dawn still counts" {
   expect hunt.phase is :over and hunt.bites() == 1 and hunt.pounces == 1
 }
 
+// A pounce from here takes the last bite.
+pub fn one_bite_short() -> Hunt {
+  Hunt { ..hunt_for([beetle_at(:darkling, -280, 2200)]), supper: [:tiger, :scarab, :scarab] }
+}
+
 test "a full belly ends the night early" {
-  var hunt = hunt_for([beetle_at(:darkling, -280, 2200)])
-  hunt.supper = [:tiger, :scarab, :scarab]
+  var hunt = one_bite_short()
   expect not hunt.is_belly_full()
   _ = hunt.pounce()
   hunt.wait(reveal_ticks)

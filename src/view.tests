@@ -263,6 +263,41 @@ test "the closing card waits for the last footstep's ring" {
   expect player.sees("The sun is up.")
 }
 
+test "with Enter held down, the trails stay for 1.2 s and then the closing card for 2 s" {
+  var player = Player()
+  player.game.night = hunt.one_bite_short()
+  player.press(" ")
+  player.wait(28)
+  for _ in 0..24 {
+    player.press("\r")
+    expect player.sees("Crunch!")
+    player.wait(1)
+  }
+
+  for _ in 0..40 {
+    player.press("\r")
+    expect player.sees("A full belly!") and player.sees("q quit") and not player.sees("Enter")
+    player.wait(1)
+  }
+
+  expect player.sees("A full belly!") and player.sees("Enter another night")
+  player.press("\r")
+  expect player.sees("dawn 3:00") and player.sees("0/8")
+}
+
+test "an early Enter is dropped, and time in the guide isn't time on the closing card" {
+  var player = Player()
+  for _ in 1..hunt.night_ticks { player.game.night.tick() }
+  player.wait(1 + 20)
+  player.press("\rp")
+  player.wait(100)
+  player.press("p\r")
+  player.wait(100)
+  expect player.sees("The sun is up.")
+  player.press("\r")
+  expect player.sees("dawn 3:00")
+}
+
 table Press  | keys: Str {
   turn_left  | "a"
   turn_right | "d"
