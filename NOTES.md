@@ -11,6 +11,7 @@ None.
 5. Once I leap, I can't steer.
 6. I see no beetle until I've pounced. Then I see its true trail, beside the places where I stopped to listen.
 7. The `*` marks where the quarry truly was at its last scratch before I leapt, and hides no number, stop or beetle.
+8. Unless I quit, I see every night's closing card for 2 s at least.
 
 ## Other rules
 - Two ears can't tell in front from behind. Turning toward the earlier ear settles it.
@@ -29,5 +30,5 @@ None.
 - The `*` appears when the replay reaches its moment. It's placed last, so it moves nothing else. If it would cover a number, a stop's mark or its brackets, the fox or where a beetle ends up, it takes the nearest room. A beetle that's being replayed passes over it.
 - The night stands still while the trails or the guide are shown, and while the terminal is too small.
 - A full belly ends the night early. A leap that begins before dawn still counts.
-- Another night can't be started until the last one's sounds have played out, which takes a second at most.
+- The closing card appears once the last footstep's ring has faded. Enter starts another night, and is offered, only once the card has been on screen for 2 s. An earlier Enter is dropped. Time with the guide open or the terminal too small doesn't count.
 - Nothing is saved between runs.

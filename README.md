@@ -15,7 +15,7 @@ It needs a UTF-8 terminal of at least 80 by 24.
 | 1 2 3 | Choose a short, middle or long leap |
 | Space | Pounce, or go on from the trails |
 | p or ? | Pause, and show the guide |
-| Enter | Go on from the trails, or start another night once one is over |
+| Enter | Go on from the trails, or start another night once the closing card has been up for 2 s |
 | q | Quit |
 
 Each scratch pulses in both ears, sooner and higher in the nearer one. Turn until they're even, and creep until they reach the leap line. Then keep still, see which way the needle drifts, and leap to where the sound will be. After each pounce you see the beetles' trails: `(1)` is where you stopped to listen, and `1` is where the beetle was then. Stops before the latest nine are marked `(·)`.
@@ -40,6 +40,7 @@ The proofs stop at what's handed to the drawing code, apart from the last one. T
 - That the trails, the beetles and the stops' numbers are drawn where they belong, after any pounce and with three beetles, that a crowded number takes the nearest room, and that no older stop is hidden.
 - That the screen as a whole gives no beetle away, except through the readings in the ears.
 - That starting another night cuts no sound short.
+- That the closing card stays for 2 s however the night ends, and that Enter is offered just when it works. It's proved that asking for another night does nothing until 2 s have been counted, but the counting is only tested.
 
 These are only tested too:
 - That the sideways share gives the true angle to about 5 degrees.

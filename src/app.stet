@@ -1,14 +1,33 @@
 // The state of the interface around a hunt.
 import random { Rng }
 import ./hunt { Hunt }
+import ./ticks
+
+const min_card_ticks = 2 * ticks.per_second
 
 pub type App {
   pub night: Hunt,
   // The guide is the first screen, and is also how the game is paused.
   pub is_showing_guide: Bool = true,
+  // How long this night's closing card has been on the screen.
+  card_ticks: Size = 0,
   later_seeds: Rng,
 }
 
 pub fn App.new(seed: u64) -> App { App { night: Hunt(seed), later_seeds: random.new(seed) } }
 
-pub fn App.start_next_night(edit self) { @night = Hunt(@later_seeds.next()) }
+pub fn App.count_card_tick(edit self) { @card_ticks += 1 }
+
+pub fn App.can_start_next_night(self) -> Bool {
+  @card_ticks >= min_card_ticks and @night.is_silent()
+}
+
+pub fn App.start_next_night(edit self) {
+  // Asking too early changes nothing, and each night's card is timed afresh.
+  claim if old @card_ticks * ticks.ms < 2000 { identical(self, old self) }
+  claim identical(self, old self) or @card_ticks == 0
+
+  if not @can_start_next_night() { return }
+  @night = Hunt(@later_seeds.next())
+  @card_ticks = 0
+}

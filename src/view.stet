@@ -37,7 +37,7 @@ pub fn show(edit game: App) {
       if game.is_showing_guide { read_guide(edit game) } else { play(edit game) }
       ui.column(height: :fill, style: on_night(palette.moonlight), () => {
         ui.spacer()
-        if game.is_showing_guide { guide_screen() } else { hunt_screen(game.night, columns, rows) }
+        if game.is_showing_guide { guide_screen() } else { hunt_screen(game, columns, rows) }
         ui.spacer()
       })
     }
@@ -57,15 +57,24 @@ fn read_guide(edit game: App) {
 fn play(edit game: App) {
   if is_pause_pressed() { game.is_showing_guide = true }
   if ui.every("tick", Duration.from_ms(ticks.ms)) { game.night.tick() }
+
+  // The card can appear between two of the night's ticks, so it has a timer that starts with it.
+  if has_card(game.night) and ui.every("card", Duration.from_ms(ticks.ms)) {
+    game.count_card_tick()
+  }
+
   match game.night.phase {
     :hunting => for (key, move) in controls {
       if ui.is_pressed(key) { game.night.make(move) }
     }
     :revealing(_) => if is_going_on() { game.night.carry_on() }
-    // Space might be a pounce that came just too late. Enter waits for the last sounds to end.
-    :over => if game.night.is_silent() and ui.is_pressed(:enter) { game.start_next_night() }
+    // Space might be a pounce that came just too late.
+    :over => if ui.is_pressed(:enter) { game.start_next_night() }
   }
 }
+
+// The closing card waits for the last footstep to fade, so as not to cover it.
+fn has_card(night: Hunt) -> Bool { night.phase is :over and night.ripples.is_empty() }
 
 fn guide_screen() {
   centered(() => {
@@ -81,18 +90,14 @@ fn centered(children: fn()) {
   })
 }
 
-fn hunt_screen(night: Hunt, columns: Size, rows: Size) {
+fn hunt_screen(game: App, columns: Size, rows: Size) {
+  night = game.night
+
   // The sand has a border, with one row above it and two below.
   var picture = Plot(columns - 2 - ears_view.columns, rows - 2 - 3)
   sand_view.draw(edit picture, night)
   sand_columns = picture.columns + 2
-
-  // The card waits for the last footstep to fade, so as not to cover it.
-  card: List<Text> = if night.phase is :over and night.ripples.is_empty() {
-    status.ending(night)
-  } else {
-    []
-  }
+  card: List<Text> = if has_card(night) { status.ending(night) } else { [] }
 
   centered(() => ui.column(width: :fixed(sand_columns + ears_view.columns), () => {
     ui.row(() => {
@@ -106,15 +111,15 @@ fn hunt_screen(night: Hunt, columns: Size, rows: Size) {
     })
 
     ui.label(" {status.message(night)}", Style { ..on_night(palette.moonlight), bold: true })
-    ui.label(" {key_line(night)}", on_night(palette.dusk))
+    ui.label(" {key_line(game)}", on_night(palette.dusk))
   }))
 }
 
-fn key_line(night: Hunt) -> Text {
-  match night.phase {
-    :hunting => "←→ turn   ↑ creep   Space pounce   1 2 3 leap: {night.fox.leap.name.pad_end(6)}   p pause   q quit"
+fn key_line(game: App) -> Text {
+  match game.night.phase {
+    :hunting => "←→ turn   ↑ creep   Space pounce   1 2 3 leap: {game.night.fox.leap.name.pad_end(6)}   p pause   q quit"
     :revealing(_) => "(1) you listened here   1 it was there then   ⠂⠂⠂ it bolted   Space go on"
-    :over => if night.is_silent() { "Enter another night   q quit" } else { "q quit" }
+    :over => if game.can_start_next_night() { "Enter another night   q quit" } else { "q quit" }
   }
 }
 

@@ -229,6 +229,7 @@ test "the moon sets, and Enter starts a different night" {
   player.press(" ")
   expect player.sees("☾ dawn 0:00") and player.sees("empty belly") and player.sees("in 0 pounces")
 
+  player.wait(40)
   player.press("\r")
   player.wait(24)
   expect player.sees("dawn 2:59") and player.game.night.scratches() != first
@@ -242,7 +243,9 @@ test "Enter can't cut short a sound that was made just before dawn" {
   // The night is a whole number of a darkling's scratches long, so it ends with one.
   player.wait(1)
   expect player.game.night.scratches()[0].age_ms == 0
-  for _ in 0..20 {
+
+  // The step's ring takes 11 more ticks to fade, and then the card has its 40.
+  for _ in 0..11 + 40 {
     player.press("\r")
     expect player.sees("The night is over.") and not player.sees("Enter")
     player.wait(1)
@@ -508,7 +511,7 @@ test "a whole night of random keys can be drawn at any size" {
     for _ in 0..rng.below(40) { player.game.night.tick() }
   }
 
-  player.wait(hunt.ripple_ticks)
+  player.wait(hunt.ripple_ticks + 40)
   expect player.sees("The sun is up.") and player.sees("Enter another night")
 }
 
