@@ -547,3 +547,19 @@ test "a place is revealed if the fox heard a scratch there just before it froze"
   player.wait(28 + hunt.reveal_ticks)
   expect player.glyph_at(place) == '1'
 }
+
+test "the first step after the trails is soft, and the next can be hurried" {
+  var player = Player(3)
+  player.wait(10)
+  player.press("1 ")
+  player.wait(20 + each(hunt.reveal_ticks, 100))
+  landing = player.game.night.fox.pose.place
+  player.press(each(" ", "\r"))
+  player.wait(each(0, 1, 4))
+  player.press("w")
+  expect player.game.night.fox.pose.place.distance(landing) == 300
+  expect player.sees("A soft step. It carries 1.4 m.")
+  player.wait(4)
+  player.press("w")
+  expect player.sees("A hurried step! It carries 4.1 m.")
+}
