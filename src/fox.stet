@@ -78,6 +78,11 @@ pub fn Fox.step(edit self) -> Footstep? {
     if old @ticks_at_rest >= 10 and result is some(footstep) { footstep.reach < leap.length }
   }
 
+  // A frozen fox's step is soft, and only the edge can stop it.
+  claim if (old self).is_frozen() {
+    if result is some(footstep) { footstep.reach == 1400 } else { @pose.ahead(300) is none }
+  }
+
   if @flight is not none or @ticks_at_rest < min_step_ticks { return none }
   @pose.place = try @pose.ahead(step_length)
   hurried_ticks = max(quiet_step_ticks - @ticks_at_rest, 0)

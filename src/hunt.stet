@@ -60,13 +60,19 @@ pub type Hunt {
     prey.has_scratch_aged(each, if @phase is :revealing(attempt) { attempt.age } else { 0 })
   }
 
+  // The trails are only shown to a fox that's on the ground.
+  claim if @phase is :revealing(_) { @fox.flight is none }
+
   // The quarry stays in the sand for as long as it's shown.
   claim if @phase is :revealing(attempt) {
     any each in @prey { each.beetle == attempt.quarry.beetle }
   }
 
 spec fn is_fresh_attempt(hunt: Hunt) -> Bool {
-  hunt.phase is :hunting and hunt.stops.is_empty() and hunt.prey.all(each => each.trail.is_empty())
+  hunt.phase is :hunting
+    and hunt.fox.is_frozen()
+    and hunt.stops.is_empty()
+    and hunt.prey.all(each => each.trail.is_empty())
 }
 
 pub fn Hunt.new(seed: u64) -> Hunt {
@@ -186,6 +192,15 @@ pub fn Hunt.make(edit self, move: Move) {
 
   claim if old @fox.flight is not none { @fox == old @fox }
 
+  // A frozen fox stays so until it leaps or takes a soft step.
+  claim if (old @fox).is_frozen() and move is not :pounce {
+    if @ripples == old @ripples {
+      @fox.is_frozen()
+    } else {
+      @ripples.last()?.footstep.reach == 1400
+    }
+  }
+
   // A pounce isn't refused, and heads for where the fox was aiming.
   claim if move is :pounce and @phase is :hunting { @fox.flight?.to == (old @fox).landing_place() }
 
@@ -294,6 +309,8 @@ pub fn Hunt.tick(edit self) {
   } else {
     @fox.flight is none and @fox.pose == old @fox.pose
   }
+
+  claim if (old @fox).is_frozen() { @fox.is_frozen() }
 
   // A landing catches one beetle if there are any under the paws. Nothing else is ever caught.
   claim if has_landed(old self, self) and @prey.any(each => is_under_paws(@fox, each)) {
@@ -407,7 +424,8 @@ spec fn is_newcomer(hunter: Fox, target: Prey) -> Bool {
 
 // Once the trails have been shown in full, this goes back to the hunt or ends the night.
 pub fn Hunt.carry_on(edit self) {
-  claim @supper == old @supper and @fox == old @fox and @ripples == old @ripples
+  claim @supper == old @supper and @ripples == old @ripples
+  claim @fox.pose == old @fox.pose and @fox.leap == old @fox.leap and @fox.flight == old @fox.flight
 
   // It can't cut the trails short, and only ends the night at dawn or with a full belly.
   spec has_shown_all = old @phase is :revealing(shown) and shown.age >= reveal_ticks
@@ -416,6 +434,7 @@ pub fn Hunt.carry_on(edit self) {
     is_fresh_attempt(self)
   } else {
     @prey == old @prey
+      and @fox == old @fox
       and @stops == old @stops
       and if has_shown_all { @phase is :over } else { @phase == old @phase }
   }
