@@ -12,6 +12,7 @@ None.
 6. I see no beetle until I've pounced. Then I see its true trail, beside the places where I stopped to listen.
 7. The `*` marks where the quarry truly was at its last scratch before I leapt, and hides no number, stop or beetle.
 8. Unless I quit, I see every night's closing card for 2 s at least.
+9. My first step after the trails is never a hurried one.
 
 ## Other rules
 - Two ears can't tell in front from behind. Turning toward the earlier ear settles it.
@@ -28,7 +29,8 @@ None.
 - A pounce reveals every beetle's trail since the last pounce. The quarry is the beetle nearest the landing. Its trail is bright, and has the stops' numbers. The first 1.2 s of that can't be skipped.
 - The quarry's trail has one `*`, at its own last scratch before the fox left the ground, whether or not the fox had stopped to listen. Scratches heard in the air or at the instant of landing don't count, nor do those from before the last landing. If that leaves none, there's no `*`.
 - The `*` appears when the replay reaches its moment. It's placed last, so it moves nothing else. If it would cover a number, a stop's mark or its brackets, the fox or where a beetle ends up, it takes the nearest room. A beetle that's being replayed passes over it.
-- The night stands still while the trails or the guide are shown, and while the terminal is too small.
+- The night stands still while the trails or the guide are shown, and while the terminal is too small. So a beetle that a landing scared has its whole bolt to run after the trails.
+- Time on the trails counts as rest. The fox goes on from them as it begins a night: rested, frozen and listening. So the first scratch that it then hears there makes a stop at once.
 - A full belly ends the night early. A leap that begins before dawn still counts.
 - The closing card appears once the last footstep's ring has faded. Enter starts another night, and is offered, only once the card has been on screen for 2 s. An earlier Enter is dropped. Time with the guide open or the terminal too small doesn't count.
 - Nothing is saved between runs.

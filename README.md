@@ -26,6 +26,7 @@ Each scratch pulses in both ears, sooner and higher in the nearer one. Turn unti
   - The far ear is up to 360 ms later and 60% weaker, in proportion to the sideways share of the way to the beetle. The 24 headings are 15 degrees apart, clockwise from the east.
 - **No sound is lost.** The hunt hands over every beetle's latest scratch, and no other. Within a night, a scratch isn't replaced or removed until both of its pulses are over, each pulse holds its full strength for at least 0.3 s, and a footstep's ripple lasts at least half a second.
 - **Footsteps.** A step or a landing scares every beetle that it reaches, and nothing else starts a bolt. A bolt never brings a beetle nearer to the footstep that started it, and a calm beetle goes half a meter a second at most. Every step makes a noise that carries between 1 and 5 m, and after half a second's rest it carries less far than the short leap. A landing carries 3 m.
+- **Resting.** The fox is frozen when a night begins and when it goes on from the trails, and stays so until it steps or leaps. That step carries 1.4 m.
 - **Catching.** A landing adds exactly one beetle to the supper if any are under the paws, and it's the nearest. Nothing else adds to it. When the hunt goes on, that beetle is gone, and the others and their readings are as they were.
 - **Leaping.** While hunting, a fox on the ground can always pounce. No move changes a leap that has begun, and it lands where the fox was aiming.
 - **The trails.** A trail holds where its beetle was in every tick since the last pounce. A stop holds where the fox listened, and is as far back in the trails as a scratch that was heard there. A landing hands over all the beetles with those trails, and nothing else starts a reveal. It can't be left until its time is up.

@@ -55,6 +55,8 @@ pub fn Fox.new(pose: Pose) -> Fox { Fox { pose } }
 
 pub fn Fox.is_frozen(self) -> Bool { @flight is none and @ticks_at_rest >= freeze_ticks }
 
+pub fn Fox.freeze(edit self) { @ticks_at_rest = freeze_ticks }
+
 pub fn Fox.turn(edit self, side: Side) {
   claim if old @flight is not none { self == old self }
 

@@ -476,6 +476,7 @@ pub fn Hunt.carry_on(edit self) {
 
   for edit each in @prey { each.clear_trail() }
   @stops.clear()
+  @fox.freeze()  // It has sat still for all the time that the trails were shown.
   @phase = :hunting
   @restock()
 }

@@ -169,7 +169,8 @@ test "each stay of 0.8 s with a scratch in it is a stop, dated by its first scra
     }
 
     place = hunt.fox.pose.place
-    if stay.ticks >= 16 and expected.last()?.place != place and heard.first() is some(tick) {
+    rest = if stay.is_leap { reveal_ticks + stay.ticks } else { stay.ticks }
+    if rest >= 16 and expected.last()?.place != place and heard.first() is some(tick) {
       expected.push(Stop { place, tick })
     }
 
@@ -244,6 +245,14 @@ test "looking at the trails costs no time" {
   _ = hunt.pounce()
   hunt.wait(500)
   expect hunt.ticks_to_dawn == night_ticks - 28
+}
+
+test "the fox rests during the trails, but a beetle that it scared has its whole bolt to run" {
+  var hunt = hunt_for([beetle_at(:darkling, 2000, 2200)])
+  _ = hunt.pounce()
+  hunt.wait(100)
+  hunt.carry_on()
+  expect hunt.fox.is_frozen() and hunt.prey[0].beetle.bolt_ticks_left == 30
 }
 
 test "a leap that begins before dawn still counts" {

@@ -18,7 +18,8 @@ data Sighting { fox_place: Place, beetles: List<Beetle> }
 data Notes {
   moments: List<List<Beetle>> = [],
   sightings: List<Sighting> = [],
-  rested: Int = 0,
+  // The fox goes on from the trails frozen.
+  rested: Int = 16,
   // The first scratch since the fox last moved.
   first_heard: Sighting? = none,
 }
