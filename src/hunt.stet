@@ -163,6 +163,7 @@ spec fn is_at_most_scared(before: Prey, after: Prey) -> Bool {
     and after.beetle.is_scratching() == before.beetle.is_scratching()
     and after.last_scratch == before.last_scratch
     and after.trail == before.trail
+    and after.cue_tick == before.cue_tick
 }
 
 pub fn Hunt.make(edit self, move: Move) {
@@ -179,7 +180,7 @@ pub fn Hunt.make(edit self, move: Move) {
   // No move catches or reveals anything by itself.
   claim @supper == old @supper and @phase == old @phase
 
-  // Nor does it shift a beetle, or change a reading, a trail or a stop.
+  // Nor does it shift a beetle, or change a reading, a trail, a cue or a stop.
   claim every i in 0..@prey.size { is_at_most_scared((old @prey)[i], @prey[i]) }
   claim @stops == old @stops
 
@@ -330,6 +331,15 @@ pub fn Hunt.tick(edit self) {
     }
   }
 
+  // Each beetle's cue is its own latest scratch, until the fox leaves the ground.
+  claim every i in 0..@prey.size {
+    prey.has_latest_cue(
+      (old @prey)[i],
+      @prey[i],
+      old @phase is :hunting and old @fox.flight is none,
+    )
+  }
+
   // A stop is noted just when the fox listens in a new place, and no earlier stop changes.
   claim if has_stopped_to_listen(old self, self) {
     @stops.last() is some(stop) and @stops == old @stops + [stop] and marks_a_scratch(stop, self)
@@ -356,8 +366,10 @@ pub fn Hunt.tick(edit self) {
   if edit @phase is :revealing(attempt) { attempt.age += 1 }
   if @phase is not :hunting { return }
 
+  // This is asked first, so that a scratch in the tick of a landing counts as heard in the air.
+  is_on_ground = @fox.flight is none
   landing = @fox.tick()
-  @dig()
+  @dig(is_on_ground)
   @note_stop()
   if landing is some(thump) {
     @sound(thump)
@@ -369,10 +381,11 @@ pub fn Hunt.tick(edit self) {
   if @ticks_to_dawn == 0 and @phase is :hunting and @fox.flight is none { @phase = :over }
 }
 
-fn Hunt.dig(edit self) {
+fn Hunt.dig(edit self, is_on_ground: Bool) {
   proved require @phase is :hunting and @prey.all(each => prey.has_scratch_aged(each, 1))
   claim @prey.size == old @prey.size
   claim every i in 0..@prey.size { prey.has_left_track((old @prey)[i], @prey[i]) }
+  claim every i in 0..@prey.size { prey.has_latest_cue((old @prey)[i], @prey[i], is_on_ground) }
   claim every i in 0..@prey.size { is_no_more_scared((old @prey)[i], @prey[i]) }
   claim every i in 0..@prey.size {
     if @prey[i].beetle.is_scratching() {
@@ -382,7 +395,7 @@ fn Hunt.dig(edit self) {
     }
   }
 
-  for edit each in @prey { each.dig(@fox.pose) }
+  for edit each in @prey { each.dig(@fox.pose, is_on_ground) }
 }
 
 fn Hunt.note_stop(edit self) {
@@ -486,6 +499,7 @@ fn Hunt.age_sounds(edit self) {
   claim every i in 0..@prey.size {
     @prey[i].beetle == (old @prey)[i].beetle
       and @prey[i].trail == (old @prey)[i].trail
+      and @prey[i].cue_tick == (old @prey)[i].cue_tick
       and prey.is_still_heard((old @prey)[i], @prey[i])
   }
 

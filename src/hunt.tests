@@ -191,6 +191,29 @@ test "a scratch that was heard in passing doesn't make a stop of a later stay in
   expect hunt.stops.is_empty()
 }
 
+test "the cue is the last scratch before the leap, and none in the air or as the fox lands" {
+  // The darkling scratches in every 24th tick, and the leap takes 28.
+  cases: List<(Size, Size?)> = [(0, none), (20, none), (23, none), (24, 23), (44, 23), (48, 47)]
+  (delay, cue_tick) = each(cases)
+  var hunt = hunt_for([beetle_at(:darkling, -4000, 0)])
+  hunt.wait(delay)
+  expect hunt.pounce().quarry.cue_tick == cue_tick
+
+  hunt.wait(reveal_ticks)
+  hunt.carry_on()
+  expect hunt.pounce().quarry.cue_tick is none
+}
+
+test "a scratch that was heard in passing is a cue, though it makes no stop" {
+  var hunt = hunt_for([beetle_at(:darkling, -4000, 0)])
+  for _ in 0..3 {
+    hunt.make(:step)
+    hunt.wait(10)
+  }
+
+  expect hunt.pounce().quarry.cue_tick == 23 and hunt.stops.is_empty()
+}
+
 test "nothing moves while the trails are shown, and they can't be skipped" {
   var hunt = hunt_for([beetle_at(:darkling, 2000, 2200)])
   attempt = hunt.pounce()

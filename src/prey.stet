@@ -28,8 +28,12 @@ pub type Prey {
   pub readonly beetle: Beetle,
   pub readonly last_scratch: Scratch? = none,
   pub readonly trail: List<Track> = [],
+  // The cue is the sound that a leap is aimed by: the trail's last scratch that was heard from the
+  // ground. This is its position in the trail.
+  pub readonly cue_tick: Size? = none,
 }
   claim if @last_scratch is some(scratch) { scratch.kind == @beetle.kind }
+  claim if @cue_tick is some(tick) { tick < @trail.size }
 
 pub fn Prey.new(beetle: Beetle) -> Prey { Prey { beetle } }
 
@@ -71,7 +75,16 @@ pub spec fn has_left_track(before: Prey, after: Prey) -> Bool {
     and after.trail == before.trail + [Track { place: after.beetle.pose.place, is_bolting }]
 }
 
-pub fn Prey.dig(edit self, listener: Pose) {
+// Whether the cue has moved to the newest track if that's a scratch to aim by, and else stayed put.
+pub spec fn has_latest_cue(before: Prey, after: Prey, can_aim: Bool) -> Bool {
+  if can_aim and after.beetle.is_scratching() {
+    after.cue_tick is some(tick) and tick == after.trail.size - 1
+  } else {
+    after.cue_tick == before.cue_tick
+  }
+}
+
+pub fn Prey.dig(edit self, listener: Pose, is_on_ground: Bool) {
   claim has_left_track(old self, self)
   claim if has_scratch_aged(old self, 1) {
     has_scratch_aged(self, 0) and (is_silent_in(old self, 0) or not @beetle.is_scratching())
@@ -83,9 +96,12 @@ pub fn Prey.dig(edit self, listener: Pose) {
     @last_scratch == old @last_scratch
   }
 
+  claim has_latest_cue(old self, self, is_on_ground)
+
   @beetle.tick()
   @trail.push(Track { place: @beetle.pose.place, is_bolting: @beetle.is_bolting() })
   if @beetle.is_scratching() {
+    if is_on_ground { @cue_tick = @trail.size - 1 }
     @last_scratch = Scratch {
       kind: @beetle.kind,
       reading: hearing.hear(listener, @beetle.pose.place),
@@ -116,4 +132,7 @@ pub fn Prey.age_scratch(edit self) {
 
 pub fn Prey.react_to(edit self, footstep: Footstep) { @beetle.react_to(footstep) }
 
-pub fn Prey.clear_trail(edit self) { @trail.clear() }
+pub fn Prey.clear_trail(edit self) {
+  @trail.clear()
+  @cue_tick = none
+}
