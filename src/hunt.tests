@@ -304,6 +304,10 @@ test "a full belly ends the night early" {
 // These let the screen's tests look under the sand, and meddle there.
 pub fn hidden_beetles(hunt: Hunt) -> List<Beetle> { hunt.prey.map(each => each.beetle) }
 
+pub fn darkling_ahead_and_scarab_behind() -> Hunt {
+  hunt_for([beetle_at(:darkling, -1000, 2200), beetle_at(:scarab, -3000, -2000)])
+}
+
 pub fn with_beetles_elsewhere(hunt: Hunt, edit rng: Rng) -> Hunt {
   doubles = hunt.prey.map(each => prey.double_of(each, edit rng))
   Hunt { ..hunt, prey: doubles, rng: random.new(rng.next()) }

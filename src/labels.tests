@@ -39,3 +39,11 @@ test "there's room even if a whole night's older stops are spaced so as to leave
   fixed = List.filled_by(4, i => Label { column: 3 + 5 * i, row: 18, shape: :wide })
   expect grid.arrange(wanted, fixed).size == wanted.size
 }
+
+test "there's room for the * even if a whole night's stops are packed around it, in brackets" {
+  // There are also nine numbers on the trail, three beetles and the fox.
+  most_labels = hunt.night_ticks / fox.freeze_ticks + 1 + 13
+  fixed =
+    List.filled_by(most_labels, i => Label { column: 1 + i / 19 * 3, row: i % 19, shape: :wide })
+  expect grid.arrange([Label { column: 0, row: 0, shape: :symbol }], fixed).size == 1
+}

@@ -21,3 +21,5 @@ pub fn heard_anew(take changed: Prey) -> Prey {
 
   changed
 }
+
+pub fn with_cue(original: Prey, cue_tick: Size) -> Prey { Prey { ..original, cue_tick } }

@@ -22,14 +22,21 @@ data Notes {
   rested: Int = 16,
   // The first scratch since the fox last moved.
   first_heard: Sighting? = none,
+  // Each beetle as it scratched, until the fox left the ground.
+  scratchers: List<Beetle> = [],
 }
 
 fn Notes.watch(edit self, edit night: Hunt, ticks: Size) {
   for _ in 0..ticks {
-    @rested = if night.fox.flight is none { @rested + 1 } else { 0 }
+    is_on_ground = night.fox.flight is none
+    @rested = if is_on_ground { @rested + 1 } else { 0 }
     night.tick()
     (fox_place, beetles) = (night.fox.pose.place, hunt.hidden_beetles(night))
     @moments.push(beetles)
+    if is_on_ground {
+      @scratchers.append(beetles.filter(each => each.is_scratching()))
+    }
+
     if @rested <= 1 { @first_heard = none }
     if @first_heard is none and beetles.any(each => each.is_scratching()) {
       @first_heard = Sighting { fox_place, beetles }
@@ -55,6 +62,21 @@ fn aim(edit night: Hunt) {
 
 // At 80 by 24, a cell is 200 by 400 millimeters.
 fn cell_of(place: Place) -> (Int, Int) { (place.x / 200, place.y / 400) }
+
+fn squared_distance(a: (Int, Int), b: (Int, Int)) -> Int {
+  (a.0 - b.0).pow(2) + (2 * (a.1 - b.1)).pow(2)
+}
+
+fn cells_with(cells: [List<Cell>], char: Char) -> List<(Int, Int)> {
+  var found = List<(Int, Int)>()
+  for row, line in cells {
+    for column, cell in line {
+      if cell.char == char { found.push((column, row)) }
+    }
+  }
+
+  found
+}
 
 // A bolt is drawn as every third place.
 fn is_dotted(digger: Beetle, tick: Int) -> Bool { not digger.is_bolting() or tick % 3 == 0 }
@@ -105,10 +127,6 @@ data Number { digit: Char, color: Color, cell: (Int, Int), arm: Int }
 
 fn Number.is_in(self, cell: Cell) -> Bool { cell.char == @digit and cell.style.color == @color }
 
-fn Number.squared_distance(self, column: Int, row: Int) -> Int {
-  (column - @cell.0).pow(2) + (2 * (row - @cell.1)).pow(2)
-}
-
 // The number has to be shown just once, by itself, and with no room for it nearer its place.
 fn check_number(take cells: List<List<Cell>>, number: Number, others: [Number]) {
   expect cells.sum(line => line.count(cell => number.is_in(cell))) == 1
@@ -118,9 +136,10 @@ fn check_number(take cells: List<List<Cell>>, number: Number, others: [Number]) 
   expect (beside == ['(', ')']) == (number.arm == 1) and not beside.any(char => char.is_digit())
 
   for side in -number.arm..=number.arm { cells[row][column + side].char = ' ' }
+  shift = squared_distance(number.cell, (column, row))
   for down, line in cells {
     for across in number.arm..line.size - number.arm {
-      if number.squared_distance(across, down) >= number.squared_distance(column, row) { continue }
+      if squared_distance(number.cell, (across, down)) >= shift { continue }
       is_covered = line[across - number.arm..=across + number.arm].any(cell => is_mark(cell.char))
       is_by_digit = [-1, 1].any(side => line.get(across + side)?.char.is_digit() else false)
       is_reserved = (across, down) != number.cell
@@ -130,12 +149,32 @@ fn check_number(take cells: List<List<Cell>>, number: Number, others: [Number]) 
   }
 }
 
-fn check_marks(cells: [List<Cell>], notes: Notes, landing: Place) {
+// There has to be one `*` if there was a scratch to aim by, with no room for it nearer its place.
+fn check_star(cells: [List<Cell>], scratcher: Beetle?) {
+  stars = cells_with(cells, '*')
+  expect stars.size == if scratcher is none { 0 } else { 1 }
+  heard = scratcher else return
+  (cell, star) = (cell_of(heard.pose.place), stars[0])
+  expect cells[star.1][star.0].style.color == palette.look(heard.kind).color
+  for row, line in cells {
+    for column, other in line {
+      if squared_distance(cell, (column, row)) < squared_distance(cell, star) {
+        expect is_mark(other.char)
+      }
+    }
+  }
+}
+
+fn check_marks(take cells: List<List<Cell>>, notes: Notes, landing: Place) {
   beetles = notes.moments.last() else panic("a leap takes time")
   quarry = beetles.find_min_by(each => each.pose.place.squared_distance(landing))
     else panic("there are beetles")
   color = palette.look(beetles[quarry].kind).color
   check_trail_colors(cells, notes, quarry)
+  check_star(cells, notes.scratchers.last_where(each => each.kind == beetles[quarry].kind))
+
+  // The `*` is no reason for a number to have moved.
+  for (column, row) in cells_with(cells, '*') { cells[row][column].char = ' ' }
 
   for i, each in beetles {
     (column, row) = cell_of(each.pose.place)
@@ -165,13 +204,7 @@ fn check_marks(cells: [List<Cell>], notes: Notes, landing: Place) {
 fn check_older_stops(cells: [List<Cell>], notes: Notes) {
   older = notes.sightings[..max(notes.sightings.size - 9, 0)]
   places = Set.of(older.map(sighting => cell_of(sighting.fox_place)))
-  var marks = Set<(Int, Int)>()
-  for row, line in cells {
-    for column, cell in line {
-      if cell.char == '·' { marks.add((column, row)) }
-    }
-  }
-
+  marks = Set.of(cells_with(cells, '·'))
   expect marks.size == places.size
   moved = marks.difference(places)
   for (column, row) in places.difference(marks) {
@@ -180,7 +213,7 @@ fn check_older_stops(cells: [List<Cell>], notes: Notes) {
   }
 }
 
-test "every pounce shows where three beetles went, and where the quarry was at each stop" {
+test "every pounce shows where three beetles went, and where the quarry was when it was heard" {
   start = balance.play(1, does_lead: true, until_catches: 2)
   var catches = 0, most_stops = 0
   for seed in 0..12 {
@@ -214,4 +247,64 @@ test "every pounce shows where three beetles went, and where the quarry was at e
   }
 
   expect catches >= 5 and most_stops > 9
+}
+
+// Keeps still for this many ticks, leaps, and waits for the whole of the trails.
+fn leap_after(edit player: Player, ticks: Size, leap: Leap) -> Notes {
+  edit night = player.game.night
+  var notes = Notes {}
+  notes.watch(edit night, ticks)
+  night.make(:choose(leap))
+  night.make(:pounce)
+  notes.watch(edit night, leap.ticks)
+  for _ in 0..hunt.reveal_ticks { night.tick() }
+  notes
+}
+
+fn Notes.darkling_cell(self, after_ms: Size) -> (Int, Int) {
+  darkling = @moments[after_ms / 50 - 1].first_where(each => each.kind is :darkling)
+    else panic("there's always a darkling")
+  cell_of(darkling.pose.place)
+}
+
+test "the * is at the last scratch before the leap, and isn't there after the next" {
+  var player = Player(3)
+  notes = leap_after(edit player, 246, :long)
+  expect cells_with(player.sand_cells(), '*') == [notes.darkling_cell(12_000)]
+  expect cells_with(player.sand_cells(), '1').has(notes.darkling_cell(1200))
+  expect player.sees(
+    " (1) you listened  1 it was here  * last sound before leap  ⠂⠂ bolt  Space go on"
+  )
+
+  player.press(" ")
+  expect player.sees("● darkling")
+  _ = leap_after(edit player, 0, :long)
+  expect player.sees("Only sand.") and not player.sand_text().contains("*")
+}
+
+test "a scratch that's heard in the air gets no * and no number" {
+  var player = Player(3)
+  _ = leap_after(edit player, 4, :long)
+  expect player.sees("● darkling") and player.sees("Only sand.")
+  expect not player.sand_text().contains(each("*", "1"))
+}
+
+test "the * makes way for a number that marks the same scratch, and for the beetle" {
+  var player = Player(3)
+  notes = leap_after(edit player, 30, :short)
+  (cells, heard) = (player.sand_cells(), notes.darkling_cell(1200))
+  expect cells_with(cells, '1').has(heard)
+  expect cells_with(cells, '●') == [notes.darkling_cell(2500)]
+  expect cells_with(cells, '*').map(star => squared_distance(star, heard)) == [1]
+}
+
+test "the * is at the quarry's own scratch, and not at another beetle's later one" {
+  var player = Player()
+  player.game.night = hunt.darkling_ahead_and_scarab_behind()
+
+  // The darkling's sixth scratch is at 7.2 s, and the scarab's is at 8.1 s.
+  notes = leap_after(edit player, 164, :middle)
+  expect notes.scratchers.last_items(2).map(each => each.kind) == [:darkling, :scarab]
+  expect notes.darkling_cell(7200) != notes.darkling_cell(8100)
+  expect cells_with(player.sand_cells(), '*') == [notes.darkling_cell(7200)]
 }

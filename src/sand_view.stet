@@ -16,8 +16,8 @@ const spread_ticks = 4
 // A stop's number has to fit in one cell, so any stops before the latest nine have a plain mark.
 const numbered_stops = 9
 
-// Where the stops' numbers go, and the same numbers on the quarry's trail, and the plain marks.
-data Layout { numbers: List<Label>, on_trail: List<Label>, plain: List<Label> }
+// Where the stops' numbers go, the same numbers on the quarry's trail, the plain marks and the `*`.
+data Layout { numbers: List<Label>, on_trail: List<Label>, plain: List<Label>, cue: Label? = none }
 
 pub fn draw(edit picture: Plot, night: Hunt) {
   draw_ripples(edit picture, night.ripples)
@@ -62,6 +62,11 @@ fn draw_attempt(edit picture: Plot, attempt: Attempt, stops: [Stop], landing: Pl
     }
   }
 
+  if quarry.cue_tick is some(tick) and tick < shown_tracks(quarry, attempt.age) {
+    label = layout.cue else panic("every cue is given a room")
+    picture.put(label.column, label.row, "*", color)
+  }
+
   picture.mark(landing, fox_sprite, palette.fur)
   for other in attempt.others {
     draw_beetle(edit picture, other, attempt.age, palette.look(other.beetle.kind).faint_color)
@@ -76,7 +81,13 @@ fn lay_out_attempt(picture: Plot, attempt: Attempt, stops: [Stop], landing: Plac
   fixed.push(label_at(picture, attempt.quarry.beetle.pose.place, :symbol))
   fixed.push(label_at(picture, landing, :wide))
   heard_at = stops.last_items(numbered_stops).map(stop => attempt.quarry.trail[stop.tick].place)
-  lay_out(picture, stops, heard_at.map(place => label_at(picture, place, :digit)), fixed)
+  layout = lay_out(picture, stops, heard_at.map(place => label_at(picture, place, :digit)), fixed)
+
+  // The cue is arranged by itself, since the others would leave room for it if it were among them.
+  cue_tick = attempt.quarry.cue_tick else return layout
+  wanted = label_at(picture, attempt.quarry.trail[cue_tick].place, :symbol)
+  taken = fixed + layout.numbers + layout.on_trail + layout.plain + layout.brackets()
+  Layout { ..layout, cue: grid_of(picture).arrange([wanted], taken)[0] }
 }
 
 fn lay_out(picture: Plot, stops: [Stop], on_trail: [Label], fixed: [Label]) -> Layout {
@@ -86,8 +97,7 @@ fn lay_out(picture: Plot, stops: [Stop], on_trail: [Label], fixed: [Label]) -> L
     plain.push_unique(label_at(picture, stop.place, :symbol))
   }
 
-  grid = Grid { columns: picture.columns, rows: picture.rows }
-  placed = grid.arrange(numbers + on_trail + plain, fixed)
+  placed = grid_of(picture).arrange(numbers + on_trail + plain, fixed)
   first_plain = numbers.size + on_trail.size
   Layout {
     numbers: placed[..numbers.size],
@@ -96,18 +106,23 @@ fn lay_out(picture: Plot, stops: [Stop], on_trail: [Label], fixed: [Label]) -> L
   }
 }
 
+fn grid_of(picture: Plot) -> Grid { Grid { columns: picture.columns, rows: picture.rows } }
+
 fn label_at(picture: Plot, place: Place, shape: Shape) -> Label {
   (column, row) = picture.cell_of(place)
   Label { column, row, shape }
 }
 
+// Where the plain marks have brackets. Any around a number on the trail would make it look like a
+// stop's.
+fn Layout.brackets(self) -> List<Label> {
+  digits = @numbers + @on_trail
+  @plain.map(label => Label { ..label, shape: :wide }).filter(label => label.is_clear_of(digits))
+}
+
 fn draw_stops(edit picture: Plot, layout: Layout) {
-  // Brackets around a number on the trail would make it look like a stop's.
-  digits = layout.numbers + layout.on_trail
-  for label in layout.plain {
-    if Label { ..label, shape: :wide }.is_clear_of(digits) {
-      picture.put(label.column, label.row, "( )", palette.moonlight)
-    }
+  for label in layout.brackets() {
+    picture.put(label.column, label.row, "( )", palette.moonlight)
   }
 
   // These go after all the brackets, so that none covers a stop that's one step away.

@@ -1,5 +1,7 @@
 // These tests read the picture of the sand back, and measure it in millimeters.
 import math { tau }
+import random
+import ./beetle { Beetle, Kind }
 import ./fox { Footstep }
 import ./sand
 
@@ -213,4 +215,70 @@ test "a number appears on the trail once the replay has passed it" {
 
   seen.dedup()
   expect seen == [(1, 1), (2, 1), (2, 2)]
+}
+
+test "the * appears when the replay reaches its scratch" {
+  var night = played(".", seed: 3)
+  night.make(:pounce)
+  for _ in 0..night.fox.leap.ticks { night.tick() }
+
+  // The scratch is the 24th of 58 tracks, which the replay reaches in its tenth tick.
+  for age in 0..=hunt.reveal_ticks {
+    expect drawn(night).frame().text().count("*") == if age < 10 { 0 } else { 1 }
+    night.tick()
+  }
+}
+
+// The characters of a finished reveal by their cells, without the dots.
+fn marks_of(
+  take picture: Plot,
+  attempt: Attempt,
+  stops: [Stop],
+  landing: Place,
+) -> Map<(Int, Int), Char> {
+  draw_attempt(edit picture, Attempt { ..attempt, age: hunt.reveal_ticks }, stops, landing)
+  var marks = Map<(Int, Int), Char>()
+  for row, line in picture.frame().text().lines() {
+    for column, char in line.char_list() {
+      if is_mark(char) { marks[(column, row)] = char }
+    }
+  }
+
+  marks
+}
+
+fn in_the_corner(edit rng: random.Rng) -> Place { Place { x: rng.below(2400), y: rng.below(2400) } }
+
+test "in a crowded corner, the * takes the nearest free cell, and moves or hides nothing" (
+  seed: u64,
+) {
+  var rng = random.new(seed), beetles = List<Prey>(), stops = List<Stop>()
+  for kind in Kind.all {
+    var digger =
+      Prey(Beetle(kind, sand.Pose { place: in_the_corner(edit rng), heading: rng.below(24) }))
+    for _ in 0..60 { digger.dig(digger.beetle.pose, is_on_ground: false) }
+    beetles.push(digger)
+  }
+
+  for tick in 0..rng.below(30) { stops.push(Stop { place: in_the_corner(edit rng), tick }) }
+  (landing, cue_tick, size) = (in_the_corner(edit rng), rng.below(60), each(sizes))
+  blank = Plot(size.0, size.1)
+  quarry = beetles.remove(rng.below(3))
+  attempt = Attempt { quarry, is_catch: false, others: beetles }
+  without = marks_of(blank, attempt, stops, landing)
+  var marks =
+    marks_of(blank, Attempt { ..attempt, quarry: prey.with_cue(quarry, cue_tick) }, stops, landing)
+
+  star = marks.keys().first_where(cell => marks[cell] == '*') else panic("there's no *")
+  _ = marks.swap_remove(star)
+  expect marks == without
+
+  (column, row) = blank.cell_of(quarry.trail[cue_tick].place)
+  shift = (star.0 - column).pow(2) + 4 * (star.1 - row).pow(2)
+  for down in 0..blank.rows {
+    for across in 0..blank.columns {
+      expect (across - column).pow(2) + 4 * (down - row).pow(2) >= shift
+        or without.has((across, down))
+    }
+  }
 }

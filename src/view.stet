@@ -118,7 +118,8 @@ fn hunt_screen(game: App, columns: Size, rows: Size) {
 fn key_line(game: App) -> Text {
   match game.night.phase {
     :hunting => "←→ turn   ↑ creep   Space pounce   1 2 3 leap: {game.night.fox.leap.name.pad_end(6)}   p pause   q quit"
-    :revealing(_) => "(1) you listened here   1 it was there then   ⠂⠂⠂ it bolted   Space go on"
+    :revealing(_) =>
+      "(1) you listened  1 it was here  * last sound before leap  ⠂⠂ bolt  Space go on"
     :over => if game.can_start_next_night() { "Enter another night   q quit" } else { "q quit" }
   }
 }
