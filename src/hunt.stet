@@ -406,6 +406,7 @@ fn Hunt.note_stop(edit self) {
 }
 
 fn Hunt.catch_nearest(edit self) {
+  proved require @fox.flight is none
   claim @phase is :revealing(shown) and is_true_account(shown, self)
 
   paws = @fox.pose.place
