@@ -30,6 +30,7 @@ Each scratch pulses in both ears, sooner and higher in the nearer one. Turn unti
 - **Catching.** A landing adds exactly one beetle to the supper if any are under the paws, and it's the nearest. Nothing else adds to it. When the hunt goes on, that beetle is gone, and the others and their readings are as they were.
 - **Leaping.** While hunting, a fox on the ground can always pounce. No move changes a leap that has begun, and it lands where the fox was aiming.
 - **The trails.** A trail holds where its beetle was in every tick since the last pounce. A stop holds where the fox listened, and is as far back in the trails as a scratch that was heard there. A landing hands over all the beetles with those trails, and nothing else starts a reveal. It can't be left until its time is up.
+- **The last scratch.** Each trail notes its own beetle's last scratch after the previous landing and before the leap, or that there was none. If the quarry has one, the `*` is given a cell that isn't a number's or a stop's, or where a beetle ends up. That it's the right cell is only tested.
 - **Staying unseen.** Outside a reveal, no dot, mark or color in the picture of the sand depends on the hidden beetles. Nor do the sky, the supper, the message or the closing card, apart from a hint once something has been heard.
 
 ## What's only tested
@@ -39,6 +40,7 @@ The proofs stop at what's handed to the drawing code, apart from the last one. T
 - That the leap line and the paws show where the fox would land.
 - That each footstep's ring is whole and at its true reach, even where rings overlap.
 - That the trails, the beetles and the stops' numbers are drawn where they belong, after any pounce and with three beetles, that a crowded number takes the nearest room, and that no older stop is hidden.
+- That the `*` is in the cell of its scratch or the nearest free one, appears when the replay gets there, and moves or hides no other mark.
 - That the screen as a whole gives no beetle away, except through the readings in the ears.
 - That starting another night cuts no sound short.
 - That the closing card stays for 2 s however the night ends, and that Enter is offered just when it works. It's proved that asking for another night does nothing until 2 s have been counted, but the counting is only tested.
@@ -50,5 +52,5 @@ These are only tested too:
 - The keys, the beetles' habits and how often they scratch, the end of the night, and that a fox that plays by ear can win.
 
 ## What's checked at run time
-- Each number's room is checked as it's placed, and it's proved that those checks give the numbers and marks rooms that don't overlap. During the hunt, the fox is still drawn over them. That there's always room is only tested, and drawing would panic if there were none.
+- The room for each number, mark and `*` is checked as it's placed, and it's proved that those checks give them rooms that don't overlap. During the hunt, the fox is still drawn over them. That there's always room is only tested, and drawing would panic if there were none.
 - Arithmetic and indexes are checked wherever the compiler couldn't prove them safe.

@@ -77,6 +77,20 @@ fn draw_attempt(edit picture: Plot, attempt: Attempt, stops: [Stop], landing: Pl
 
 // The labels avoid where the beetles end up, so that they keep still while the trails are replayed.
 fn lay_out_attempt(picture: Plot, attempt: Attempt, stops: [Stop], landing: Place) -> Layout {
+  // Every cue gets a cell, which no number, stop or beetle is in.
+  claim (result.cue is none) == (attempt.quarry.cue_tick is none)
+  claim if result.cue is some(cue) {
+    every label in result.numbers + result.on_trail + result.plain {
+      labels.are_distinct(cue, label)
+    }
+  }
+
+  claim if result.cue is some(cue) {
+    every each in attempt.others + [attempt.quarry] {
+      labels.are_distinct(cue, label_at(picture, each.beetle.pose.place, :symbol))
+    }
+  }
+
   var fixed = attempt.others.map(other => label_at(picture, other.beetle.pose.place, :symbol))
   fixed.push(label_at(picture, attempt.quarry.beetle.pose.place, :symbol))
   fixed.push(label_at(picture, landing, :wide))
