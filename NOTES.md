@@ -13,6 +13,9 @@ None.
 7. The `*` marks where the quarry truly was at its last scratch before I leapt, and hides no number, stop or beetle.
 8. Unless I quit, I see every night's closing card for 2 s at least.
 9. My first step after the trails is never a hurried one.
+10. My score is exactly what this run's catches and spare seconds earned, each counted once.
+11. Only a full belly takes me to the next night, and a worn-out fox never pounces again that night.
+12. My saved best never goes down, and a file that holds something else is never changed.
 
 ## Other rules
 - Two ears can't tell in front from behind. Turning toward the earlier ear settles it.
@@ -32,5 +35,12 @@ None.
 - The night stands still while the trails or the guide are shown, and while the terminal is too small. So a beetle that a landing scared has its whole bolt to run after the trails.
 - Time on the trails counts as rest. The fox goes on from them as it begins a night: rested, frozen and listening. So the first scratch that it then hears there makes a stop at once.
 - A full belly ends the night early. A leap that begins before dawn still counts.
-- The closing card appears once the last footstep's ring has faded. Enter starts another night, and is offered, only once the card has been on screen for 2 s. An earlier Enter is dropped. Time with the guide open or the terminal too small doesn't count.
-- Nothing is saved between runs.
+- The closing card appears once the last footstep's ring has faded. Enter starts the next night or a new run, and is offered, only once the card has been on screen for 2 s. An earlier Enter is dropped. Time with the guide open or the terminal too small doesn't count.
+- The miss that wears the fox out shows its trails as usual. Going on ends the night with "Too tired to pounce.", even after dawn.
+- A catch is scored by the leap chosen at take-off, even if the edge cuts it short. Bites beyond the eighth count. Seconds to spare are rounded up, as on the card, and aren't among the points in the catch's message.
+- The best that's shown is brought up to date when the game starts and when a night ends. It never drops while the game is open, even if the file is lowered or removed.
+- "A new best!" is on every card of the run that set it, until another game beats it. A tie sets nothing.
+- A file of nothing but space counts as empty. Leading zeros count among the nine digits.
+- "Best not saved." means that this night's save failed. A score of 0, or one that the file is seen to match or beat, needs no save. A best that wasn't saved is still shown until I quit, but a later save only writes the score of the run in hand.
+- A save fails if another game has kept the file locked for a second.
+- Closing the terminal, or a signal that asks the game to stop, saves as quitting does.

@@ -20,6 +20,18 @@ It needs a UTF-8 terminal of at least 80 by 24.
 
 Each scratch pulses in both ears, sooner and higher in the nearer one. Turn until they're even, and creep until they reach the leap line. Then keep still, see which way the needle drifts, and leap to where the sound will be. After each pounce you see the beetles' trails: `(1)` is where you stopped to listen, and `1` is where the beetle was then. Stops before the latest nine are marked `(·)`. The `*` is where the nearest beetle was at its last scratch before you leapt, which shows how far to lead it.
 
+## The run and the score
+A run has up to five nights. A full belly leads to the next, and any other ending finishes the run. Each night the beetles dig faster, and fewer misses wear you out.
+
+| Night | 1 | 2 | 3 | 4 | 5 |
+|-|-|-|-|-|-|
+| Added to a calm beetle's speed, in m/s | 0 | 0.04 | 0.08 | 0.12 | 0.16 |
+| Misses that end the night | no limit | 6 | 5 | 4 | 3 |
+
+Each bite earns 10 points with the short leap, 15 with the middle and 20 with the long. The second catch in a row earns double, and later ones triple, until a miss or a new night. Filling your belly also earns a point for each second to spare.
+
+The best score is kept in `.ears-best` in your home folder, or in the file that `--best FILE` names. With `--seed` and no `--best`, it only lasts until you quit. Your score is saved when a night ends and when you quit, if it beats what the file holds then. A missing or empty file means 0. One that holds anything but a score of up to nine digits, or can't be read or written, is left as it is, and the card says "Best not saved."
+
 ## What's proved
 - **The ears.** Each scratch's reading is made from where the beetle and the fox are at that moment. The nearer ear is sooner and stronger, and ears that are equally near agree.
   - The nearer ear's strength is 900 / (9 + d²) at d meters, rounded down. It's never stronger from farther away.
