@@ -21,6 +21,7 @@ None.
 - Two ears can't tell in front from behind. Turning toward the earlier ear settles it.
 - The fox hears while it moves. Freezing makes the next step quiet, and shows which way a sound is drifting.
 - The night starts with a darkling beetle (1 bite). The first catch wakes a scarab (2), and the second a tiger beetle (3). A caught beetle is replaced by one of its kind, at least 3.5 m from the fox.
+- A beetle's speed is exact when it heads straight across or down the sand. On a slant it's up to 8% less, since each tick's move is cut to whole millimeters.
 - A calm beetle rebounds from the edge of the sand. A bolting one never leaves the sand: it slides along the edge, or stays put if it's cornered or met it head on. The fox can't step over it, and a leap stops short there.
 - A step carries 1.4 m after half a second's rest, and up to 4.55 m if it's hurried. A step within 0.15 s of the last is ignored.
 - A landing is a footstep, and carries 3 m.

@@ -28,6 +28,6 @@ pub fn App.start_next_night(edit self) {
   claim identical(self, old self) or @card_ticks == 0
 
   if not @can_start_next_night() { return }
-  @night = Hunt(@later_seeds.next())
+  @night = @night.next_night(@later_seeds.next())
   @card_ticks = 0
 }

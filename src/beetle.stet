@@ -10,6 +10,9 @@ pub table Kind | bites: Size | pace: Distance | scratch_ticks: Size | habit: Str
   tiger        | 3           | 22             | 21                  | "races in long zigzags"
 }
 
+// How much farther a calm beetle digs in a tick on a later night.
+pub type ExtraPace = Int where 0 <= it <= 8
+
 const scarab_turn_ticks = 30
 const tiger_leg_ticks = 160
 const tiger_turns = 4
@@ -76,12 +79,15 @@ pub fn Beetle.react_to(edit self, footstep: Footstep) {
   }
 }
 
-pub fn Beetle.tick(edit self) {
+pub fn Beetle.tick(edit self, extra_pace: ExtraPace) {
   // Time alone never starts a bolt, or draws one out.
   claim @bolt_ticks_left == max(old @bolt_ticks_left - 1, 0)
 
-  // Nor does a beetle run without one: it keeps to half a meter a second.
-  claim if not (old self).is_bolting() { sand.squared_gap(@pose.place, old @pose.place) <= 25 * 25 }
+  // Nor does a beetle run without one: it keeps to 0.44 m/s and the night's extra, or 0.6 at most.
+  spec top_pace = 22 + extra_pace
+  claim if not (old self).is_bolting() {
+    sand.squared_gap(@pose.place, old @pose.place) <= top_pace * top_pace <= 30 * 30
+  }
 
   // A bolt never turns back toward what it set out from, or gets any nearer to it.
   claim every threat: Place {
@@ -99,7 +105,7 @@ pub fn Beetle.tick(edit self) {
     @pose.place = @pose.ahead_or_edge(bolt_pace)
   } else {
     @follow_habit()
-    @pose = dug(@pose, @kind.pace)
+    @pose = dug(@pose, @kind.pace + extra_pace)
   }
 }
 

@@ -1,7 +1,7 @@
 const eastward = Pose { place: sand.middle, heading: sand.east }
 
 fn after_ticks(take beetle: Beetle, ticks: Size) -> Beetle {
-  for _ in 0..ticks { beetle.tick() }
+  for _ in 0..ticks { beetle.tick(extra_pace: 0) }
   beetle
 }
 
@@ -52,12 +52,16 @@ test "a beetle bolts away from a footstep that just reaches it, and then calms d
   expect not calmed.is_bolting() and calmed.pose.place == Place { x: 5000, y: 2000 }
 }
 
-test "a bolt gains ground in every tick, unless the edge stops it" (pose: Pose, threat: Place) {
+test "a bolt gains ground in every tick, unless the edge stops it" (
+  pose: Pose,
+  threat: Place,
+  extra_pace: ExtraPace,
+) {
   var beetle = Beetle(each(Kind.all), pose)
   beetle.react_to(Footstep { place: threat, reach: sand.max_distance })
   while beetle.is_bolting() {
     before = beetle.pose.place.distance(threat)
-    beetle.tick()
+    beetle.tick(extra_pace)
     place = beetle.pose.place
     is_at_edge = place.x == 0 or place.x == 9999 or place.y == 0 or place.y == 7599
     expect place.distance(threat) >= before + if is_at_edge { 0 } else { 55 }

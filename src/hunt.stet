@@ -4,6 +4,7 @@ import random { Rng }
 import ./beetle { Beetle, Kind }
 import ./fox { Footstep, Fox, Leap, Side }
 import ./hearing
+import ./level { Level }
 import ./prey { Prey, Scratch }
 import ./sand { Place, Pose }
 import ./ticks
@@ -35,6 +36,7 @@ pub data Attempt { quarry: Prey, is_catch: Bool, others: List<Prey>, age: Size =
 pub type Phase = hunting | revealing(Attempt) | over
 
 pub type Hunt {
+  pub readonly level: Level = :first,
   pub readonly phase: Phase = :hunting,
   pub readonly ticks_to_dawn: Size = night_ticks,
   pub readonly fox: Fox = Fox(Pose { place: sand.middle, heading: sand.north }),
@@ -75,10 +77,39 @@ spec fn is_fresh_attempt(hunt: Hunt) -> Bool {
     and hunt.prey.all(each => each.trail.is_empty())
 }
 
-pub fn Hunt.new(seed: u64) -> Hunt {
-  claim is_fresh_attempt(result)
+spec fn is_fresh_night(hunt: Hunt) -> Bool {
+  is_fresh_attempt(hunt)
+    and hunt.ticks_to_dawn == night_ticks
+    and hunt.supper.is_empty()
+    and hunt.pounces == 0
+}
 
-  var hunt = Hunt { prey: [], rng: random.new(seed) }
+// The first night of a run.
+pub fn Hunt.new(seed: u64) -> Hunt {
+  claim is_fresh_night(result) and result.level is :first
+
+  at_dusk(:first, seed)
+}
+
+// The night after this one, which begins a new run if this one has finished its own.
+pub fn Hunt.next_night(self, seed: u64) -> Hunt {
+  claim is_fresh_night(result)
+  claim if @bites() >= 8 and @level.number < 5 {
+    result.level.number == @level.number + 1
+  } else {
+    result.level.number == 1
+  }
+
+  if @next_level() is some(next) { at_dusk(next, seed) } else { Hunt(seed) }
+}
+
+// Returns none unless this night has earned another in the same run.
+pub fn Hunt.next_level(self) -> Level? {
+  if @is_belly_full() { @level.next() } else { none }
+}
+
+fn at_dusk(level: Level, seed: u64) -> Hunt {
+  var hunt = Hunt { level, prey: [], rng: random.new(seed) }
   hunt.restock()
   hunt
 }
@@ -117,6 +148,7 @@ pub fn Hunt.scratches(self) -> List<Scratch> {
 pub spec fn are_alike_above_ground(a: Hunt, b: Hunt) -> Bool {
   a.phase is not :revealing(_)
     and (a.phase, a.ticks_to_dawn, a.fox, a.pounces) == (b.phase, b.ticks_to_dawn, b.fox, b.pounces)
+    and a.level == b.level
     and a.ripples == b.ripples
     and a.stops == b.stops
     and a.supper == b.supper
@@ -395,7 +427,7 @@ fn Hunt.dig(edit self, is_on_ground: Bool) {
     }
   }
 
-  for edit each in @prey { each.dig(@fox.pose, is_on_ground) }
+  for edit each in @prey { each.dig(@fox.pose, is_on_ground, @level.extra_pace) }
 }
 
 fn Hunt.note_stop(edit self) {

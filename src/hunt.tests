@@ -4,8 +4,8 @@ fn beetle_at(kind: beetle.Kind, right: Int, ahead: Int) -> Beetle {
   Beetle(kind, Pose { place, heading: sand.east })
 }
 
-fn hunt_for(beetles: [Beetle]) -> Hunt {
-  Hunt { prey: beetles.map(each => Prey(each)), rng: random.new(1) }
+fn hunt_for(beetles: [Beetle], level: Level = :first) -> Hunt {
+  Hunt { level, prey: beetles.map(each => Prey(each)), rng: random.new(1) }
 }
 
 fn Hunt.wait(edit self, count: Size) {
@@ -299,6 +299,28 @@ test "a full belly ends the night early" {
   hunt.wait(reveal_ticks)
   hunt.carry_on()
   expect hunt.phase is :over and hunt.is_belly_full()
+}
+
+test "each night adds 0.04 m/s to a calm beetle's speed, and it scratches as often as ever" {
+  habits: List<(Kind, Int, Size)> = [(:darkling, 200, 24), (:scarab, 320, 27), (:tiger, 440, 21)]
+  (kind, speed, scratch_ticks) = each(habits)
+  nights_before = each(0..5)
+  start = beetle_at(kind, -4000, 0)
+  var hunt = hunt_for([start], Level.all[nights_before])
+  hunt.wait(20)
+  expect hunt.prey[0].beetle.pose.place.distance(start.pose.place) == speed + 40 * nights_before
+  for tick in 21..200 {
+    hunt.tick()
+    expect hunt.scratches().any(scratch => scratch.age_ms == 0) == (tick % scratch_ticks == 0)
+  }
+}
+
+test "a bolt covers 1.8 m on every night" {
+  start = beetle_at(each(Kind.all), 1000, 300)
+  var hunt = hunt_for([start], each(Level.all))
+  hunt.make(:step)
+  while hunt.bolting() == [true] { hunt.tick() }
+  expect hunt.prey[0].beetle.pose.place.distance(start.pose.place) == 1800
 }
 
 // These let the screen's tests look under the sand, and meddle there.

@@ -1,5 +1,5 @@
 // One beetle, with what the fox last heard of it and the trail that it has left.
-import ./beetle { Beetle, Kind }
+import ./beetle { Beetle, ExtraPace, Kind }
 import ./fox { Footstep }
 import ./hearing { Reading }
 import ./sand { Place, Pose }
@@ -84,7 +84,7 @@ pub spec fn has_latest_cue(before: Prey, after: Prey, can_aim: Bool) -> Bool {
   }
 }
 
-pub fn Prey.dig(edit self, listener: Pose, is_on_ground: Bool) {
+pub fn Prey.dig(edit self, listener: Pose, is_on_ground: Bool, extra_pace: ExtraPace) {
   claim has_left_track(old self, self)
   claim if has_scratch_aged(old self, 1) {
     has_scratch_aged(self, 0) and (is_silent_in(old self, 0) or not @beetle.is_scratching())
@@ -98,7 +98,7 @@ pub fn Prey.dig(edit self, listener: Pose, is_on_ground: Bool) {
 
   claim has_latest_cue(old self, self, is_on_ground)
 
-  @beetle.tick()
+  @beetle.tick(extra_pace)
   @trail.push(Track { place: @beetle.pose.place, is_bolting: @beetle.is_bolting() })
   if @beetle.is_scratching() {
     if is_on_ground { @cue_tick = @trail.size - 1 }

@@ -3,7 +3,10 @@ import random { Rng }
 // Returns one that has sounded just the same, but has been somewhere else, doing something else.
 pub fn double_of(original: Prey, edit rng: Rng) -> Prey {
   var double = Prey(Beetle.arrive(original.beetle.kind, original.beetle.pose.place, edit rng))
-  for _ in original.trail { double.dig(original.beetle.pose, is_on_ground: true) }
+  for _ in original.trail {
+    double.dig(original.beetle.pose, is_on_ground: true, extra_pace: 0)
+  }
+
   if not original.beetle.is_bolting() {
     double.react_to(Footstep { place: double.beetle.pose.place, reach: 0 })
   }

@@ -256,7 +256,10 @@ test "in a crowded corner, the * takes the nearest free cell, and moves or hides
   for kind in Kind.all {
     var digger =
       Prey(Beetle(kind, sand.Pose { place: in_the_corner(edit rng), heading: rng.below(24) }))
-    for _ in 0..60 { digger.dig(digger.beetle.pose, is_on_ground: false) }
+    for _ in 0..60 {
+      digger.dig(digger.beetle.pose, is_on_ground: false, extra_pace: 0)
+    }
+
     beetles.push(digger)
   }
 

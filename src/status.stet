@@ -2,22 +2,26 @@
 import extra/tui { Run }
 import ./fox
 import ./hunt { Attempt, Hunt }
+import ./level { Level }
 import ./palette { on_night }
 import ./sand { Pose }
 import ./ticks
 
-const sky_columns = 33
+const sky_columns = 18
 
 // The moon crosses the sky as the night passes.
 pub fn sky(night: Hunt) -> List<Run> {
   to_go = (night.ticks_to_dawn * sky_columns).ceil_div(hunt.night_ticks)
   [
+    Run { text: " {night_number(night)}  ", style: on_night(palette.moonlight) },
     Run { text: " dusk {"·".repeat(sky_columns - to_go)}", style: on_night(palette.dusk) },
     Run { text: "☾", style: on_night(palette.moonlight) },
     Run { text: "{"·".repeat(to_go)} dawn ", style: on_night(palette.dusk) },
     Run { text: time_to_dawn(night), style: on_night(palette.moonlight) },
   ]
 }
+
+fn night_number(night: Hunt) -> Text { "Night {night.level.number} of {Level.all.size}" }
 
 fn time_to_dawn(night: Hunt) -> Text {
   seconds = night.ticks_to_dawn.ceil_div(ticks.per_second)
@@ -40,9 +44,10 @@ pub fn belly(night: Hunt) -> List<Run> {
 // The lines of the card that ends a night.
 pub fn ending(night: Hunt) -> List<Text> {
   beetles = night.supper.size.with_noun("beetle", "beetles")
-  tally = "{beetles} in {night.pounces.with_noun("pounce", "pounces")}"
+  tally = "{night_number(night)}: {beetles} in {night.pounces.with_noun("pounce", "pounces")}"
   if night.is_belly_full() {
-    ["A full belly!", "You trot home with {time_to_dawn(night)} to spare.", "", tally]
+    title = if night.level is :fifth { "Five full bellies!" } else { "A full belly!" }
+    [title, "You trot home with {time_to_dawn(night)} to spare.", "", tally]
   } else {
     ["The sun is up.", appetite(night.bites()), "", tally]
   }

@@ -120,7 +120,9 @@ fn key_line(game: App) -> Text {
     :hunting => "←→ turn   ↑ creep   Space pounce   1 2 3 leap: {game.night.fox.leap.name.pad_end(6)}   p pause   q quit"
     :revealing(_) =>
       "(1) you listened  1 it was here  * last sound before leap  ⠂⠂ bolt  Space go on"
-    :over => if game.can_start_next_night() { "Enter another night   q quit" } else { "q quit" }
+    :over if not game.can_start_next_night() => "q quit"
+    :over if game.night.next_level() is none => "Enter new run   q quit"
+    :over => "Enter next night   q quit"
   }
 }
 

@@ -3,7 +3,9 @@ import random
 import extra/tui { Frame, Style }
 import ./balance
 import ./beetle { Kind }
+import ./fox { Leap }
 import ./sand
+import ./stalker
 
 const up = "\x1b[A"
 const right = "\x1b[C"
@@ -24,6 +26,11 @@ fn Player.frame(edit self) -> Frame {
 
 pub fn Player.sees(edit self, text: Str) -> Bool { @frame().text().contains(text) }
 
+pub fn Player.sees_all(edit self, texts: [Text]) -> Bool {
+  screen = @frame().text()
+  texts.all(text => screen.contains(text))
+}
+
 fn Player.row_of(edit self, text: Str) -> Int? {
   @frame().text().lines().find_where(line => line.contains(text))
 }
@@ -39,10 +46,63 @@ fn Player.resize(edit self, size: (Int, Int)) {
   _ = @frame()
 }
 
-fn Player.wait(edit self, count: Size) {
+pub fn Player.wait(edit self, count: Size) {
   for _ in 0..count {
     @session.advance(50ms)
     _ = @frame()
+  }
+}
+
+// This is quicker than waiting, since it draws nothing.
+pub fn Player.idle_until(edit self, ticks_to_dawn: Size) {
+  while @game.night.ticks_to_dawn > ticks_to_dawn { @game.night.tick() }
+}
+
+fn Player.follow(edit self, plan: [Text]) {
+  for keys in plan {
+    if not keys.is_empty() { @press(keys) }
+    @game.night.tick()
+  }
+}
+
+pub fn Player.land_on(edit self, kind: Kind, leap: Leap, seconds_left: Size = 180) {
+  @follow(stalker.plan_catch(@game.night, kind, leap, seconds_left))
+}
+
+pub fn Player.miss(edit self) { @follow(stalker.plan_miss(@game.night)) }
+
+pub fn Player.leave_trails(edit self) {
+  @wait(hunt.reveal_ticks)
+  @press(" ")
+}
+
+pub fn Player.leave_card(edit self) {
+  @wait(40)
+  @press("\r")
+}
+
+pub fn Player.miss_and_go_on(edit self, times: Size) {
+  for _ in 0..times {
+    @miss()
+    @leave_trails()
+  }
+}
+
+pub fn Player.eat(edit self, kinds: [Kind], leap: Leap = :long) {
+  for kind in kinds {
+    @land_on(kind, leap)
+    @leave_trails()
+  }
+}
+
+pub fn Player.eat_seven_bites(edit self) { @eat([:darkling, :scarab, :tiger, :darkling]) }
+
+pub fn Player.fill_belly(edit self) { @eat([:darkling, :scarab, :tiger, :scarab]) }
+
+pub fn Player.reach_night(edit self, number: Size) {
+  for _ in @game.night.level.number..number {
+    @fill_belly()
+    @leave_card()
   }
 }
 
@@ -251,7 +311,7 @@ test "Enter can't cut short a sound that was made just before dawn" {
     player.wait(1)
   }
 
-  expect player.sees("Enter another night") and player.bars()[0] == (0, 0)
+  expect player.sees("Enter new run") and player.bars()[0] == (0, 0)
   player.press("\r")
   expect player.sees("dawn 3:00")
 }
@@ -283,7 +343,7 @@ test "with Enter held down, the trails stay for 1.2 s and then the closing card 
     player.wait(1)
   }
 
-  expect player.sees("A full belly!") and player.sees("Enter another night")
+  expect player.sees("A full belly!") and player.sees("Enter next night")
   player.press("\r")
   expect player.sees("dawn 3:00") and player.sees("0/8")
 }
@@ -309,7 +369,7 @@ fn Player.end_night(edit self, last_move: LastMove, delay: Duration) {
   if last_move is :last_bite {
     @game.night = hunt.one_bite_short()
   } else {
-    while @game.night.ticks_to_dawn > 1 { @game.night.tick() }
+    @idle_until(ticks_to_dawn: 1)
   }
 
   if last_move is :step { @press("w") }
@@ -512,7 +572,7 @@ test "a whole night of random keys can be drawn at any size" {
   }
 
   player.wait(hunt.ripple_ticks + 40)
-  expect player.sees("The sun is up.") and player.sees("Enter another night")
+  expect player.sees("The sun is up.") and player.sees("Enter new run")
 }
 
 test "only the latest nine stops have numbers" {
