@@ -70,6 +70,19 @@ pub type Hunt {
     any each in @prey { each.beetle == attempt.quarry.beetle }
   }
 
+  // A full belly ends the hunting.
+  claim if @phase is :hunting { @supper.sum(kind => kind.bites) < 8 }
+
+  // A worn-out fox has hunted its last that night, and goes home hungry.
+  claim if is_too_many(@pounces - @supper.size, @level) {
+    @phase is not :hunting and @fox.flight is none and @supper.sum(kind => kind.bites) < 8
+  }
+
+// Six misses wear the fox out on the second night, and one fewer on each night after that.
+spec fn is_too_many(misses: Int, level: Level) -> Bool {
+  level.number >= 2 and misses >= 8 - level.number
+}
+
 spec fn is_fresh_attempt(hunt: Hunt) -> Bool {
   hunt.phase is :hunting
     and hunt.fox.is_frozen()
@@ -131,6 +144,17 @@ fn Hunt.restock(edit self) {
 pub fn Hunt.bites(self) -> Int { @supper.sum(kind => kind.bites) }
 
 pub fn Hunt.is_belly_full(self) -> Bool { @bites() >= full_belly_bites }
+
+// Returns none if this night has no limit.
+pub fn Hunt.misses_left(self) -> Int? {
+  @level.miss_limit.map(limit => limit - (@pounces - @supper.size))
+}
+
+pub fn Hunt.is_worn_out(self) -> Bool {
+  claim result == is_too_many(@pounces - @supper.size, @level)
+
+  @misses_left() is some(left) and left <= 0
+}
 
 // The latest scratch of each beetle that has been heard.
 pub fn Hunt.scratches(self) -> List<Scratch> {
@@ -354,6 +378,9 @@ pub fn Hunt.tick(edit self) {
     @supper == old @supper
   }
 
+  // Every landing is counted, so those that aren't in the supper are the misses.
+  claim @pounces == old @pounces + if has_landed(old self, self) { 1 } else { 0 }
+
   // Each trail grows by where its beetle now is. Outside the hunt, both stand still.
   claim every i in 0..@prey.size {
     if old @phase is :hunting {
@@ -473,9 +500,13 @@ pub fn Hunt.carry_on(edit self) {
   claim @supper == old @supper and @ripples == old @ripples
   claim @fox.pose == old @fox.pose and @fox.leap == old @fox.leap and @fox.flight == old @fox.flight
 
-  // It can't cut the trails short, and only ends the night at dawn or with a full belly.
+  // It can't cut the trails short, and only ends the night at dawn, or if the fox is full or worn
+  // out.
   spec has_shown_all = old @phase is :revealing(shown) and shown.age >= reveal_ticks
-  spec does_resume = has_shown_all and old @ticks_to_dawn > 0 and not (old self).is_belly_full()
+  spec does_resume = has_shown_all
+    and old @ticks_to_dawn > 0
+    and not (old self).is_belly_full()
+    and not (old self).is_worn_out()
   claim if does_resume {
     is_fresh_attempt(self)
   } else {
@@ -511,7 +542,7 @@ pub fn Hunt.carry_on(edit self) {
 
   :revealing(attempt) = @phase else return
   if attempt.age < reveal_ticks { return }
-  if @ticks_to_dawn == 0 or @is_belly_full() {
+  if @ticks_to_dawn == 0 or @is_belly_full() or @is_worn_out() {
     @phase = :over
     return
   }

@@ -289,7 +289,11 @@ test "a leap that begins before dawn still counts" {
 
 // A pounce from here takes the last bite.
 pub fn one_bite_short() -> Hunt {
-  Hunt { ..hunt_for([beetle_at(:darkling, -280, 2200)]), supper: [:tiger, :scarab, :scarab] }
+  Hunt {
+    ..hunt_for([beetle_at(:darkling, -280, 2200)]),
+    supper: [:tiger, :scarab, :scarab],
+    pounces: 3,
+  }
 }
 
 test "a full belly ends the night early" {

@@ -41,16 +41,30 @@ pub fn belly(night: Hunt) -> List<Run> {
   runs + [Run { text: "{room} {count}", style: on_night(palette.dusk) }]
 }
 
+// This goes in the sand's top border.
+pub fn standing(night: Hunt) -> Text {
+  left = night.misses_left() else return ""
+  "{left.with_noun("miss", "misses")} left"
+}
+
 // The lines of the card that ends a night.
 pub fn ending(night: Hunt) -> List<Text> {
+  (title, remark) = outcome(night)
   beetles = night.supper.size.with_noun("beetle", "beetles")
   tally = "{night_number(night)}: {beetles} in {night.pounces.with_noun("pounce", "pounces")}"
-  if night.is_belly_full() {
-    title = if night.level is :fifth { "Five full bellies!" } else { "A full belly!" }
-    [title, "You trot home with {time_to_dawn(night)} to spare.", "", tally]
-  } else {
-    ["The sun is up.", appetite(night.bites()), "", tally]
+  var lines: List<Text> = [title, remark, "", tally]
+  if night.next_level()?.miss_limit is some(limit) {
+    lines += ["", "The next night allows {limit} misses."]
   }
+
+  lines
+}
+
+fn outcome(night: Hunt) -> (Text, Text) {
+  if night.is_worn_out() { return ("Too tired to pounce.", appetite(night.bites())) }
+  if not night.is_belly_full() { return ("The sun is up.", appetite(night.bites())) }
+  title = if night.level is :fifth { "Five full bellies!" } else { "A full belly!" }
+  (title, "You trot home with {time_to_dawn(night)} to spare.")
 }
 
 fn appetite(bites: Int) -> Text {
@@ -72,6 +86,7 @@ pub proof fn hides_the_beetles(night: Hunt, other_night: Hunt) {
   require hunt.are_alike_above_ground(night, other_night)
   require night.scratches().is_empty() == other_night.scratches().is_empty()
   claim message(night) == message(other_night) and ending(night) == ending(other_night)
+  claim standing(night) == standing(other_night)
   claim identical(sky(night), sky(other_night))
   claim identical(belly(night), belly(other_night))
 }

@@ -106,7 +106,7 @@ fn hunt_screen(game: App, columns: Size, rows: Size) {
     })
 
     ui.row(height: :fixed(picture.rows + 2), () => {
-      sand_panel(picture, card)
+      sand_panel(status.standing(night), picture, card)
       ears_panel(night)
     })
 
@@ -126,8 +126,8 @@ fn key_line(game: App) -> Text {
   }
 }
 
-fn sand_panel(picture: Plot, card: [Text]) {
-  ui.panel("", border_style: on_night(palette.dry_grass), () => {
+fn sand_panel(title: Str, picture: Plot, card: [Text]) {
+  ui.panel(title, border_style: on_night(palette.dry_grass), () => {
     ui.canvas(:fixed(picture.columns), :fixed(picture.rows), (edit frame) => {
       frame.put_frame(0, 0, picture.frame())
       if not card.is_empty() { draw_card(edit frame, card) }

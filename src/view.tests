@@ -106,6 +106,16 @@ pub fn Player.reach_night(edit self, number: Size) {
   }
 }
 
+// With this seed, the darkling of the second and third nights heads straight over open sand.
+pub const straight_seed = 31
+
+pub fn Player.darkling_travel_in_10s(edit self) -> Int {
+  [before] = hunt.hidden_beetles(@game.night) else panic("only one beetle is awake")
+  expect before.kind is :darkling
+  @wait(200)
+  hunt.hidden_beetles(@game.night)[0].pose.place.distance(before.pose.place)
+}
+
 test "the arrows and the letters turn and creep" {
   var player = Player()
   player.press(each("{left}{right.repeat(7)}{up}", "adddddddw"))
