@@ -17,10 +17,10 @@ pub const landing_reach = 3000
 // This is longer than the rest between two quiet steps, so creeping doesn't count as freezing.
 pub const freeze_ticks = 16
 
-pub table Leap | length: Distance | ticks: Size {
-  short        | 1600             | 20
-  middle       | 2200             | 28
-  long         | 2800             | 36
+pub table Leap | length: Distance | ticks: Size | points_per_bite: Size {
+  short        | 1600             | 20          | 10
+  middle       | 2200             | 28          | 15
+  long         | 2800             | 36          | 20
 }
 
 pub table Side | turns: Int {

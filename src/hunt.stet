@@ -13,6 +13,7 @@ pub const night_ticks = 180 * ticks.per_second
 pub const full_belly_bites = 8
 pub const paw_radius = 450
 pub const ripple_ticks = 12
+const max_multiplier = 3
 
 // The claims below share these with the code, so they'd say little without limits of their own.
 claim 200 <= paw_radius <= 500
@@ -30,8 +31,15 @@ pub data Ripple { footstep: Footstep, age: Size = 0 }
 // something there.
 pub data Stop { place: Place, tick: Size }
 
-// What a pounce reveals. The quarry is the beetle that was nearest to the landing.
-pub data Attempt { quarry: Prey, is_catch: Bool, others: List<Prey>, age: Size = 0 }
+// What a pounce reveals. The quarry is the beetle that was nearest to the landing, and `points` is
+// what catching it earned.
+pub data Attempt {
+  quarry: Prey,
+  is_catch: Bool,
+  others: List<Prey>,
+  points: Size = 0,
+  age: Size = 0,
+}
 
 pub type Phase = hunting | revealing(Attempt) | over
 
@@ -45,6 +53,9 @@ pub type Hunt {
   pub readonly stops: List<Stop> = [],
   pub readonly supper: List<Kind> = [],
   pub readonly pounces: Size = 0,
+  // This includes the run's earlier nights.
+  pub readonly score: Size = 0,
+  catches_in_a_row: Size = 0,
   prey: List<Prey>,
   rng: Rng,
 }
@@ -70,7 +81,15 @@ pub type Hunt {
     any each in @prey { each.beetle == attempt.quarry.beetle }
   }
 
-  // A full belly ends the hunting.
+  // Only a tick, in which the fox may land, changes the tallies. A night keeps its place in the
+  // run.
+  claim every method except [tick] {
+    (@score, @catches_in_a_row, @pounces) == (old @score, old @catches_in_a_row, old @pounces)
+  }
+
+  claim every method { @level == old @level }
+
+  // A full belly ends the hunting, so the seconds to spare can't be earned twice.
   claim if @phase is :hunting { @supper.sum(kind => kind.bites) < 8 }
 
   // A worn-out fox has hunted its last that night, and goes home hungry.
@@ -95,25 +114,26 @@ spec fn is_fresh_night(hunt: Hunt) -> Bool {
     and hunt.ticks_to_dawn == night_ticks
     and hunt.supper.is_empty()
     and hunt.pounces == 0
+    and hunt.catches_in_a_row == 0
 }
 
 // The first night of a run.
 pub fn Hunt.new(seed: u64) -> Hunt {
-  claim is_fresh_night(result) and result.level is :first
+  claim is_fresh_night(result) and result.level is :first and result.score == 0
 
-  at_dusk(:first, seed)
+  at_dusk(:first, seed, score: 0)
 }
 
 // The night after this one, which begins a new run if this one has finished its own.
 pub fn Hunt.next_night(self, seed: u64) -> Hunt {
   claim is_fresh_night(result)
   claim if @bites() >= 8 and @level.number < 5 {
-    result.level.number == @level.number + 1
+    result.level.number == @level.number + 1 and result.score == @score
   } else {
-    result.level.number == 1
+    result.level.number == 1 and result.score == 0
   }
 
-  if @next_level() is some(next) { at_dusk(next, seed) } else { Hunt(seed) }
+  if @next_level() is some(next) { at_dusk(next, seed, @score) } else { Hunt(seed) }
 }
 
 // Returns none unless this night has earned another in the same run.
@@ -121,8 +141,8 @@ pub fn Hunt.next_level(self) -> Level? {
   if @is_belly_full() { @level.next() } else { none }
 }
 
-fn at_dusk(level: Level, seed: u64) -> Hunt {
-  var hunt = Hunt { level, prey: [], rng: random.new(seed) }
+fn at_dusk(level: Level, seed: u64, score: Size) -> Hunt {
+  var hunt = Hunt { level, score, prey: [], rng: random.new(seed) }
   hunt.restock()
   hunt
 }
@@ -144,6 +164,11 @@ fn Hunt.restock(edit self) {
 pub fn Hunt.bites(self) -> Int { @supper.sum(kind => kind.bites) }
 
 pub fn Hunt.is_belly_full(self) -> Bool { @bites() >= full_belly_bites }
+
+pub fn Hunt.seconds_to_dawn(self) -> Size { @ticks_to_dawn.ceil_div(ticks.per_second) }
+
+// What the next catch's points will be multiplied by.
+pub fn Hunt.multiplier(self) -> Size { min(@catches_in_a_row + 1, max_multiplier) }
 
 // Returns none if this night has no limit.
 pub fn Hunt.misses_left(self) -> Int? {
@@ -172,7 +197,7 @@ pub fn Hunt.scratches(self) -> List<Scratch> {
 pub spec fn are_alike_above_ground(a: Hunt, b: Hunt) -> Bool {
   a.phase is not :revealing(_)
     and (a.phase, a.ticks_to_dawn, a.fox, a.pounces) == (b.phase, b.ticks_to_dawn, b.fox, b.pounces)
-    and a.level == b.level
+    and (a.level, a.score, a.catches_in_a_row) == (b.level, b.score, b.catches_in_a_row)
     and a.ripples == b.ripples
     and a.stops == b.stops
     and a.supper == b.supper
@@ -322,6 +347,20 @@ spec fn is_true_account(attempt: Attempt, hunt: Hunt) -> Bool {
     and attempt.is_catch == is_under_paws(hunt.fox, attempt.quarry)
 }
 
+spec fn worth(kind: Kind, leap: Leap, earlier_in_row: Int) -> Int {
+  single = match leap {
+    :short => 10 * kind.bites
+    :middle => 15 * kind.bites
+    :long => 20 * kind.bites
+  }
+
+  if earlier_in_row == 0 { single } else if earlier_in_row == 1 { 2 * single } else { 3 * single }
+}
+
+spec fn spare_seconds(hunt: Hunt) -> Int {
+  if hunt.bites() >= 8 { (hunt.ticks_to_dawn * ticks.ms + 999) / 1000 } else { 0 }
+}
+
 pub fn Hunt.tick(edit self) {
   // Only the thump of a landing can scare a beetle here, and only if it reaches it.
   claim @prey.size == old @prey.size
@@ -381,6 +420,21 @@ pub fn Hunt.tick(edit self) {
   // Every landing is counted, so those that aren't in the supper are the misses.
   claim @pounces == old @pounces + if has_landed(old self, self) { 1 } else { 0 }
 
+  // A catch earns its worth and any seconds to spare, a miss ends the row, and nothing else scores.
+  claim @fox.leap == old @fox.leap
+  claim if not has_landed(old self, self) {
+    @score == old @score and @catches_in_a_row == old @catches_in_a_row
+  } else if @phase is :revealing(shown) and shown.is_catch {
+    shown.points == worth(shown.quarry.beetle.kind, @fox.leap, old @catches_in_a_row)
+      and @score == old @score + shown.points + spare_seconds(self)
+      and @catches_in_a_row == old @catches_in_a_row + 1
+  } else {
+    @score == old @score and @catches_in_a_row == 0
+  }
+
+  // No points are ever taken away, and there are none to be had without eating.
+  claim @score >= old @score and (@score > old @score) == (@supper.size > old @supper.size)
+
   // Each trail grows by where its beetle now is. Outside the hunt, both stand still.
   claim every i in 0..@prey.size {
     if old @phase is :hunting {
@@ -438,6 +492,9 @@ pub fn Hunt.tick(edit self) {
   // Dawn waits for a fox that's in the air.
   if @ticks_to_dawn > 0 { @ticks_to_dawn -= 1 }
   if @ticks_to_dawn == 0 and @phase is :hunting and @fox.flight is none { @phase = :over }
+
+  // This comes after the clock has moved, so that it agrees with the closing card.
+  if @is_belly_full() { @score += @seconds_to_dawn() }
 }
 
 fn Hunt.dig(edit self, is_on_ground: Bool) {
@@ -475,9 +532,13 @@ fn Hunt.catch_nearest(edit self) {
   var others = @prey
   quarry = others.remove(nearest)
   is_catch = paws.is_within(paw_radius, quarry.beetle.pose.place)
-  if is_catch { @supper.push(quarry.beetle.kind) }
+  kind = quarry.beetle.kind
+  points = if is_catch { kind.bites * @fox.leap.points_per_bite * @multiplier() } else { 0 }
+  if is_catch { @supper.push(kind) }
+  @score += points
+  @catches_in_a_row = if is_catch { @catches_in_a_row + 1 } else { 0 }
   @pounces += 1
-  @phase = :revealing(Attempt { quarry, is_catch, others })
+  @phase = :revealing(Attempt { quarry, is_catch, others, points })
 }
 
 spec fn is_eaten(hunt: Hunt, target: Prey) -> Bool {

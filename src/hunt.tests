@@ -319,6 +319,25 @@ test "each night adds 0.04 m/s to a calm beetle's speed, and it scratches as oft
   }
 }
 
+test "a leap that the edge cuts short earns as much as a whole one" {
+  var hunt = hunt_for([beetle_at(:darkling, -360, 3700)])
+  hunt.fox = Fox(Pose { place: Place { x: 5000, y: 1600 }, heading: sand.north })
+  hunt.make(:choose(:long))
+  expect hunt.pounce().points == 20 and hunt.fox.pose.place.y == 0 and hunt.score == 20
+}
+
+test "the seconds to spare are those on the clock once the fox has landed" {
+  (ticks_left, seconds) = each((-5, 0), (0, 0), (1, 1), (20, 1), (21, 2), (1860, 93))
+  var hunt = one_bite_short()
+  hunt.ticks_to_dawn = ticks_left + 28
+  _ = hunt.pounce()
+  expect hunt.score == 15 + seconds
+  hunt.wait(reveal_ticks)
+  hunt.carry_on()
+  hunt.wait(100)
+  expect hunt.score == 15 + seconds and hunt.seconds_to_dawn() == seconds
+}
+
 test "a bolt covers 1.8 m on every night" {
   start = beetle_at(each(Kind.all), 1000, 300)
   var hunt = hunt_for([start], each(Level.all))
@@ -332,6 +351,14 @@ pub fn hidden_beetles(hunt: Hunt) -> List<Beetle> { hunt.prey.map(each => each.b
 
 pub fn darkling_ahead_and_scarab_behind() -> Hunt {
   hunt_for([beetle_at(:darkling, -1000, 2200), beetle_at(:scarab, -3000, -2000)])
+}
+
+pub fn starting_at(level: Level) -> Hunt { at_dusk(level, seed: 1, score: 0) }
+
+// Leaves one beetle in the sand, which this leap will catch.
+pub fn with_easy_catch(hunt: Hunt, kind: Kind, leap: Leap) -> Hunt {
+  quarry = beetle_at(kind, -leap.ticks * (kind.pace + hunt.level.extra_pace), leap.length)
+  Hunt { ..hunt, fox: Hunt(1).fox, prey: [Prey(quarry)] }
 }
 
 pub fn with_beetles_elsewhere(hunt: Hunt, edit rng: Rng) -> Hunt {

@@ -67,7 +67,7 @@ test "the sixth miss of the second night shows its trails, and then finishes the
 
   expect player.sees("Enter new run") and player.sees("dawn 0:00") == is_after_dawn
   player.press("\r")
-  expect player.sees("Night 1 of 5") and player.darkling_travel_in_10s() == 2000
+  expect player.sees_all(["Night 1 of 5", "Score 0 "]) and player.darkling_travel_in_10s() == 2000
 }
 
 test "each night allows one miss fewer, and a catch gives none back" {

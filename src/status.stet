@@ -1,11 +1,11 @@
-// The words around the sand: the time, the supper, what just happened and how the night ended.
+// The words around the sand: the time, the supper, the score, what just happened and how the night
+// ended.
 import extra/tui { Run }
 import ./fox
 import ./hunt { Attempt, Hunt }
 import ./level { Level }
 import ./palette { on_night }
 import ./sand { Pose }
-import ./ticks
 
 const sky_columns = 18
 
@@ -24,7 +24,7 @@ pub fn sky(night: Hunt) -> List<Run> {
 fn night_number(night: Hunt) -> Text { "Night {night.level.number} of {Level.all.size}" }
 
 fn time_to_dawn(night: Hunt) -> Text {
-  seconds = night.ticks_to_dawn.ceil_div(ticks.per_second)
+  seconds = night.seconds_to_dawn()
   "{seconds / 60}:{(seconds % 60).zero_pad(2)}"
 }
 
@@ -43,8 +43,10 @@ pub fn belly(night: Hunt) -> List<Run> {
 
 // This goes in the sand's top border.
 pub fn standing(night: Hunt) -> Text {
-  left = night.misses_left() else return ""
-  "{left.with_noun("miss", "misses")} left"
+  if night.phase is :over { return "" }
+  scoring = "Score {night.score}   Next catch ×{night.multiplier()}"
+  left = night.misses_left() else return scoring
+  "{scoring}   {left.with_noun("miss", "misses")} left"
 }
 
 // The lines of the card that ends a night.
@@ -52,7 +54,7 @@ pub fn ending(night: Hunt) -> List<Text> {
   (title, remark) = outcome(night)
   beetles = night.supper.size.with_noun("beetle", "beetles")
   tally = "{night_number(night)}: {beetles} in {night.pounces.with_noun("pounce", "pounces")}"
-  var lines: List<Text> = [title, remark, "", tally]
+  var lines: List<Text> = [title, remark, "", tally, "Score {night.score}"]
   if night.next_level()?.miss_limit is some(limit) {
     lines += ["", "The next night allows {limit} misses."]
   }
@@ -111,7 +113,8 @@ fn advice(night: Hunt) -> Text {
 fn verdict(attempt: Attempt, landed: Pose) -> Text {
   kind = attempt.quarry.beetle.kind
   if attempt.is_catch {
-    return "Crunch! A {kind.name} beetle: {kind.bites.with_noun("bite", "bites")}."
+    bites = kind.bites.with_noun("bite", "bites")
+    return "Crunch! A {kind.name} beetle: {bites}, {attempt.points} points."
   }
 
   place = attempt.quarry.beetle.pose.place

@@ -5,12 +5,12 @@ fn verdict_on(right: Int, ahead: Int, is_catch: Bool) -> Text {
   place = sand.Place { x: sand.middle.x + right, y: sand.middle.y - ahead }
   quarry = Prey(Beetle(:scarab, Pose { place, heading: sand.east }))
   verdict(
-    Attempt { quarry, is_catch, others: [] },
+    Attempt { quarry, is_catch, others: [], points: 30 },
     Pose { place: sand.middle, heading: sand.north },
   )
 }
 
-expect verdict_on(0, 0, true) == "Crunch! A scarab beetle: 2 bites."
+expect verdict_on(0, 0, true) == "Crunch! A scarab beetle: 2 bites, 30 points."
 expect verdict_on(0, 1249, false) == "Only sand. The scarab beetle was 1.2 m ahead of you."
 expect verdict_on(300, -400, false) == "Only sand. The scarab beetle was 0.5 m behind you."
 expect verdict_on(400, 300, false) == "Only sand. The scarab beetle was 0.5 m to your right."

@@ -58,7 +58,7 @@ pub fn Player.idle_until(edit self, ticks_to_dawn: Size) {
   while @game.night.ticks_to_dawn > ticks_to_dawn { @game.night.tick() }
 }
 
-fn Player.follow(edit self, plan: [Text]) {
+pub fn Player.follow(edit self, plan: [Text]) {
   for keys in plan {
     if not keys.is_empty() { @press(keys) }
     @game.night.tick()

@@ -1,0 +1,110 @@
+// These tests earn points by the keys, and read them off the screen.
+import ./beetle { Kind }
+import ./fox { Leap }
+import ./hunt
+import ./level { Level }
+import ./stalker
+import ./view { Player }
+
+// Fills the belly with four catches in a row and 1:33 to spare, and goes on to the card.
+pub fn earn_403(edit player: Player) {
+  catches: List<(Kind, Leap, Int)> = [
+    (:darkling, :short, 10),
+    (:scarab, :middle, 60),
+    (:tiger, :long, 180),
+  ]
+  for (kind, leap, points) in catches {
+    player.land_on(kind, leap)
+    expect player.sees(", {points} points.")
+    player.leave_trails()
+  }
+
+  player.land_on(:scarab, :short, seconds_left: 93)
+  expect player.sees_all([", 60 points.", "dawn 1:33", "Score 403 "])
+  player.leave_trails()
+  expect player.sees_all(["1:33 to spare", "Score 403 ", "The next night allows 6 misses."])
+}
+
+// Plays the start of the second night, up to the trails of its fourth pounce.
+pub fn earn_80_more(edit player: Player) {
+  player.land_on(:darkling, :long)
+  expect player.sees_all([", 20 points.", "Next catch ×2"])
+  player.leave_trails()
+  player.miss_and_go_on(1)
+  expect player.sees("Next catch ×1")
+  player.land_on(:darkling, :long)
+  expect player.sees(", 20 points.")
+  player.leave_trails()
+  player.land_on(:scarab, :short)
+  expect player.sees(", 40 points.")
+}
+
+test "the score carries into the second night, and the row doesn't" {
+  var player = Player(view.straight_seed)
+  earn_403(edit player)
+  player.leave_card()
+  expect player.sees_all(["Night 2 of 5", "dawn 3:00", "0/8"])
+  expect player.sees("Score 403   Next catch ×1   6 misses left")
+  expect player.darkling_travel_in_10s() == 2400
+  earn_80_more(edit player)
+  expect player.sees("Score 483   Next catch ×3   5 misses left")
+}
+
+test "choosing another leap in the air earns nothing more" {
+  var player = Player()
+  var plan = stalker.plan_catch(player.game.night, :darkling, :short)
+  plan[plan.size - each(1, 19)] = "3"
+  player.follow(plan)
+  expect player.sees_all([", 10 points.", "Score 10 "])
+}
+
+test "a last bite after the fifth dawn earns nothing for time, and finishes the run" {
+  var player = Player()
+  player.reach_night(5)
+  player.eat_seven_bites()
+  player.miss_and_go_on(1)
+  before = player.game.night.score
+  player.land_on(:tiger, :long, seconds_left: 0)
+  expect player.sees_all([", 60 points.", "dawn 0:00", "10/8"])
+  player.leave_trails()
+  expect player.sees_all(["Five full bellies!", "Score {before + 60} "])
+  player.leave_card()
+  expect player.sees_all(["Night 1 of 5", "Score 0 ", "Next catch ×1"])
+}
+
+// A pounce at a kind that isn't awake yet is a miss.
+data Pounce { quarry: Kind?, leap: Leap }
+
+test "the score and the misses match a plain count, from any night on" (
+  pounces: [Pounce; 12],
+  start: Level,
+) {
+  var player = Player()
+  player.game.night = hunt.starting_at(start)
+  var number = Int(start) + 1, score = 0, row = 0, misses = 0, eaten = List<Int>()
+  for pounce in pounces {
+    if pounce.quarry is some(kind) and Int(kind) <= eaten.size {
+      player.game.night = hunt.with_easy_catch(player.game.night, kind, pounce.leap)
+      player.follow(["{Int(pounce.leap) + 1} "] + List.filled(pounce.leap.ticks - 1, Text()))
+      bites = Int(kind) + 1
+      eaten.push(bites)
+      row += 1
+      score += bites * [10, 15, 20][Int(pounce.leap)] * min(row, 3)
+    } else {
+      player.miss()
+      (row, misses) = (0, misses + 1)
+    }
+
+    is_full = eaten.sum() >= 8
+    if is_full { score += (player.game.night.ticks_to_dawn + 19) / 20 }
+    expect player.sees_all(["Night {number} ", "Score {score} ", "×{min(row + 1, 3)}"])
+    expect number == 1 or player.sees(" {8 - number - misses} miss")
+    player.leave_trails()
+    is_over = is_full or (number > 1 and misses == 8 - number)
+    expect player.sees("The night is over.") == is_over
+    if not is_over { continue }
+    player.leave_card()
+    (number, score) = if is_full and number < 5 { (number + 1, score) } else { (1, 0) }
+    (row, misses, eaten) = (0, 0, [])
+  }
+}
