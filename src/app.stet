@@ -1,5 +1,6 @@
 // The state of the interface around a hunt.
 import random { Rng }
+import ./best { Best }
 import ./hunt { Hunt }
 import ./ticks
 
@@ -7,14 +8,27 @@ const min_card_ticks = 2 * ticks.per_second
 
 pub type App {
   pub night: Hunt,
+  pub readonly best: Best,
   // The guide is the first screen, and is also how the game is paused.
   pub is_showing_guide: Bool = true,
   // How long this night's closing card has been on the screen.
   card_ticks: Size = 0,
+  is_ending_recorded: Bool = false,
   later_seeds: Rng,
 }
 
-pub fn App.new(seed: u64) -> App { App { night: Hunt(seed), later_seeds: random.new(seed) } }
+pub fn App.new(seed: u64) -> App {
+  App { night: Hunt(seed), best: Best(), later_seeds: random.new(seed) }
+}
+
+pub fn App.record_score(edit self) { @best.record(@night.score) }
+
+// Records the score once for each night, as soon as that's over.
+pub fn App.record_any_ending(edit self) {
+  if @night.phase is not :over or @is_ending_recorded { return }
+  @record_score()
+  @is_ending_recorded = true
+}
 
 pub fn App.count_card_tick(edit self) { @card_ticks += 1 }
 
@@ -30,4 +44,6 @@ pub fn App.start_next_night(edit self) {
   if not @can_start_next_night() { return }
   @night = @night.next_night(@later_seeds.next())
   @card_ticks = 0
+  @is_ending_recorded = false
+  if @night.level is :first { @best.begin_run() }
 }

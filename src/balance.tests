@@ -1,6 +1,7 @@
 // A fox that goes by its ears alone plays whole nights, at a person's speed. That shows that the
 // game can be won as the guide says to play it.
 import ./beetle { Kind }
+import ./best { Best }
 import ./fox { Leap }
 import ./hearing { Reading }
 import ./hunt { Hunt, Move }
@@ -93,7 +94,7 @@ fn forty_nights(does_lead: Bool) -> List<Hunt> {
 test "a fox that leaps to where the sound will be usually fills its belly" {
   fed = forty_nights(does_lead: true).filter(night => night.is_belly_full())
   expect fed.size >= 28
-  expect fed.all(night => status.ending(night)[0] == "A full belly!")
+  expect fed.all(night => status.ending(night, Best())[0] == "A full belly!")
 }
 
 test "a fox that leaps to where the sound was usually gets something, but not enough" {

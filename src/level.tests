@@ -31,8 +31,8 @@ test "dawn with 7 bites and 2 misses finishes the run" {
   player.reach_night(2)
   player.eat_seven_bites()
   player.miss_and_go_on(2)
-  player.idle_until(ticks_to_dawn: 1)
-  player.wait(1 + 40)
+  player.wait_for_dawn()
+  player.wait(40)
   expect player.sees_all(["The sun is up.", "7/8", "Enter new run"]) and not player.sees("allows")
   player.press("\r")
   expect player.sees_all(["Night 1 of 5", "dawn 3:00"])

@@ -1,6 +1,7 @@
 // The words around the sand: the time, the supper, the score, what just happened and how the night
 // ended.
 import extra/tui { Run }
+import ./best { Best }
 import ./fox
 import ./hunt { Attempt, Hunt }
 import ./level { Level }
@@ -50,11 +51,12 @@ pub fn standing(night: Hunt) -> Text {
 }
 
 // The lines of the card that ends a night.
-pub fn ending(night: Hunt) -> List<Text> {
+pub fn ending(night: Hunt, best: Best) -> List<Text> {
   (title, remark) = outcome(night)
   beetles = night.supper.size.with_noun("beetle", "beetles")
   tally = "{night_number(night)}: {beetles} in {night.pounces.with_noun("pounce", "pounces")}"
-  var lines: List<Text> = [title, remark, "", tally, "Score {night.score}"]
+  var lines: List<Text> = [title, remark, "", tally, "Score {night.score}   Best {best.points}"]
+  if best.is_new { lines.push("A new best!") }
   if night.next_level()?.miss_limit is some(limit) {
     lines += ["", "The next night allows {limit} misses."]
   }
@@ -84,10 +86,10 @@ pub fn message(night: Hunt) -> Text {
 }
 
 // Outside a reveal, the words depend on the beetles only through whether any has been heard.
-pub proof fn hides_the_beetles(night: Hunt, other_night: Hunt) {
+pub proof fn hides_the_beetles(night: Hunt, other_night: Hunt, best: Best) {
   require hunt.are_alike_above_ground(night, other_night)
   require night.scratches().is_empty() == other_night.scratches().is_empty()
-  claim message(night) == message(other_night) and ending(night) == ending(other_night)
+  claim message(night) == message(other_night) and ending(night, best) == ending(other_night, best)
   claim standing(night) == standing(other_night)
   claim identical(sky(night), sky(other_night))
   claim identical(belly(night), belly(other_night))

@@ -37,7 +37,12 @@ pub fn show(edit game: App) {
       if game.is_showing_guide { read_guide(edit game) } else { play(edit game) }
       ui.column(height: :fill, style: on_night(palette.moonlight), () => {
         ui.spacer()
-        if game.is_showing_guide { guide_screen() } else { hunt_screen(game, columns, rows) }
+        if game.is_showing_guide {
+          guide_screen(game.best.points)
+        } else {
+          hunt_screen(game, columns, rows)
+        }
+
         ui.spacer()
       })
     }
@@ -71,14 +76,20 @@ fn play(edit game: App) {
     // Space might be a pounce that came just too late.
     :over => if ui.is_pressed(:enter) { game.start_next_night() }
   }
+
+  game.record_any_ending()
 }
 
 // The closing card waits for the last footstep to fade, so as not to cover it.
 fn has_card(night: Hunt) -> Bool { night.phase is :over and night.ripples.is_empty() }
 
-fn guide_screen() {
+fn guide_screen(best_score: Size) {
   centered(() => {
-    ui.canvas(:fixed(guide.columns), :fixed(guide.rows), (edit frame) => guide.draw(edit frame))
+    ui.canvas(
+      :fixed(guide.columns),
+      :fixed(guide.rows),
+      (edit frame) => guide.draw(edit frame, best_score),
+    )
   })
 }
 
@@ -97,7 +108,7 @@ fn hunt_screen(game: App, columns: Size, rows: Size) {
   var picture = Plot(columns - 2 - ears_view.columns, rows - 2 - 3)
   sand_view.draw(edit picture, night)
   sand_columns = picture.columns + 2
-  card: List<Text> = if has_card(night) { status.ending(night) } else { [] }
+  card: List<Text> = if has_card(night) { status.ending(night, game.best) } else { [] }
 
   centered(() => ui.column(width: :fixed(sand_columns + ears_view.columns), () => {
     ui.row(() => {

@@ -58,6 +58,11 @@ pub fn Player.idle_until(edit self, ticks_to_dawn: Size) {
   while @game.night.ticks_to_dawn > ticks_to_dawn { @game.night.tick() }
 }
 
+pub fn Player.wait_for_dawn(edit self) {
+  @idle_until(ticks_to_dawn: 1)
+  @wait(1)
+}
+
 pub fn Player.follow(edit self, plan: [Text]) {
   for keys in plan {
     if not keys.is_empty() { @press(keys) }
