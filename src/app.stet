@@ -17,15 +17,15 @@ pub type App {
   later_seeds: Rng,
 }
 
-pub fn App.new(seed: u64) -> App {
-  App { night: Hunt(seed), best: Best(), later_seeds: random.new(seed) }
+pub fn App.new(seed: u64, best: Best) -> App {
+  App { night: Hunt(seed), best, later_seeds: random.new(seed) }
 }
 
 pub fn App.record_score(edit self) { @best.record(@night.score) }
 
-// Records the score once for each night, as soon as that's over.
-pub fn App.record_any_ending(edit self) {
-  if @night.phase is not :over or @is_ending_recorded { return }
+pub fn App.has_unrecorded_ending(self) -> Bool { @night.phase is :over and not @is_ending_recorded }
+
+pub fn App.record_ending(edit self) {
   @record_score()
   @is_ending_recorded = true
 }

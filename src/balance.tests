@@ -94,7 +94,7 @@ fn forty_nights(does_lead: Bool) -> List<Hunt> {
 test "a fox that leaps to where the sound will be usually fills its belly" {
   fed = forty_nights(does_lead: true).filter(night => night.is_belly_full())
   expect fed.size >= 28
-  expect fed.all(night => status.ending(night, Best())[0] == "A full belly!")
+  expect fed.all(night => status.ending(night, Best(:memory))[0] == "A full belly!")
 }
 
 test "a fox that leaps to where the sound was usually gets something, but not enough" {

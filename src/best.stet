@@ -1,13 +1,24 @@
 // The score to beat.
+import ./best_file
+
+// With `no_home`, it should be in the home folder, but there's none to be found.
+pub type Storage = memory | file(Path) | no_home
 
 pub type Best {
   pub readonly points: Size = 0,
   // Whether this run set it.
   pub readonly is_new: Bool = false,
+  pub readonly has_last_save_failed: Bool = false,
+  storage: Storage,
 }
   claim every method { @points >= old @points }
 
-pub fn Best.new() -> Best { Best {} }
+pub fn Best.new(storage: Storage) -> Best {
+  :file(path) = storage else return Best { storage }
+
+  // A bad file mustn't stop the game. Each save looks at it again, and reports its own failure.
+  Best { points: best_file.load(path) catch _ { 0 }, storage }
+}
 
 pub fn Best.begin_run(edit self) { @is_new = false }
 
@@ -17,5 +28,19 @@ pub fn Best.record(edit self, score: Size) {
   // A tie sets nothing.
   claim if @is_new and not old @is_new { @points == score and score > old @points }
 
+  held = save(@storage, score)
+
+  // Nothing is lower than 0, so that would never have been saved.
+  @has_last_save_failed = held is none and score > 0
+  if held is some(rival) and rival > @points { (@points, @is_new) = (rival, false) }
   if score > @points { (@points, @is_new) = (score, true) }
+}
+
+// Returns what was stored before, or none if the save failed.
+fn save(storage: Storage, score: Size) -> Size? {
+  match storage {
+    :memory => 0
+    :file(path) => best_file.raise(path, score) catch _ { return none }
+    :no_home => none
+  }
 }

@@ -1,9 +1,15 @@
+import io
+import system { FakeDisk }
 import ./hunt { Hunt }
-import ./score { earn_403 }
+import ./score { earn_403, earn_80_more }
 import ./view { Player }
 
+with Fs, Disk, FileInfo, FileControl = FakeDisk.new()
+
+fn start_with_file() -> Player { Player(view.straight_seed, :file("b")) }
+
 test "a new best is on each card of the run that set it, and a tie sets nothing" {
-  var player = Player(view.straight_seed)
+  var player = if each(false, true) { start_with_file() } else { Player(view.straight_seed) }
   earn_403(edit player)
   expect player.sees_all(["Score 403   Best 403", "A new best!"])
   player.leave_card()
@@ -21,8 +27,93 @@ test "a new best is on each card of the run that set it, and a tie sets nothing"
   expect player.sees("Score 403   Best 403") and not player.sees("A new best!")
 }
 
-test "a score of 0 is no new best" {
-  var player = Player()
+test "a score of 0 is no new best, and needs no save" {
+  io.save("b", each("", "dear diary"))
+  var player = start_with_file()
   player.wait_for_dawn()
   expect player.sees("Score 0   Best 0") and not player.sees("A new best!")
+  expect not player.sees("not saved")
+}
+
+test "the best is saved as the card appears, and not before" {
+  var player = start_with_file()
+  player.eat([:darkling, :scarab, :tiger])
+  player.land_on(:scarab, :long)
+  player.wait(100)
+  expect not io.exists("b")
+  player.press(" ")
+  expect player.sees("A new best!") and io.read_text("b") == "{player.game.night.score}\n"
+}
+
+test "a run that ties the saved best sets nothing" {
+  io.save("b", "483\n")
+  var player = start_with_file()
+  earn_403(edit player)
+  player.leave_card()
+  earn_80_more(edit player)
+  player.leave_trails()
+  player.wait_for_dawn()
+  expect player.sees("Score 483   Best 483") and not player.sees("A new best!")
+}
+
+test "a score that another game saves during the night is the one to beat" {
+  rival = each("900", "403")
+  io.save("b", "100")
+  var player = start_with_file()
+  io.save("b", rival)
+  Fs.free_bytes = each(0, 1_000_000)
+  earn_403(edit player)
+  expect player.sees("Score 403   Best {rival}") and io.read_text("b") == rival
+  expect not player.sees("A new best!") and not player.sees("not saved")
+}
+
+test "a new best isn't mine once another game has beaten it" {
+  var best = Best(:file("b"))
+  best.record(403)
+  io.save("b", "900")
+  best.record(483)
+  expect best.points == 900 and not best.is_new
+}
+
+test "a file that was lowered takes my score, though the best that I see stays" {
+  io.save("b", "900")
+  var best = Best(:file("b"))
+  io.save("b", "100")
+  best.record(403)
+  expect best.points == 900 and not best.is_new and io.read_text("b") == "403\n"
+}
+
+fn check_play_goes_on_unsaved(edit player: Player) {
+  earn_403(edit player)
+  expect player.sees_all(["Best 403", "Best not saved."])
+  player.leave_card()
+  expect player.sees_all(["Night 2 of 5", "Score 403 "])
+}
+
+test "a file that holds something else is left alone, even if it was good at the start" {
+  text = each("dear diary", "-5")
+  io.save("b", each(text, "100"))
+  var player = start_with_file()
+  io.save("b", text)
+  check_play_goes_on_unsaved(edit player)
+  expect io.read_text("b") == text
+}
+
+test "a folder is left alone" {
+  io.make_folders("b")
+  var player = start_with_file()
+  check_play_goes_on_unsaved(edit player)
+  expect io.list_names("b").is_empty()
+}
+
+test "a save that fails is reported, and the next night's can work" {
+  io.save("b", "100")
+  if each(false, true) { Fs.denied = ["b"] } else { Fs.free_bytes = 0 }
+  var player = start_with_file()
+  check_play_goes_on_unsaved(edit player)
+  (Fs.denied, Fs.free_bytes) = ([], 1_000_000)
+  expect io.read_text("b") == "100"
+  player.wait_for_dawn()
+  expect player.sees("A new best!") and not player.sees("not saved")
+  expect io.read_text("b") == "403\n"
 }

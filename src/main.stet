@@ -1,17 +1,23 @@
-// ears [--seed N]
+// ears [--seed N] [--best FILE]
 //
 // Plays Ears Above the Sand on the terminal until the user quits.
 import cli
 import io
 import screen_io { ScreenIo }
+import settings
 import terminal
 import extra/term_ui as ui
 import ./app { App }
+import ./best { Best, Storage }
+import ./best_file
 import ./view
+
+claim never uses files except [files.read, best_file.raise]
 
 // Ears Above the Sand: hunt unseen beetles by ear, as a fennec fox.
 data Options {
-  seed: u64?,  // play the same nights each time
+  seed: u64?,       // play the same nights each time
+  best: cli.File?,  // keep the best score in this file
 }
 
 Options is cli.Cli
@@ -33,13 +39,21 @@ fn run_on_screen(edit app: App) -> ui.Ending {
   ending
 }
 
+fn best_storage(options: Options) -> Storage {
+  if options.best is some(file) { return :file(file.path()) }
+  if options.seed is not none { return :memory }
+  in_home = settings.path("HOME/.ears-best") catch _ { none }
+  if in_home is some(path) { :file(path) } else { :no_home }
+}
+
 fn main() -> u8 {
   options = cli.read<Options>("ears") catch e { return cli.report(e) }
-  var app = App(options.seed else Random.bytes(8).load_le64(0))
+  var app = App(options.seed else Random.bytes(8).load_le64(0), Best(best_storage(options)))
   ending = run_on_screen(edit app) catch e {
     return io.report(1, "ears: can't use the terminal: {e}")
   }
 
+  app.record_score()
   match ending {
     :quit => 0
     :interrupted => 130  // as a shell reports Ctrl-C

@@ -77,7 +77,12 @@ fn play(edit game: App) {
     :over => if ui.is_pressed(:enter) { game.start_next_night() }
   }
 
-  game.record_any_ending()
+  if game.has_unrecorded_ending() {
+    game.record_ending()
+
+    // This keeps the time that the save took out of the timers, or it would count for the card.
+    ui.repaint()
+  }
 }
 
 // The closing card waits for the last footstep to fade, so as not to cover it.

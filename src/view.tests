@@ -3,6 +3,7 @@ import random
 import extra/tui { Frame, Style }
 import ./balance
 import ./beetle { Kind }
+import ./best { Best, Storage }
 import ./fox { Leap }
 import ./sand
 import ./stalker
@@ -13,8 +14,8 @@ const left = "\x1b[D"
 
 pub type Player { pub game: App, session: ui.Session }
 
-pub fn Player.new(seed: u64 = 1) -> Player {
-  var player = Player { game: App(seed), session: ui.Session.new((80, 24)) }
+pub fn Player.new(seed: u64 = 1, storage: Storage = :memory) -> Player {
+  var player = Player { game: App(seed, Best(storage)), session: ui.Session.new((80, 24)) }
   expect player.sees("E A R S")
   player.press(" ")
   player

@@ -1,0 +1,158 @@
+// These tests play the real main on a simulated machine, and look at the files that it leaves.
+import extra/tui
+import server/scenarios { HostProcess, read_file, start_command, wait, write_file }
+import ./beetle { Kind }
+import ./fox { Leap }
+import ./main
+import ./stalker
+import ./view { Player, straight_seed }
+
+fn on_machine(scene: fn()) {
+  scenarios.run(
+    main.main,
+    autostart: false,
+    settings: ["HOME=/den"],
+    files: [("/den/notes", "")],
+    scene,
+  )
+}
+
+// `twin` keeps in step with the program's night, so that the stalker can plan from it.
+type Game { process: HostProcess, twin: Player, screen: tui.Pane, bytes_shown: Size = 0 }
+
+fn Game.new(arguments: Str, seed: u64 = 3) -> Game {
+  process = start_command(arguments, has_terminal: true)
+  wait(1s)
+  Game { process, twin: Player(seed), screen: tui.Pane.new(80, 24, 0) }
+}
+
+fn Game.sees(edit self, text: Str) -> Bool {
+  output = @process.terminal_output()
+  _ = @screen.push(output.bytes[@bytes_shown..])
+  @bytes_shown = output.size
+  @screen.frame(0).text().contains(text)
+}
+
+// Leaves the guide. From then on, keys are typed halfway between two ticks.
+fn Game.begin(self) {
+  @process.type_text(" ")
+  wait(25ms)
+}
+
+fn Game.follow(edit self, plan: [Text]) {
+  for keys in plan {
+    if not keys.is_empty() { @process.type_text(keys) }
+    wait(50ms)
+  }
+
+  @twin.follow(plan)
+}
+
+fn Game.eat(edit self, kind: Kind, leap: Leap, seconds_left: Size = 180) {
+  @follow(stalker.plan_catch(@twin.game.night, kind, leap, seconds_left))
+  @leave_trails()
+}
+
+fn Game.leave_trails(edit self) {
+  wait(1200ms)
+  @process.type_text(" ")
+  @twin.leave_trails()
+}
+
+fn Game.fill_belly(edit self) {
+  for kind in Kind.all[..] + [Kind.scarab] { @eat(kind, :long) }
+}
+
+fn Game.earn_403(edit self) {
+  @eat(:darkling, :short)
+  @eat(:scarab, :middle)
+  @eat(:tiger, :long)
+  @eat(:scarab, :short, seconds_left: 93)
+}
+
+fn Game.quit(self, key: Str = "q") -> Int? {
+  @process.type_text(key)
+  @process.wait_for_exit(10s)
+}
+
+test "--best is saved when a night ends and when I quit, and the guide then shows it"
+    with scenarios {
+  (key, exit_code) = each(("q", 0), ("\x03", 130))
+  on_machine(() => {
+    var game = Game("--seed {straight_seed} --best b", straight_seed)
+    game.begin()
+    game.earn_403()
+    wait(2100ms)
+    expect game.sees("A new best!") and read_file("b") == "403\n"
+    game.process.type_text("\r")
+    game.twin.leave_card()
+
+    game.eat(:darkling, :long)
+    game.follow(stalker.plan_miss(game.twin.game.night))
+    game.leave_trails()
+    game.eat(:darkling, :long)
+    game.eat(:scarab, :short)
+    expect read_file("b") == "403\n"
+    expect game.quit(key) == exit_code and read_file("b") == "483\n"
+    game = Game("--best b")
+    expect game.sees("Best 483") and read_file("/den/.ears-best") is none
+  })
+}
+
+test "quitting leaves a file that has become something else, and is still a success"
+    with scenarios {
+  on_machine(() => {
+    write_file("b", "10")
+    var game = Game("--seed 3 --best b")
+    game.begin()
+    write_file("b", "dear diary")
+    game.eat(:darkling, :middle)
+    expect game.sees("Score 15 ") and game.quit() == 0 and read_file("b") == "dear diary"
+  })
+}
+
+test "with --seed alone, the night is as it always was, and nothing is read or written"
+    with scenarios {
+  choices: List<Text?> = [none, "7"]
+  saved = each(choices)
+  on_machine(() => {
+    if saved is some(text) { write_file("/den/.ears-best", text) }
+    var game = Game("--seed 3")
+    expect game.sees("Best 0")
+    game.begin()
+    game.follow(List.filled(246, Text()) + ["3 "] + List.filled(35, Text()))
+    expect game.sees("The darkling beetle was 3.4 m to your right.")
+    game.leave_trails()
+    game.fill_belly()
+    wait(50ms)
+    expect game.sees("A full belly!") and game.sees("A new best!")
+    expect game.quit() == 0 and read_file("/den/.ears-best") == saved
+  })
+}
+
+test "with neither option, the best is kept in the home folder" with scenarios {
+  is_hangup = each(false, true)
+  on_machine(() => {
+    Random.bytes.answer_next([3, 0, 0, 0, 0, 0, 0, 0])
+    var game = Game("")
+    game.begin()
+    game.eat(:darkling, :middle)
+    if is_hangup { game.process.signal(:hup) } else { game.process.type_text("q") }
+    expect game.process.wait_for_exit(10s) is not none and read_file("/den/.ears-best") == "15\n"
+  })
+}
+
+test "a slow save takes no time from the closing card" with scenarios {
+  set_time_limit(120s)
+  on_machine(() => {
+    var game = Game("--seed {straight_seed} --best b", straight_seed)
+    game.begin()
+    scenarios.set_disk_fault(:slow(37ms))
+    game.fill_belly()
+    while not game.sees("A full belly!") { wait(1ms) }
+    wait(1998ms)
+    expect not game.sees("Enter next night")
+    wait(52ms)
+    expect game.sees("Enter next night")
+  })
+}
