@@ -124,6 +124,10 @@ fn Beetle.follow_habit(edit self) {
 
 // Moves ahead, or rebounds like a ball from the edge of the sand.
 fn dug(from: Pose, length: Distance) -> Pose {
+  claim if length <= 30 {
+    sand.squared_gap(result.place, from.place) <= length * length
+  }
+
   headings: [Heading; 4] = [
     from.heading,
     sand.turned(sand.west, -from.heading),

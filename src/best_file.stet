@@ -2,6 +2,7 @@
 import io
 
 const max_digits = 9
+pub type Score = Size where it <= 999_999_999
 
 // The screen stands still during a save, so this is all the time that another game's lock gets.
 const lock_wait = 1s
@@ -31,25 +32,22 @@ pub fn load(path: Path) -> Size {
 }
 
 // Saves the score if it's higher than what the file holds now. Returns what the file held.
-pub fn raise(path: Path, score: Size) -> Size {
+pub fn raise(path: Path, score: Score) -> Size {
   claim never uses files except [files.read, io.update]
 
   // Looking first means that a file which needs no change needn't be writable, or even exist.
   var held = load(path)
   if score <= held { return held }
   io.update(path, wait: lock_wait, saved => {
+    // What's written is never lower than what's there, and nothing replaces anything but a score.
+    claim if succeeds {
+      parse(saved else []) is some(was) and parse(result) == max(was, score)
+    }
+
     contents = saved else []
     held = parse(contents) else fail NotAScore {}
-    raised(contents, held, score)
+    if score > held { copy "{score}\n".bytes } else { copy contents }
   })
 
   held
-}
-
-fn raised(contents: [u8], held: Size, score: Size) -> List<u8> {
-  proved require parse(contents) == held
-  require score <= 999_999_999
-  claim parse(result) == max(held, score)
-
-  if score > held { copy "{score}\n".bytes } else { copy contents }
 }

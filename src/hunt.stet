@@ -83,7 +83,7 @@ pub type Hunt {
 
   // Only a tick, in which the fox may land, changes the tallies. A night keeps its place in the
   // run.
-  claim every method except [tick] {
+  claim every method except [tick, catch_nearest] {
     (@score, @catches_in_a_row, @pounces) == (old @score, old @catches_in_a_row, old @pounces)
   }
 
@@ -522,7 +522,7 @@ fn Hunt.note_stop(edit self) {
 }
 
 fn Hunt.catch_nearest(edit self) {
-  proved require @fox.flight is none
+  proved require @phase is :hunting and @fox.flight is none
   claim @phase is :revealing(shown) and is_true_account(shown, self)
 
   paws = @fox.pose.place

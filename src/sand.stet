@@ -87,6 +87,9 @@ pub data Pose { place: Place, heading: Heading }
 
 // Returns the place that's this far ahead, or none if that's off the sand.
 pub fn Pose.ahead(self, length: Distance) -> Place? {
+  // A direction can be a hair over a unit long, but not enough to lengthen a beetle's move.
+  claim if length <= 30 and result is some(place) { squared_gap(place, @place) <= length * length }
+
   forward = direction(@heading)
   x = try X.of(@place.x + forward.x * length / unit)
   y = try Y.of(@place.y + forward.y * length / unit)
