@@ -106,6 +106,11 @@ test "a folder is left alone" {
   expect io.list_names("b").is_empty()
 }
 
+test "with no home folder, the best can't be saved" {
+  var player = Player(view.straight_seed, :no_home)
+  check_play_goes_on_unsaved(edit player)
+}
+
 test "a save that fails is reported, and the next night's can work" {
   io.save("b", "100")
   if each(false, true) { Fs.denied = ["b"] } else { Fs.free_bytes = 0 }
