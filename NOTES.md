@@ -16,6 +16,9 @@ None.
 10. My score is exactly what this run's catches and spare seconds earned, each counted once.
 11. Only a full belly takes me to the next night, and a worn-out fox never pounces again that night.
 12. My saved best never goes down, and a file that holds something else is never changed.
+13. I hear from every calm beetle that my step scares.
+14. A beetle that my step doesn't reach scratches just when it would have.
+15. When a beetle scratches has no bearing on where it goes. The same keys at the same moments send it along the same path.
 
 ## Other rules
 - Two ears can't tell in front from behind. Turning toward the earlier ear settles it.
@@ -27,6 +30,8 @@ None.
 - A landing is a footstep, and carries 3 m.
 - A beetle beyond a footstep's reach takes no notice of it.
 - A beetle bolts away from the footstep for a second and a half, and can be caught while it does.
+- A startled scratch comes in the first tick after the step, and stands for any that was due in that tick. One that was heard before the step, however shortly, doesn't stand for it. If the fox leaps before that tick, it hears the scratch in the air.
+- If a beetle is startled while its last scratch is still pulsing, the two share its bar in each ear until the older is over: the older on the left and the newer on the right, each at its own height. The note is the newer one's.
 - The paws cover 0.45 m around the landing. If several beetles are there, the nearest is caught.
 - The fox has stopped to listen wherever it stays for 0.8 s and hears a scratch at any time in that stay. The number on the trail is where the beetle was at the stay's first scratch. Only the latest nine stops are numbered.
 - Older stops have a plain mark, one to a cell. A number or a mark is drawn in the cell of its place. If it would cover another, the fox's landing or a beetle there, or run into a digit or off the edge, it goes to the nearest room instead, however far that is. A crowd has no label of its own.
