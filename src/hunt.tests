@@ -1,10 +1,10 @@
 // The fox starts in the middle, facing north. This beetle is placed from there, and heads east.
-fn beetle_at(kind: beetle.Kind, right: Int, ahead: Int) -> Beetle {
+pub fn beetle_at(kind: beetle.Kind, right: Int, ahead: Int) -> Beetle {
   place = sand.Place { x: sand.middle.x + right, y: sand.middle.y - ahead }
   Beetle(kind, Pose { place, heading: sand.east })
 }
 
-fn hunt_for(beetles: [Beetle], level: Level = :first) -> Hunt {
+pub fn hunt_for(beetles: [Beetle], level: Level = :first) -> Hunt {
   Hunt { level, prey: beetles.map(each => Prey(each)), rng: random.new(1) }
 }
 
