@@ -1,5 +1,6 @@
 // Draws the fox's head, whose ears are the meters, and under it a note of each latest scratch.
-// Each kind of beetle has its own bar in each ear, so one sound never covers another.
+// Each kind of beetle has its own bar in each ear, which two of its scratches can share, so one
+// sound never covers another.
 import extra/tui { Frame, Style }
 import ./beetle { Kind }
 import ./fox { Fox }
@@ -40,8 +41,21 @@ const blocks = [' ', '▁', '▂', '▃', '▄', '▅', '▆', '▇', '█']
 const needle_notches = 9
 const needle_column = 14
 
+// How much of its beetle's bar a scratch fills.
+table Share  | offset: Int | columns: Size {
+  whole      | 0           | 2
+  left_half  | 0           | 1
+  right_half | 1           | 1
+}
+
 // This isn't given the Hunt, so all that it can know of the beetles is their scratches.
-pub fn draw(edit frame: Frame, hunter: Fox, is_hunting: Bool, scratches: [Scratch]) {
+pub fn draw(
+  edit frame: Frame,
+  hunter: Fox,
+  is_hunting: Bool,
+  scratches: [Scratch],
+  overtaken: [Scratch] = [],
+) {
   for row in 0..rows {
     frame.put(0, row, " ".repeat(columns), on_night(palette.fur))
   }
@@ -53,9 +67,10 @@ pub fn draw(edit frame: Frame, hunter: Fox, is_hunting: Bool, scratches: [Scratc
   frame.put(ear_columns, eye_row, eyes, on_night(palette.moonlight))
 
   if is_hunting and hunter.flight is none { draw_leap_mark(edit frame, hunter) }
+  for scratch in overtaken { draw_pulses(edit frame, scratch, :left_half) }
   for scratch in scratches {
-    draw_pulse(edit frame, left_ear_column, scratch, scratch.reading.left)
-    draw_pulse(edit frame, right_ear_column, scratch, scratch.reading.right)
+    is_sharing = overtaken.any(older => older.kind == scratch.kind)
+    draw_pulses(edit frame, scratch, if is_sharing { :right_half } else { :whole })
     draw_note(edit frame, scratch, is_stale: scratch.listener != hunter.pose)
   }
 }
@@ -91,14 +106,20 @@ fn draw_leap_mark(edit frame: Frame, hunter: Fox) {
   frame.put(ear_columns, row, "leap {strength}".pad_start(8), on_night(palette.moonlight))
 }
 
-fn draw_pulse(edit frame: Frame, ear_column: Int, scratch: Scratch, pulse: Pulse) {
+fn draw_pulses(edit frame: Frame, scratch: Scratch, share: Share) {
+  draw_pulse(edit frame, left_ear_column, scratch, scratch.reading.left, share)
+  draw_pulse(edit frame, right_ear_column, scratch, scratch.reading.right, share)
+}
+
+fn draw_pulse(edit frame: Frame, ear_column: Int, scratch: Scratch, pulse: Pulse, share: Share) {
   level = pulse.level(scratch.age_ms)
   style = on_night(palette.look(scratch.kind).color)
   eighths = min(bar_eighths(level), peak_eighths(pulse, scratch.reading))
+  column = ear_column + lane(scratch.kind) + share.offset
   for height in 0..eighths.ceil_div(8) {
     block = blocks[min(eighths - height * 8, 8)]
     row = meter_top_row + meter_rows - 1 - height
-    frame.put(ear_column + lane(scratch.kind), row, "{block}{block}", style)
+    frame.put(column, row, "{block}".repeat(share.columns), style)
   }
 
   // The ear's tip twitches until the pulse begins to fade.

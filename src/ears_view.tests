@@ -86,6 +86,27 @@ test "the nearer ear's bar is sooner and higher at every distance, however sligh
   for x in 0..sand.width by 100 { check_bars(:darkling, listener, Place { x, y }) }
 }
 
+test "two scratches of one beetle share its bar, and another beetle keeps all of its own" {
+  older = Scratch { ..from_the_right, age_ms: 300 }
+  newer = Scratch {
+    ..from_the_right,
+    reading: reading((25, 40), (75, 0)),
+    is_scurry: true,
+    age_ms: 100,
+  }
+
+  other = Scratch { ..older, kind: :scarab }
+  var frame = Frame.new((columns, rows))
+  draw(edit frame, Fox(newer.listener), is_hunting: true, scratches: [newer, other], overtaken: [
+    older,
+  ])
+
+  screen = frame.text()
+  expect [1, 2, 3, 4, 5].map(column => bar_height(screen, column)) == [26, 16, 0, 26, 26]
+  expect [19, 20, 21, 22, 23].map(column => bar_height(screen, column)) == [32, 48, 0, 32, 32]
+  expect screen.contains("scurrying!") and screen.contains(" 75")
+}
+
 test "a scratch from where the fox would land just reaches the leap line" {
   var hunter = Fox(Pose { place: sand.middle, heading: each(0..sand.heading_count) })
   hunter.choose_leap(each(fox.Leap.all))

@@ -153,6 +153,13 @@ claim hold_ms >= 300
 // By this long after a scratch, both of its pulses are over.
 pub const reading_ms = max_lag_ms + hold_ms + fade_ms
 
+// Whether both pulses are over, this long after the scratch.
+pub fn Reading.is_over(self, age_ms: Size) -> Bool {
+  claim if result { @left.level(age_ms) == 0 and @right.level(age_ms) == 0 }
+
+  age_ms >= max(@left.lag_ms, @right.lag_ms) + hold_ms + fade_ms
+}
+
 // How full the meter is, this long after the scratch.
 pub fn Pulse.level(self, age_ms: Size) -> Int {
   claim 0 <= result <= @strength

@@ -61,6 +61,16 @@ test "all over the sand, both strengths follow the true distance and angle" {
   }
 }
 
+test "a reading is over once the far ear's pulse has faded" {
+  cases: List<(Reading, Size)> = [
+    (heard_from(0, 3000), 600),
+    (heard_from(each(-3000, 3000), 0), 960),
+  ]
+  for (reading, end_ms) in cases {
+    expect reading.is_over(end_ms) and not reading.is_over(end_ms - 1)
+  }
+}
+
 test "a pulse waits for its lag, holds and fades" {
   pulse = Pulse { strength: 80, lag_ms: 100 }
   ages: List<Size> = [50, 100, 500, 600, 700]

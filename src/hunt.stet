@@ -193,6 +193,19 @@ pub fn Hunt.scratches(self) -> List<Scratch> {
   @prey.filter_map(each => each.last_scratch)
 }
 
+// The scratches that are still pulsing, though their beetles have scratched again.
+pub fn Hunt.overtaken_scratches(self) -> List<Scratch> {
+  claim every each in @prey {
+    if each.previous_scratch is some(scratch) {
+      scratch.reading.is_over(scratch.age_ms) or result.has(scratch)
+    }
+  }
+
+  claim every scratch in result { @prey.any(each => each.previous_scratch == scratch) }
+
+  @prey.filter_map(each => each.overtaken_scratch())
+}
+
 // Whether two nights differ only under the sand, and in what the ears have heard from there.
 pub spec fn are_alike_above_ground(a: Hunt, b: Hunt) -> Bool {
   a.phase is not :revealing(_)
@@ -628,7 +641,7 @@ fn Hunt.age_sounds(edit self) {
       and prey.is_still_heard((old @prey)[i], @prey[i])
   }
 
-  for edit each in @prey { each.age_scratch() }
+  for edit each in @prey { each.age_scratches() }
   for edit ripple in @ripples { ripple.age += 1 }
   @ripples.retain(ripple => ripple.age < ripple_ticks)
 }

@@ -27,12 +27,18 @@ pub data Track { place: Place, is_bolting: Bool }
 pub type Prey {
   pub readonly beetle: Beetle,
   pub readonly last_scratch: Scratch? = none,
+  // The scratch before the last is kept so that its pulses can play out.
+  pub readonly previous_scratch: Scratch? = none,
   pub readonly trail: List<Track> = [],
   // The cue is the sound that a leap is aimed by: the trail's last scratch that was heard from the
   // ground. This is its position in the trail.
   pub readonly cue_tick: Size? = none,
 }
   claim if @last_scratch is some(scratch) { scratch.kind == @beetle.kind }
+  claim if @previous_scratch is some(scratch) {
+    scratch.kind == @beetle.kind and @last_scratch is not none
+  }
+
   claim if @cue_tick is some(tick) { tick < @trail.size }
 
 pub fn Prey.new(beetle: Beetle) -> Prey { Prey { beetle } }
@@ -102,13 +108,15 @@ pub fn Prey.dig(edit self, listener: Pose, is_on_ground: Bool, extra_pace: Extra
   @trail.push(Track { place: @beetle.pose.place, is_bolting: @beetle.is_bolting() })
   if @beetle.is_scratching() {
     if is_on_ground { @cue_tick = @trail.size - 1 }
-    @last_scratch = Scratch {
+    scratch = Scratch {
       kind: @beetle.kind,
       reading: hearing.hear(listener, @beetle.pose.place),
       listener,
       is_scurry: @beetle.is_bolting(),
       earlier: @readings_from(listener),
     }
+
+    @previous_scratch = replace(edit @last_scratch, scratch)
   }
 }
 
@@ -126,8 +134,15 @@ pub fn Prey.tick_heard_from(self, place: Place, last_ticks: Size) -> Size? {
   Size.of(@trail.size - 1 - age)
 }
 
-pub fn Prey.age_scratch(edit self) {
+// The scratch before the last, if it's still pulsing.
+pub fn Prey.overtaken_scratch(self) -> Scratch? {
+  scratch = try @previous_scratch
+  if scratch.reading.is_over(scratch.age_ms) { none } else { scratch }
+}
+
+pub fn Prey.age_scratches(edit self) {
   if edit @last_scratch is some(scratch) { scratch.age_ms += ticks.ms }
+  if edit @previous_scratch is some(scratch) { scratch.age_ms += ticks.ms }
 }
 
 pub fn Prey.react_to(edit self, footstep: Footstep) { @beetle.react_to(footstep) }

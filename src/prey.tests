@@ -11,7 +11,11 @@ pub fn double_of(original: Prey, edit rng: Rng) -> Prey {
     double.react_to(Footstep { place: double.beetle.pose.place, reach: 0 })
   }
 
-  Prey { ..double, last_scratch: original.last_scratch }
+  Prey {
+    ..double,
+    last_scratch: original.last_scratch,
+    previous_scratch: original.previous_scratch,
+  }
 }
 
 // Returns one that scratched at the same moment, but was heard from where it is now.

@@ -170,7 +170,13 @@ fn ears_panel(night: Hunt) {
   ui.column(width: :fixed(ears_view.columns), () => {
     ui.spacer()
     ui.canvas(height: :fixed(ears_view.rows), (edit frame) => {
-      ears_view.draw(edit frame, night.fox, night.phase is :hunting, night.scratches())
+      ears_view.draw(
+        edit frame,
+        night.fox,
+        night.phase is :hunting,
+        night.scratches(),
+        night.overtaken_scratches(),
+      )
     })
 
     ui.spacer()
