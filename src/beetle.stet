@@ -29,8 +29,12 @@ pub type Beetle {
   pub readonly kind: Kind,
   pub readonly pose: Pose,
   pub readonly bolt_ticks_left: Size = 0,
+  // A step has just scared it out of its calm, so it will scratch in the next tick.
+  pub readonly is_startled: Bool = false,
   next_turn: Side = :right,
   age: Size = 0,
+  // The ticks since it scratched. Its habits go by its age, so a fresh rhythm can't bend its path.
+  quiet_ticks: Size = 0,
 }
 
 pub fn Beetle.new(kind: Kind, pose: Pose) -> Beetle { Beetle { kind, pose } }
@@ -50,9 +54,9 @@ pub fn Beetle.arrive(kind: Kind, fox_place: Place, edit rng: Rng) -> Beetle {
 
 pub fn Beetle.is_bolting(self) -> Bool { @bolt_ticks_left > 0 }
 
-pub fn Beetle.is_scratching(self) -> Bool { @age % @kind.scratch_ticks == 0 }
+pub fn Beetle.is_scratching(self) -> Bool { @quiet_ticks == 0 }
 
-pub spec fn ticks_since_scratch(beetle: Beetle) -> Int { beetle.age % beetle.kind.scratch_ticks }
+pub spec fn ticks_since_scratch(beetle: Beetle) -> Int { beetle.quiet_ticks }
 
 pub spec fn reaches(footstep: Footstep, beetle: Beetle) -> Bool {
   sand.squared_gap(footstep.place, beetle.pose.place) <= footstep.reach * footstep.reach
@@ -74,6 +78,7 @@ pub fn Beetle.react_to(edit self, footstep: Footstep) {
   claim if reaches(footstep, old self) { faces_away(@pose, footstep.place) }
 
   if footstep.place.is_within(footstep.reach, @pose.place) {
+    if not @is_bolting() and not footstep.is_landing { @is_startled = true }
     @pose.heading = footstep.place.heading_to(@pose.place)
     @bolt_ticks_left = bolt_ticks
   }
@@ -98,6 +103,8 @@ pub fn Beetle.tick(edit self, extra_pace: ExtraPace) {
   }
 
   @age += 1
+  @quiet_ticks = if @is_startled { 0 } else { (@quiet_ticks + 1) % @kind.scratch_ticks }
+  @is_startled = false
   if @is_bolting() {
     @bolt_ticks_left -= 1
 

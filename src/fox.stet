@@ -29,7 +29,7 @@ pub table Side | turns: Int {
 }
 
 // Whatever is within `reach` of `place` hears it.
-pub data Footstep { place: Place, reach: Distance }
+pub data Footstep { place: Place, reach: Distance, is_landing: Bool = false }
 
 pub data Flight { from: Place, to: Place, ticks: Size, ticks_flown: Size = 0 }
   where ticks_flown < ticks
@@ -146,5 +146,5 @@ pub fn Fox.tick(edit self) -> Footstep? {
   @pose.place = flight.to
   @flight = none
   @ticks_at_rest = 0
-  Footstep { place: flight.to, reach: landing_reach }
+  Footstep { place: flight.to, reach: landing_reach, is_landing: true }
 }

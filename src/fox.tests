@@ -49,7 +49,7 @@ test "a leap takes its time, can't be steered, and lands with a thump" {
   }
 
   place = Place { x: 1000 + leap.length, y: 1000 }
-  expect fox.tick() == Footstep { place, reach: 3000 }
+  expect fox.tick() == Footstep { place, reach: 3000, is_landing: true }
   expect fox.pose == Pose { place, heading: sand.east } and fox.leap == leap
 }
 

@@ -179,7 +179,8 @@ test "each stay of 0.8 s with a scratch in it is a stop, dated by its first scra
 }
 
 test "a scratch that was heard in passing doesn't make a stop of a later stay in that place" {
-  var hunt = hunt_for([beetle_at(:darkling, -4000, 0)])
+  // The darkling is too far off for these hurried steps to startle it.
+  var hunt = hunt_for([beetle_at(:darkling, -5000, 0)])
   stays: List<(Int, Size)> = [(0, 20), (0, 4), (0, 3), (12, 16)]
   for (turns, rest) in stays {
     for _ in 0..turns { hunt.make(:turn(:right)) }

@@ -1,7 +1,8 @@
 // What a footstep does to a beetle's scratching, and what it leaves alone.
 import random
 import ./beetle { Beetle, Kind }
-import ./hunt { Move, beetle_at }
+import ./fox { Footstep, Side }
+import ./hunt { Hunt, Move, beetle_at }
 import ./level { Level }
 import ./prey { Scratch }
 import ./view { Player }
@@ -20,13 +21,92 @@ fn Player.wait_for_scratch(edit self, kind: Kind) -> Int {
   panic("the {kind.name} has gone quiet")
 }
 
-// A calm darkling scratched 1 s ago, and is now this far from the fox.
+// A calm darkling made its third scratch 1 s ago, and is now this far from the fox.
 fn with_darkling_at(right: Int, ahead: Int) -> Player {
   var player = Player()
-  player.game.night = hunt.hunt_for([beetle_at(:darkling, right - 440, ahead)])
-  player.wait(44)
+  player.game.night = hunt.hunt_for([beetle_at(:darkling, right - 920, ahead)])
+  player.wait(92)
   expect player.scratch_of(:darkling).age_ms == 1000
   player
+}
+
+fn Player.strengths(self, kind: Kind) -> (Int, Int) {
+  reading = @scratch_of(kind).reading
+  (reading.left.strength, reading.right.strength)
+}
+
+test "a darkling scratches as a step scares it, and keeps time from then" {
+  var player = with_darkling_at(0, 1300)
+  player.press("w")
+  expect player.bars()[0] == (0, 0)
+  expect player.wait_for_scratch(:darkling) == 50 and player.bars(each(Side.all))[0] == (57, 57)
+  expect player.strengths(:darkling) == (88, 88) and player.sees("scurrying!")
+  expect player.wait_for_scratch(:darkling) == 1200
+  expect player.strengths(:darkling) == (59, 59) and player.sees("scurrying!")
+  expect player.wait_for_scratch(:darkling) == 1200
+  expect player.strengths(:darkling) == (50, 50) and player.sees("away")
+}
+
+test "a hurried step startles each calm beetle that it reaches, and no other" {
+  // The scarab comes in three ticks older, so that it and the darkling scratch together.
+  var scarab = beetle_at(:scarab, 3000 - 734, 600 + 72)
+  for _ in 0..3 { scarab.tick(extra_pace: 0) }
+  var player = Player()
+  player.game.night = hunt.hunt_for([
+    beetle_at(:darkling, -2000 - 440, 600),
+    scarab,
+    beetle_at(:tiger, 3000 - 968, -3400),
+  ])
+  player.wait(41)
+  player.press("w")
+  player.wait(3)
+  player.press("w")
+  paws = player.game.night.fox.pose.place
+  distances = hunt.hidden_beetles(player.game.night).map(each => each.pose.place.distance(paws))
+  expect distances == [2000, 3000, 5000] and player.sees("It carries 4.6 m.")
+  expect Kind.all.map(kind => player.scratch_of(kind).age_ms) == [1000, 1000, 100]
+
+  player.wait(1)
+  expect player.strengths(:darkling) == (67, 26) and player.strengths(:scarab) == (19, 49)
+  player.wait(7)
+  expect player.bars()[..2] == [(43, 0), (0, 32)]
+  player.wait(1)
+  expect player.bars()[..2] == [(43, 17), (13, 32)]
+
+  // It's now 0.4 s since the startled scratches, and 0.55 s since the tiger's.
+  expect player.wait_for_scratch(:tiger) == 1050 - 550
+  expect player.wait_for_scratch(:darkling) == 1200 - 900
+  expect player.wait_for_scratch(:scarab) == 1350 - 1200
+}
+
+test "a second step starts the bolt over, with no scratch and no change of rhythm" {
+  var player = with_darkling_at(0, 1300)
+  player.press("w")
+  player.wait(4)
+  player.press("w")
+  expect hunt.hidden_beetles(player.game.night)[0].bolt_ticks_left == 30
+  expect player.wait_for_scratch(:darkling) == 1200 - 150
+}
+
+test "a startled scratch makes a stop, and has the * beside its number" {
+  var player = with_darkling_at(0, 1300)
+  player.press("w")
+  player.wait(20)
+  player.press("1 ")
+  player.wait(20 + hunt.reveal_ticks)
+
+  // A row is 0.4 m. The second stop was 3.5 m from the top, and the darkling scratched at 2.44 m.
+  rows = player.sand_text().lines().map(line => line.char_list())
+  expect rows[8][24..27] == ['(', '2', ')'] and rows[6][25] == '2'
+  expect rows[6][24..27].has('*') and player.sand_text().count("*") == 1
+}
+
+test "a fox that leaps in the same instant as its step hears the startled scratch in the air" {
+  var player = with_darkling_at(0, 1300)
+  player.press("w ")
+  expect player.wait_for_scratch(:darkling) == 50 and player.sees_all(["scurrying!", "In the air"])
+  player.wait(27)
+  expect player.game.night.phase is :revealing(attempt) and attempt.quarry.cue_tick == 71
 }
 
 test "a darkling that a step doesn't reach keeps its own time" {
@@ -88,4 +168,94 @@ fn checksum_of_paths(level: Level) -> Int {
 test "the same moves give the paths that they gave before a step could bring a scratch" {
   recorded: List<Int> = [177653741, 162575703, 485497860, 990582666, 311551946]
   expect Level.all.map(level => checksum_of_paths(level)) == recorded
+}
+
+// A plain model of one beetle's timing, from the ticket's words.
+data Timing { rhythm_ms: Int, next_scratch_ms: Int, calm_from_ms: Int = 0 }
+
+fn timing_from(kind: Kind, now_ms: Int) -> Timing {
+  rhythm_ms = match kind {
+    :darkling => 1200
+    :scarab => 1350
+    :tiger => 1050
+  }
+
+  Timing { rhythm_ms, next_scratch_ms: now_ms + rhythm_ms }
+}
+
+// The beetles within reach of a footstep that has been made since the sounds last aged.
+fn just_reached(night: Hunt) -> List<Kind> {
+  ripple = night.ripples.last_where(each => each.age == 0) else return []
+  Footstep { place, reach, .. } = ripple.footstep
+  hunt.hidden_beetles(night)
+    .filter(each => place.is_within(reach, each.pose.place))
+    .map(each => each.kind)
+}
+
+test "through whole nights of random moves, each beetle is heard just when the model says" {
+  var startles = 0
+  for seed in 0..40 {
+    var night = hunt.hunt_for(three_beetles(), Level.all[seed % 5]), rng = random.new(seed)
+    var timings = Kind.all.map(kind => timing_from(kind, 0)), now_ms = 0
+
+    // The model doesn't know of the beetles that a catch brings.
+    while night.phase is :hunting and night.supper.is_empty() {
+      if random_move(edit rng) is some(move) { night.make(move) }
+      for kind in just_reached(night) {
+        edit timing = timings[Int(kind)]
+        if now_ms >= timing.calm_from_ms {
+          timing.next_scratch_ms = now_ms + 50
+          startles += 1
+        }
+
+        timing.calm_from_ms = now_ms + 1500
+      }
+
+      night.tick()
+      now_ms += 50
+      due = Kind.all.filter(kind => timings[Int(kind)].next_scratch_ms == now_ms)
+      expect night.scratches().filter(each => each.age_ms == 0).map(each => each.kind) == due
+      for kind in due {
+        timings[Int(kind)].next_scratch_ms += timings[Int(kind)].rhythm_ms
+      }
+
+      for kind in just_reached(night) { timings[Int(kind)].calm_from_ms = now_ms + 1500 }
+      while night.phase is :revealing(_) {
+        night.tick()
+        night.carry_on()
+      }
+    }
+  }
+
+  expect startles > 1000
+}
+
+// One half of the darkling's bar in each ear, in each tick of the next second.
+fn Player.watch_bars(edit self, night: Hunt, half: Side) -> List<(Int, Int)> {
+  @game.night = night
+  List.filled_by(20, _ => {
+    @wait(1)
+    @bars(half)[0]
+  })
+}
+
+test "a startled scratch and the one before it both pulse in full, however close they come" {
+  (right, ahead) = each((0, 1300), (1000, 300), (-700, 900))
+  delay = each(0..24)
+  var player = Player()
+  var night = hunt.hunt_for([beetle_at(:darkling, right - 10 * (24 + delay), ahead)])
+  for _ in 0..24 + delay { night.tick() }
+
+  // The older scratch is alone if the fox keeps still, and the newer if the older is forgotten.
+  older_alone = player.watch_bars(night, :left)
+  var forgotten = hunt.hunt_for(hunt.hidden_beetles(night))
+  forgotten.make(:step)
+  newer_alone = player.watch_bars(forgotten, :right)
+  expect newer_alone[0] != (0, 0)
+
+  end_ms = 600 + night.scratches()[0].reading.right_lead_ms().abs()
+  shared = max(end_ms.ceil_div(50) - delay - 1, 0)
+  night.make(:step)
+  expect player.watch_bars(night, :left) == older_alone[..shared] + newer_alone[shared..]
+  expect player.watch_bars(night, :right) == newer_alone
 }

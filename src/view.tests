@@ -4,7 +4,7 @@ import extra/tui { Frame, Style }
 import ./balance
 import ./beetle { Kind }
 import ./best { Best, Storage }
-import ./fox { Leap }
+import ./fox { Leap, Side }
 import ./sand
 import ./stalker
 
@@ -162,10 +162,12 @@ pub fn bar_height(screen: Str, column: Size) -> Int {
   screen.lines()[top + 2..top + 10].sum(line => blocks.find(line.char_list()[column]) else 0)
 }
 
-// Returns the left and right bars of each kind of beetle.
-fn Player.bars(edit self) -> List<(Int, Int)> {
-  screen = @frame().text()
-  [0, 3, 6].map(lane => (bar_height(screen, 53 + lane), bar_height(screen, 71 + lane)))
+// Returns one half of each kind of beetle's bar, in the left ear and in the right.
+pub fn Player.bars(edit self, half: Side = :left) -> List<(Int, Int)> {
+  (screen, offset) = (@frame().text(), if half is :left { 0 } else { 1 })
+  [53, 56, 59].map(
+    lane => (bar_height(screen, lane + offset), bar_height(screen, lane + offset + 18))
+  )
 }
 
 test "the nearer ear's meter jumps sooner and higher" {
@@ -509,21 +511,23 @@ test "each scratch of three beetles is held at its full height in both ears" (sc
   }
 
   keys.grow_by(100, " ")
-  var heard = List<(Int, Kind, Int, Int)>(), bars = List<List<(Int, Int)>>()
+  var heard = List<(Int, Kind, Side, Int, Int)>(), bars = List<List<List<(Int, Int)>>>()
   for tick, key in keys {
     player.press(key)
     player.wait(1)
-    bars.push(player.bars())
+    bars.push(Side.all.map(half => player.bars(half)))
     for scratch in player.game.night.scratches().filter(each => each.age_ms == 0) {
+      is_sharing = player.game.night.overtaken_scratches().any(each => each.kind == scratch.kind)
+      half: Side = if is_sharing { :right } else { :left }
       heard.push(
-        (tick, scratch.kind, scratch.reading.left.strength, scratch.reading.right.strength)
+        (tick, scratch.kind, half, scratch.reading.left.strength, scratch.reading.right.strength)
       )
     }
   }
 
   expect Kind.all.all(kind => heard.any(each => each.1 == kind))
-  for (tick, kind, in_left, in_right) in heard.filter(each => each.0 + 20 <= bars.size) {
-    next_second = bars[tick..tick + 20].map(each => each[Int(kind)])
+  for (tick, kind, half, in_left, in_right) in heard.filter(each => each.0 + 20 <= bars.size) {
+    next_second = bars[tick..tick + 20].map(each => each[Int(half)][Int(kind)])
     expect next_second.count(each => each.0 == full_height(in_left, in_right)) >= 8
     expect next_second.count(each => each.1 == full_height(in_right, in_left)) >= 8
   }
