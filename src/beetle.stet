@@ -36,6 +36,8 @@ pub type Beetle {
   // The ticks since it scratched. Its habits go by its age, so a fresh rhythm can't bend its path.
   quiet_ticks: Size = 0,
 }
+  claim @quiet_ticks < @kind.scratch_ticks
+  claim if @is_startled { @bolt_ticks_left == bolt_ticks }
 
 pub fn Beetle.new(kind: Kind, pose: Pose) -> Beetle { Beetle { kind, pose } }
 
@@ -57,6 +59,12 @@ pub fn Beetle.is_bolting(self) -> Bool { @bolt_ticks_left > 0 }
 pub fn Beetle.is_scratching(self) -> Bool { @quiet_ticks == 0 }
 
 pub spec fn ticks_since_scratch(beetle: Beetle) -> Int { beetle.quiet_ticks }
+
+// Whether it has scratched in this tick just if it was startled or due, and counts on from there.
+pub spec fn has_kept_time(before: Beetle, after: Beetle) -> Bool {
+  is_due = before.is_startled or before.quiet_ticks + 1 == before.kind.scratch_ticks
+  not after.is_startled and after.quiet_ticks == if is_due { 0 } else { before.quiet_ticks + 1 }
+}
 
 pub spec fn reaches(footstep: Footstep, beetle: Beetle) -> Bool {
   sand.squared_gap(footstep.place, beetle.pose.place) <= footstep.reach * footstep.reach
@@ -102,6 +110,8 @@ pub fn Beetle.tick(edit self, extra_pace: ExtraPace) {
     }
   }
 
+  claim has_kept_time(old self, self)
+
   @age += 1
   @quiet_ticks = if @is_startled { 0 } else { (@quiet_ticks + 1) % @kind.scratch_ticks }
   @is_startled = false
@@ -114,6 +124,32 @@ pub fn Beetle.tick(edit self, extra_pace: ExtraPace) {
     @follow_habit()
     @pose = dug(@pose, @kind.pace + extra_pace)
   }
+}
+
+fn differ_only_in_rhythm(a: Beetle, b: Beetle) -> Bool {
+  (a.kind, a.pose, a.bolt_ticks_left) == (b.kind, b.pose, b.bolt_ticks_left)
+    and (a.next_turn, a.age) == (b.next_turn, b.age)
+}
+
+// When a beetle scratches has no bearing on where it goes.
+pub fn rhythm_never_bends_a_path(
+  one: Beetle,
+  other: Beetle,
+  footstep: Footstep?,
+  extra_pace: ExtraPace,
+) -> Bool {
+  claim if differ_only_in_rhythm(one, other) { result }
+
+  var one_later = one, other_later = other
+  if footstep is some(heard) {
+    one_later.react_to(heard)
+    other_later.react_to(heard)
+  } else {
+    one_later.tick(extra_pace)
+    other_later.tick(extra_pace)
+  }
+
+  differ_only_in_rhythm(one_later, other_later)
 }
 
 fn Beetle.follow_habit(edit self) {

@@ -73,6 +73,11 @@ pub type Hunt {
     prey.has_scratch_aged(each, if @phase is :revealing(attempt) { attempt.age } else { 0 })
   }
 
+  // The hunt never stops while a startled beetle has yet to be heard.
+  claim every each in @prey {
+    if each.beetle.is_startled { @phase is :hunting }
+  }
+
   // The trails are only shown to a fox that's on the ground.
   claim if @phase is :revealing(_) { @fox.flight is none }
 
@@ -254,10 +259,15 @@ spec fn is_under_paws(hunter: Fox, target: Prey) -> Bool {
 spec fn is_at_most_scared(before: Prey, after: Prey) -> Bool {
   after.beetle.kind == before.beetle.kind
     and after.beetle.pose.place == before.beetle.pose.place
-    and after.beetle.is_scratching() == before.beetle.is_scratching()
+    and beetle.ticks_since_scratch(after.beetle) == beetle.ticks_since_scratch(before.beetle)
     and after.last_scratch == before.last_scratch
+    and after.previous_scratch == before.previous_scratch
     and after.trail == before.trail
     and after.cue_tick == before.cue_tick
+}
+
+spec fn is_startled_if_calm(before: Prey, after: Prey) -> Bool {
+  after.beetle.is_startled == (before.beetle.is_startled or not before.beetle.is_bolting())
 }
 
 pub fn Hunt.make(edit self, move: Move) {
@@ -265,7 +275,7 @@ pub fn Hunt.make(edit self, move: Move) {
   claim @prey.size == old @prey.size
   claim every i in 0..@prey.size {
     if move is :step and @ripples.size > old @ripples.size and is_reached(self, (old @prey)[i]) {
-      beetle.has_just_bolted(@prey[i].beetle)
+      beetle.has_just_bolted(@prey[i].beetle) and is_startled_if_calm((old @prey)[i], @prey[i])
     } else {
       @prey[i] == (old @prey)[i]
     }
@@ -321,6 +331,13 @@ fn Hunt.sound(edit self, footstep: Footstep) {
   }
 
   claim every i in 0..@prey.size { is_at_most_scared((old @prey)[i], @prey[i]) }
+  claim every i in 0..@prey.size {
+    if beetle.reaches(footstep, @prey[i].beetle) and not footstep.is_landing {
+      is_startled_if_calm((old @prey)[i], @prey[i])
+    } else {
+      @prey[i].beetle.is_startled == (old @prey)[i].beetle.is_startled
+    }
+  }
 
   @ripples.push(Ripple { footstep })
   for edit each in @prey { each.react_to(footstep) }
@@ -398,10 +415,19 @@ pub fn Hunt.tick(edit self) {
     }
   }
 
-  // A reading is kept until that beetle's next scratch, and by then its pulses are over.
+  // A beetle scratches just when it's startled or due, and a landing startles none.
+  claim every i in 0..@prey.size {
+    if old @phase is :hunting { beetle.has_kept_time((old @prey)[i].beetle, @prey[i].beetle) }
+  }
+
+  // No startled beetle gets away unheard, or sounds calm.
+  claim every i in 0..@prey.size { prey.is_heard_if_startled((old @prey)[i], @prey[i]) }
+
+  // A reading is kept until that beetle has scratched twice more, and by then its pulses are over.
   claim every i in 0..@prey.size {
     if old @phase is :hunting and @prey[i].beetle.is_scratching() {
-      prey.is_silent_in((old @prey)[i], 1)
+      prey.has_room_to_scratch_in((old @prey)[i], 1)
+        and prey.is_a_tick_older((old @prey)[i].last_scratch, @prey[i].previous_scratch)
     } else {
       prey.is_still_heard((old @prey)[i], @prey[i])
     }
@@ -516,11 +542,16 @@ fn Hunt.dig(edit self, is_on_ground: Bool) {
   claim every i in 0..@prey.size { prey.has_left_track((old @prey)[i], @prey[i]) }
   claim every i in 0..@prey.size { prey.has_latest_cue((old @prey)[i], @prey[i], is_on_ground) }
   claim every i in 0..@prey.size { is_no_more_scared((old @prey)[i], @prey[i]) }
+  claim every i in 0..@prey.size { prey.is_heard_if_startled((old @prey)[i], @prey[i]) }
+  claim every i in 0..@prey.size { beetle.has_kept_time((old @prey)[i].beetle, @prey[i].beetle) }
   claim every i in 0..@prey.size {
     if @prey[i].beetle.is_scratching() {
-      prey.is_silent_in((old @prey)[i], 0) and prey.is_heard_truly(@prey[i], @fox.pose)
+      prey.has_room_to_scratch_in((old @prey)[i], 0)
+        and prey.is_heard_truly(@prey[i], @fox.pose)
+        and @prey[i].previous_scratch == (old @prey)[i].last_scratch
     } else {
       @prey[i].last_scratch == (old @prey)[i].last_scratch
+        and @prey[i].previous_scratch == (old @prey)[i].previous_scratch
     }
   }
 
@@ -536,6 +567,7 @@ fn Hunt.note_stop(edit self) {
 
 fn Hunt.catch_nearest(edit self) {
   proved require @phase is :hunting and @fox.flight is none
+  proved require @prey.all(each => not each.beetle.is_startled)
   claim @phase is :revealing(shown) and is_true_account(shown, self)
 
   paws = @fox.pose.place
@@ -559,7 +591,9 @@ spec fn is_eaten(hunt: Hunt, target: Prey) -> Bool {
 }
 
 spec fn is_undisturbed(before: Prey, after: Prey) -> Bool {
-  after.beetle == before.beetle and after.last_scratch == before.last_scratch
+  after.beetle == before.beetle
+    and after.last_scratch == before.last_scratch
+    and after.previous_scratch == before.previous_scratch
 }
 
 // It's calm, hasn't been heard yet, and is more than 3.5 m from the fox.

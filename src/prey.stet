@@ -36,7 +36,7 @@ pub type Prey {
 }
   claim if @last_scratch is some(scratch) { scratch.kind == @beetle.kind }
   claim if @previous_scratch is some(scratch) {
-    scratch.kind == @beetle.kind and @last_scratch is not none
+    scratch.kind == @beetle.kind and @last_scratch is some(last) and last.age_ms <= scratch.age_ms
   }
 
   claim if @cue_tick is some(tick) { tick < @trail.size }
@@ -52,26 +52,48 @@ pub spec fn is_heard_truly(prey: Prey, listener: Pose) -> Bool {
     and scratch.reading == hearing.hear(listener, prey.beetle.pose.place)
 }
 
-// Whether its last scratch has aged along with the beetle, and for this many ticks besides.
-pub spec fn has_scratch_aged(prey: Prey, extra_ticks: Int) -> Bool {
-  if prey.last_scratch is some(scratch) {
-    scratch.age_ms >= (beetle.ticks_since_scratch(prey.beetle) + extra_ticks) * ticks.ms
+pub spec fn is_heard_if_startled(before: Prey, after: Prey) -> Bool {
+  if before.beetle.is_startled {
+    after.last_scratch is some(scratch) and scratch.age_ms == 0 and scratch.is_scurry
   }
 }
 
-// Whether its last scratch is the same one, a tick later.
-pub spec fn is_still_heard(before: Prey, after: Prey) -> Bool {
-  earlier = before.last_scratch else return after.last_scratch is none
-  after.last_scratch is some(later)
+// Whether its last scratch has aged along with the beetle, and for this many ticks besides. The one
+// before it has to be over before the beetle can be startled again, so there's never a third.
+pub spec fn has_scratch_aged(prey: Prey, extra_ticks: Int) -> Bool {
+  ticks_to_startle = if prey.beetle.is_startled { 0 } else { prey.beetle.bolt_ticks_left }
+  if prey.last_scratch is some(scratch) {
+    scratch.age_ms >= (beetle.ticks_since_scratch(prey.beetle) + extra_ticks) * ticks.ms
+      and is_over_in(prey.previous_scratch, ticks_to_startle - extra_ticks)
+  }
+}
+
+pub spec fn is_a_tick_older(before: Scratch?, after: Scratch?) -> Bool {
+  earlier = before else return after is none
+  after is some(later)
     and later.age_ms == earlier.age_ms + ticks.ms
     and later == Scratch { ..earlier, age_ms: later.age_ms }
 }
 
-// Whether both pulses of its last scratch will be over in this many ticks.
+// Whether its scratches are the same ones, a tick later.
+pub spec fn is_still_heard(before: Prey, after: Prey) -> Bool {
+  is_a_tick_older(before.last_scratch, after.last_scratch)
+    and is_a_tick_older(before.previous_scratch, after.previous_scratch)
+}
+
+// Whether both of a scratch's pulses will be over in this many ticks.
+pub spec fn is_over_in(heard: Scratch?, more_ticks: Int) -> Bool {
+  if heard is some(scratch) { scratch.age_ms + more_ticks * ticks.ms >= hearing.reading_ms }
+}
+
 pub spec fn is_silent_in(prey: Prey, more_ticks: Int) -> Bool {
-  if prey.last_scratch is some(scratch) {
-    scratch.age_ms + more_ticks * ticks.ms >= hearing.reading_ms
-  }
+  is_over_in(prey.last_scratch, more_ticks) and is_over_in(prey.previous_scratch, more_ticks)
+}
+
+// Whether a scratch in this many ticks would cut no other short. Only a startled one may overlap.
+pub spec fn has_room_to_scratch_in(prey: Prey, more_ticks: Int) -> Bool {
+  is_over_in(prey.previous_scratch, more_ticks)
+    and (prey.beetle.is_startled or is_over_in(prey.last_scratch, more_ticks))
 }
 
 // Whether the trail has grown by one track, which is where the beetle now is.
@@ -93,13 +115,14 @@ pub spec fn has_latest_cue(before: Prey, after: Prey, can_aim: Bool) -> Bool {
 pub fn Prey.dig(edit self, listener: Pose, is_on_ground: Bool, extra_pace: ExtraPace) {
   claim has_left_track(old self, self)
   claim if has_scratch_aged(old self, 1) {
-    has_scratch_aged(self, 0) and (is_silent_in(old self, 0) or not @beetle.is_scratching())
+    has_scratch_aged(self, 0)
+      and (has_room_to_scratch_in(old self, 0) or not @beetle.is_scratching())
   }
 
   claim if @beetle.is_scratching() {
-    is_heard_truly(self, listener)
+    is_heard_truly(self, listener) and @previous_scratch == old @last_scratch
   } else {
-    @last_scratch == old @last_scratch
+    @last_scratch == old @last_scratch and @previous_scratch == old @previous_scratch
   }
 
   claim has_latest_cue(old self, self, is_on_ground)
