@@ -522,8 +522,11 @@ pub fn Hunt.tick(edit self) {
   is_on_ground = @fox.flight is none
   landing = @fox.tick()
   @dig(is_on_ground)
+  spec dug = self
   @note_stop()
+  prove has_stopped_to_listen(old self, dug) or @stops == old @stops
   if landing is some(thump) {
+    prove @stops == old @stops
     @sound(thump)
     @catch_nearest()
   }
@@ -673,6 +676,10 @@ fn Hunt.age_sounds(edit self) {
       and @prey[i].trail == (old @prey)[i].trail
       and @prey[i].cue_tick == (old @prey)[i].cue_tick
       and prey.is_still_heard((old @prey)[i], @prey[i])
+  }
+
+  claim every before in old @ripples {
+    before.age + 1 >= ripple_ticks or @ripples.any(ripple => has_spread(before, ripple))
   }
 
   for edit each in @prey { each.age_scratches() }
