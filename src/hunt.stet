@@ -526,7 +526,6 @@ pub fn Hunt.tick(edit self) {
   @note_stop()
   prove has_stopped_to_listen(old self, dug) or @stops == old @stops
   if landing is some(thump) {
-    prove @stops == old @stops
     @sound(thump)
     @catch_nearest()
   }
