@@ -19,7 +19,7 @@ It needs a UTF-8 terminal of at least 80 by 24.
 | Enter | Go on from the trails, or start the next night or a new run once the closing card has been up for 2 s |
 | q | Quit |
 
-Each scratch pulses in both ears, sooner and higher in the nearer one. Turn until they're even, and creep until they reach the leap line. Then keep still, see which way the needle drifts, and leap to where the sound will be. After each pounce you see the beetles' trails: `(1)` is where you stopped to listen, and `1` is where the beetle was then. Stops before the latest nine are marked `(·)`. The `*` is where the nearest beetle was at its last scratch before you leapt, which shows how far to lead it.
+Each scratch pulses in both ears, sooner and higher in the nearer one. Turn until they're even, and creep until they reach the leap line. Then keep still, see which way the needle drifts, and leap to where the sound will be. If your step scares a calm beetle, it scratches at once, and its note says "scurrying!" After each pounce you see the beetles' trails: `(1)` is where you stopped to listen, and `1` is where the beetle was then. Stops before the latest nine are marked `(·)`. The `*` is where the nearest beetle was at its last scratch before you leapt, which shows how far to lead it.
 
 ## The run and the score
 A run has up to five nights. A full belly leads to the next, and any other ending finishes the run. Each night the beetles dig faster, and fewer misses wear you out.
@@ -37,8 +37,9 @@ The best score is kept in `.ears-best` in your home folder, or in the file that 
 - **The ears.** Each scratch's reading is made from where the beetle and the fox are at that moment. The nearer ear is sooner and stronger, and ears that are equally near agree.
   - The nearer ear's strength is 900 / (9 + d²) at d meters, rounded down. It's never stronger from farther away.
   - The far ear is up to 360 ms later and 60% weaker, in proportion to the sideways share of the way to the beetle. The 24 headings are 15 degrees apart, clockwise from the east.
-- **No sound is lost.** The hunt hands over every beetle's latest scratch, and no other. Within a night, a scratch isn't replaced or removed until both of its pulses are over, each pulse holds its full strength for at least 0.3 s, and a footstep's ripple lasts at least half a second.
+- **No sound is lost.** The hunt hands over every beetle's latest scratch, the one before if that's still pulsing, and no other. Within a night, a scratch isn't dropped until both of its pulses are over, each pulse holds its full strength for at least 0.3 s, and a footstep's ripple lasts at least half a second.
 - **Footsteps.** A step or a landing scares every beetle that it reaches, and nothing else starts a bolt. A bolt never brings a beetle nearer to the footstep that started it, and a calm beetle goes 0.6 m a second at most. Every step makes a noise that carries between 1 and 5 m, and after half a second's rest it carries less far than the short leap. A landing carries 3 m.
+- **The startled scratch.** Every calm beetle that a step reaches is heard scurrying in the next tick, and the hunt can't stop before that. Any other scratch comes just when the beetle's usual interval has passed since its last. So a landing changes no beetle's timing, nor does a step change that of one that's out of reach or already bolting. A beetle's rhythm has no bearing on how it moves.
 - **Resting.** The fox is frozen when a night begins and when it goes on from the trails, and stays so until it steps or leaps. That step carries 1.4 m.
 - **Catching.** A landing adds exactly one beetle to the supper if any are under the paws, and it's the nearest. Nothing else adds to it. When the hunt goes on, that beetle is gone, and the others and their readings are as they were.
 - **Leaping.** While hunting, a fox on the ground can always pounce. No move changes a leap that has begun, and it lands where the fox was aiming.
@@ -52,6 +53,7 @@ The best score is kept in `.ears-best` in your home folder, or in the file that 
 ## What's only tested
 The proofs stop at what's handed to the drawing code, apart from the last one. These are read back off the screen:
 - That each pulse is held at its full height, and each beetle has its own note, even with three scratching.
+- That a startled scratch and the one before it both pulse in full, side by side if they overlap.
 - That the nearer ear's bar is sooner and higher, however slight the angle.
 - That the leap line and the paws show where the fox would land.
 - That each footstep's ring is whole and at its true reach, even where rings overlap.
@@ -66,9 +68,10 @@ These are only tested too:
 - That the sideways share gives the true angle to about 5 degrees.
 - Exactly how far a step carries, and that a bolting beetle gains ground unless the edge stops it.
 - How long the fox must keep still for a stop, and that it's dated by the first scratch heard there.
+- That the same moves give the same paths as they did before there were startled scratches.
 - Each night's exact speeds, and that Enter starts the night that should follow.
 - Which file keeps the best, and when it's saved. That the best survives several games saving at once, a failing disk and a power cut.
-- The keys, the beetles' habits and how often they scratch, the end of the night, and that a fox that plays by ear can win the first night.
+- The keys, the beetles' habits and the length of each kind's interval between scratches, the end of the night, and that a fox that plays by ear can win the first night.
 
 ## What's checked at run time
 - The room for each number, mark and `*` is checked as it's placed, and it's proved that those checks give them rooms that don't overlap. During the hunt, the fox is still drawn over them. That there's always room is only tested, and drawing would panic if there were none.

@@ -5,7 +5,7 @@ import ./hearing { Reading }
 import ./sand { Place, Pose }
 import ./ticks
 
-// A beetle's pulses are over before it scratches again, so no scratch cuts another short.
+// A beetle's pulses are over before its next scratch is due, so only a startled one overlaps them.
 claim every kind: Kind { kind.scratch_ticks * ticks.ms >= hearing.reading_ms }
 
 const remembered_readings = 3
