@@ -34,24 +34,26 @@ Each bite earns 10 points with the short leap, 15 with the middle and 20 with th
 The best score is kept in `.ears-best` in your home folder, or in the file that `--best FILE` names. With `--seed` and no `--best`, it only lasts until you quit. Your score is saved when a night ends and when you quit, if it beats what the file holds then. A missing or empty file means 0. One that holds anything but a score of up to nine digits, or can't be read or written, is left as it is, and the card says "Best not saved."
 
 ## What's proved
+The game counts time in ticks of 0.05 s, and the times below are by that count. That it keeps pace with a real clock is only tested.
+
 - **The ears.** Each scratch's reading is made from where the beetle and the fox are at that moment. The nearer ear is sooner and stronger, and ears that are equally near agree.
   - The nearer ear's strength is 900 / (9 + d²) at d meters, rounded down. It's never stronger from farther away.
   - The far ear is up to 360 ms later and 60% weaker, in proportion to the sideways share of the way to the beetle. The 24 headings are 15 degrees apart, clockwise from the east.
-- **No sound is lost.** The hunt hands over every beetle's latest scratch, the one before if that's still pulsing, and no other. Within a night, a scratch isn't dropped until both of its pulses are over, each pulse holds its full strength for at least 0.3 s, and a footstep's ripple lasts at least half a second.
-- **Footsteps.** A step or a landing scares every beetle that it reaches, and nothing else starts a bolt. A bolt never brings a beetle nearer to the footstep that started it, and a calm beetle goes 0.6 m a second at most. Every step makes a noise that carries between 1 and 5 m, and after half a second's rest it carries less far than the short leap. A landing carries 3 m.
-- **The startled scratch.** Every calm beetle that a step reaches is heard scurrying in the next tick, and the hunt can't stop before that. Any other scratch comes just when the beetle's usual interval has passed since its last. So a landing changes no beetle's timing, nor does a step change that of one that's out of reach or already bolting. A beetle's rhythm has no bearing on how it moves.
+- **No sound is lost.** The ears are given every beetle's latest scratch, and the one before if that's still pulsing. None is made up. Within a night, a scratch is kept until both of its pulses are over. Each pulse holds its full strength for at least 0.3 s, and a footstep's ring lasts at least half a second.
+- **Footsteps.** A step or a landing scares every beetle that it reaches, and nothing else starts a bolt. A bolt never brings a beetle nearer to the footstep that started it, and a calm beetle goes 0.6 m a second at most. Every step makes a noise that carries between 1 and 5 m, and after half a second's rest it carries less far than the short leap. Timing that rest is only tested. A landing carries 3 m.
+- **The startled scratch.** Every calm beetle that a step reaches is heard scurrying in the next tick, and neither the trails nor dawn can come first. Any other scratch comes just when the beetle's usual interval has passed since its last. So a landing brings no extra scratch, nor does a step if the beetle is out of reach or already bolting. A beetle's rhythm has no bearing on how it moves.
 - **Resting.** The fox is frozen when a night begins and when it goes on from the trails, and stays so until it steps or leaps. That step carries 1.4 m.
 - **Catching.** A landing adds exactly one beetle to the supper if any are under the paws, and it's the nearest. Nothing else adds to it. When the hunt goes on, that beetle is gone, and the others and their readings are as they were.
-- **Leaping.** While hunting, a fox on the ground can always pounce. No move changes a leap that has begun, and it lands where the fox was aiming.
-- **The trails.** A trail holds where its beetle was in every tick since the last pounce. A stop holds where the fox listened, and is as far back in the trails as a scratch that was heard there. A landing hands over all the beetles with those trails, and nothing else starts a reveal. It can't be left until its time is up.
-- **The last scratch.** Each trail notes its own beetle's last scratch after the previous landing and before the leap, or that there was none. If the quarry has one, the `*` is given a cell that isn't a number's or a stop's, or where a beetle ends up. That it's the right cell is only tested.
-- **The score.** A run starts at 0. A landing that catches adds exactly the points for its bites, its leap and its place in the row, and the seconds to spare if it fills the belly. Nothing else changes the score, there's no more hunting on a full belly, and the next night begins with the same score and a fresh row.
-- **The run.** The night that follows is the next of the five just when the belly is full and it wasn't the fifth. Otherwise it's a new run. The misses in the table wear the fox out, and no fewer do. A worn-out fox never hunts or leaps again that night, and hasn't a full belly.
-- **The best.** What a save writes reads back as the higher of your score and the one that the file holds at that moment. It writes nothing over a file that doesn't read as a score, and the game writes files in no other way. Which texts read as a score is only tested.
-- **Staying unseen.** Outside a reveal, no dot, mark or color in the picture of the sand depends on the hidden beetles. Nor do the sky, the supper, the score line, the message or the closing card, apart from a hint once something has been heard.
+- **Leaping.** While hunting, a fox on the ground can always pounce. No move changes a leap that has begun, and it lands on the spot that was chosen at take-off. That this spot is straight ahead, at the leap's length or the sand's edge, is only tested.
+- **The trails.** A trail holds where its beetle was in every tick since the last pounce. A stop is where the fox listened, and is dated by a scratch that it heard there. Every landing reveals all the beetles with their trails, and nothing else does. You can't go on until the replay is over.
+- **The last scratch.** Each trail notes its own beetle's last scratch after the previous landing and before the leap, or that there was none. If the beetle nearest the landing has one, the `*` gets a cell that no number or stop is in, and where no beetle ends up. That it's the right cell is only tested.
+- **The score.** A run starts at 0. A landing that catches adds exactly the points for its bites, its leap and its place in the row, and the seconds to spare if it fills the belly. Nothing else changes the score, there's no more hunting on a full belly, and the next night begins with the same score and a fresh row. How many bites each beetle gives is only tested.
+- **The run.** A full belly on nights 1 to 4 leads to the next night, and any other ending to a new run. The misses in the table wear the fox out, and no fewer do. A worn-out fox never hunts or leaps again that night, and hasn't a full belly.
+- **The best.** If a save writes the file, it writes the higher of your score and the one that the file holds at that moment. It writes nothing over a file that doesn't read as a score, and the game writes files in no other way. That your score gets saved at all is only tested, as is which texts read as a score.
+- **Staying unseen.** Except while the trails are shown, nothing on the sand depends on where the hidden beetles are. Nor do the sky, the supper, the score line, the message or the closing card. A stop's mark and the opening hint show only that something has been heard.
 
 ## What's only tested
-The proofs stop at what's handed to the drawing code, apart from the last one. These are read back off the screen:
+Apart from staying unseen and the room for the `*`, the rules above don't cover the drawing. Tests read these back off the screen:
 - That each pulse is held at its full height, and each beetle has its own note, even with three scratching.
 - That a startled scratch and the one before it both pulse in full, side by side if they overlap.
 - That the nearer ear's bar is sooner and higher, however slight the angle.
