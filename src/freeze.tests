@@ -1,0 +1,135 @@
+// These tests run the real event loop on a terminal that stops taking output for a while.
+import sim
+import sockets { FakeSignals }
+import system { FakeDisk, FakeEnv, FakeLog, FakeStdin, FakeStdout }
+import tasks
+import unix { FakeTerminal }
+import extra/tui
+import ./app { App }
+import ./best { Best }
+import ./main
+
+// `room` is how many more bytes the terminal's buffer takes.
+data Freeze { start: Duration, length: Duration, room: Size = 0 }
+
+// A piece of output, and when the terminal had taken all of it.
+data Output { bytes: List<u8>, time: Duration }
+
+shared port Link = FakeLink { connect, offer, time_to_thaw, deliver, delivered }
+
+type FakeLink {
+  connected_at: MonotonicTime = MonotonicTime.distant_past(),
+  freezes: List<Freeze> = [],
+  outputs: List<Output> = [],
+}
+
+fn FakeLink.connect(edit self, freezes: [Freeze]) {
+  self = FakeLink { connected_at: Clock.monotonic(), freezes }
+}
+
+fn FakeLink.now(self) -> Duration { Clock.monotonic() - @connected_at }
+
+fn FakeLink.find_freeze(self) -> Size? {
+  now = @now()
+  @freezes.find_where(freeze => freeze.start <= now < freeze.start + freeze.length)
+}
+
+// Returns how many of that many bytes it takes.
+fn FakeLink.offer(edit self, size: Size) -> Size {
+  index = @find_freeze() else return size
+  taken = min(size, @freezes[index].room)
+  @freezes[index].room -= taken
+  taken
+}
+
+fn FakeLink.time_to_thaw(self) -> Duration {
+  index = @find_freeze() else return 0s
+  @freezes[index].start + @freezes[index].length - @now()
+}
+
+fn FakeLink.deliver(edit self, bytes: [u8]) { @outputs.push(Output { bytes, time: @now() }) }
+
+fn FakeLink.delivered(self) -> List<Output> { @outputs }
+
+type LinkStdout {}
+
+LinkStdout is Stdout {
+  fn write(self, bytes: [u8]) {
+    if Link.offer(bytes.size) < bytes.size { Timer.block_core(Link.time_to_thaw()) }
+    Link.deliver(bytes)
+  }
+
+  fn flush(self) -> Stdout.flush { :done }
+
+  fn write_unbuffered(self, bytes: [u8], more_ms: Int) -> Stdout.write_unbuffered {
+    var sent = Link.offer(bytes.size)
+    while sent < bytes.size {
+      if not await_thaw() {
+        if sent == 0 { return :canceled }
+        if not tasks.uncanceled(Duration.from_ms(more_ms), await_thaw) { return :torn(sent) }
+      }
+
+      sent += Link.offer(bytes.size - sent)
+    }
+
+    if sent > 0 { Link.deliver(bytes) }
+    :done
+  }
+}
+
+fn await_thaw() -> Bool { tasks.sleep(Link.time_to_thaw()) is :woke }
+
+with Env = FakeEnv.new(),
+  Log = FakeLog.new(),
+  Signals = FakeSignals.new(),
+  Stdin = FakeStdin { input: [], stays_open: true },
+  Fs, Disk, FileInfo, FileControl = FakeDisk.new(),
+  Link = FakeLink {},
+  Stdout = LinkStdout {},
+  Console = FakeStdout.new(),
+  Terminal = FakeTerminal.new()
+
+// A game whose guide has just been left.
+fn new_game(seed: u64 = 3) -> App {
+  var game = App(seed, Best(:memory))
+  game.is_showing_guide = false
+  game
+}
+
+// The keys have to end the game.
+fn play(edit game: App, freezes: [Freeze], keys: [(Duration, Text)]) -> List<Output> {
+  sim.set_max_delay(0ms)
+  Link.connect(freezes)
+  for (time, typed) in keys { Stdin.after(time, typed) }
+  main.play_on_screen(edit game)
+  Link.delivered()
+}
+
+fn screen_at(outputs: [Output], time: Duration) -> Text {
+  var screen = tui.Pane.new(80, 24, 0)
+  for output in outputs.filter(each => each.time <= time) { _ = screen.push(output.bytes) }
+  screen.frame(0).text()
+}
+
+test "a freeze of 24 s takes nothing off the clock, and a Space in it makes no leap" {
+  run_as_written()
+  var game = new_game()
+  outputs = play(edit game, [Freeze { start: 2300ms, length: 24s }], [(12300ms, " "), (29s, "q")])
+  expect screen_at(outputs, 26500ms).contains("dawn 2:58")
+  expect game.night.pounces == 0 and game.night.fox.flight is none
+}
+
+test "dawn doesn't come in a freeze, so Enter can't skip the closing card" {
+  run_as_written()
+  var game = new_game()
+  while game.night.seconds_to_dawn() > 1 { game.night.tick() }
+  keys: List<(Duration, Text)> = [(10ms, "a"), (35s, "\r"), (39s, "q")]
+  outputs = play(edit game, [Freeze { start: 10ms, length: 35500ms }], keys)
+  expect screen_at(outputs, 36s).contains("dawn 0:01")
+  for time in [36510ms, 38509ms] {
+    screen = screen_at(outputs, time)
+    expect screen.contains("The sun is up.") and not screen.contains("Enter")
+  }
+
+  expect screen_at(outputs, 38510ms).contains("Enter new run")
+}
