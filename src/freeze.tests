@@ -6,6 +6,7 @@ import tasks
 import unix { FakeTerminal }
 import extra/tui
 import ./app { App }
+import ./balance
 import ./best { Best }
 import ./main
 
@@ -132,4 +133,81 @@ test "dawn doesn't come in a freeze, so Enter can't skip the closing card" {
   }
 
   expect screen_at(outputs, 38510ms).contains("Enter new run")
+}
+
+type StartMs = Size where it <= 1200
+type LengthMs = Size where it <= 3000
+type Room = Size where it <= 5000
+
+// Each is as long after the last as its StartMs says.
+type Freezes = List<(StartMs, LengthMs, Room)> where 1 <= it.size <= 3
+
+fn schedule(drawn: Freezes) -> List<Freeze> {
+  var end = 0s
+  drawn.map(((gap_ms, length_ms, room)) => {
+    (start, length) = (end + Duration.from_ms(gap_ms), Duration.from_ms(length_ms))
+    end = start + length
+    Freeze { start, length, room }
+  })
+}
+
+// Three beetles scratch through the night's last second, a ring fades, and the card has its time.
+fn watch_dawn(freezes: [Freeze]) -> List<Output> {
+  var game = new_game()
+  game.night = balance.play(1, does_lead: true, until_catches: 2)
+  while game.night.seconds_to_dawn() > 1 { game.night.tick() }
+  game.night.make(:step)
+  end = 3500ms + Duration.from_ms(freezes.sum(freeze => freeze.length.ms()))
+  play(edit game, freezes, [(end, "q")]).filter(output => output.time < end)
+}
+
+test "however the terminal freezes, I see every frame, and each for its full time" (
+  drawn: Freezes,
+) {
+  set_time_limit(120s)
+  run_as_written()
+  (usual, seen) = (watch_dawn([]), watch_dawn(schedule(drawn)))
+  expect screen_at(usual, forever).contains("Enter new run")
+  expect seen.size == usual.size
+  for i in 1..seen.size {
+    expect seen[i].bytes == usual[i].bytes
+
+    // A frame stays while the next is refused, and a long wait may add part of a tick.
+    extra = (seen[i].time - seen[i - 1].time) - (usual[i].time - usual[i - 1].time)
+    expect 0 <= extra.ms() <= drawn.sum(freeze => freeze.1 + 50)
+  }
+}
+
+test "a wait drops keys from its first second's end until it's over, and at no other time" {
+  run_as_written()
+  (length, typed_at, is_kept) = each(
+    (999ms, 998ms, true),
+    (3s, 999ms, true),
+    (3s, 1s, false),
+    (3s, 2999ms, false),
+    (3s, 3001ms, true),
+  )
+  key = each(" ", "w", "\x1b[C", "3", "p")
+
+  // Turning gives the game something to draw, so the wait begins then.
+  var game = new_game(), unfrozen = new_game()
+  keys: List<(Duration, Text)> = [(10ms, "a"), (10ms + typed_at, key), (20ms + length, "q")]
+  _ = play(edit game, [Freeze { start: 10ms, length }], keys)
+  _ = play(edit unfrozen, [], [(10ms, if is_kept { "a{key}q" } else { "aq" })])
+  expect game.night.fox == unfrozen.night.fox
+  expect game.is_showing_guide == unfrozen.is_showing_guide
+}
+
+test "q and Ctrl-C work in a long wait" {
+  run_as_written()
+  var game = new_game()
+  outputs = play(edit game, [Freeze { start: 1s, length: 9s }], [(5s, each("q", "\x03"))])
+  expect outputs.last()?.time == 10s
+}
+
+test "a terminal that's frozen from the start is waited for too" {
+  run_as_written()
+  var game = App(3, Best(:memory))
+  _ = play(edit game, [Freeze { start: 0s, length: 3s }], [(2s, "\r"), (4s, "q")])
+  expect game.is_showing_guide
 }
