@@ -19,6 +19,7 @@ None.
 13. I hear from every calm beetle that my step scares.
 14. A beetle that my step doesn't reach scratches just when it would have.
 15. When a beetle scratches has no bearing on where it goes. The same keys at the same moments send it along the same path.
+16. A terminal that refuses output costs me no time, no sound and no closing card.
 
 ## Other rules
 - Two ears can't tell in front from behind. Turning toward the earlier ear settles it.
@@ -39,9 +40,11 @@ None.
 - The quarry's trail has one `*`, at its own last scratch before the fox left the ground, whether or not the fox had stopped to listen. Scratches heard in the air or at the instant of landing don't count, nor do those from before the last landing. If that leaves none, there's no `*`.
 - The `*` appears when the replay reaches its moment. It's placed last, so it moves nothing else. If it would cover a number, a stop's mark or its brackets, the fox or where a beetle ends up, it takes the nearest room. A beetle that's being replayed passes over it.
 - The night stands still while the trails or the guide are shown, and while the terminal is too small. So a beetle that a landing scared has its whole bolt to run after the trails.
+- Everything waits while the terminal refuses output. The wait begins when the game has something to draw and it's refused, and lasts until the terminal has taken that. The time isn't rest for the fox.
+- A key in a wait's first second is carried out in the instant where the game stands, however long the wait turns out to be. So of two steps there, the second comes too soon. Ctrl-Z needs the terminal, and is dropped if the wait reaches a second.
 - Time on the trails counts as rest. The fox goes on from them as it begins a night: rested, frozen and listening. So the first scratch that it then hears there makes a stop at once.
 - A full belly ends the night early. A leap that begins before dawn still counts.
-- The closing card appears once the last footstep's ring has faded. Enter starts the next night or a new run, and is offered, only once the card has been on screen for 2 s. An earlier Enter is dropped. Time with the guide open or the terminal too small doesn't count.
+- The closing card appears once the last footstep's ring has faded. Enter starts the next night or a new run, and is offered, only once the card has been on screen for 2 s. An earlier Enter is dropped. Time with the guide open, or the terminal too small or refusing output, doesn't count.
 - The miss that wears the fox out shows its trails as usual. Going on ends the night with "Too tired to pounce.", even after dawn.
 - A catch is scored by the leap chosen at take-off, even if the edge cuts it short. Bites beyond the eighth count. Seconds to spare are rounded up, as on the card, and aren't among the points in the catch's message.
 - The best that's shown is brought up to date when the game starts and when a night ends. It never drops while the game is open, even if the file is lowered or removed.

@@ -211,3 +211,14 @@ test "a terminal that's frozen from the start is waited for too" {
   _ = play(edit game, [Freeze { start: 0s, length: 3s }], [(2s, "\r"), (4s, "q")])
   expect game.is_showing_guide
 }
+
+test "Ctrl-Z restores the screen before it stops the game, and a long wait drops it" {
+  run_as_written()
+  (length, is_kept) = each((0s, true), (999ms, true), (3s, false))
+  var game = new_game()
+  outputs = play(edit game, [Freeze { start: 10ms, length }], [(10ms, "\x1a"), (4s, "q")])
+  restores = outputs.count(output => output.time < 4s and output.bytes.ends_with("\x1b[?1049l"))
+  stops = Terminal.set_input_mode.calls.count(call => call.args.mode is :stopped)
+  expect (restores, stops) == if is_kept { (1, 1) } else { (0, 0) }
+  expect screen_at(outputs, 3999ms).contains("Night 1 of 5")
+}

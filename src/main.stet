@@ -10,6 +10,7 @@ import extra/term_ui as ui
 import ./app { App }
 import ./best { Best, Storage }
 import ./best_file
+import ./outbox
 import ./view
 
 claim never uses files except [files.read, best_file.raise]
@@ -25,14 +26,22 @@ Options is cli.Cli
 // How long the program has to finish after a signal such as SIGTERM.
 const time_to_stop = 5s
 
+fn run_view(edit app: App, screen: terminal.Screen) -> ui.Ending {
+  with ScreenIo = screen.io(), ScreenIo = outbox.ScreenRelay {} {
+    options = ui.Options { uses_mouse: false, redraw_on: outbox.long_wait_ended }
+    ui.run(edit app, options, (edit draft, edit provider) => with ui.View = edit provider {
+      view.show(edit draft, outbox.wait())
+    })
+  }
+}
+
 // Takes over the terminal, runs the view until it ends, and then puts the terminal back.
 fn run_on_screen(edit app: App) -> ui.Ending {
-  (ending, received) = terminal.full_screen(time_to_stop, screen => with ScreenIo = screen.io() {
-    options = ui.Options { uses_mouse: false }
-    ui.run(edit app, options, (edit draft, edit provider) => with ui.View = edit provider {
-      view.show(edit draft)
+  (ending, received) = with Stdout, Clock = outbox.Relay {} {
+    terminal.full_screen(time_to_stop, screen => {
+      outbox.send_during(() => run_view(edit app, screen))
     })
-  })
+  }
 
   // If a signal stopped the program, it exits by that signal once main has returned.
   if received is some(signal) { Signals.exit_with_signal(signal) }

@@ -1,4 +1,5 @@
 // These tests play the real main on a simulated machine, and look at the files that it leaves.
+import sim
 import extra/tui
 import server/scenarios { HostProcess, read_file, start_command, wait, write_file }
 import ./beetle { Kind }
@@ -8,6 +9,8 @@ import ./stalker
 import ./view { Player, straight_seed }
 
 fn on_machine(scene: fn()) {
+  // The night waits for a terminal that's slow to take a frame, and would fall behind its twin.
+  sim.set_max_delay(0ms)
   scenarios.run(
     main.main,
     autostart: false,

@@ -5,6 +5,7 @@ import ./app { App }
 import ./ears_view
 import ./guide
 import ./hunt { Hunt, Move }
+import ./outbox { Wait }
 import ./palette { on_night }
 import ./plot { Plot }
 import ./sand_view
@@ -28,13 +29,21 @@ const controls: List<(Key, Move)> = [
   (:char(' '), :pounce),
 ]
 
-pub fn show(edit game: App) {
+pub fn show(edit game: App, wait: Wait) {
   ui.with_size((columns, rows) => {
     // The night waits while the screen is too small, so that no sound goes unseen.
     if columns < min_columns or rows < min_rows {
       ui.text("Paused. Make the terminal at least {min_columns} by {min_rows}, or press q to quit.")
     } else {
-      if game.is_showing_guide { read_guide(edit game) } else { play(edit game) }
+      // The clock stands still in any wait. A long one has no timers to keep waking the program.
+      if wait.is_long() {
+        drop_keys()
+      } else if game.is_showing_guide {
+        read_guide(edit game)
+      } else {
+        play(edit game)
+      }
+
       ui.column(height: :fill, style: on_night(palette.moonlight), () => {
         ui.spacer()
         if game.is_showing_guide {
@@ -49,6 +58,10 @@ pub fn show(edit game: App) {
   })
 
   if ui.is_pressed(:char('q')) { ui.quit() }
+}
+
+fn drop_keys() {
+  ui.intercept_keys(event => event is not :key(:char('q'), :plain) | :key(:char('c'), :ctrl))
 }
 
 fn is_going_on() -> Bool { ui.is_pressed(:char(' ')) or ui.is_pressed(:enter) }

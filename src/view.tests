@@ -22,7 +22,7 @@ pub fn Player.new(seed: u64 = 1, storage: Storage = :memory) -> Player {
 }
 
 fn Player.frame(edit self) -> Frame {
-  @session.render((edit provider) => with ui.View = edit provider { show(edit @game) })
+  @session.render((edit provider) => with ui.View = edit provider { show(edit @game, Wait {}) })
 }
 
 pub fn Player.sees(edit self, text: Str) -> Bool { @frame().text().contains(text) }
