@@ -43,6 +43,12 @@ class Game:
             assert time.monotonic() < deadline, f"{self.process.args} didn't show {text!r}"
             self.read_for(0.01)
 
+    def earn_20(self):
+        """With seed 101689, the darkling is under a long leap for the first four seconds."""
+        self.read_until("Best")
+        self.type("\r3 ")
+        self.read_until("Crunch!")
+
     def stop_output(self):
         termios.tcflow(self.theirs, termios.TCOOFF)
 
