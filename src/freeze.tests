@@ -1,9 +1,10 @@
 // These tests run the real event loop on a terminal that stops taking output for a while.
+import io
 import sim
 import sockets { FakeSignals }
 import system { FakeDisk, FakeEnv, FakeLog, FakeStdin, FakeStdout }
 import tasks
-import unix { FakeTerminal }
+import unix { FakeTerminal, SignalKind }
 import extra/tui
 import ./app { App }
 import ./balance
@@ -16,12 +17,23 @@ data Freeze { start: Duration, length: Duration, room: Size = 0 }
 // A piece of output, and when the terminal had taken all of it.
 data Output { bytes: List<u8>, time: Duration }
 
-shared port Link = FakeLink { connect, offer, time_to_thaw, deliver, delivered }
+shared port Link = FakeLink {
+  connect,
+  now,
+  offer,
+  time_to_thaw,
+  deliver,
+  delivered,
+  note_block,
+  best_when_blocked,
+}
 
 type FakeLink {
   connected_at: MonotonicTime = MonotonicTime.distant_past(),
   freezes: List<Freeze> = [],
   outputs: List<Output> = [],
+  // What the file b held whenever a write blocked the program, as it could until it's killed.
+  bests: List<Text> = [],
 }
 
 fn FakeLink.connect(edit self, freezes: [Freeze]) {
@@ -52,11 +64,19 @@ fn FakeLink.deliver(edit self, bytes: [u8]) { @outputs.push(Output { bytes, time
 
 fn FakeLink.delivered(self) -> List<Output> { @outputs }
 
+fn FakeLink.note_block(edit self, best: [u8]) { @bests.push(best.utf8_lossy()) }
+
+fn FakeLink.best_when_blocked(self) -> List<Text> { @bests }
+
 type LinkStdout {}
 
 LinkStdout is Stdout {
   fn write(self, bytes: [u8]) {
-    if Link.offer(bytes.size) < bytes.size { Timer.block_core(Link.time_to_thaw()) }
+    if Link.offer(bytes.size) < bytes.size {
+      Link.note_block(Fs.files.get("b") else [])
+      Timer.block_core(Link.time_to_thaw())
+    }
+
     Link.deliver(bytes)
   }
 
@@ -97,11 +117,15 @@ fn new_game(seed: u64 = 3) -> App {
   game
 }
 
-// The keys have to end the game.
-fn play(edit game: App, freezes: [Freeze], keys: [(Duration, Text)]) -> List<Output> {
+fn set_up(freezes: [Freeze], keys: [(Duration, Text)]) {
   sim.set_max_delay(0ms)
   Link.connect(freezes)
   for (time, typed) in keys { Stdin.after(time, typed) }
+}
+
+// The keys have to end the game.
+fn play(edit game: App, freezes: [Freeze], keys: [(Duration, Text)]) -> List<Output> {
+  set_up(freezes, keys)
   main.play_on_screen(edit game)
   Link.delivered()
 }
@@ -221,4 +245,66 @@ test "Ctrl-Z restores the screen before it stops the game, and a long wait drops
   stops = Terminal.set_input_mode.calls.count(call => call.args.mode is :stopped)
   expect (restores, stops) == if is_kept { (1, 1) } else { (0, 0) }
   expect screen_at(outputs, 3999ms).contains("Night 1 of 5")
+}
+
+table Fidget | keys: Str | signal: SignalKind? {
+  go_on      | "\r"      | none
+  step       | "w"       | none
+  pause      | "p"       | none
+  redraw     | "\x0c"    | none
+  suspend    | "\x1a"    | none
+  quit       | "q"       | none
+  interrupt  | "\x03"    | none
+  resize     | ""        | :winch
+  resume     | ""        | :cont
+}
+
+table StopRequest | signal: SignalKind {
+  term            | :term
+  hup             | :hup
+  int             | :int
+  quit            | :quit
+}
+
+type Fidgets = List<(Fidget, StartMs)> where it.size <= 3
+
+// The terminal freezes on the trails of a catch, and thaws just before the signal would kill.
+fn check_signal_saves(start: Duration, room: Size, fidgets: Fidgets, request: StopRequest) {
+  io.save("b", "5")
+  Env.arguments = ["--seed", "101689", "--best", "b"]
+  var keys: List<(Duration, Text)> = [(0s, "\r3 ")], time = start
+  for (fidget, pause_ms) in fidgets {
+    if fidget.signal is some(signal) {
+      Signals.after(time, signal)
+    } else {
+      keys.push((time, fidget.keys))
+    }
+
+    time += Duration.from_ms(pause_ms)
+  }
+
+  Signals.after(time, request.signal)
+  set_up([Freeze { start, length: time - start + 4900ms, room }], keys)
+  _ = main.main()
+  expect io.read_text("b") == "20\n"
+  expect Link.best_when_blocked().all(best => best == "20\n")
+
+  // With room for the last of its output, a game that I quit is gone before the signal.
+  if Link.now() > time { expect Signals.exit_signal == request.signal }
+}
+
+test "whatever I do in a freeze, a signal saves my score without waiting for the terminal" (
+  start_ms: LengthMs,
+  room: Room,
+  fidgets: Fidgets,
+  request: StopRequest,
+) {
+  set_time_limit(120s)
+  run_as_written()
+  check_signal_saves(2s + Duration.from_ms(start_ms), room, fidgets, request)
+}
+
+test "a signal saves my score if the terminal froze as Ctrl-Z was restoring the screen" {
+  run_as_written()
+  check_signal_saves(4s, room: 50, fidgets: [(:suspend, 100)], request: :term)
 }
