@@ -33,7 +33,7 @@ A run has up to five nights. A full belly leads to the next, and any other endin
 
 Each bite earns 10 points with the short leap, 15 with the middle and 20 with the long. The second catch in a row earns double, and later ones triple, until a miss or a new night. Filling your belly also earns a point for each second to spare.
 
-The best score is kept in `.ears-best` in your home folder, or in the file that `--best FILE` names. With `--seed` and no `--best`, it only lasts until you quit. Your score is saved when a night ends and when you quit, if it beats what the file holds then. A missing or empty file means 0. One that holds anything but a score of up to nine digits, or can't be read or written, is left as it is, and the card says "Best not saved."
+The best score is kept in `.ears-best` in your home folder, or in the file that `--best FILE` names. With `--seed` and no `--best`, it only lasts until you quit. Your score is saved when a night ends and when you quit or suspend the game, or a signal stops it, even with the terminal frozen. It's written if it beats what the file holds then. A missing or empty file means 0. One that holds anything but a score of up to nine digits, or can't be read or written, is left as it is, and the card says "Best not saved."
 
 ## What's proved
 The game counts time in ticks of 0.05 s, and the times below are by that count. That it keeps pace with a real clock is only tested.
@@ -75,7 +75,7 @@ These are only tested too:
 - How long the fox must keep still for a stop, and that it's dated by the first scratch heard there.
 - That the same moves give the same paths as they did before there were startled scratches.
 - Each night's exact speeds, and that Enter starts the night that should follow.
-- Which file keeps the best, and when it's saved. That the best survives several games saving at once, a failing disk and a power cut.
+- Which file keeps the best, and when it's saved. That the best survives several games saving at once, a failing disk and a power cut. That a signal saves your score, however the terminal has frozen.
 - The keys, the beetles' habits and the length of each kind's interval between scratches, the end of the night, and that a fox that plays by ear can win the first night.
 
 ## What's checked at run time

@@ -38,9 +38,13 @@ fn run_view(edit app: App, screen: terminal.Screen) -> ui.Ending {
 // Takes over the terminal, runs the view until it ends, and then puts the terminal back.
 fn run_on_screen(edit app: App) -> ui.Ending {
   (ending, received) = with Stdout, Clock = outbox.Relay {} {
-    terminal.full_screen(time_to_stop, screen => {
-      outbox.send_during(() => run_view(edit app, screen))
-    })
+    terminal.full_screen(time_to_stop, screen => outbox.send_during(() => {
+      view_ending = run_view(edit app, screen)
+
+      // This can't wait until the screen is restored, which a frozen terminal may never allow.
+      as_cleanup(() => app.record_score())
+      view_ending
+    }))
   }
 
   // If a signal stopped the program, it exits by that signal once main has returned.
@@ -62,7 +66,6 @@ fn main() -> u8 {
     return io.report(1, "ears: can't use the terminal: {e}")
   }
 
-  app.record_score()
   match ending {
     :quit => 0
     :interrupted => 130  // as a shell reports Ctrl-C

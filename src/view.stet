@@ -57,6 +57,12 @@ pub fn show(edit game: App, wait: Wait) {
     }
   })
 
+  // Suspending restores the screen, and if the terminal froze then, a signal couldn't be heard.
+  ui.intercept_keys(event => {
+    if event is :key(:char('z'), :ctrl) { game.record_score() }
+    false
+  })
+
   if ui.is_pressed(:char('q')) { ui.quit() }
 }
 
