@@ -47,12 +47,14 @@ fn Player.resize(edit self, size: (Int, Int)) {
   _ = @frame()
 }
 
-pub fn Player.wait(edit self, count: Size) {
-  for _ in 0..count {
-    @session.advance(50ms)
+pub fn Player.pause(edit self, time: Duration) {
+  for ms in 0..time.ms() by 50 {
+    @session.advance(Duration.from_ms(min(time.ms() - ms, 50)))
     _ = @frame()
   }
 }
+
+pub fn Player.wait(edit self, count: Size) { @pause(50ms * count) }
 
 // This is quicker than waiting, since it draws nothing.
 pub fn Player.idle_until(edit self, ticks_to_dawn: Size) {
