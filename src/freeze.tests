@@ -308,3 +308,25 @@ test "a signal saves my score if the terminal froze as Ctrl-Z was restoring the 
   run_as_written()
   check_signal_saves(4s, room: 50, fidgets: [(:suspend, 100)], request: :term)
 }
+
+type TapMs = Size where 30 <= it < 500
+
+test "tapping Space through any freezes makes no leap, until I pause for half a second" (
+  drawn: Freezes,
+  gap_ms: TapMs,
+  does_pause: Bool,
+) {
+  set_time_limit(120s)
+  run_as_written()
+  var keys = List<(Duration, Text)>(), time = 0s
+  for ms in 0..drawn.sum(freeze => freeze.0 + freeze.1) + 1000 by gap_ms {
+    time = Duration.from_ms(ms)
+    keys.push((time, " "))
+  }
+
+  keys.push((time + if does_pause { 500ms } else { 499ms }, " q"))
+  var game = App(3, Best(:memory))
+  _ = play(edit game, schedule(drawn), keys)
+  expect not game.is_showing_guide and game.night.pounces == 0
+  expect (game.night.fox.flight is not none) == does_pause
+}

@@ -49,3 +49,55 @@ test "leaving the guide by Space holds off only Space, and no other key holds of
   player.press(second)
   expect player.sees(message) and player.game.night.ticks_to_dawn == hunt.night_ticks - 3
 }
+
+type Start = guide | trails | guide_over_trails
+
+fn ready_to_go_on(start: Start) -> Player {
+  if start is :guide { return at_first_guide() }
+  var player = at_landing()
+  player.wait(hunt.reveal_ticks)
+  if start is :guide_over_trails { player.press("p") }
+  player
+}
+
+table Act               | keys: Str {
+  space                 | " "
+  space_while_too_small | " "
+  enter                 | "\r"
+  pause                 | "p"
+  step                  | "w"
+}
+
+fn Player.act(edit self, act: Act) {
+  if act is :space_while_too_small { @resize((79, 24)) }
+  @press(act.keys)
+  @resize((80, 24))
+}
+
+// All that a Space could change.
+fn doings(game: App) -> (Bool, Bool, Bool) {
+  (game.is_showing_guide, game.night.phase is :hunting, game.night.fox.flight is none)
+}
+
+type GapTicks = Size where it <= 11
+type Acts = List<(GapTicks, Act)> where it.size <= 8
+
+test "after Space goes on, it changes nothing until half a second passes without one" (
+  start: Start,
+  acts: Acts,
+) {
+  set_time_limit(120s)
+  var player = ready_to_go_on(start), quiet_ticks = 0
+  player.press(" ")
+  for (gap, act) in acts + [(GapTicks(10), Act.space)] {
+    player.wait(gap)
+    quiet_ticks += gap
+    before = doings(player.game)
+    player.act(act)
+    if act.keys != " " { continue }
+    has_changed = before != doings(player.game)
+    expect has_changed == (quiet_ticks >= 10 and act is :space)
+    if has_changed { return }
+    if quiet_ticks < 10 { quiet_ticks = 0 }
+  }
+}

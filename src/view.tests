@@ -42,7 +42,7 @@ pub fn Player.press(edit self, keys: Str) {
 }
 
 // As in the real event loop, a resize gets a frame of its own, in which the view learns its size.
-fn Player.resize(edit self, size: (Int, Int)) {
+pub fn Player.resize(edit self, size: (Int, Int)) {
   @session.resize(size)
   _ = @frame()
 }
