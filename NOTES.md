@@ -20,6 +20,7 @@ None.
 14. A beetle that my step doesn't reach scratches just when it would have.
 15. When a beetle scratches has no bearing on where it goes. The same keys at the same moments send it along the same path.
 16. A terminal that refuses output costs me no time, no sound and no closing card.
+17. Tapping or holding Space to go on never makes me leap, while the presses are under half a second apart.
 
 ## Other rules
 - Two ears can't tell in front from behind. Turning toward the earlier ear settles it.
@@ -43,6 +44,7 @@ None.
 - Everything waits while the terminal refuses output. The wait begins when the game has something to draw and it's refused, and lasts until the terminal has taken that. The time isn't rest for the fox.
 - A key in a wait's first second is carried out in the instant where the game stands, however long the wait turns out to be. So of two steps there, the second comes too soon. Ctrl-Z needs the terminal, and is dropped if the wait reaches a second.
 - Time on the trails counts as rest. The fox goes on from them as it begins a night: rested, frozen and listening. So the first scratch that it then hears there makes a stop at once.
+- Space's half second is real time, even while the night waits. Every Space starts it again, including one that's dropped because the terminal is frozen or too small. No other key ends it.
 - A full belly ends the night early. A leap that begins before dawn still counts.
 - The closing card appears once the last footstep's ring has faded. Enter starts the next night or a new run, and is offered, only once the card has been on screen for 2 s. An earlier Enter is dropped. Time with the guide open, or the terminal too small or refusing output, doesn't count.
 - The miss that wears the fox out shows its trails as usual. Going on ends the night with "Too tired to pounce.", even after dawn.

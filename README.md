@@ -19,6 +19,8 @@ It needs a UTF-8 terminal of at least 80 by 24.
 | Enter | Go on from the trails, or start the next night or a new run once the closing card has been up for 2 s |
 | q | Quit |
 
+When Space takes you on from the trails or the guide, it does nothing more until half a second passes without one. So a double tap isn't a pounce. Other keys work at once, and going on by another key starts no such wait.
+
 Each scratch pulses in both ears, sooner and higher in the nearer one. Turn until they're even, and creep until they reach the leap line. Then keep still, see which way the needle drifts, and leap to where the sound will be. If your step scares a calm beetle, it scratches at once, and its note says "scurrying!" After each pounce you see the beetles' trails: `(1)` is where you stopped to listen, and `1` is where the beetle was then. Stops before the latest nine are marked `(·)`. The `*` is where the nearest beetle was at its last scratch before you leapt, which shows how far to lead it.
 
 While the terminal won't take the game's output, as when a remote connection freezes, everything waits, and then goes on from where it stood. Once a wait has lasted a second, keys other than q and Ctrl-C are dropped until it's over. Output that the terminal has accepted counts as shown. So if a frozen connection goes on filling a buffer, the night runs until that's full.
@@ -70,6 +72,7 @@ Apart from staying unseen and the room for the `*`, the rules above don't cover 
 
 These are only tested too:
 - That however the terminal freezes, it gets every frame, each for its full time, and which keys a wait drops.
+- That tapping or holding Space to go on makes no leap, even through a freeze.
 - That the sideways share gives the true angle to about 5 degrees.
 - Exactly how far a step carries, and that a bolting beetle gains ground unless the edge stops it.
 - How long the fox must keep still for a stop, and that it's dated by the first scratch heard there.

@@ -5,6 +5,7 @@ import ./hunt { Hunt }
 import ./ticks
 
 const min_card_ticks = 2 * ticks.per_second
+const space_rest = 500ms
 
 pub type App {
   pub night: Hunt,
@@ -14,11 +15,23 @@ pub type App {
   // How long this night's closing card has been on the screen.
   card_ticks: Size = 0,
   is_ending_recorded: Bool = false,
+  // Space has gone on from the trails or the guide, and hasn't had its rest since.
+  is_space_held_off: Bool = false,
+  last_space: Duration = 0s,
   later_seeds: Rng,
 }
 
 pub fn App.new(seed: u64, best: Best) -> App {
   App { night: Hunt(seed), best, later_seeds: random.new(seed) }
+}
+
+pub fn App.hold_off_space(edit self) { @is_space_held_off = true }
+
+// Call this for every Space, whatever becomes of it. Returns whether it's to be ignored.
+pub fn App.note_space(edit self, now: Duration) -> Bool {
+  if now - @last_space >= space_rest { @is_space_held_off = false }
+  @last_space = now
+  @is_space_held_off
 }
 
 pub fn App.record_score(edit self) { @best.record(@night.score) }

@@ -38,7 +38,7 @@ fn Game.sees(edit self, text: Str) -> Bool {
 
 // Leaves the guide. From then on, keys are typed halfway between two ticks.
 fn Game.begin(self) {
-  @process.type_text(" ")
+  @process.type_text("\r")
   wait(25ms)
 }
 
@@ -58,7 +58,7 @@ fn Game.eat(edit self, kind: Kind, leap: Leap, seconds_left: Size = 180) {
 
 fn Game.leave_trails(edit self) {
   wait(1200ms)
-  @process.type_text(" ")
+  @process.type_text("\r")
   @twin.leave_trails()
 }
 

@@ -13,7 +13,6 @@ fn at_first_guide() -> Player {
 
 fn at_landing() -> Player {
   var player = Player(101689)
-  player.pause(500ms)
   player.press("3 ")
   while not player.sees("Crunch!") { player.wait(1) }
   player
@@ -48,6 +47,15 @@ test "leaving the guide by Space holds off only Space, and no other key holds of
   player.pause(150ms)
   player.press(second)
   expect player.sees(message) and player.game.night.ticks_to_dawn == hunt.night_ticks - 3
+}
+
+test "a Space that's too early to leave the trails holds off nothing" {
+  var player = at_landing()
+  player.wait(hunt.reveal_ticks - 1)
+  player.press(" ")
+  player.wait(1)
+  player.press("\r ")
+  expect player.sees("In the air")
 }
 
 type Start = guide | trails | guide_over_trails

@@ -30,6 +30,10 @@ const controls: List<(Key, Move)> = [
 ]
 
 pub fn show(edit game: App, wait: Wait) {
+  // The gaps between taps are real time, since a thumb doesn't wait for the terminal.
+  now = ui.elapsed() + wait.total
+  ui.intercept_keys(event => event is :key(:char(' '), :plain) and game.note_space(now))
+
   ui.with_size((columns, rows) => {
     // The night waits while the screen is too small, so that no sound goes unseen.
     if columns < min_columns or rows < min_rows {
@@ -70,12 +74,18 @@ fn drop_keys() {
   ui.intercept_keys(event => event is not :key(:char('q'), :plain) | :key(:char('c'), :ctrl))
 }
 
-fn is_going_on() -> Bool { ui.is_pressed(:char(' ')) or ui.is_pressed(:enter) }
-
 fn is_pause_pressed() -> Bool { ui.is_pressed(:char('p')) or ui.is_pressed(:char('?')) }
 
 fn read_guide(edit game: App) {
-  if is_going_on() or is_pause_pressed() { game.is_showing_guide = false }
+  is_space = ui.is_pressed(:char(' '))
+  if is_space or ui.is_pressed(:enter) or is_pause_pressed() { game.is_showing_guide = false }
+  if is_space { game.hold_off_space() }
+}
+
+fn read_trails(edit game: App) {
+  is_space = ui.is_pressed(:char(' '))
+  if is_space or ui.is_pressed(:enter) { game.night.carry_on() }
+  if is_space and game.night.phase is not :revealing(_) { game.hold_off_space() }
 }
 
 fn play(edit game: App) {
@@ -91,7 +101,7 @@ fn play(edit game: App) {
     :hunting => for (key, move) in controls {
       if ui.is_pressed(key) { game.night.make(move) }
     }
-    :revealing(_) => if is_going_on() { game.night.carry_on() }
+    :revealing(_) => read_trails(edit game)
     // Space might be a pounce that came just too late.
     :over => if ui.is_pressed(:enter) { game.start_next_night() }
   }

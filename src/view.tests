@@ -17,7 +17,7 @@ pub type Player { pub game: App, session: ui.Session }
 pub fn Player.new(seed: u64 = 1, storage: Storage = :memory) -> Player {
   var player = Player { game: App(seed, Best(storage)), session: ui.Session.new((80, 24)) }
   expect player.sees("E A R S")
-  player.press(" ")
+  player.press("\r")
   player
 }
 
@@ -39,6 +39,11 @@ fn Player.row_of(edit self, text: Str) -> Int? {
 pub fn Player.press(edit self, keys: Str) {
   @session.send_keys(keys)
   _ = @frame()
+}
+
+// Enter stands in for a Space on the trails, so that the next Space can be a pounce.
+fn Player.press_eagerly(edit self, keys: Str) {
+  @press(if keys == " " and @game.night.phase is :revealing(_) { "\r" } else { keys })
 }
 
 // As in the real event loop, a resize gets a frame of its own, in which the view learns its size.
@@ -81,7 +86,7 @@ pub fn Player.miss(edit self) { @follow(stalker.plan_miss(@game.night)) }
 
 pub fn Player.leave_trails(edit self) {
   @wait(hunt.reveal_ticks)
-  @press(" ")
+  @press("\r")
 }
 
 pub fn Player.leave_card(edit self) {
@@ -245,7 +250,7 @@ test "outside a reveal, nothing on the screen but the ears tells of the beetles"
   var player = Player(), rng = random.new(catches)
   player.game.night = balance.play(1, does_lead: true, until_catches: catches)
   while player.game.night.phase is not :over {
-    player.press(
+    player.press_eagerly(
       rng.choice(["a", "ddd", "w", "w", "w", "", "1", "3", " "]) else panic("it has keys")
     )
     for ticks in [0, rng.below(40)] {
@@ -515,7 +520,7 @@ test "each scratch of three beetles is held at its full height in both ears" (sc
   keys.grow_by(100, " ")
   var heard = List<(Int, Kind, Side, Int, Int)>(), bars = List<List<List<(Int, Int)>>>()
   for tick, key in keys {
-    player.press(key)
+    player.press_eagerly(key)
     player.wait(1)
     bars.push(Side.all.map(half => player.bars(half)))
     for scratch in player.game.night.scratches().filter(each => each.age_ms == 0) {
@@ -587,7 +592,7 @@ test "a whole night of random keys can be drawn at any size" {
   var player = Player(u64(size.0)), rng = random.new(size.0)
   player.resize(size)
   while player.game.night.phase is not :over {
-    player.press(
+    player.press_eagerly(
       rng.choice(["a", "ddd", "w", "w", "w", "w", "w", "1", "3", " "]) else panic("it has keys")
     )
     for _ in 0..rng.below(40) { player.game.night.tick() }

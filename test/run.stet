@@ -32,7 +32,7 @@ fn main() {
   terminal = Exec.stream(child, :input) else panic("it has no terminal")
   var screen = tui.Pane.new(80, 24, 0)
   wait_for(terminal, edit screen, "E A R S")
-  terminal.add(" ".bytes)
+  terminal.add("\r".bytes)
   wait_for(terminal, edit screen, "██")
   terminal.add(" ".bytes)
   wait_for(terminal, edit screen, "Only sand.")

@@ -38,7 +38,7 @@ def play(arguments, steps):
 
 def earn_20(path):
     # This night's darkling is under a long leap for the first four seconds.
-    play(["--seed", "101689", "--best", path], [("", "Best"), (" 3 ", "Crunch!")])
+    play(["--seed", "101689", "--best", path], [("", "Best"), ("\r3 ", "Crunch!")])
 
 
 Path("lower").write_text("19")
