@@ -122,3 +122,29 @@ test "a save that fails is reported, and the next night's can work" {
   expect player.sees("A new best!") and not player.sees("not saved")
   expect io.read_text("b") == "403\n"
 }
+
+// Earns 20 with no folder to save it in, waits for dawn and starts a new run.
+fn after_unsaved_run() -> Player {
+  var player = Player(101689, :file("x/b"))
+  player.eat([:darkling])
+  player.wait_for_dawn()
+  expect player.sees_all(["Score 20   Best 20", "A new best!", "Best not saved."])
+  player.leave_card()
+  player
+}
+
+test "a later run's card still says that the best isn't saved" {
+  var player = after_unsaved_run()
+  player.wait_for_dawn()
+  expect player.sees_all(["Score 0   Best 20", "Best not saved."]) and not player.sees("new best")
+}
+
+test "a later run saves the best once it can, unless the file matches or beats it" {
+  (rival, after) = each(("", "20\n"), ("19", "20\n"), ("20", "20"), ("50", "50"))
+  var player = after_unsaved_run()
+  io.make_folders("x")
+  if rival != "" { io.save("x/b", rival) }
+  player.wait_for_dawn()
+  expect io.read_text("x/b") == after
+  expect not player.sees("not saved") and not player.sees("new best")
+}
