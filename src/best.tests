@@ -2,6 +2,7 @@ import io
 import system { FakeDisk }
 import ./hunt { Hunt }
 import ./score { earn_403, earn_80_more }
+import ./status
 import ./view { Player }
 
 with Fs, Disk, FileInfo, FileControl = FakeDisk.new()
@@ -147,4 +148,37 @@ test "a later run saves the best once it can, unless the file matches or beats i
   player.wait_for_dawn()
   expect io.read_text("x/b") == after
   expect not player.sees("not saved") and not player.sees("new best")
+}
+
+type Points = Size where it <= 6
+type DiskState = working | full | unreadable
+type Event = save(Points) | new_run | disk(DiskState) | rival(Points)
+
+test "no score is given up until the file has as much, and each card says if one is owed" (
+  events: List<Event>,
+) {
+  run_as_written()
+  var best = Best(:file("b")), state = DiskState.working, in_file = 0, owed = List<Int>()
+  for event in events {
+    match event {
+      :new_run => best.begin_run()
+      :disk(next) => state = next
+      :rival(score) => {
+        io.save("b", "{score}")
+        in_file = score
+      }
+      :save(score) => {
+        if state is :full { Fs.free_bytes = 0 }
+        if state is :unreadable { Fs.denied = ["b"] }
+        best.record(score)
+        (Fs.denied, Fs.free_bytes) = ([], 1_000_000)
+
+        if score > 0 { owed.push(score) }
+        if state is :working { in_file = max(in_file, owed.max() else 0) }
+        if state is not :unreadable { owed.retain(each => each > in_file) }
+        expect best_file.load("b") == in_file
+        expect status.ending(Hunt(1), best).has("Best not saved.") == not owed.is_empty()
+      }
+    }
+  }
 }
