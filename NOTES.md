@@ -52,7 +52,7 @@ None.
 - The best that's shown is brought up to date when the game starts and at each save. It never drops while the game is open, even if the file is lowered or removed.
 - "A new best!" is on every card of the run that set it, until another game beats it. A tie sets nothing.
 - A file of nothing but space counts as empty. Leading zeros count among the nine digits.
-- "Best not saved." means that this night's save failed. A score of 0, or one that the file is seen to match or beat, needs no save. A best that wasn't saved is still shown until I quit, but a later save only writes the score of the run in hand.
+- A score of 0, or one that the file is seen to match or beat, needs no save. A best that wasn't saved is still shown until I quit.
 - A save fails if another game has kept the file locked for a second.
 - Closing the terminal, or a signal that asks the game to stop, saves as quitting does. So does Ctrl-Z, since the terminal might freeze as the screen is put away.
 - In a freeze, q and Ctrl-C save at once, but the game only exits when the terminal has taken the rest of its output.

@@ -8,7 +8,8 @@ pub type Best {
   pub readonly points: Size = 0,
   // Whether this run set it.
   pub readonly is_new: Bool = false,
-  pub readonly has_last_save_failed: Bool = false,
+  // The highest score whose save failed, until the file has as much.
+  pub readonly unsaved: Size? = none,
   storage: Storage,
 }
   claim every method { @points >= old @points }
@@ -28,10 +29,18 @@ pub fn Best.record(edit self, score: Size) {
   // A tie sets nothing.
   claim if @is_new and not old @is_new { @points == score and score > old @points }
 
-  held = save(@storage, score)
+  // No score is given up, unless the file has just been raised to it or seen to hold as much.
+  claim every owed in [score, old @unsaved else 0] {
+    owed <= (@unsaved else 0)
+      or @storage is :memory
+      or any best_file.raise(_, raised) returned _ { raised >= owed }
+  }
+
+  highest = max(score, @unsaved else 0)
+  held = save(@storage, highest)
 
   // Nothing is lower than 0, so that would never have been saved.
-  @has_last_save_failed = held is none and score > 0
+  @unsaved = if held is none and highest > 0 { highest } else { none }
   if held is some(rival) and rival > @points { (@points, @is_new) = (rival, false) }
   if score > @points { (@points, @is_new) = (score, true) }
 }

@@ -57,7 +57,7 @@ pub fn ending(night: Hunt, best: Best) -> List<Text> {
   tally = "{night_number(night)}: {beetles} in {night.pounces.with_noun("pounce", "pounces")}"
   var lines: List<Text> = [title, remark, "", tally, "Score {night.score}   Best {best.points}"]
   if best.is_new { lines.push("A new best!") }
-  if best.has_last_save_failed { lines.push("Best not saved.") }
+  if best.unsaved is not none { lines.push("Best not saved.") }
   if night.next_level()?.miss_limit is some(limit) {
     lines += ["", "The next night allows {limit} misses."]
   }
