@@ -73,6 +73,22 @@ fn Game.earn_403(edit self) {
   @eat(:scarab, :short, seconds_left: 93)
 }
 
+// With this seed, the darkling is under a long leap from the start.
+const easy_seed = 101689
+
+fn Game.earn_20(edit self) {
+  @process.type_text("\r3 ")
+  wait(2s)
+  expect @sees("Score 20 ")
+}
+
+// What it has printed since it restored the screen.
+fn Game.last_words(self) -> Text {
+  output = @process.terminal_output()
+  (_, some(after)) = output.cut_text("\x1b[?1049l") else panic("the screen wasn't restored")
+  after.replace("\r\n", "\n")
+}
+
 fn Game.quit(self, key: Str = "q") -> Int? {
   @process.type_text(key)
   @process.wait_for_exit(10s)
@@ -157,5 +173,14 @@ test "a slow save takes no time from the closing card" with scenarios {
     expect not game.sees("Enter next night")
     wait(52ms)
     expect game.sees("Enter next night")
+  })
+}
+
+test "if the save fails as I quit, I'm told once the screen is restored" with scenarios {
+  (key, exit_code) = each(("q", 1), ("\x03", 130))
+  on_machine(() => {
+    var game = Game("--seed {easy_seed} --best x/b")
+    game.earn_20()
+    expect game.quit(key) == exit_code and game.last_words() == "ears: score 20 not saved to x/b\n"
   })
 }
