@@ -21,6 +21,7 @@ None.
 15. When a beetle scratches has no bearing on where it goes. The same keys at the same moments send it along the same path.
 16. A terminal that refuses output costs me no time, no sound and no closing card.
 17. Tapping or holding Space to go on never makes me leap, while the presses are under half a second apart.
+18. When I leave, my best score is saved if it can be. If it can't, I'm told, where the terminal allows.
 
 ## Other rules
 - Two ears can't tell in front from behind. Turning toward the earlier ear settles it.
@@ -53,6 +54,7 @@ None.
 - "A new best!" is on every card of the run that set it, until another game beats it. A tie sets nothing.
 - A file of nothing but space counts as empty. Leading zeros count among the nine digits.
 - A score of 0, or one that the file is seen to match or beat, needs no save. A best that wasn't saved is still shown until I quit.
+- The line about an unsaved score waits for the screen to be restored, even if standard error goes elsewhere. Control characters in the path are escaped, to keep it to one line.
 - A save fails if another game has kept the file locked for a second.
 - Closing the terminal, or a signal that asks the game to stop, saves as quitting does. So does Ctrl-Z, since the terminal might freeze as the screen is put away.
 - In a freeze, q and Ctrl-C save at once, but the game only exits when the terminal has taken the rest of its output.

@@ -37,7 +37,7 @@ Each bite earns 10 points with the short leap, 15 with the middle and 20 with th
 
 The best score is kept in `.ears-best` in your home folder, or in the file that `--best FILE` names. With `--seed` and no `--best`, it only lasts until you quit. Your score is saved when a night ends and when you quit or suspend the game, or a signal stops it, even with the terminal frozen. It's written if it beats what the file holds then. A missing or empty file means 0. One that holds anything but a score of up to nine digits, or can't be read or written, is left as it is, and the save fails.
 
-A score whose save failed is tried again at every later save, in any run, until it's written or the file is seen to match or beat it. Of several, the highest counts. Each card says "Best not saved." just when one is still unsaved.
+A score whose save failed is tried again at every later save, in any run, until it's written or the file is seen to match or beat it. Of several, the highest counts. Each card says "Best not saved." just when one is still unsaved. If one is when you leave, the game restores the screen and prints a line such as `ears: score 20 not saved to x/b` on standard error. With no home folder, the line ends at `saved`. Then q exits with 1. Ctrl-C always exits with 130, and a signal ends the game by that signal.
 
 ## What's proved
 The game counts time in ticks of 0.05 s, and the times below are by that count. That it keeps pace with a real clock is only tested.
@@ -80,7 +80,7 @@ These are only tested too:
 - How long the fox must keep still for a stop, and that it's dated by the first scratch heard there.
 - That the same moves give the same paths as they did before there were startled scratches.
 - Each night's exact speeds, and that Enter starts the night that should follow.
-- Which file keeps the best, and when it's saved. That the best survives several games saving at once, a failing disk and a power cut. That a signal saves your score, however the terminal has frozen.
+- Which file keeps the best, and when it's saved. That the best survives several games saving at once, a failing disk and a power cut. That a signal saves your score, however the terminal has frozen. That you're told of an unsaved score however you leave, and the exit status.
 - The keys, the beetles' habits and the length of each kind's interval between scratches, the end of the night, and that a fox that plays by ear can win the first night.
 
 ## What's checked at run time

@@ -2,9 +2,9 @@
 //
 // Plays Ears Above the Sand on the terminal until the user quits.
 import cli
-import io
 import screen_io { ScreenIo }
 import settings
+import system
 import terminal
 import extra/term_ui as ui
 import ./app { App }
@@ -59,15 +59,24 @@ fn best_storage(options: Options) -> Storage {
   if in_home is some(path) { :file(path) } else { :no_home }
 }
 
+fn report_unsaved(score: Size, storage: Storage) {
+  place: Text = if storage is :file(path) { " to {path.display()}" } else { "" }
+  Log.line("ears: score {score} not saved{system.unquoted_line(place)}")
+}
+
 fn main() -> u8 {
   options = cli.read<Options>("ears") catch e { return cli.report(e) }
-  var app = App(options.seed else Random.bytes(8).load_le64(0), Best(best_storage(options)))
-  ending = run_on_screen(edit app) catch e {
-    return io.report(1, "ears: can't use the terminal: {e}")
+  storage = best_storage(options)
+  var app = App(options.seed else Random.bytes(8).load_le64(0), Best(storage))
+  ending: ui.Ending? = run_on_screen(edit app) catch e {
+    Log.line("ears: can't use the terminal: {e}")
+    none
   }
 
+  if app.best.unsaved is some(score) { report_unsaved(score, storage) }
   match ending {
-    :quit => 0
-    :interrupted => 130  // as a shell reports Ctrl-C
+    none => 1
+    some(:quit) => if app.best.unsaved is none { 0 } else { 1 }
+    some(:interrupted) => 130  // as a shell reports Ctrl-C
   }
 }

@@ -1,4 +1,5 @@
 // These tests run the real main on a fake terminal. Time is simulated, so waiting takes no time.
+import io
 import sockets { FakeSignals }
 import system { FakeDisk, FakeEnv, FakeLog, FakeStdin, FakeStdout }
 import unix { FakeTerminal, SignalKind }

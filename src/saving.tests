@@ -118,15 +118,15 @@ test "--best is saved when a night ends and when I quit, and the guide then show
   })
 }
 
-test "quitting leaves a file that has become something else, and is still a success"
-    with scenarios {
+test "quitting leaves a file that has become something else, and says so" with scenarios {
   on_machine(() => {
     write_file("b", "10")
     var game = Game("--seed 3 --best b")
     game.begin()
     write_file("b", "dear diary")
     game.eat(:darkling, :middle)
-    expect game.sees("Score 15 ") and game.quit() == 0 and read_file("b") == "dear diary"
+    expect game.sees("Score 15 ") and game.quit() == 1 and read_file("b") == "dear diary"
+    expect game.last_words() == "ears: score 15 not saved to b\n"
   })
 }
 
@@ -182,5 +182,25 @@ test "if the save fails as I quit, I'm told once the screen is restored" with sc
     var game = Game("--seed {easy_seed} --best x/b")
     game.earn_20()
     expect game.quit(key) == exit_code and game.last_words() == "ears: score 20 not saved to x/b\n"
+  })
+}
+
+test "quitting a new run at 0 saves the last run's best if it now can, or else tells me"
+    with scenarios {
+  set_time_limit(120s)
+  cases: List<(Text?, Text?)> = [("", "20\n"), ("50", "50"), (none, none)]
+  (mended, after) = each(cases)
+  on_machine(() => {
+    var game = Game("--seed {easy_seed} --best x/b")
+    game.earn_20()
+    game.leave_trails()
+    wait(182s)
+    expect game.sees("Best not saved.")
+    if mended is some(text) { write_file("x/b", text) }
+    game.begin()
+    expect game.sees("Score 0 ")
+    outcome = (game.quit(), game.last_words())
+    expect read_file("x/b") == after
+    expect outcome == if after is none { (1, "ears: score 20 not saved to x/b\n") } else { (0, "") }
   })
 }

@@ -49,6 +49,15 @@ class Game:
         self.type("\r3 ")
         self.read_until("Crunch!")
 
+    def quit(self):
+        """Returns the exit status, and what was printed once the screen was restored."""
+        restore = "\x1b[?1049l"
+        self.type("q")
+        self.read_until(restore)
+        status = self.process.wait(10)
+        self.read_for(0.1)
+        return status, self.output.decode().split(restore)[-1]
+
     def stop_output(self):
         termios.tcflow(self.theirs, termios.TCOOFF)
 
