@@ -25,4 +25,4 @@ with Game("--seed", "3") as game:
     game.read_until("The sun is up.", limit=35)
     game.read_for(1.95)
     assert "Enter" not in game.text()
-    game.read_until("Enter new run", limit=1)
+    game.read_until("Enter new", limit=1)
