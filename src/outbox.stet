@@ -5,11 +5,19 @@ import tasks
 
 const long_wait = 1s
 
+// A working terminal takes a large frame in pieces. The game gives it this long before doing
+// anything else, or the time spent on the next frame would count as part of the wait.
+const draw_wait = 5ms
+
 const changed = tasks.Notify.new()
 pub const long_wait_ended = tasks.Notify.new()
 
-// How long the terminal has been refusing output, this time and in all.
-pub data Wait { current: Duration = 0s, total: Duration = 0s }
+pub data Wait {
+  // How long the terminal has been refusing output.
+  current: Duration = 0s,
+  // All the time so far in which keys were read, but the clock stood still.
+  uncounted: Duration = 0s,
+}
 
 pub fn Wait.is_long(self) -> Bool { @current >= long_wait }
 
@@ -30,6 +38,7 @@ type Backlog {
   bytes: List<u8> = [],
   refused_at: MonotonicTime? = none,
   earlier_waits: Duration = 0s,
+  earlier_uncounted: Duration = 0s,
   is_bypassed: Bool = false,
 }
 
@@ -46,14 +55,15 @@ fn Backlog.begin_wait(edit self) { @refused_at = Clock.monotonic() }
 fn Backlog.end_write(edit self, sent: Size) {
   ended = @wait()
   @bytes.remove_range(0, sent)
-  (@earlier_waits, @refused_at) = (ended.total, none)
+  @earlier_waits += ended.current
+  (@earlier_uncounted, @refused_at) = (ended.uncounted, none)
   changed.wake_all()
   if ended.is_long() { long_wait_ended.wake_all() }
 }
 
 fn Backlog.wait(self) -> Wait {
   current = if @refused_at is some(start) { Clock.monotonic() - start } else { 0s }
-  Wait { current, total: @earlier_waits + current }
+  Wait { current, uncounted: @earlier_uncounted + max(current - draw_wait, 0s) }
 }
 
 fn Backlog.time(self) -> MonotonicTime { (@refused_at else Clock.monotonic()) - @earlier_waits }
@@ -80,6 +90,9 @@ pub fn send_during<R: Plain>(game: fn() -> R) -> R {
 }
 
 fn is_empty() -> Bool { Outbox.unsent().is_empty() }
+
+// The limit counts from the start of the current wait.
+fn empties_within(limit: Duration) -> Bool { changed.wait_until(limit - wait().current, is_empty) }
 
 fn send() {
   bytes = Outbox.unsent()
@@ -129,12 +142,13 @@ pub ScreenRelay is ScreenIo {
 
   fn draw(self, text: Str) -> ScreenIo.draw {
     Outbox.add(text)
+    _ = empties_within(draw_wait)
     :done
   }
 
   // Like any other key, Ctrl-Z mustn't keep q or a signal from being heard in a long wait.
   fn suspend(self) -> ScreenIo.suspend {
-    if not changed.wait_until(long_wait - wait().current, is_empty) { return :unavailable }
+    if not empties_within(long_wait) { return :unavailable }
     Outbox.begin_bypass()
     outcome = ScreenIo.suspend()
     Outbox.end_bypass()

@@ -31,7 +31,7 @@ const controls: List<(Key, Move)> = [
 
 pub fn show(edit game: App, wait: Wait) {
   // The gaps between taps are real time, since a thumb doesn't wait for the terminal.
-  now = ui.elapsed() + wait.total
+  now = ui.elapsed() + wait.uncounted
   ui.intercept_keys(event => event is :key(:char(' '), :plain) and game.note_space(now))
 
   ui.with_size((columns, rows) => {
