@@ -27,7 +27,7 @@ None.
 - Two ears can't tell in front from behind. Turning toward the earlier ear settles it.
 - The fox hears while it moves. Freezing makes the next step quiet, and shows which way a sound is drifting.
 - The night starts with a darkling beetle (1 bite). The first catch wakes a scarab (2), and the second a tiger beetle (3). A caught beetle is replaced by one of its kind, at least 3.5 m from the fox.
-- A beetle's speed is exact when it heads straight across or down the sand. On a slant it's up to 8% less, since each tick's move is cut to whole millimeters.
+- A beetle's speed is exact when it heads straight across or down the sand. On a slant it's up to 10% less, since each tick's move is cut to whole millimeters.
 - A calm beetle rebounds from the edge of the sand. A bolting one never leaves the sand: it slides along the edge, or stays put if it's cornered or met it head on. The fox can't step over it, and a leap stops short there.
 - A step carries 1.4 m after half a second's rest, and up to 4.55 m if it's hurried. A step within 0.15 s of the last is ignored.
 - A landing is a footstep, and carries 3 m.
@@ -36,9 +36,9 @@ None.
 - A startled scratch comes in the first tick after the step, and stands for any that was due in that tick. One that was heard before the step, however shortly, doesn't stand for it. If the fox leaps before that tick, it hears the scratch in the air.
 - If a beetle is startled while its last scratch is still pulsing, the two share its bar in each ear until the older is over: the older on the left and the newer on the right, each at its own height. The note is the newer one's.
 - The paws cover 0.45 m around the landing. If several beetles are there, the nearest is caught.
-- The fox has stopped to listen wherever it stays for 0.8 s and hears a scratch at any time in that stay. The number on the trail is where the beetle was at the stay's first scratch. Only the latest nine stops are numbered.
-- Older stops have a plain mark, one to a cell. A number or a mark is drawn in the cell of its place. If it would cover another, the fox's landing or a beetle there, or run into a digit or off the edge, it goes to the nearest room instead, however far that is. A crowd has no label of its own.
-- A pounce reveals every beetle's trail since the last pounce. The quarry is the beetle nearest the landing. Its trail is bright, and has the stops' numbers. The first 1.2 s of that can't be skipped.
+- The fox has stopped to listen wherever it stays for 0.8 s and hears a scratch at any time in that stay. But coming back to exactly the place of its latest stop makes no new one. The number on the trail is where the beetle was at the stay's first scratch. Only the latest nine stops are numbered.
+- Older stops have a plain mark, one to a cell. A number or a mark is drawn in the cell of its place. If it would cover another, the fox's landing or a beetle there, or run into a digit or off the edge, it goes to the nearest room instead, however far that is. It may pass over a room that a later mark needs. A crowd has no label of its own.
+- A pounce reveals every beetle's trail since the last pounce. Where two beetles end in one cell, one is drawn. The quarry is the beetle nearest the landing. Its trail is bright, and has the stops' numbers. The first 1.2 s of that can't be skipped.
 - The quarry's trail has one `*`, at its own last scratch before the fox left the ground, whether or not the fox had stopped to listen. Scratches heard in the air or at the instant of landing don't count, nor do those from before the last landing. If that leaves none, there's no `*`.
 - The `*` appears when the replay reaches its moment. It's placed last, so it moves nothing else. If it would cover a number, a stop's mark or its brackets, the fox or where a beetle ends up, it takes the nearest room. A beetle that's being replayed passes over it.
 - The night stands still while the trails or the guide are shown, and while the terminal is too small. So a beetle that a landing scared has its whole bolt to run after the trails.
@@ -51,10 +51,10 @@ None.
 - The miss that wears the fox out shows its trails as usual. Going on ends the night with "Too tired to pounce.", even after dawn.
 - A catch is scored by the leap chosen at take-off, even if the edge cuts it short. Bites beyond the eighth count. Seconds to spare are rounded up, as on the card, and aren't among the points in the catch's message.
 - The best that's shown is brought up to date when the game starts and at each save. It never drops while the game is open, even if the file is lowered or removed.
-- "A new best!" is on every card of the run that set it, until another game beats it. A tie sets nothing.
+- "A new best!" is on every card of the run that set it, until another game beats it. A tie sets nothing. A file that can't be read as a score counts as 0 for this.
 - A file of nothing but space counts as empty. Leading zeros count among the nine digits.
 - A score of 0, or one that the file is seen to match or beat, needs no save. A best that wasn't saved is still shown until I quit.
-- The line about an unsaved score waits for the screen to be restored, even if standard error goes elsewhere. Control characters in the path are escaped, to keep it to one line.
+- The line about an unsaved score waits for the screen to be restored, even if standard error goes elsewhere, and then for standard error to take it. Control characters in the path are escaped, to keep it to one line.
 - A save fails if another game has kept the file locked for a second.
 - Closing the terminal, or a signal that asks the game to stop, saves as quitting does. So does Ctrl-Z, since the terminal might freeze as the screen is put away.
 - In a freeze, q and Ctrl-C save at once, but the game only exits when the terminal has taken the rest of its output.

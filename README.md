@@ -21,7 +21,7 @@ It needs a UTF-8 terminal of at least 80 by 24.
 
 When Space takes you on from the trails or the guide, it does nothing more until half a second passes without one. So a double tap isn't a pounce. Other keys work at once, and going on by another key starts no such wait.
 
-Each scratch pulses in both ears, sooner and higher in the nearer one. Turn until they're even, and creep until they reach the leap line. Then keep still, see which way the needle drifts, and leap to where the sound will be. If your step scares a calm beetle, it scratches at once, and its note says "scurrying!" After each pounce you see the beetles' trails: `(1)` is where you stopped to listen, and `1` is where the beetle was then. Stops before the latest nine are marked `(·)`. The `*` is where the nearest beetle was at its last scratch before you leapt, which shows how far to lead it.
+Each scratch pulses in both ears, sooner and higher in the nearer one. Turn until they're even, and creep until they reach the leap line. Then keep still, see which way the needle drifts, and leap to where the sound will be. If your step scares a calm beetle, it scratches at once, and its note says "scurrying!" After each pounce you see the beetles' trails: `(1)` is where you stopped to listen, and `1` is where the beetle was then. Stops before the latest nine are marked `(·)`. Coming back to exactly the place of your latest stop makes no new one, and where two beetles end in one cell, one is drawn. The `*` is where the nearest beetle was at its last scratch before you leapt, which shows how far to lead it.
 
 While the terminal won't take the game's output, as when a remote connection freezes, everything waits, and then goes on from where it stood. Once a wait has lasted a second, keys other than q and Ctrl-C are dropped until it's over. Output that the terminal has accepted counts as shown. So if a frozen connection goes on filling a buffer, the night runs until that's full.
 
@@ -33,9 +33,11 @@ A run has up to five nights. A full belly leads to the next, and any other endin
 | Added to a calm beetle's speed, in m/s | 0 | 0.04 | 0.08 | 0.12 | 0.16 |
 | Misses that end the night | no limit | 6 | 5 | 4 | 3 |
 
+A beetle on a slant is up to 10% slower.
+
 Each bite earns 10 points with the short leap, 15 with the middle and 20 with the long. The second catch in a row earns double, and later ones triple, until a miss or a new night. Filling your belly also earns a point for each second to spare.
 
-The best score is kept in `.ears-best` in your home folder, or in the file that `--best FILE` names. With `--seed` and no `--best`, it only lasts until you quit. Your score is saved when a night ends and when you quit or suspend the game, or a signal stops it, even with the terminal frozen. It's written if it beats what the file holds then. A missing or empty file means 0. One that holds anything but a score of up to nine digits, or can't be read or written, is left as it is, and the save fails.
+The best score is kept in `.ears-best` in your home folder, or in the file that `--best FILE` names. With `--seed` and no `--best`, it only lasts until you quit. Your score is saved when a night ends and when you quit or suspend the game, or a signal stops it, even with the terminal frozen. It's written if it beats what the file holds then. A missing or empty file means 0. One that holds anything but a score of up to nine digits, or can't be read or written, is left as it is, and the save fails. One that can't be read as a score counts as 0 for "A new best!"
 
 A score whose save failed is tried again at every later save, in any run, until it's written or the file is seen to match or beat it. Of several, the highest counts. Each card says "Best not saved." just when one is still unsaved. If one is when you leave, the game restores the screen and prints a line such as `ears: score 20 not saved to x/b` on standard error. With no home folder, the line ends at `saved`. Then q exits with 1. Ctrl-C always exits with 130, and a signal ends the game by that signal.
 
@@ -51,7 +53,7 @@ The game counts time in ticks of 0.05 s, and the times below are by that count. 
 - **Resting.** The fox is frozen when a night begins and when it goes on from the trails, and stays so until it steps or leaps. That step carries 1.4 m.
 - **Catching.** A landing adds exactly one beetle to the supper if any are under the paws, and it's the nearest. Nothing else adds to it. When the hunt goes on, that beetle is gone, and the others and their readings are as they were.
 - **Leaping.** While hunting, a fox on the ground can always pounce. No move changes a leap that has begun, and it lands on the spot that was chosen at take-off. That this spot is straight ahead, at the leap's length or the sand's edge, is only tested.
-- **The trails.** A trail holds where its beetle was in every tick since the last pounce. A stop is where the fox listened, and is dated by a scratch that it heard there. Every landing reveals all the beetles with their trails, and nothing else does. You can't go on until the replay is over.
+- **The trails.** A trail holds where its beetle was in every tick since the last pounce. A stop is where the fox listened, and is dated by a scratch that it heard there. Every landing hands all the beetles and their trails over to be drawn, and nothing else does. You can't go on until the replay is over.
 - **The last scratch.** Each trail notes its own beetle's last scratch after the previous landing and before the leap, or that there was none. If the beetle nearest the landing has one, the `*` gets a cell that no number or stop is in, and where no beetle ends up. That it's the right cell is only tested.
 - **The score.** A run starts at 0. A landing that catches adds exactly the points for its bites, its leap and its place in the row, and the seconds to spare if it fills the belly. Nothing else changes the score, there's no more hunting on a full belly, and the next night begins with the same score and a fresh row. How many bites each beetle gives is only tested.
 - **The run.** A full belly on nights 1 to 4 leads to the next night, and any other ending to a new run. The misses in the table wear the fox out, and no fewer do. A worn-out fox never hunts or leaps again that night, and hasn't a full belly.
@@ -65,7 +67,7 @@ Apart from staying unseen and the room for the `*`, the rules above don't cover 
 - That the nearer ear's bar is sooner and higher, however slight the angle.
 - That the leap line and the paws show where the fox would land.
 - That each footstep's ring is whole and at its true reach, even where rings overlap.
-- That the trails, the beetles and the stops' numbers are drawn where they belong, after any pounce and with three beetles, that a crowded number takes the nearest room, and that no older stop is hidden.
+- That the trails, the beetles and the stops' numbers are drawn where they belong, after any pounce and with three beetles, unless one beetle covers another. That a crowded number takes the nearest room that no later mark needs, and that no older stop is hidden.
 - That the `*` is in the cell of its scratch or the nearest free one, appears when the replay gets there, and moves or hides no other mark.
 - That the screen as a whole gives no beetle away, except through the readings in the ears.
 - That starting another night cuts no sound short.

@@ -16,6 +16,13 @@ test "a darkling keeps straight on" {
   expect beetle.pose == Pose { ..eastward, place: Place { x: 7000, y: 3800 } }
 }
 
+test "a beetle on a slant is up to 10% slower" {
+  pace =
+    each(Kind.all.flat_map(kind => [0, 2, 4, 6, 8].map(extra => kind.pace + extra)) + [bolt_pace])
+  moved = dug(Pose { ..eastward, heading: each(0..sand.heading_count) }, pace).place
+  expect 81 * pace * pace <= 100 * moved.squared_distance(sand.middle) <= 100 * pace * pace
+}
+
 test "a scarab comes full circle" {
   expect after_ticks(Beetle(:scarab, eastward), 360).pose.heading == sand.west
   expect after_ticks(Beetle(:scarab, eastward), 720).pose == eastward

@@ -100,6 +100,14 @@ test "a file that holds something else is left alone, even if it was good at the
   expect io.read_text("b") == text
 }
 
+test "a file that can't be read as a score counts as 0 for a new best" {
+  io.save("b", "900")
+  if each(false, true) { Fs.denied = ["b"] } else { io.save("b", "dear diary") }
+  var best = Best(:file("b"))
+  best.record(20)
+  expect best.points == 20 and best.is_new and best.unsaved == 20
+}
+
 test "a folder is left alone" {
   io.make_folders("b")
   var player = start_with_file()
