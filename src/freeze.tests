@@ -330,3 +330,13 @@ test "tapping Space through any freezes makes no leap, until I pause for half a 
   expect not game.is_showing_guide and game.night.pounces == 0
   expect (game.night.fox.flight is not none) == does_pause
 }
+
+test "the taps that Ctrl-Z holds up in a freeze don't look like a pause" {
+  run_as_written()
+  var keys = List.filled_by(12, i => (300ms * i, copy " "))
+  keys.insert(2, (400ms, "\x1a"))
+  keys.push((3400ms, "q"))
+  var game = App(3, Best(:memory))
+  _ = play(edit game, [Freeze { start: 400ms, length: each(900ms, 2s) }], keys)
+  expect game.night.pounces == 0 and game.night.fox.flight is none
+}
