@@ -26,6 +26,7 @@ shared port Outbox = Backlog {
   unsent,
   begin_wait,
   end_write,
+  hold_up_keys,
   wait,
   time,
   begin_bypass,
@@ -37,6 +38,8 @@ default Outbox = Backlog {}
 type Backlog {
   bytes: List<u8> = [],
   refused_at: MonotonicTime? = none,
+  // No key is read for this long, from the start of the current wait.
+  key_delay: Duration = 0s,
   earlier_waits: Duration = 0s,
   earlier_uncounted: Duration = 0s,
   is_bypassed: Bool = false,
@@ -56,14 +59,16 @@ fn Backlog.end_write(edit self, sent: Size) {
   ended = @wait()
   @bytes.remove_range(0, sent)
   @earlier_waits += ended.current
-  (@earlier_uncounted, @refused_at) = (ended.uncounted, none)
+  (@earlier_uncounted, @refused_at, @key_delay) = (ended.uncounted, none, 0s)
   changed.wake_all()
   if ended.is_long() { long_wait_ended.wake_all() }
 }
 
+fn Backlog.hold_up_keys(edit self, limit: Duration) { @key_delay = max(@key_delay, limit) }
+
 fn Backlog.wait(self) -> Wait {
   current = if @refused_at is some(start) { Clock.monotonic() - start } else { 0s }
-  Wait { current, uncounted: @earlier_uncounted + max(current - draw_wait, 0s) }
+  Wait { current, uncounted: @earlier_uncounted + max(current - @key_delay, 0s) }
 }
 
 fn Backlog.time(self) -> MonotonicTime { (@refused_at else Clock.monotonic()) - @earlier_waits }
@@ -92,7 +97,10 @@ pub fn send_during<R: Plain>(game: fn() -> R) -> R {
 fn is_empty() -> Bool { Outbox.unsent().is_empty() }
 
 // The limit counts from the start of the current wait.
-fn empties_within(limit: Duration) -> Bool { changed.wait_until(limit - wait().current, is_empty) }
+fn empties_within(limit: Duration) -> Bool {
+  Outbox.hold_up_keys(limit)
+  changed.wait_until(limit - wait().current, is_empty)
+}
 
 fn send() {
   bytes = Outbox.unsent()

@@ -63,7 +63,11 @@ pub fn show(edit game: App, wait: Wait) {
 
   // Suspending restores the screen, and if the terminal froze then, a signal couldn't be heard.
   ui.intercept_keys(event => {
-    if event is :key(:char('z'), :ctrl) { game.record_score() }
+    if event is :key(:char('z'), :ctrl) {
+      game.record_score()
+      ui.repaint()  // As at a night's end, this keeps the save's time off the clock.
+    }
+
     false
   })
 
