@@ -57,7 +57,7 @@ The game counts time in ticks of 0.05 s, and the times below are by that count. 
 - **The last scratch.** Each trail notes its own beetle's last scratch after the previous landing and before the leap, or that there was none. If the beetle nearest the landing has one, the `*` gets a cell that no number or stop is in, and where no beetle ends up. That it's the right cell is only tested.
 - **The score.** A run starts at 0. A landing that catches adds exactly the points for its bites, its leap and its place in the row, and the seconds to spare if it fills the belly. Nothing else changes the score, there's no more hunting on a full belly, and the next night begins with the same score and a fresh row. How many bites each beetle gives is only tested.
 - **The run.** A full belly on nights 1 to 4 leads to the next night, and any other ending to a new run. The misses in the table wear the fox out, and no fewer do. A worn-out fox never hunts or leaps again that night, and hasn't a full belly.
-- **The best.** If a save writes the file, it writes the higher of your score and the one that the file holds at that moment. It writes nothing over a file that doesn't read as a score, and the game writes files in no other way. A save that fails forgets neither your score nor an earlier one that's unsaved. That they get written in the end is only tested, as is which texts read as a score.
+- **The best.** If a save writes the file, it writes the higher of the score that it was given and the one that the file holds at that moment. It writes nothing over a file that doesn't read as a score, and the game writes files in no other way. A save that fails forgets neither your score nor an earlier one that's unsaved. That they get written in the end is only tested, as is which texts read as a score.
 - **Staying unseen.** Except while the trails are shown, nothing on the sand depends on where the hidden beetles are. Nor do the sky, the supper, the score line, the message or the closing card. A stop's mark and the opening hint show only that something has been heard.
 
 ## What's only tested
