@@ -9,10 +9,10 @@ import time
 
 
 class Game:
-    def __init__(self, *arguments):
+    def __init__(self, *arguments, columns=80, rows=24):
         self.ours, self.theirs = pty.openpty()
-        termios.tcsetwinsize(self.theirs, (24, 80))
-        self.output = b""
+        termios.tcsetwinsize(self.theirs, (rows, columns))
+        self.output = bytearray()
         self.process = subprocess.Popen(
             [os.environ["PROGRAM"], *arguments],
             stdin=self.theirs,
@@ -36,6 +36,13 @@ class Game:
         while (left := deadline - time.monotonic()) > 0:
             if select.select([self.ours], [], [], left)[0]:
                 self.output += os.read(self.ours, 65536)
+
+    def hold(self, key, seconds):
+        """Sends a key 30 times a second."""
+        start = time.monotonic()
+        for i in range(round(seconds * 30)):
+            self.type(key)
+            self.read_for(start + (i + 1) / 30 - time.monotonic())
 
     def read_until(self, text, limit=30):
         start, deadline = len(self.output), time.monotonic() + limit
