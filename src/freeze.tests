@@ -12,12 +12,12 @@ import ./best { Best }
 import ./main
 
 // `room` is how many more bytes the terminal's buffer takes.
-data Freeze { start: Duration, length: Duration, room: Size = 0 }
+pub data Freeze { start: Duration, length: Duration, room: Size = 0 }
 
 // A piece of output, and when the terminal had taken all of it.
-data Output { bytes: List<u8>, time: Duration }
+pub data Output { bytes: List<u8>, time: Duration }
 
-shared port Link = FakeLink {
+pub shared port Link = FakeLink {
   connect,
   now,
   offer,
@@ -28,7 +28,7 @@ shared port Link = FakeLink {
   best_when_blocked,
 }
 
-type FakeLink {
+pub data FakeLink {
   connected_at: MonotonicTime = MonotonicTime.distant_past(),
   freezes: List<Freeze> = [],
   outputs: List<Output> = [],
@@ -68,9 +68,9 @@ fn FakeLink.note_block(edit self, best: [u8]) { @bests.push(best.utf8_lossy()) }
 
 fn FakeLink.best_when_blocked(self) -> List<Text> { @bests }
 
-type LinkStdout {}
+pub data LinkStdout {}
 
-LinkStdout is Stdout {
+pub LinkStdout is Stdout {
   fn write(self, bytes: [u8]) {
     if Link.offer(bytes.size) < bytes.size {
       Link.note_block(Fs.files.get("b") else [])
@@ -111,13 +111,13 @@ with Env = FakeEnv.new(),
   Terminal = FakeTerminal.new()
 
 // A game whose guide has just been left.
-fn new_game(seed: u64 = 3) -> App {
+pub fn new_game(seed: u64 = 3) -> App {
   var game = App(seed, Best(:memory))
   game.is_showing_guide = false
   game
 }
 
-fn set_up(freezes: [Freeze], keys: [(Duration, Text)]) {
+pub fn set_up(freezes: [Freeze], keys: [(Duration, Text)]) {
   sim.set_max_delay(0ms)
   Link.connect(freezes)
   for (time, typed) in keys { Stdin.after(time, typed) }
@@ -130,7 +130,7 @@ fn play(edit game: App, freezes: [Freeze], keys: [(Duration, Text)]) -> List<Out
   Link.delivered()
 }
 
-fn screen_at(outputs: [Output], time: Duration) -> Text {
+pub fn screen_at(outputs: [Output], time: Duration) -> Text {
   var screen = tui.Pane.new(80, 24, 0)
   for output in outputs.filter(each => each.time <= time) { _ = screen.push(output.bytes) }
   screen.frame(0).text()

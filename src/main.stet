@@ -26,12 +26,15 @@ Options is cli.Cli
 // How long the program has to finish after a signal such as SIGTERM.
 const time_to_stop = 5s
 
-fn run_view(edit app: App, screen: terminal.Screen) -> ui.Ending {
+fn show(edit app: App) { view.show(edit app, outbox.wait()) }
+
+fn run_view(
+  edit app: App,
+  screen: terminal.Screen,
+  pass: concurrent fn(edit App, edit ui.ViewProvider),
+) -> ui.Ending {
   with ScreenIo = screen.io(), ScreenIo = outbox.ScreenRelay {} {
-    options = ui.Options { uses_mouse: false, redraw_on: outbox.long_wait_ended }
-    ui.run(edit app, options, (edit draft, edit provider) => with ui.View = edit provider {
-      view.show(edit draft, outbox.wait())
-    })
+    ui.run(edit app, ui.Options { uses_mouse: false, redraw_on: outbox.long_wait_ended }, pass)
   }
 }
 
@@ -39,7 +42,9 @@ fn run_view(edit app: App, screen: terminal.Screen) -> ui.Ending {
 fn run_on_screen(edit app: App) -> ui.Ending {
   (ending, received) = with Stdout, Clock = outbox.Relay {} {
     terminal.full_screen(time_to_stop, screen => outbox.send_during(() => {
-      view_ending = run_view(edit app, screen)
+      view_ending = run_view(edit app, screen, (edit draft, edit provider) => {
+        with ui.View = edit provider { show(edit draft) }
+      })
 
       // This can't wait until the screen is restored, which a frozen terminal may never allow.
       as_cleanup(() => app.record_score())

@@ -14,6 +14,19 @@ with Env = FakeEnv.new(),
 
 pub fn play_on_screen(edit game: App) { _ = run_on_screen(edit game) }
 
+// Like `play_on_screen`, but each pass of the view that draws a picture takes this long.
+pub fn play_slowly(edit game: App, picture_time: Duration) {
+  with Stdout, Clock = outbox.Relay {} {
+    _ = terminal.full_screen(time_to_stop, screen => outbox.send_during(() => {
+      run_view(edit game, screen, (edit draft, edit provider) => with ui.View = edit provider {
+        elements = ui.View.open_node.calls.size
+        show(edit draft)
+        if ui.View.open_node.calls.size > elements + 1 { Timer.block_core(picture_time) }
+      })
+    }))
+  }
+}
+
 test "q quits, and the terminal is put back" {
   // If the q were lost, the program would rightly keep running.
   run_as_written()

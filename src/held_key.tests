@@ -1,0 +1,94 @@
+// These tests hold keys down in the real event loop, on a machine that takes time over a picture.
+import sockets { FakeSignals }
+import system { FakeDisk, FakeEnv, FakeLog, FakeStdin, FakeStdout }
+import unix { FakeTerminal }
+import ./app { App }
+import ./freeze { FakeLink, Freeze, Link, LinkStdout, new_game, screen_at }
+import ./hunt { Move }
+import ./main
+import ./sand
+import ./ticks
+
+with Env = FakeEnv.new(),
+  Log = FakeLog.new(),
+  Signals = FakeSignals.new(),
+  Stdin = FakeStdin { input: [], stays_open: true },
+  Fs, Disk, FileInfo, FileControl = FakeDisk.new(),
+  Link = FakeLink {},
+  Stdout = LinkStdout {},
+  Console = FakeStdout.new(),
+  Terminal = FakeTerminal.new()
+
+fn hold(key: Str, count: Size) -> List<(Duration, Text)> {
+  List.filled_by(count, i => (Duration.from_ms(i * 1000 / 30), copy key))
+}
+
+// Plays from the start of a night, and quits at `end`.
+fn play(
+  picture_time: Duration,
+  keys: [(Duration, Text)],
+  end: Duration,
+  freezes: [Freeze] = [],
+) -> App {
+  var game = new_game()
+  freeze.set_up(freezes, keys + [(end, "q")])
+  main.play_slowly(edit game, picture_time)
+  game
+}
+
+fn night_time(game: App) -> Duration {
+  Duration.from_ms(ticks.ms) * (hunt.night_ticks - game.night.ticks_to_dawn)
+}
+
+test "the clock keeps time while I hold a key" {
+  run_as_written()
+  _ = play(12ms, hold(each("d", "a", "\x1b[C", "w"), 315), end: 10500ms)
+  expect screen_at(Link.delivered(), 10500ms).contains("dawn 2:50")
+}
+
+test "after 246 turns at 30 a second, I leap due east" {
+  run_as_written()
+  game = play(12ms, hold("d", 246) + [(8200ms, "3 ")], end: 10200ms)
+  expect game.night.fox.pose.heading == sand.east
+  expect screen_at(Link.delivered(), 10200ms)
+    .contains("Only sand. The darkling beetle was 3.5 m to your left.")
+}
+
+test "a freeze while I hold a key takes just its own length off the night" {
+  run_as_written()
+  _ = play(12ms, hold("d", 915), end: 30500ms, [Freeze { start: 10500ms, length: 10s }])
+  expect screen_at(Link.delivered(), 30500ms).contains("dawn 2:40")
+}
+
+table Press | keys: Str | move: Move? {
+  left      | "\x1b[D"  | :turn(:left)
+  right     | "d"       | :turn(:right)
+  step      | "w"       | :step
+  short     | "1"       | :choose(:short)
+  long      | "3"       | :choose(:long)
+  unused    | "x"       | none
+}
+
+type Presses = List<Press> where 1 <= it.size <= 5
+type PictureMs = Size where it < ticks.ms
+type GapMs = Size where 5 <= it <= 100
+
+test "if a picture takes less than a tick, no keys slow the night, and they all act in order" (
+  presses: Presses,
+  gap_ms: GapMs,
+  picture_ms: PictureMs,
+) {
+  set_time_limit(120s)
+  run_as_written()
+  var keys = List<(Duration, Text)>(), expected = new_game().night
+  for i in 0..1000 / gap_ms {
+    press = presses[i % presses.size]
+    keys.push((Duration.from_ms(i * gap_ms), press.keys))
+    if press.move is some(move) { expected.make(move) }
+  }
+
+  game = play(Duration.from_ms(picture_ms), keys, end: 1025ms)
+  expect 1s <= night_time(game) <= 1050ms
+  expect game.night.fox.pose.heading == expected.fox.pose.heading
+  expect game.night.fox.leap == expected.fox.leap
+}
