@@ -1,6 +1,6 @@
 // The layout of the screen, and what each key does.
 import extra/term_ui as ui
-import extra/tui { Frame, Key, Style }
+import extra/tui { Event, Frame, Key, Style }
 import ./app { App }
 import ./ears_view
 import ./guide
@@ -30,85 +30,88 @@ const controls: List<(Key, Move)> = [
 ]
 
 pub fn show(edit game: App, wait: Wait) {
-  // The gaps between taps are real time, since a thumb doesn't wait for the terminal.
-  now = ui.elapsed() + wait.uncounted
-  ui.intercept_keys(event => event is :key(:char(' '), :plain) and game.note_space(now))
-
   ui.with_size((columns, rows) => {
     // The night waits while the screen is too small, so that no sound goes unseen.
-    if columns < min_columns or rows < min_rows {
-      ui.text("Paused. Make the terminal at least {min_columns} by {min_rows}, or press q to quit.")
+    does_fit = columns >= min_columns and rows >= min_rows
+
+    // Each handler that's offered a key costs a pass of the view, so there's only this one.
+    var has_event = false
+    ui.intercept_keys(event => {
+      has_event = true
+      handle(edit game, event, wait, does_fit)
+    })
+
+    // The clock stands still in any wait. A long one has no timers to keep waking the program.
+    if does_fit and not wait.is_long() and not game.is_showing_guide {
+      if run_timers(edit game) { has_event = true }
+    }
+
+    // A large picture is slow to draw, and this one wouldn't be shown, since another pass follows.
+    if has_event { return }
+
+    if does_fit {
+      draw(game, columns, rows)
     } else {
-      // The clock stands still in any wait. A long one has no timers to keep waking the program.
-      if wait.is_long() {
-        drop_keys()
-      } else if game.is_showing_guide {
-        read_guide(edit game)
-      } else {
-        play(edit game)
-      }
-
-      ui.column(height: :fill, style: on_night(palette.moonlight), () => {
-        ui.spacer()
-        if game.is_showing_guide {
-          guide_screen(game.best.points)
-        } else {
-          hunt_screen(game, columns, rows)
-        }
-
-        ui.spacer()
-      })
+      ui.text("Paused. Make the terminal at least {min_columns} by {min_rows}, or press q to quit.")
     }
   })
+}
 
-  // Suspending restores the screen, and if the terminal froze then, a signal couldn't be heard.
-  ui.intercept_keys(event => {
-    if event is :key(:char('z'), :ctrl) {
+// Returns false to leave the event to the event loop.
+fn handle(edit game: App, event: Event, wait: Wait, does_fit: Bool) -> Bool {
+  // The gaps between taps are real time, since a thumb doesn't wait for the terminal.
+  if event is :key(:char(' '), :plain) and game.note_space(ui.elapsed() + wait.uncounted) {
+    return true
+  }
+
+  match event {
+    :key(:char('q'), :plain) => ui.quit()
+    :key(:char('c'), :ctrl) => return false
+    _ if does_fit and wait.is_long() => {}  // A long wait drops every other key.
+    :key(key, :plain) if does_fit => press(edit game, key)
+    // Suspending restores the screen, and if the terminal froze then, a signal couldn't be heard.
+    :key(:char('z'), :ctrl) => {
       game.record_score()
       ui.repaint()  // As at a night's end, this keeps the save's time off the clock.
+      return false
     }
+    else => return false
+  }
 
-    false
-  })
-
-  if ui.is_pressed(:char('q')) { ui.quit() }
+  true
 }
 
-fn drop_keys() {
-  ui.intercept_keys(event => event is not :key(:char('q'), :plain) | :key(:char('c'), :ctrl))
+fn press(edit game: App, key: Key) {
+  is_space = key is :char(' ')
+  is_pause = key is :char('p') | :char('?')
+  if game.is_showing_guide {
+    if is_space or key is :enter or is_pause { game.is_showing_guide = false }
+    if is_space { game.hold_off_space() }
+    return
+  }
+
+  if is_pause { game.is_showing_guide = true }
+  match game.night.phase {
+    :hunting => for (control, move) in controls {
+      if key == control { game.night.make(move) }
+    }
+    :revealing(_) => {
+      if is_space or key is :enter { game.night.carry_on() }
+      if is_space and game.night.phase is not :revealing(_) { game.hold_off_space() }
+    }
+    // Space might be a pounce that came just too late.
+    :over => if key is :enter { game.start_next_night() }
+  }
 }
 
-fn is_pause_pressed() -> Bool { ui.is_pressed(:char('p')) or ui.is_pressed(:char('?')) }
-
-fn read_guide(edit game: App) {
-  is_space = ui.is_pressed(:char(' '))
-  if is_space or ui.is_pressed(:enter) or is_pause_pressed() { game.is_showing_guide = false }
-  if is_space { game.hold_off_space() }
-}
-
-fn read_trails(edit game: App) {
-  is_space = ui.is_pressed(:char(' '))
-  if is_space or ui.is_pressed(:enter) { game.night.carry_on() }
-  if is_space and game.night.phase is not :revealing(_) { game.hold_off_space() }
-}
-
-fn play(edit game: App) {
-  if is_pause_pressed() { game.is_showing_guide = true }
-  if ui.every("tick", Duration.from_ms(ticks.ms)) { game.night.tick() }
+// Returns whether one was due.
+fn run_timers(edit game: App) -> Bool {
+  is_tick = ui.every("tick", Duration.from_ms(ticks.ms))
+  if is_tick { game.night.tick() }
 
   // The card can appear between two of the night's ticks, so it has a timer that starts with it.
-  if has_card(game.night) and ui.every("card", Duration.from_ms(ticks.ms)) {
-    game.count_card_tick()
-  }
-
-  match game.night.phase {
-    :hunting => for (key, move) in controls {
-      if ui.is_pressed(key) { game.night.make(move) }
-    }
-    :revealing(_) => read_trails(edit game)
-    // Space might be a pounce that came just too late.
-    :over => if ui.is_pressed(:enter) { game.start_next_night() }
-  }
+  is_card_tick = has_card(game.night) and ui.every("card", Duration.from_ms(ticks.ms))
+  if is_card_tick { game.count_card_tick() }
 
   if game.has_unrecorded_ending() {
     game.record_ending()
@@ -116,6 +119,21 @@ fn play(edit game: App) {
     // This keeps the time that the save took out of the timers, or it would count for the card.
     ui.repaint()
   }
+
+  is_tick or is_card_tick
+}
+
+fn draw(game: App, columns: Size, rows: Size) {
+  ui.column(height: :fill, style: on_night(palette.moonlight), () => {
+    ui.spacer()
+    if game.is_showing_guide {
+      guide_screen(game.best.points)
+    } else {
+      hunt_screen(game, columns, rows)
+    }
+
+    ui.spacer()
+  })
 }
 
 // The closing card waits for the last footstep to fade, so as not to cover it.
@@ -202,7 +220,9 @@ fn draw_card(edit frame: Frame, lines: [Text]) {
 fn ears_panel(night: Hunt) {
   ui.column(width: :fixed(ears_view.columns), () => {
     ui.spacer()
-    ui.canvas(height: :fixed(ears_view.rows), (edit frame) => {
+
+    // With a width that layout had to find, each picture would take a second pass.
+    ui.canvas(:fixed(ears_view.columns), :fixed(ears_view.rows), (edit frame) => {
       ears_view.draw(
         edit frame,
         night.fox,
