@@ -2,6 +2,7 @@
 import sockets { FakeSignals }
 import system { FakeDisk, FakeEnv, FakeLog, FakeStdin, FakeStdout }
 import unix { FakeTerminal }
+import extra/tui
 import ./app { App }
 import ./freeze { FakeLink, Freeze, Link, LinkStdout, new_game, screen_at }
 import ./hunt { Move }
@@ -56,8 +57,8 @@ test "after 246 turns at 30 a second, I leap due east" {
 
 test "a freeze while I hold a key takes just its own length off the night" {
   run_as_written()
-  _ = play(12ms, hold("d", 915), end: 30500ms, [Freeze { start: 10500ms, length: 10s }])
-  expect screen_at(Link.delivered(), 30500ms).contains("dawn 2:40")
+  _ = play(12ms, hold("d", 465), end: 15500ms, [Freeze { start: 2500ms, length: 10s }])
+  expect screen_at(Link.delivered(), 15500ms).contains("dawn 2:55")
 }
 
 table Press | keys: Str | move: Move? {
@@ -91,4 +92,70 @@ test "if a picture takes less than a tick, no keys slow the night, and they all 
   expect 1s <= night_time(game) <= 1050ms
   expect game.night.fox.pose.heading == expected.fox.pose.heading
   expect game.night.fox.leap == expected.fox.leap
+}
+
+table Scrap  | bytes: Str {
+  letter     | "d"
+  arrow      | "\x1b[C"
+  escape     | "\x1b"
+  bracket    | "["
+  open_paste | "\x1b[200~"
+  end_paste  | "\x1b[201~"
+  click      | "\x1b[<0;1;1M"
+  focus      | "\x1b[I"
+  tab        | "\t"
+  line_end   | "\r\n"
+  accent     | "é"
+  redraw     | "\x0c"
+  suspend    | "\x1a"
+}
+
+// What follows a scrap. A long pause is enough for the event loop to give up on a sequence.
+table Pause | time: Duration {
+  nothing   | 0s
+  short     | 10ms
+  long      | 120ms
+}
+
+type Scraps = List<(Scrap, Pause)> where it.size <= 10
+
+fn check_never_blank(scraps: Scraps) {
+  var keys = List<(Duration, Text)>(), time = 10ms
+  for (scrap, pause) in scraps {
+    keys.push((time, scrap.bytes))
+    time += pause.time
+  }
+
+  // Unlike a q, a signal can't be taken for part of a paste.
+  var game = new_game(), screen = tui.Pane.new(80, 24, 0)
+  Signals.after(time + 100ms, :term)
+  freeze.set_up([], keys)
+  main.play_on_screen(edit game)
+  for output in Link.delivered() {
+    _ = screen.push(output.bytes)
+    is_frame = output.bytes.ends_with("\x1b[?2026l")
+    if is_frame { expect screen.frame(0).text().contains("Night 1 of 5") }
+  }
+}
+
+test "whatever arrives together or in parts, every frame has its picture" (scraps: Scraps) {
+  set_time_limit(120s)
+  run_as_written()
+  check_never_blank(scraps)
+}
+
+test "the frame after Ctrl-Z has its picture, though more keys came with it" {
+  run_as_written()
+  check_never_blank([(:suspend, :nothing), (:letter, :nothing), (:letter, :long)])
+}
+
+test "an arrow has its picture after an Esc that the event loop gave up on" {
+  run_as_written()
+  check_never_blank([(:escape, :long), (:arrow, :long)])
+}
+
+test "pictures do take time on the slow machine, and at two ticks each the night is half as fast" {
+  run_as_written()
+  game = play(100ms, hold("d", 60), end: 2s)
+  expect night_time(game) == 1s and game.night.fox.pose.heading == 6
 }

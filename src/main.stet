@@ -10,6 +10,7 @@ import extra/term_ui as ui
 import ./app { App }
 import ./best { Best, Storage }
 import ./best_file
+import ./inbox
 import ./outbox
 import ./view
 
@@ -33,7 +34,7 @@ fn run_view(
   screen: terminal.Screen,
   pass: concurrent fn(edit App, edit ui.ViewProvider),
 ) -> ui.Ending {
-  with ScreenIo = screen.io(), ScreenIo = outbox.ScreenRelay {} {
+  with ScreenIo = screen.io(), ScreenIo = outbox.ScreenRelay {}, ScreenIo = inbox.ScreenRelay {} {
     ui.run(edit app, ui.Options { uses_mouse: false, redraw_on: outbox.long_wait_ended }, pass)
   }
 }

@@ -19,9 +19,14 @@ pub fn play_slowly(edit game: App, picture_time: Duration) {
   with Stdout, Clock = outbox.Relay {} {
     _ = terminal.full_screen(time_to_stop, screen => outbox.send_during(() => {
       run_view(edit game, screen, (edit draft, edit provider) => with ui.View = edit provider {
-        elements = ui.View.open_node.calls.size
+        elements = ui.View.close_node.calls.size
         show(edit draft)
-        if ui.View.open_node.calls.size > elements + 1 { Timer.block_core(picture_time) }
+
+        // A new canvas isn't painted until the next pass, when its state has its size.
+        has_canvas = ui.View.close_node.calls.size > elements + 1
+        if has_canvas and ui.View.take_state.calls.last()?.result is some(some(_)) {
+          Timer.block_core(picture_time)
+        }
       })
     }))
   }

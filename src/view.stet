@@ -5,6 +5,7 @@ import ./app { App }
 import ./ears_view
 import ./guide
 import ./hunt { Hunt, Move }
+import ./inbox
 import ./outbox { Wait }
 import ./palette { on_night }
 import ./plot { Plot }
@@ -38,6 +39,7 @@ pub fn show(edit game: App, wait: Wait) {
     var has_event = false
     ui.intercept_keys(event => {
       has_event = true
+      inbox.note_key()
       handle(edit game, event, wait, does_fit)
     })
 
@@ -47,7 +49,7 @@ pub fn show(edit game: App, wait: Wait) {
     }
 
     // A large picture is slow to draw, and this one wouldn't be shown, since another pass follows.
-    if has_event { return }
+    if has_event or inbox.has_keys() { return }
 
     if does_fit {
       draw(game, columns, rows)
@@ -220,9 +222,7 @@ fn draw_card(edit frame: Frame, lines: [Text]) {
 fn ears_panel(night: Hunt) {
   ui.column(width: :fixed(ears_view.columns), () => {
     ui.spacer()
-
-    // With a width that layout had to find, each picture would take a second pass.
-    ui.canvas(:fixed(ears_view.columns), :fixed(ears_view.rows), (edit frame) => {
+    ui.canvas(height: :fixed(ears_view.rows), (edit frame) => {
       ears_view.draw(
         edit frame,
         night.fox,

@@ -1,0 +1,49 @@
+// Counts the keys that have been read, but that the view hasn't had yet. The event loop runs the
+// view after each of them, and only shows what it drew after the last.
+import screen_io { ScreenIo }
+import extra/term_ui as ui
+import extra/tui { InputParser }
+
+shared port Inbox = Tally { receive, note_key, has_keys }
+
+default Inbox = Tally { parser: InputParser.new(ui.Options {}.max_paste_bytes) }
+
+type Tally { parser: InputParser, keys: Size = 0 }
+
+// A key too few only wastes a picture, but one too many would leave the screen blank.
+fn Tally.receive(edit self, bytes: [u8]) {
+  // The event loop may have given up on a sequence that was cut short, and so find other keys.
+  var is_in_doubt = @parser.is_waiting()
+  @parser.push(bytes)
+  @keys = 0
+  while @parser.next() is some(event) {
+    if event is :key(_, :plain) and not is_in_doubt { @keys += 1 }
+
+    // It also draws a frame after Ctrl-Z, before it goes on with the rest.
+    if event is :key(_, :ctrl) { is_in_doubt = true }
+  }
+}
+
+fn Tally.note_key(edit self) {
+  if @keys > 0 { @keys -= 1 }
+}
+
+fn Tally.has_keys(self) -> Bool { @keys > 0 }
+
+// Call this for each key that the view gets.
+pub fn note_key() { Inbox.note_key() }
+
+pub fn has_keys() -> Bool { Inbox.has_keys() }
+
+// Counts the keys as they're read.
+pub data ScreenRelay {}
+
+pub ScreenRelay is ScreenIo {
+  forward size, palette, is_full_screen, hold, release, draw, write, wait_for_resize, suspend
+
+  fn read(self, max_bytes: Size) -> ScreenIo.read {
+    outcome = ScreenIo.read(max_bytes)
+    Inbox.receive(if outcome is :bytes(bytes) { bytes } else { [] })
+    outcome
+  }
+}
