@@ -7,6 +7,7 @@ import ./app { App }
 import ./freeze { FakeLink, Freeze, Link, LinkStdout, new_game, screen_at }
 import ./hunt { Move }
 import ./main
+import ./outbox
 import ./sand
 import ./ticks
 
@@ -158,4 +159,26 @@ test "pictures do take time on the slow machine, and at two ticks each the night
   run_as_written()
   game = play(100ms, hold("d", 60), end: 2s)
   expect night_time(game) == 1s and game.night.fox.pose.heading == 6
+}
+
+// How far the game's clock has fallen behind.
+fn time_waited() -> Duration {
+  games_time = with Clock = outbox.Relay {} { Clock.monotonic() }
+  Clock.monotonic() - games_time
+}
+
+test "a picture that's being drawn as the terminal thaws is no part of the wait" {
+  run_as_written()
+
+  // The turn's picture is refused at 60 ms, and the first tick's is drawn from 65 to 85.
+  _ = play(20ms, [(40ms, "d")], end: 300ms, [Freeze { start: 50ms, length: 25ms }])
+  expect time_waited() <= 15ms
+}
+
+test "a turn in a wait's first second is kept, though the game was still drawing" {
+  run_as_written()
+
+  // The first picture is refused at 40 ms.
+  game = play(40ms, [(1030ms, "d"), (1035ms, "d")], end: 3s, [Freeze { start: 10ms, length: 2s }])
+  expect game.night.fox.pose.heading == new_game().night.fox.pose.heading + 2
 }
