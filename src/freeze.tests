@@ -22,6 +22,8 @@ pub shared port Link = FakeLink {
   now,
   offer,
   time_to_thaw,
+  note_refusal,
+  time_refused,
   deliver,
   delivered,
   note_block,
@@ -32,6 +34,8 @@ pub data FakeLink {
   connected_at: MonotonicTime = MonotonicTime.distant_past(),
   freezes: List<Freeze> = [],
   outputs: List<Output> = [],
+  // From each write's refusal to the thaw, in all.
+  refused: Duration = 0s,
   // What the file b held whenever a write blocked the program, as it could until it's killed.
   bests: List<Text> = [],
 }
@@ -60,6 +64,10 @@ fn FakeLink.time_to_thaw(self) -> Duration {
   @freezes[index].start + @freezes[index].length - @now()
 }
 
+fn FakeLink.note_refusal(edit self) { @refused += @time_to_thaw() }
+
+fn FakeLink.time_refused(self) -> Duration { @refused }
+
 fn FakeLink.deliver(edit self, bytes: [u8]) { @outputs.push(Output { bytes, time: @now() }) }
 
 fn FakeLink.delivered(self) -> List<Output> { @outputs }
@@ -85,6 +93,7 @@ pub LinkStdout is Stdout {
   fn write_unbuffered(self, bytes: [u8], more_ms: Int) -> Stdout.write_unbuffered {
     var sent = Link.offer(bytes.size)
     while sent < bytes.size {
+      Link.note_refusal()
       if not await_thaw() {
         if sent == 0 { return :canceled }
         if not tasks.uncanceled(Duration.from_ms(more_ms), await_thaw) { return :torn(sent) }

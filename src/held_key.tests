@@ -182,3 +182,48 @@ test "a turn in a wait's first second is kept, though the game was still drawing
   game = play(40ms, [(1030ms, "d"), (1035ms, "d")], end: 3s, [Freeze { start: 10ms, length: 2s }])
   expect game.night.fox.pose.heading == new_game().night.fox.pose.heading + 2
 }
+
+type SpellMs = Size where it <= 150
+type Stutters = List<(SpellMs, SpellMs)> where 1 <= it.size <= 4
+
+// No game could see a thaw that came and went behind one picture, so the freezes are well apart.
+fn schedule(stutters: Stutters) -> List<Freeze> {
+  var end = 0s
+  stutters.map(((gap_ms, length_ms)) => {
+    (start, length) = (end + 200ms + Duration.from_ms(gap_ms), Duration.from_ms(length_ms))
+    end = start + length
+    Freeze { start, length }
+  })
+}
+
+test "while I hold a key, the night waits for what the terminal refuses, and for nothing else" (
+  stutters: Stutters,
+  picture_ms: PictureMs,
+) {
+  set_time_limit(120s)
+  run_as_written()
+  picture_time = Duration.from_ms(picture_ms)
+  _ = play(picture_time, hold("d", 63), end: 2100ms, schedule(stutters))
+
+  // A picture that's drawn just before a thaw can't be told from one that's drawn just after.
+  unsure = picture_time * 2 * stutters.size
+  expect Link.time_refused() - unsure <= time_waited() <= Link.time_refused()
+}
+
+type SlowPictureMs = Size where 1 <= it <= 1500
+type FreezeMs = Size where it <= 3000
+
+test "however slow the pictures, no key is dropped in a wait's first second or after its thaw" (
+  picture_ms: SlowPictureMs,
+  wait_ms: FreezeMs,
+) {
+  set_time_limit(120s)
+  run_as_written()
+
+  // The wait begins when the first picture is ready.
+  (ready, thaw) = (Duration.from_ms(picture_ms), Duration.from_ms(picture_ms + wait_ms))
+  turns = hold("d", 150)
+    .filter(((time, _)) => { time <= thaw + 300ms and (time < ready + 1s or time > thaw) })
+  game = play(ready, turns, end: thaw + 300ms, [Freeze { start: 1ms, length: thaw - 1ms }])
+  expect game.night.fox.pose.heading == (new_game().night.fox.pose.heading + turns.size) % 24
+}
