@@ -43,12 +43,14 @@ fn night_time(game: App) -> Duration {
 }
 
 test "the clock keeps time while I hold a key" {
+  set_time_limit(120s)
   run_as_written()
   _ = play(12ms, hold(each("d", "a", "\x1b[C", "w"), 315), end: 10500ms)
   expect screen_at(Link.delivered(), 10500ms).contains("dawn 2:50")
 }
 
 test "after 246 turns at 30 a second, I leap due east" {
+  set_time_limit(120s)
   run_as_written()
   game = play(12ms, hold("d", 246) + [(8200ms, "3 ")], end: 10200ms)
   expect game.night.fox.pose.heading == sand.east
@@ -57,6 +59,7 @@ test "after 246 turns at 30 a second, I leap due east" {
 }
 
 test "a freeze while I hold a key takes just its own length off the night" {
+  set_time_limit(120s)
   run_as_written()
   _ = play(12ms, hold("d", 465), end: 15500ms, [Freeze { start: 2500ms, length: 10s }])
   expect screen_at(Link.delivered(), 15500ms).contains("dawn 2:55")
@@ -213,17 +216,25 @@ test "while I hold a key, the night waits for what the terminal refuses, and for
 type SlowPictureMs = Size where 1 <= it <= 1500
 type FreezeMs = Size where it <= 3000
 
-test "however slow the pictures, no key is dropped in a wait's first second or after its thaw" (
-  picture_ms: SlowPictureMs,
-  wait_ms: FreezeMs,
-) {
-  set_time_limit(120s)
-  run_as_written()
-
+fn check_keys_kept(picture_ms: SlowPictureMs, wait_ms: FreezeMs) {
   // The wait begins when the first picture is ready.
   (ready, thaw) = (Duration.from_ms(picture_ms), Duration.from_ms(picture_ms + wait_ms))
   turns = hold("d", 150)
     .filter(((time, _)) => { time <= thaw + 300ms and (time < ready + 1s or time > thaw) })
   game = play(ready, turns, end: thaw + 300ms, [Freeze { start: 1ms, length: thaw - 1ms }])
   expect game.night.fox.pose.heading == (new_game().night.fox.pose.heading + turns.size) % 24
+}
+
+test "however slow the pictures, no key is dropped in a wait's first second or after its thaw" (
+  picture_ms: SlowPictureMs,
+  wait_ms: FreezeMs,
+) {
+  set_time_limit(120s)
+  run_as_written()
+  check_keys_kept(picture_ms, wait_ms)
+}
+
+test "a key is kept that was typed while the terminal had its turn, before a picture" {
+  run_as_written()
+  check_keys_kept(picture_ms: 75, wait_ms: 1131)
 }

@@ -27,7 +27,7 @@ Options is cli.Cli
 // How long the program has to finish after a signal such as SIGTERM.
 const time_to_stop = 5s
 
-fn show(edit app: App) { view.show(edit app, outbox.wait()) }
+fn show(edit app: App) { view.show(edit app, outbox.begin_pass()) }
 
 fn run_view(
   edit app: App,

@@ -2,31 +2,33 @@
 // while the terminal is frozen, but its clock stands still, and with it every timer.
 import screen_io { ScreenIo }
 import tasks
+import ./holdup { Holdup }
 
-const long_wait = 1s
-
-// A working terminal takes a large frame in pieces. The game gives it this long before doing
-// anything else, or the time spent on the next frame would count as part of the wait.
+// The terminal has this long to take a frame before the game does anything else.
 const draw_wait = 5ms
 
 const changed = tasks.Notify.new()
 pub const long_wait_ended = tasks.Notify.new()
 
 pub data Wait {
-  // How long the terminal has been refusing output.
-  current: Duration = 0s,
+  // The terminal had been refusing output for a second when the latest keys came.
+  is_long: Bool = false,
   // All the time so far in which keys were read, but the clock stood still.
   uncounted: Duration = 0s,
 }
-
-pub fn Wait.is_long(self) -> Bool { @current >= long_wait }
 
 shared port Outbox = Backlog {
   add,
   unsent,
   begin_wait,
   end_write,
+  begin_work,
+  end_work,
+  begin_read,
+  end_read,
   hold_up_keys,
+  grace_left,
+  waited,
   wait,
   time,
   begin_bypass,
@@ -37,9 +39,7 @@ default Outbox = Backlog {}
 
 type Backlog {
   bytes: List<u8> = [],
-  refused_at: MonotonicTime? = none,
-  // No key is read for this long, from the start of the current wait.
-  key_delay: Duration = 0s,
+  holdup: Holdup = Holdup(),
   earlier_waits: Duration = 0s,
   earlier_uncounted: Duration = 0s,
   is_bypassed: Bool = false,
@@ -53,25 +53,40 @@ fn Backlog.add(edit self, bytes: [u8]) {
 
 fn Backlog.unsent(self) -> List<u8> { @bytes }
 
-fn Backlog.begin_wait(edit self) { @refused_at = Clock.monotonic() }
+fn Backlog.begin_wait(edit self) { @holdup.refuse(Clock.monotonic()) }
 
 fn Backlog.end_write(edit self, sent: Size) {
-  ended = @wait()
+  now = Clock.monotonic()
+  ended = replace(edit @holdup, Holdup())
   @bytes.remove_range(0, sent)
-  @earlier_waits += ended.current
-  (@earlier_uncounted, @refused_at, @key_delay) = (ended.uncounted, none, 0s)
+  @earlier_waits += ended.waited(now)
+  @earlier_uncounted += ended.uncounted(now)
   changed.wake_all()
-  if ended.is_long() { long_wait_ended.wake_all() }
+  if ended.is_long { long_wait_ended.wake_all() }
 }
 
-fn Backlog.hold_up_keys(edit self, limit: Duration) { @key_delay = max(@key_delay, limit) }
+fn Backlog.begin_work(edit self) { @holdup.begin_work(Clock.monotonic()) }
+
+fn Backlog.end_work(edit self) { @holdup.end_work(Clock.monotonic()) }
+
+fn Backlog.begin_read(edit self) { @holdup.begin_read(Clock.monotonic()) }
+
+fn Backlog.end_read(edit self) { @holdup.end_read(Clock.monotonic()) }
+
+fn Backlog.hold_up_keys(edit self, limit: Duration) { @holdup.hold_up_keys(limit) }
+
+fn Backlog.grace_left(self) -> Duration { @holdup.grace_left(Clock.monotonic()) }
+
+fn Backlog.waited(self) -> Duration { @holdup.waited(Clock.monotonic()) }
 
 fn Backlog.wait(self) -> Wait {
-  current = if @refused_at is some(start) { Clock.monotonic() - start } else { 0s }
-  Wait { current, uncounted: @earlier_uncounted + max(current - @key_delay, 0s) }
+  uncounted = @earlier_uncounted + @holdup.uncounted(Clock.monotonic())
+  Wait { is_long: @holdup.is_long, uncounted }
 }
 
-fn Backlog.time(self) -> MonotonicTime { (@refused_at else Clock.monotonic()) - @earlier_waits }
+fn Backlog.time(self) -> MonotonicTime {
+  (@holdup.refused_at else Clock.monotonic()) - @earlier_waits
+}
 
 // The screen has to be restored before the program stops or ends. So from here to the next flush,
 // output goes straight to the terminal, and blocks the whole program if that's frozen.
@@ -82,7 +97,12 @@ fn Backlog.begin_bypass(edit self) {
 
 fn Backlog.end_bypass(edit self) { @is_bypassed = false }
 
-pub fn wait() -> Wait { Outbox.wait() }
+// Call this as each pass of the view begins. The game is then at work until it draws or reads.
+pub fn begin_pass() -> Wait {
+  _ = empties_within(Outbox.grace_left())
+  Outbox.begin_work()
+  Outbox.wait()
+}
 
 // Sends the output while `game` runs. Once that has returned, a frozen terminal blocks the program.
 pub fn send_during<R: Plain>(game: fn() -> R) -> R {
@@ -96,10 +116,10 @@ pub fn send_during<R: Plain>(game: fn() -> R) -> R {
 
 fn is_empty() -> Bool { Outbox.unsent().is_empty() }
 
-// The limit counts from the start of the current wait.
 fn empties_within(limit: Duration) -> Bool {
+  if limit <= 0s { return is_empty() }
   Outbox.hold_up_keys(limit)
-  changed.wait_until(limit - wait().current, is_empty)
+  changed.wait_until(limit, is_empty)
 }
 
 fn send() {
@@ -146,17 +166,26 @@ pub Relay is Clock {
 pub data ScreenRelay {}
 
 pub ScreenRelay is ScreenIo {
-  forward size, palette, is_full_screen, hold, release, write, read, wait_for_resize
+  forward size, palette, is_full_screen, hold, release, write, wait_for_resize
+
+  fn read(self, max_bytes: Size) -> ScreenIo.read {
+    Outbox.begin_read()
+    outcome = ScreenIo.read(max_bytes)
+    Outbox.end_read()
+    outcome
+  }
 
   fn draw(self, text: Str) -> ScreenIo.draw {
+    Outbox.end_work()
     Outbox.add(text)
-    _ = empties_within(draw_wait)
+    _ = empties_within(draw_wait - Outbox.waited())
     :done
   }
 
   // Like any other key, Ctrl-Z mustn't keep q or a signal from being heard in a long wait.
   fn suspend(self) -> ScreenIo.suspend {
-    if not empties_within(long_wait) { return :unavailable }
+    Outbox.end_work()
+    if not empties_within(holdup.long_wait - Outbox.waited()) { return :unavailable }
     Outbox.begin_bypass()
     outcome = ScreenIo.suspend()
     Outbox.end_bypass()

@@ -44,7 +44,7 @@ pub fn show(edit game: App, wait: Wait) {
     })
 
     // The clock stands still in any wait. A long one has no timers to keep waking the program.
-    if does_fit and not wait.is_long() and not game.is_showing_guide {
+    if does_fit and not wait.is_long and not game.is_showing_guide {
       if run_timers(edit game) { has_event = true }
     }
 
@@ -69,7 +69,7 @@ fn handle(edit game: App, event: Event, wait: Wait, does_fit: Bool) -> Bool {
   match event {
     :key(:char('q'), :plain) => ui.quit()
     :key(:char('c'), :ctrl) => return false
-    _ if does_fit and wait.is_long() => {}  // A long wait drops every other key.
+    _ if does_fit and wait.is_long => {}  // A long wait drops every other key.
     :key(key, :plain) if does_fit => press(edit game, key)
     // Suspending restores the screen, and if the terminal froze then, a signal couldn't be heard.
     :key(:char('z'), :ctrl) => {
