@@ -14,11 +14,18 @@ import ./main
 // `room` is how many more bytes the terminal's buffer takes.
 pub data Freeze { start: Duration, length: Duration, room: Size = 0 }
 
+// A working terminal that reads up to so many bytes at each multiple of `gap`.
+pub data Pace { gap: Duration, bytes: Size }
+
+// What a pseudo-terminal on Linux holds.
+const buffer_size = 12288
+
 // A piece of output, and when the terminal had taken all of it.
 pub data Output { bytes: List<u8>, time: Duration }
 
 pub shared port Link = FakeLink {
   connect,
+  set_pace,
   now,
   offer,
   time_to_thaw,
@@ -33,6 +40,9 @@ pub shared port Link = FakeLink {
 pub data FakeLink {
   connected_at: MonotonicTime = MonotonicTime.distant_past(),
   freezes: List<Freeze> = [],
+  pace: Pace? = none,
+  reads: Int = 0,
+  unread: Size = 0,
   outputs: List<Output> = [],
   // From each write's refusal to the thaw, in all.
   refused: Duration = 0s,
@@ -44,6 +54,8 @@ fn FakeLink.connect(edit self, freezes: [Freeze]) {
   self = FakeLink { connected_at: Clock.monotonic(), freezes }
 }
 
+fn FakeLink.set_pace(edit self, pace: Pace) { @pace = pace }
+
 fn FakeLink.now(self) -> Duration { Clock.monotonic() - @connected_at }
 
 fn FakeLink.find_freeze(self) -> Size? {
@@ -53,14 +65,26 @@ fn FakeLink.find_freeze(self) -> Size? {
 
 // Returns how many of that many bytes it takes.
 fn FakeLink.offer(edit self, size: Size) -> Size {
-  index = @find_freeze() else return size
+  index = @find_freeze() else return @fill_buffer(size)
   taken = min(size, @freezes[index].room)
   @freezes[index].room -= taken
   taken
 }
 
+fn FakeLink.fill_buffer(edit self, size: Size) -> Size {
+  pace = @pace else return size
+  reads = @now().ms() / pace.gap.ms()
+  (@unread, @reads) = (max(@unread - (reads - @reads) * pace.bytes, 0), reads)
+  taken = min(size, buffer_size - @unread)
+  @unread += taken
+  taken
+}
+
 fn FakeLink.time_to_thaw(self) -> Duration {
-  index = @find_freeze() else return 0s
+  index = @find_freeze() else {
+    return if @pace is some(pace) { pace.gap * (@reads + 1) - @now() } else { 0s }
+  }
+
   @freezes[index].start + @freezes[index].length - @now()
 }
 

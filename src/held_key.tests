@@ -4,7 +4,7 @@ import system { FakeDisk, FakeEnv, FakeLog, FakeStdin, FakeStdout }
 import unix { FakeTerminal }
 import extra/tui
 import ./app { App }
-import ./freeze { FakeLink, Freeze, Link, LinkStdout, new_game, screen_at }
+import ./freeze { FakeLink, Freeze, Link, LinkStdout, Pace, new_game, screen_at }
 import ./hunt { Move }
 import ./main
 import ./outbox
@@ -31,9 +31,11 @@ fn play(
   keys: [(Duration, Text)],
   end: Duration,
   freezes: [Freeze] = [],
+  pace: Pace? = none,
 ) -> App {
   var game = new_game()
   freeze.set_up(freezes, keys + [(end, "q")])
+  if pace is some(given) { Link.set_pace(given) }
   main.play_slowly(edit game, picture_time)
   game
 }
@@ -237,4 +239,18 @@ test "however slow the pictures, no key is dropped in a wait's first second or a
 test "a key is kept that was typed while the terminal had its turn, before a picture" {
   run_as_written()
   check_keys_kept(picture_ms: 75, wait_ms: 1131)
+}
+
+// A turn is then about 17 KB of output.
+fn enlarge_terminal() {
+  (Terminal.columns, Terminal.rows) = (160, 50)
+  Env.vars["TERM"] = "xterm"
+  Env.vars["COLORTERM"] = "truecolor"
+}
+
+test "the night keeps time on a terminal that takes each frame in pieces" {
+  run_as_written()
+  enlarge_terminal()
+  game = play(5ms, hold("d", 60), end: 2025ms, pace: Pace { gap: 10ms, bytes: 12288 })
+  expect night_time(game) == 2s
 }
