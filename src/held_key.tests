@@ -1,6 +1,7 @@
 // These tests hold keys down in the real event loop, on a machine that takes time over a picture.
 import sockets { FakeSignals }
 import system { FakeDisk, FakeEnv, FakeLog, FakeStdin, FakeStdout }
+import tasks
 import unix { FakeTerminal }
 import extra/tui
 import ./app { App }
@@ -253,4 +254,37 @@ test "the night keeps time on a terminal that takes each frame in pieces" {
   enlarge_terminal()
   game = play(5ms, hold("d", 60), end: 2025ms, pace: Pace { gap: 10ms, bytes: 12288 })
   expect night_time(game) == 2s
+}
+
+type ReadGapMs = Size where 1 <= it <= 15
+type BytesPerMs = Size where 600 <= it <= 1500
+
+test "a held key doesn't slow the night on any terminal that can keep up with it" (
+  gap_ms: ReadGapMs,
+  rate: BytesPerMs,
+) {
+  set_time_limit(120s)
+  run_as_written()
+  enlarge_terminal()
+  pace = Pace { gap: Duration.from_ms(gap_ms), bytes: rate * gap_ms }
+
+  // The first frame fills the whole screen, and may well be a wait.
+  (_, waited_at_first) = tasks.all(
+    () => play(2ms, hold("d", 45), end: 1500ms, pace: pace),
+    () => {
+      _ = tasks.sleep(1s)
+      time_waited()
+    },
+  )
+  expect time_waited() == waited_at_first
+}
+
+test "a short freeze is still a wait on a large terminal with a key held" {
+  run_as_written()
+  enlarge_terminal()
+
+  // The turn's frame is refused at 200 ms.
+  length = each(1ms, 20ms, 49ms, 50ms, 120ms)
+  _ = play(0s, hold("d", 12), end: 400ms, [Freeze { start: 200ms, length }])
+  expect time_waited() == length
 }
