@@ -1,12 +1,12 @@
-// Works out how much of one write's time is a wait for the terminal.
-//
-// The game can't write while it works, so it only learns afterward whether the terminal had thawed.
-// It gives the terminal as long again, and if that finishes the write, neither spell is a wait.
+// Works out how much of one write's time is a wait for the terminal. Two things aren't:
+// - The game's own work. It can't write meanwhile, and so can't tell if the terminal has thawed. It
+//   then gives the terminal as long again, and if that finishes the write, neither spell counts.
+// - A working terminal's reading of heavy output, if that takes less than a tick.
 import ./ticks
 
 pub const long_wait = 1s
 
-const max_grace = Duration.from_ms(ticks.ms)
+pub const max_grace = Duration.from_ms(ticks.ms)
 
 // If the write is over before `end`, the wait stops at `start`.
 data Grace { start: MonotonicTime, end: MonotonicTime }
@@ -26,6 +26,14 @@ pub type Holdup {
 pub fn Holdup.new() -> Holdup { Holdup {} }
 
 pub fn Holdup.refuse(edit self, now: MonotonicTime) { @refused_at = @refused_at else now }
+
+pub fn Holdup.allow_reading(edit self, now: MonotonicTime) {
+  @grace = Grace { start: @wait_end(now), end: now + max_grace }
+}
+
+pub fn Holdup.time_since_grace_began(self, now: MonotonicTime) -> Duration {
+  now - (@grace?.start else now)
+}
 
 pub fn Holdup.begin_work(edit self, now: MonotonicTime) {
   if @refused_at is not none { @work_start = @work_start else now }

@@ -4,8 +4,13 @@ import screen_io { ScreenIo }
 import tasks
 import ./holdup { Holdup }
 
-// The terminal has this long to take a frame before the game does anything else.
+// The terminal has this long to take a light frame before the game does anything else.
 const draw_wait = 5ms
+
+// Output is heavy if a terminal that read this many bytes a second would be `heavy_lag` behind.
+// That's about a buffer's worth, so even a working terminal may have to take it in pieces.
+const light_rate = 80_000
+const heavy_lag = 100ms
 
 const changed = tasks.Notify.new()
 pub const long_wait_ended = tasks.Notify.new()
@@ -20,6 +25,9 @@ pub data Wait {
 shared port Outbox = Backlog {
   add,
   unsent,
+  is_heavy,
+  is_behind,
+  allow_reading,
   begin_wait,
   end_write,
   begin_work,
@@ -39,6 +47,10 @@ default Outbox = Backlog {}
 
 type Backlog {
   bytes: List<u8> = [],
+  // When a terminal that reads at `light_rate` would have caught up.
+  read_by: MonotonicTime = MonotonicTime.distant_past(),
+  // The terminal was slow to read the last write, so its buffer may still be full.
+  is_behind: Bool = false,
   holdup: Holdup = Holdup(),
   earlier_waits: Duration = 0s,
   earlier_uncounted: Duration = 0s,
@@ -48,10 +60,20 @@ type Backlog {
 fn Backlog.add(edit self, bytes: [u8]) {
   if @is_bypassed { return Stdout.write(bytes) }
   @bytes.extend(bytes)
+
+  // The limit lets output become light again soon after a burst.
+  now = Clock.monotonic()
+  @read_by = min(max(@read_by, now) + 1s * bytes.size / light_rate, now + heavy_lag * 2)
   changed.wake_all()
 }
 
 fn Backlog.unsent(self) -> List<u8> { @bytes }
+
+fn Backlog.is_heavy(self) -> Bool { @read_by > Clock.monotonic() + heavy_lag }
+
+fn Backlog.is_behind(self) -> Bool { @is_behind }
+
+fn Backlog.allow_reading(edit self) { @holdup.allow_reading(Clock.monotonic()) }
 
 fn Backlog.begin_wait(edit self) { @holdup.refuse(Clock.monotonic()) }
 
@@ -59,6 +81,7 @@ fn Backlog.end_write(edit self, sent: Size) {
   now = Clock.monotonic()
   ended = replace(edit @holdup, Holdup())
   @bytes.remove_range(0, sent)
+  @is_behind = ended.time_since_grace_began(now) >= draw_wait
   @earlier_waits += ended.waited(now)
   @earlier_uncounted += ended.uncounted(now)
   changed.wake_all()
@@ -124,6 +147,18 @@ fn empties_within(limit: Duration) -> Bool {
 
 fn send() {
   bytes = Outbox.unsent()
+  var sent = 0
+  if Outbox.is_heavy() {
+    // A terminal that was keeping up, and now refuses even one byte, is frozen and not just slow.
+    if not Outbox.is_behind() { sent = write(bytes.first_items(1)) }
+    Outbox.allow_reading()
+  }
+
+  Outbox.end_write(sent + write(bytes[sent..]))
+}
+
+// Returns how many of the bytes are done with.
+fn write(bytes: [u8]) -> Size {
   outcome = tasks.cancel_when(
     () => Stdout.write_unbuffered(bytes, more_ms: 0),
     () => {
@@ -133,13 +168,13 @@ fn send() {
     },
   )
 
-  Outbox.end_write(match outcome {
+  match outcome {
     :done => bytes.size
     :torn(sent) => sent
     :canceled | :timed_out => 0
     // The terminal has gone, which ends the input too, and so the game.
     :failed(_) | :malformed => bytes.size
-  })
+  }
 }
 
 // Puts the writes that would block in the outbox, and has a clock that leaves out the waits.
@@ -178,7 +213,11 @@ pub ScreenRelay is ScreenIo {
   fn draw(self, text: Str) -> ScreenIo.draw {
     Outbox.end_work()
     Outbox.add(text)
-    _ = empties_within(draw_wait - Outbox.waited())
+
+    // Keys that come meanwhile share the next frame, so heavy output doesn't pile up in a wait.
+    _ = empties_within(
+      if Outbox.is_heavy() { holdup.max_grace } else { draw_wait - Outbox.waited() }
+    )
     :done
   }
 
