@@ -256,8 +256,8 @@ test "the night keeps time on a terminal that takes each frame in pieces" {
   expect night_time(game) == 2s
 }
 
-type ReadGapMs = Size where 1 <= it <= 15
-type BytesPerMs = Size where 600 <= it <= 1500
+type ReadGapMs = Size where 1 <= it <= 25
+type BytesPerMs = Size where 480 <= it <= 1500
 
 test "a held key doesn't slow the night on any terminal that can keep up with it" (
   gap_ms: ReadGapMs,
@@ -273,7 +273,15 @@ test "a held key doesn't slow the night on any terminal that can keep up with it
     () => play(2ms, hold("d", 45), end: 1500ms, pace: pace),
     () => {
       _ = tasks.sleep(1s)
-      time_waited()
+
+      // The clock also stands still while a frame is read, and then catches up.
+      var least = forever
+      for _ in 0..100 {
+        least = min(least, time_waited())
+        _ = tasks.sleep(1ms)
+      }
+
+      least
     },
   )
   expect time_waited() == waited_at_first

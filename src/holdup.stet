@@ -1,12 +1,12 @@
 // Works out how much of one write's time is a wait for the terminal. Two things aren't:
 // - The game's own work. It can't write meanwhile, and so can't tell if the terminal has thawed. It
 //   then gives the terminal as long again, and if that finishes the write, neither spell counts.
-// - A working terminal's reading of heavy output, if that takes less than a tick.
+// - A working terminal's reading of heavy output, if it's over in the time allowed.
 import ./ticks
 
 pub const long_wait = 1s
 
-pub const max_grace = Duration.from_ms(ticks.ms)
+pub const tick = Duration.from_ms(ticks.ms)
 
 // If the write is over before `end`, the wait stops at `start`.
 data Grace { start: MonotonicTime, end: MonotonicTime }
@@ -27,8 +27,8 @@ pub fn Holdup.new() -> Holdup { Holdup {} }
 
 pub fn Holdup.refuse(edit self, now: MonotonicTime) { @refused_at = @refused_at else now }
 
-pub fn Holdup.allow_reading(edit self, now: MonotonicTime) {
-  @grace = Grace { start: @wait_end(now), end: now + max_grace }
+pub fn Holdup.allow_reading(edit self, now: MonotonicTime, limit: Duration) {
+  @grace = Grace { start: @wait_end(now), end: now + limit }
 }
 
 pub fn Holdup.time_since_grace_began(self, now: MonotonicTime) -> Duration {
@@ -41,7 +41,7 @@ pub fn Holdup.begin_work(edit self, now: MonotonicTime) {
 
 pub fn Holdup.end_work(edit self, now: MonotonicTime) {
   start = @work_start.take() else return
-  @grace = Grace { start, end: now + min(now - start, max_grace) }
+  @grace = Grace { start, end: now + min(now - start, tick) }
 }
 
 pub fn Holdup.begin_read(edit self, now: MonotonicTime) {

@@ -2,7 +2,7 @@
 // while the terminal is frozen, but its clock stands still, and with it every timer.
 import screen_io { ScreenIo }
 import tasks
-import ./holdup { Holdup }
+import ./holdup { Holdup, long_wait, tick }
 
 // The terminal has this long to take a light frame before the game does anything else.
 const draw_wait = 5ms
@@ -49,8 +49,8 @@ type Backlog {
   bytes: List<u8> = [],
   // When a terminal that reads at `light_rate` would have caught up.
   read_by: MonotonicTime = MonotonicTime.distant_past(),
-  // The terminal was slow to read the last write, so its buffer may still be full.
-  is_behind: Bool = false,
+  // The terminal has been slow to read, so its buffer may be full until then.
+  behind_until: MonotonicTime = MonotonicTime.distant_past(),
   holdup: Holdup = Holdup(),
   earlier_waits: Duration = 0s,
   earlier_uncounted: Duration = 0s,
@@ -71,9 +71,12 @@ fn Backlog.unsent(self) -> List<u8> { @bytes }
 
 fn Backlog.is_heavy(self) -> Bool { @read_by > Clock.monotonic() + heavy_lag }
 
-fn Backlog.is_behind(self) -> Bool { @is_behind }
+fn Backlog.is_behind(self) -> Bool { Clock.monotonic() < @behind_until }
 
-fn Backlog.allow_reading(edit self) { @holdup.allow_reading(Clock.monotonic()) }
+// A terminal that's behind has the end of an earlier frame to read first.
+fn Backlog.allow_reading(edit self) {
+  @holdup.allow_reading(Clock.monotonic(), if @is_behind() { tick * 2 } else { tick })
+}
 
 fn Backlog.begin_wait(edit self) { @holdup.refuse(Clock.monotonic()) }
 
@@ -81,7 +84,7 @@ fn Backlog.end_write(edit self, sent: Size) {
   now = Clock.monotonic()
   ended = replace(edit @holdup, Holdup())
   @bytes.remove_range(0, sent)
-  @is_behind = ended.time_since_grace_began(now) >= draw_wait
+  if ended.time_since_grace_began(now) >= draw_wait { @behind_until = now + tick }
   @earlier_waits += ended.waited(now)
   @earlier_uncounted += ended.uncounted(now)
   changed.wake_all()
@@ -215,16 +218,14 @@ pub ScreenRelay is ScreenIo {
     Outbox.add(text)
 
     // Keys that come meanwhile share the next frame, so heavy output doesn't pile up in a wait.
-    _ = empties_within(
-      if Outbox.is_heavy() { holdup.max_grace } else { draw_wait - Outbox.waited() }
-    )
+    _ = empties_within(if Outbox.is_heavy() { tick } else { draw_wait - Outbox.waited() })
     :done
   }
 
   // Like any other key, Ctrl-Z mustn't keep q or a signal from being heard in a long wait.
   fn suspend(self) -> ScreenIo.suspend {
     Outbox.end_work()
-    if not empties_within(holdup.long_wait - Outbox.waited()) { return :unavailable }
+    if not empties_within(long_wait - Outbox.waited()) { return :unavailable }
     Outbox.begin_bypass()
     outcome = ScreenIo.suspend()
     Outbox.end_bypass()
