@@ -5,6 +5,7 @@ import tasks
 import unix { FakeTerminal }
 import extra/tui
 import ./app { App }
+import ./best { Best }
 import ./freeze { FakeLink, Freeze, Link, LinkStdout, Pace, new_game, screen_at }
 import ./hunt { Move }
 import ./main
@@ -295,4 +296,22 @@ test "a short freeze is still a wait on a large terminal with a key held" {
   length = each(1ms, 20ms, 49ms, 50ms, 120ms)
   _ = play(0s, hold("d", 12), end: 400ms, [Freeze { start: 200ms, length }])
   expect time_waited() == length
+}
+
+type TapMs = Size where 440 <= it < 500
+
+test "the keys that a slow terminal holds up don't make steady taps of Space look like a pause" (
+  gap_ms: ReadGapMs,
+  rate: BytesPerMs,
+  tap_ms: TapMs,
+) {
+  set_time_limit(120s)
+  run_as_written()
+  enlarge_terminal()
+  taps = List.filled_by(4, i => (Duration.from_ms(i * tap_ms), copy " "))
+  var game = App(3, Best(:memory))
+  freeze.set_up([], (taps + hold("d", 45)).sorted_by(key => key.0) + [(1500ms, "q")])
+  Link.set_pace(Pace { gap: Duration.from_ms(gap_ms), bytes: rate * gap_ms })
+  main.play_on_screen(edit game)
+  expect not game.is_showing_guide and game.night.fox.flight is none
 }
