@@ -1,7 +1,7 @@
 # Notes
 
 ## Open questions
-None.
+- Where does a slow terminal end and a frozen one begin? Rule 19 wants no wait for the first, and rule 16 wants one for the second, but for a moment they can look the same. The line is drawn at one or two ticks, and only for heavy output, as the other rules say. So a freeze that short can cost its time, if it comes in the middle of a heavy frame or on a terminal that's already slow.
 
 ## Rules that must always hold
 1. My ears never lie. Both readings come from where the beetle really is, and the nearer ear responds sooner and more strongly.
@@ -22,6 +22,8 @@ None.
 16. A terminal that refuses output costs me no time, no sound and no closing card.
 17. Tapping or holding Space to go on never makes me leap, while the presses are under half a second apart.
 18. When I leave, my best score is saved if it can be. If it can't, I'm told, where the terminal allows.
+19. Holding a key doesn't slow my night, so long as the machine and the terminal can manage one picture a tick.
+20. Time that the game spends on its own work is no wait for the terminal, and is never a reason to drop a key.
 
 ## Other rules
 - Two ears can't tell in front from behind. Turning toward the earlier ear settles it.
@@ -43,9 +45,11 @@ None.
 - The `*` appears when the replay reaches its moment. It's placed last, so it moves nothing else. If it would cover a number, a stop's mark or its brackets, the fox or where a beetle ends up, it takes the nearest room. A beetle that's being replayed passes over it.
 - The night stands still while the trails or the guide are shown, and while the terminal is too small. So a beetle that a landing scared has its whole bolt to run after the trails.
 - Everything waits while the terminal refuses output. The wait begins when the game has something to draw and it's refused, and lasts until the terminal has taken that. The time isn't rest for the fox.
-- A key in a wait's first second is carried out in the instant where the game stands, however long the wait turns out to be. So of two steps there, the second comes too soon. Ctrl-Z needs the terminal, and is dropped if the wait reaches a second.
+- Output is heavy while it's 8 KB or more ahead of a terminal that reads 80 KB a second. A heavy frame is no wait if the terminal takes its first byte at once and the rest within a tick. If it has just been slow over another, it has two ticks for the whole frame. A frame that takes longer is a wait from its first refusal.
+- A picture that's drawn during a wait isn't part of it, if the terminal takes what it had refused within as long again, and within a tick.
+- A key in a wait's first second is carried out in the instant where the game stands, however long the wait turns out to be. So of two steps there, the second comes too soon. A key that the game was too busy to read counts as typed at the earliest that it could have been. Ctrl-Z needs the terminal, and is dropped if the wait reaches a second.
 - Time on the trails counts as rest. The fox goes on from them as it begins a night: rested, frozen and listening. So the first scratch that it then hears there makes a stop at once.
-- Space's half second is real time, even while the night waits. Every Space starts it again, including one that's dropped because the terminal is frozen or too small. No other key ends it.
+- Space's half second is real time, even while the night waits, apart from moments when keys are left unread so that the terminal can take output. Every Space starts it again, including one that's dropped because the terminal is frozen or too small. No other key ends it.
 - A full belly ends the night early. A leap that begins before dawn still counts.
 - The closing card appears once the last footstep's ring has faded. Enter starts the next night or a new run, and is offered, only once the card has been on screen for 2 s. An earlier Enter is dropped. Time with the guide open, or the terminal too small or refusing output, doesn't count.
 - The miss that wears the fox out shows its trails as usual. Going on ends the night with "Too tired to pounce.", even after dawn.

@@ -23,7 +23,9 @@ When Space takes you on from the trails or the guide, it does nothing more until
 
 Each scratch pulses in both ears, sooner and higher in the nearer one. Turn until they're even, and creep until they reach the leap line. Then keep still, see which way the needle drifts, and leap to where the sound will be. If your step scares a calm beetle, it scratches at once, and its note says "scurrying!" After each pounce you see the beetles' trails: `(1)` is where you stopped to listen, and `1` is where the beetle was then. Stops before the latest nine are marked `(·)`. Coming back to exactly the place of your latest stop makes no new one, and where two beetles end in one cell, one is drawn. The `*` is where the nearest beetle was at its last scratch before you leapt, which shows how far to lead it.
 
-While the terminal won't take the game's output, as when a remote connection freezes, everything waits, and then goes on from where it stood. Once a wait has lasted a second, keys other than q and Ctrl-C are dropped until it's over. Output that the terminal has accepted counts as shown. So if a frozen connection goes on filling a buffer, the night runs until that's full.
+While the terminal won't take the game's output, as when a remote connection freezes, everything waits, and then goes on from where it stood. Once a wait has lasted a second, keys other than q and Ctrl-C are dropped until it's over. Output that the terminal has accepted counts as shown. So if a frozen connection goes on filling a buffer, the night runs until that's full. A terminal that's just busy reading a large frame isn't waited for, unless that takes more than 0.05 s, or 0.1 s if it's behind with the one before. A freeze that short can be taken for such reading.
+
+Holding a key doesn't slow the night. Keys act in order, and one picture may show the effect of several. The limit is one picture every 0.05 s. If your machine can't draw that fast at your terminal's size, or the terminal can't read that fast, the night runs slow, and a smaller terminal helps. For a guide, one server core kept time at 720 by 200, and fell behind at 960 by 260.
 
 ## The run and the score
 A run has up to five nights. A full belly leads to the next, and any other ending finishes the run. Each night the beetles dig faster, and fewer misses wear you out.
@@ -75,7 +77,8 @@ Apart from staying unseen and the room for the `*`, the rules above don't cover 
 - That the night, the score, the multiplier, the misses left, a catch's points and the best are shown, and when the card says "A new best!" or "Best not saved."
 
 These are only tested too:
-- That however the terminal freezes, it gets every frame, each for its full time, and which keys a wait drops.
+- That however the terminal freezes under light output, it gets every frame, each for its full time, and which keys a wait drops. That a freeze between large frames is a wait too, however short, if the terminal was taking them at once.
+- That a held key doesn't slow the night within the limit above, and that the game's own work is no wait and drops no key.
 - That tapping or holding Space to go on makes no leap, even through a freeze.
 - That the sideways share gives the true angle to about 5 degrees.
 - Exactly how far a step carries, and that a bolting beetle gains ground unless the edge stops it.
