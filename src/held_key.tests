@@ -116,6 +116,7 @@ table Scrap  | bytes: Str {
   accent     | "é"
   redraw     | "\x0c"
   suspend    | "\x1a"
+  resize     | ""
 }
 
 // What follows a scrap. A long pause is enough for the event loop to give up on a sequence.
@@ -130,7 +131,7 @@ type Scraps = List<(Scrap, Pause)> where it.size <= 10
 fn check_never_blank(scraps: Scraps) {
   var keys = List<(Duration, Text)>(), time = 10ms
   for (scrap, pause) in scraps {
-    keys.push((time, scrap.bytes))
+    if scrap is :resize { Signals.after(time, :winch) } else { keys.push((time, scrap.bytes)) }
     time += pause.time
   }
 
