@@ -1,8 +1,5 @@
 # Notes
 
-## Open questions
-- Where does a slow terminal end and a frozen one begin? Rule 19 wants no wait for the first, and rule 16 wants one for the second, but for a moment they can look the same. The line is drawn at one or two ticks, and only for heavy output, as the other rules say. So a freeze that short can cost its time, if it comes in the middle of a heavy frame or on a terminal that's already slow.
-
 ## Rules that must always hold
 1. My ears never lie. Both readings come from where the beetle really is, and the nearer ear responds sooner and more strongly.
 2. I see every sound in full. No scratch or footstep is dropped, cut short or hidden by another.
@@ -22,7 +19,7 @@
 16. A terminal that refuses output costs me no time, no sound and no closing card.
 17. Tapping or holding Space to go on never makes me leap, while the presses are under half a second apart.
 18. When I leave, my best score is saved if it can be. If it can't, I'm told, where the terminal allows.
-19. Holding a key doesn't slow my night, so long as the machine and the terminal can manage one picture a tick.
+19. Holding a key doesn't slow my night, so long as the machine can draw one picture a tick, and the key's pictures don't fill the link to the terminal.
 20. Time that the game spends on its own work is no wait for the terminal, and is never a reason to drop a key.
 
 ## Other rules

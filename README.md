@@ -23,9 +23,11 @@ When Space takes you on from the trails or the guide, it does nothing more until
 
 Each scratch pulses in both ears, sooner and higher in the nearer one. Turn until they're even, and creep until they reach the leap line. Then keep still, see which way the needle drifts, and leap to where the sound will be. If your step scares a calm beetle, it scratches at once, and its note says "scurrying!" After each pounce you see the beetles' trails: `(1)` is where you stopped to listen, and `1` is where the beetle was then. Stops before the latest nine are marked `(·)`. Coming back to exactly the place of your latest stop makes no new one, and where two beetles end in one cell, one is drawn. The `*` is where the nearest beetle was at its last scratch before you leapt, which shows how far to lead it.
 
-While the terminal won't take the game's output, as when a remote connection freezes, everything waits, and then goes on from where it stood. Once a wait has lasted a second, keys other than q and Ctrl-C are dropped until it's over. Output that the terminal has accepted counts as shown. So if a frozen connection goes on filling a buffer, the night runs until that's full. A terminal that's just busy reading a large frame isn't waited for, unless that takes more than 0.05 s, or 0.1 s if it's behind with the one before. A freeze that short can be taken for such reading.
+While the terminal won't take the game's output, as when a remote connection freezes, everything waits, and then goes on from where it stood. Once a wait has lasted a second, keys other than q and Ctrl-C are dropped until it's over. Output that the terminal has accepted counts as shown. So if a frozen connection goes on filling a buffer, the night runs until that's full. A terminal that's just busy reading a large frame isn't waited for, unless that takes more than 0.05 s, or 0.1 s if it's behind with the one before. So a freeze that short, in heavy output, may cost its time.
 
 Holding a key doesn't slow the night. Keys act in order, and one picture may show the effect of several. The limit is one picture every 0.05 s. If your machine can't draw that fast at your terminal's size, or the terminal can't read that fast, the night runs slow, and a smaller terminal helps. For a guide, one server core kept time at 720 by 200, and fell behind at 960 by 260.
+
+A held key also slows the night on a link that its pictures fill, even one that could carry a picture every 0.05 s. At 160 by 50 in true color and 500 KB a second, 26 s of night passed in 30 s. At 1000 KB a second it kept time. On a slow terminal with another key held, Space's half second can be longer.
 
 ## The run and the score
 A run has up to five nights. A full belly leads to the next, and any other ending finishes the run. Each night the beetles dig faster, and fewer misses wear you out.
