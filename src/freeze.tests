@@ -255,6 +255,15 @@ test "a wait drops keys from its first second's end until it's over, and at no o
   expect game.is_showing_guide == unfrozen.is_showing_guide
 }
 
+test "of two steps in one wait, the second comes too soon to be taken" {
+  run_as_written()
+  (length, message) = each((600ms, "A soft step."), (0s, "A hurried step!"))
+  var game = new_game()
+  keys: List<(Duration, Text)> = [(2300ms, "w"), (2600ms, "w"), (3s, "q")]
+  outputs = play(edit game, [Freeze { start: 2300ms, length }], keys)
+  expect screen_at(outputs, 2950ms).contains(message)
+}
+
 test "q and Ctrl-C work in a long wait" {
   run_as_written()
   var game = new_game()

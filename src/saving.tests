@@ -1,7 +1,9 @@
 // These tests play the real main on a simulated machine, and look at the files that it leaves.
 import sim
 import extra/tui
-import server/scenarios { HostProcess, read_file, start_command, wait, write_file }
+import server/scenarios {
+  CommandResult, HostProcess, read_file, run_command, start_command, wait, write_file,
+}
 import ./beetle { Kind }
 import ./fox { Leap }
 import ./main
@@ -80,6 +82,14 @@ fn Game.earn_20(edit self) {
   @process.type_text("\r3 ")
   wait(2s)
   expect @sees("Score 20 ")
+}
+
+// Runs the game with the best score in the file b, and leaves it on the trails of a catch.
+fn with_20_earned() -> Game {
+  var game = Game("--seed {easy_seed} --best b")
+  game.earn_20()
+  wait(1400ms)
+  game
 }
 
 // What it has printed since it restored the screen.
@@ -203,4 +213,75 @@ test "quitting a new run at 0 saves the last run's best if it now can, or else t
     expect read_file("x/b") == after
     expect outcome == if after is none { (1, "ears: score 20 not saved to x/b\n") } else { (0, "") }
   })
+}
+
+test "the card at dawn sums up the night, and a first score is a new best" with scenarios {
+  set_time_limit(120s)
+  on_machine(() => {
+    var game = with_20_earned()
+    game.process.type_text("\r")
+    wait(180s)
+    lines: List<Text> = [
+      "The sun is up.",
+      "That was only a snack.",
+      "Night 1 of 5: 1 beetle in 1 pounce",
+      "Score 20   Best 20",
+      "A new best!",
+    ]
+    for line in lines { expect game.sees(" {line} ") }
+  })
+}
+
+test "Ctrl-Z saves my score, and the game continues where it was" with scenarios {
+  on_machine(() => {
+    write_file("b", "5")
+    var game = with_20_earned()
+    expect read_file("b") == "5"
+    game.process.type_text("\x1a")
+    wait(1s)
+    expect read_file("b") == "20\n"
+    game.process.signal(:cont)
+    wait(1s)
+    expect game.sees("Crunch! A darkling beetle: 1 bite, 20 points.") and game.quit() == 0
+  })
+}
+
+test "q quits and saves while the terminal is too small" with scenarios {
+  on_machine(() => {
+    write_file("b", "5")
+    var game = with_20_earned()
+    game.process.resize(79, 24)
+    wait(100ms)
+    expect game.sees("Paused. Make the terminal at least 80 by 24, or press q to quit.")
+    expect game.quit() == 0 and read_file("b") == "20\n"
+  })
+}
+
+test "a line feed in the path is escaped, so I'm told of a failed save in one line" with scenarios {
+  on_machine(() => {
+    var game = Game("--seed {easy_seed} --best 'x/a\nb'")
+    game.earn_20()
+    wait(1400ms)
+    expect game.quit() == 1 and game.last_words() == "ears: score 20 not saved to x/a\\x0ab\n"
+  })
+}
+
+test "a bad option gets one line and status 2, and no file is written" with scenarios {
+  (arguments, complaint) = each(
+    ("--seed x", "--seed has to be an integer"),
+    ("--best", "--best needs a value after it: PATH"),
+    ("--nope", "unknown option --nope"),
+  )
+  on_machine(() => {
+    before = file_names()
+    expect run_command(arguments)
+      == CommandResult { exit_code: 2, stderr: "ears: {complaint} (see --help)\n" }
+    expect file_names() == before and before.size == 1
+  })
+}
+
+fn file_names() -> List<Text> {
+  var names = List<Text>()
+  scenarios.main_host().edit_disk((edit disk) => { names = disk.files.keys() })
+  names
 }

@@ -1,5 +1,6 @@
 import ./beetle { Beetle }
 import ./prey { Prey }
+import ./view { Player }
 
 fn verdict_on(right: Int, ahead: Int, is_catch: Bool) -> Text {
   place = sand.Place { x: sand.middle.x + right, y: sand.middle.y - ahead }
@@ -24,4 +25,26 @@ test "each step says how far it carries" {
   for _ in 0..6 { night.tick() }
   night.make(:step)
   expect message(night) == "A hurried step! It carries 3.2 m."
+}
+
+test "the hint is shown to a frozen fox that has heard something, until its first pounce" {
+  hint = "Turn toward the ear that jumps first. Pounce when both reach the leap line."
+  var player = Player(3)
+  player.pause(500ms)
+  expect player.sees("Frozen, and listening.")
+  player.pause(1500ms)
+  expect player.sees(hint)
+
+  player.press("w")
+  expect player.sees("A soft step. It carries 1.4 m.")
+  player.pause(600ms)
+  expect player.sees("Keep still…")
+  player.pause(200ms)
+  expect player.sees(hint)
+
+  player.press(" ")
+  player.pause(1400ms)
+  player.leave_trails()
+  player.pause(3s)
+  expect player.sees("Frozen, and listening.") and not player.sees(hint)
 }
