@@ -9,9 +9,9 @@ import ./best { Best }
 import ./freeze { FakeLink, Freeze, Link, LinkStdout, Pace, new_game, screen_at }
 import ./hunt { Move }
 import ./main
-import ./outbox
 import ./sand
 import ./ticks
+import ./waiting/relay { GameClock }
 
 with Env = FakeEnv.new(),
   Log = FakeLog.new(),
@@ -171,7 +171,7 @@ test "pictures do take time on the slow machine, and at two ticks each the night
 
 // How far the game's clock has fallen behind.
 fn time_waited() -> Duration {
-  games_time = with Clock = outbox.Relay {} { Clock.monotonic() }
+  games_time = with Clock = GameClock {} { Clock.monotonic() }
   Clock.monotonic() - games_time
 }
 

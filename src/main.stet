@@ -10,9 +10,9 @@ import extra/term_ui as ui
 import ./app { App }
 import ./best { Best, Storage }
 import ./best_file
-import ./inbox
-import ./outbox
 import ./view
+import ./waiting/outbox
+import ./waiting/relay
 
 claim never uses files except [files.read, best_file.raise]
 
@@ -27,21 +27,21 @@ Options is cli.Cli
 // How long the program has to finish after a signal such as SIGTERM.
 const time_to_stop = 5s
 
-fn show(edit app: App) { view.show(edit app, outbox.begin_pass()) }
+fn show(edit app: App) { view.show(edit app, relay.begin_pass()) }
 
 fn run_view(
   edit app: App,
   screen: terminal.Screen,
   pass: concurrent fn(edit App, edit ui.ViewProvider),
 ) -> ui.Ending {
-  with ScreenIo = screen.io(), ScreenIo = outbox.ScreenRelay {}, ScreenIo = inbox.ScreenRelay {} {
+  with ScreenIo = screen.io(), ScreenIo = relay.ScreenRelay {} {
     ui.run(edit app, ui.Options { uses_mouse: false, redraw_on: outbox.long_wait_ended }, pass)
   }
 }
 
 // Takes over the terminal, runs the view until it ends, and then puts the terminal back.
 fn run_on_screen(edit app: App) -> ui.Ending {
-  (ending, received) = with Stdout, Clock = outbox.Relay {} {
+  (ending, received) = with Stdout = relay.StdoutRelay {}, Clock = relay.GameClock {} {
     terminal.full_screen(time_to_stop, screen => outbox.send_during(() => {
       view_ending = run_view(edit app, screen, (edit draft, edit provider) => {
         with ui.View = edit provider { show(edit draft) }

@@ -16,7 +16,7 @@ pub fn play_on_screen(edit game: App) { _ = run_on_screen(edit game) }
 
 // Like `play_on_screen`, but each pass of the view that draws a picture takes this long.
 pub fn play_slowly(edit game: App, picture_time: Duration) {
-  with Stdout, Clock = outbox.Relay {} {
+  with Stdout = relay.StdoutRelay {}, Clock = relay.GameClock {} {
     _ = terminal.full_screen(time_to_stop, screen => outbox.send_during(() => {
       run_view(edit game, screen, (edit draft, edit provider) => with ui.View = edit provider {
         elements = ui.View.close_node.calls.size

@@ -5,13 +5,13 @@ import ./app { App }
 import ./ears_view
 import ./guide
 import ./hunt { Hunt, Move }
-import ./inbox
-import ./outbox { Wait }
 import ./palette { on_night }
 import ./plot { Plot }
 import ./sand_view
 import ./status
 import ./ticks
+import ./waiting/key_count { KeyCount }
+import ./waiting/outbox { Wait }
 
 const min_columns = 80
 const min_rows = 24
@@ -39,7 +39,7 @@ pub fn show(edit game: App, wait: Wait) {
     var has_event = false
     ui.intercept_keys(event => {
       has_event = true
-      inbox.note_key()
+      KeyCount.note_handled()
       handle(edit game, event, wait, does_fit)
     })
 
@@ -49,7 +49,7 @@ pub fn show(edit game: App, wait: Wait) {
     }
 
     // A large picture is slow to draw, and this one wouldn't be shown, since another pass follows.
-    if has_event or inbox.has_keys() { return }
+    if has_event or KeyCount.has_more() { return }
 
     if does_fit {
       draw(game, columns, rows)

@@ -2,7 +2,7 @@
 // - The game's own work. It can't write meanwhile, and so can't tell if the terminal has thawed. It
 //   then gives the terminal as long again, and if that finishes the write, neither spell counts.
 // - A working terminal's reading of heavy output, if it's over in the time allowed.
-import ./ticks
+import ../ticks
 
 pub const long_wait = 1s
 

@@ -1,17 +1,16 @@
 // Counts the keys that have been read, but that the view hasn't had yet. The event loop runs the
 // view after each of them, and only shows what it drew after the last.
-import screen_io { ScreenIo }
 import extra/term_ui as ui
 import extra/tui { InputParser }
 
-shared port Inbox = Tally { receive, note_key, has_keys }
+pub shared port KeyCount = Tally { count_read, note_handled, has_more }
 
-default Inbox = Tally { parser: InputParser.new(ui.Options {}.max_paste_bytes) }
+default KeyCount = Tally { parser: InputParser.new(ui.Options {}.max_paste_bytes) }
 
 type Tally { parser: InputParser, keys: Size = 0 }
 
 // A key too few only wastes a picture, but one too many would leave the screen blank.
-fn Tally.receive(edit self, bytes: [u8]) {
+fn Tally.count_read(edit self, bytes: [u8]) {
   // The event loop may have given up on a sequence that was cut short, and so find other keys.
   var is_in_doubt = @parser.is_waiting()
   @parser.push(bytes)
@@ -24,26 +23,9 @@ fn Tally.receive(edit self, bytes: [u8]) {
   }
 }
 
-fn Tally.note_key(edit self) {
+// Call this for each key that the view gets.
+fn Tally.note_handled(edit self) {
   if @keys > 0 { @keys -= 1 }
 }
 
-fn Tally.has_keys(self) -> Bool { @keys > 0 }
-
-// Call this for each key that the view gets.
-pub fn note_key() { Inbox.note_key() }
-
-pub fn has_keys() -> Bool { Inbox.has_keys() }
-
-// Counts the keys as they're read.
-pub data ScreenRelay {}
-
-pub ScreenRelay is ScreenIo {
-  forward size, palette, is_full_screen, hold, release, draw, write, wait_for_resize, suspend
-
-  fn read(self, max_bytes: Size) -> ScreenIo.read {
-    outcome = ScreenIo.read(max_bytes)
-    Inbox.receive(if outcome is :bytes(bytes) { bytes } else { [] })
-    outcome
-  }
-}
+fn Tally.has_more(self) -> Bool { @keys > 0 }

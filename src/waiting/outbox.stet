@@ -1,11 +1,10 @@
 // Holds the game's output until the terminal takes it. So the game still hears keys and signals
 // while the terminal is frozen, but its clock stands still, and with it every timer.
-import screen_io { ScreenIo }
 import tasks
 import ./holdup { Holdup, long_wait, tick }
 
 // The terminal has this long to take a light frame before the game does anything else.
-const draw_wait = 5ms
+internal const draw_wait = 5ms
 
 // Output is heavy if a terminal that read this many bytes a second would be `heavy_lag` behind.
 // That's about a buffer's worth, so even a working terminal may have to take it in pieces.
@@ -22,7 +21,7 @@ pub data Wait {
   uncounted: Duration = 0s,
 }
 
-shared port Outbox = Backlog {
+internal shared port Outbox = Backlog {
   add,
   unsent,
   is_heavy,
@@ -123,13 +122,6 @@ fn Backlog.begin_bypass(edit self) {
 
 fn Backlog.end_bypass(edit self) { @is_bypassed = false }
 
-// Call this as each pass of the view begins. The game is then at work until it draws or reads.
-pub fn begin_pass() -> Wait {
-  _ = empties_within(Outbox.grace_left())
-  Outbox.begin_work()
-  Outbox.wait()
-}
-
 // Sends the output while `game` runs. Once that has returned, a frozen terminal blocks the program.
 pub fn send_during<R: Plain>(game: fn() -> R) -> R {
   outcome = tasks.cancel_when(game, () => {
@@ -140,13 +132,9 @@ pub fn send_during<R: Plain>(game: fn() -> R) -> R {
   outcome
 }
 
-fn is_empty() -> Bool { Outbox.unsent().is_empty() }
+internal fn is_empty() -> Bool { Outbox.unsent().is_empty() }
 
-fn empties_within(limit: Duration) -> Bool {
-  if limit <= 0s { return is_empty() }
-  Outbox.hold_up_keys(limit)
-  changed.wait_until(limit, is_empty)
-}
+internal fn wait_until_empty(limit: Duration) { _ = changed.wait_until(limit, is_empty) }
 
 fn send() {
   bytes = Outbox.unsent()
@@ -177,58 +165,5 @@ fn write(bytes: [u8]) -> Size {
     :canceled | :timed_out => 0
     // The terminal has gone, which ends the input too, and so the game.
     :failed(_) | :malformed => bytes.size
-  }
-}
-
-// Puts the writes that would block in the outbox, and has a clock that leaves out the waits.
-pub data Relay {}
-
-pub Relay is Stdout {
-  forward write_unbuffered
-
-  fn write(self, bytes: [u8]) { Outbox.add(bytes) }
-
-  fn flush(self) -> Stdout.flush {
-    Outbox.end_bypass()
-    Stdout.flush()
-  }
-}
-
-pub Relay is Clock {
-  forward now, monotonic_micros
-
-  fn monotonic(self) -> MonotonicTime { Outbox.time() }
-}
-
-// Puts the frames in the outbox.
-pub data ScreenRelay {}
-
-pub ScreenRelay is ScreenIo {
-  forward size, palette, is_full_screen, hold, release, write, wait_for_resize
-
-  fn read(self, max_bytes: Size) -> ScreenIo.read {
-    Outbox.begin_read()
-    outcome = ScreenIo.read(max_bytes)
-    Outbox.end_read()
-    outcome
-  }
-
-  fn draw(self, text: Str) -> ScreenIo.draw {
-    Outbox.end_work()
-    Outbox.add(text)
-
-    // Keys that come meanwhile share the next frame, so heavy output doesn't pile up in a wait.
-    _ = empties_within(if Outbox.is_heavy() { tick } else { draw_wait - Outbox.waited() })
-    :done
-  }
-
-  // Like any other key, Ctrl-Z mustn't keep q or a signal from being heard in a long wait.
-  fn suspend(self) -> ScreenIo.suspend {
-    Outbox.end_work()
-    if not empties_within(long_wait - Outbox.waited()) { return :unavailable }
-    Outbox.begin_bypass()
-    outcome = ScreenIo.suspend()
-    Outbox.end_bypass()
-    outcome
   }
 }
