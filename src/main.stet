@@ -11,6 +11,7 @@ import ./app { App }
 import ./best { Best, Storage }
 import ./best_file
 import ./view
+import ./waiting/long_wait
 import ./waiting/outbox
 import ./waiting/relay
 
@@ -35,7 +36,7 @@ fn run_view(
   pass: concurrent fn(edit App, edit ui.ViewProvider),
 ) -> ui.Ending {
   with ScreenIo = screen.io(), ScreenIo = relay.ScreenRelay {} {
-    ui.run(edit app, ui.Options { uses_mouse: false, redraw_on: outbox.long_wait_ended }, pass)
+    ui.run(edit app, ui.Options { uses_mouse: false, redraw_on: long_wait.ended }, pass)
   }
 }
 

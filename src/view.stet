@@ -11,7 +11,7 @@ import ./sand_view
 import ./status
 import ./ticks
 import ./waiting/key_count { KeyCount }
-import ./waiting/outbox { Wait }
+import ./waiting/relay { Wait }
 
 const min_columns = 80
 const min_rows = 24
@@ -62,7 +62,7 @@ pub fn show(edit game: App, wait: Wait) {
 // Returns false to leave the event to the event loop.
 fn handle(edit game: App, event: Event, wait: Wait, does_fit: Bool) -> Bool {
   // The gaps between taps are real time, since a thumb doesn't wait for the terminal.
-  if event is :key(:char(' '), :plain) and game.note_space(ui.elapsed() + wait.uncounted) {
+  if event is :key(:char(' '), :plain) and game.note_space(ui.elapsed() + wait.space_clock_lead) {
     return true
   }
 
@@ -108,11 +108,11 @@ fn press(edit game: App, key: Key) {
 
 // Returns whether one was due.
 fn run_timers(edit game: App) -> Bool {
-  is_tick = ui.every("tick", Duration.from_ms(ticks.ms))
+  is_tick = ui.every("tick", ticks.length)
   if is_tick { game.night.tick() }
 
   // The card can appear between two of the night's ticks, so it has a timer that starts with it.
-  is_card_tick = has_card(game.night) and ui.every("card", Duration.from_ms(ticks.ms))
+  is_card_tick = has_card(game.night) and ui.every("card", ticks.length)
   if is_card_tick { game.count_card_tick() }
 
   if game.has_unrecorded_ending() {
