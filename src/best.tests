@@ -1,17 +1,16 @@
 import io
 import system { FakeDisk }
 import ./hunt { Hunt }
-import ./score { earn_403, earn_80_more }
 import ./status
-import ./view { Player }
+import ./testing/player { Player, straight_seed }
 
 with Fs, Disk, FileInfo, FileControl = FakeDisk.new()
 
-fn start_with_file() -> Player { Player(view.straight_seed, :file("b")) }
+fn start_with_file() -> Player { Player(straight_seed, :file("b")) }
 
 test "a new best is on each card of the run that set it, and a tie sets nothing" {
-  var player = if each(false, true) { start_with_file() } else { Player(view.straight_seed) }
-  earn_403(edit player)
+  var player = if each(false, true) { start_with_file() } else { Player(straight_seed) }
+  player.earn_403()
   expect player.sees_all(["Score 403   Best 403", "A new best!"])
   player.leave_card()
   player.wait_for_dawn()
@@ -23,8 +22,8 @@ test "a new best is on each card of the run that set it, and a tie sets nothing"
   player.press("p")
 
   // The same night, played the same way, makes a tie.
-  player.game.night = Hunt(view.straight_seed)
-  earn_403(edit player)
+  player.game.night = Hunt(straight_seed)
+  player.earn_403()
   expect player.sees("Score 403   Best 403") and not player.sees("A new best!")
 }
 
@@ -49,9 +48,9 @@ test "the best is saved as the card appears, and not before" {
 test "a run that ties the saved best sets nothing" {
   io.save("b", "483\n")
   var player = start_with_file()
-  earn_403(edit player)
+  player.earn_403()
   player.leave_card()
-  earn_80_more(edit player)
+  player.earn_80_more()
   player.leave_trails()
   player.wait_for_dawn()
   expect player.sees("Score 483   Best 483") and not player.sees("A new best!")
@@ -63,7 +62,7 @@ test "a score that another game saves during the night is the one to beat" {
   var player = start_with_file()
   io.save("b", rival)
   Fs.free_bytes = each(0, 1_000_000)
-  earn_403(edit player)
+  player.earn_403()
   expect player.sees("Score 403   Best {rival}") and io.read_text("b") == rival
   expect not player.sees("A new best!") and not player.sees("not saved")
 }
@@ -85,7 +84,7 @@ test "a file that was lowered takes my score, though the best that I see stays" 
 }
 
 fn check_play_goes_on_unsaved(edit player: Player) {
-  earn_403(edit player)
+  player.earn_403()
   expect player.sees_all(["Best 403", "Best not saved."])
   player.leave_card()
   expect player.sees_all(["Night 2 of 5", "Score 403 "])
@@ -116,7 +115,7 @@ test "a folder is left alone" {
 }
 
 test "with no home folder, the best can't be saved" {
-  var player = Player(view.straight_seed, :no_home)
+  var player = Player(straight_seed, :no_home)
   check_play_goes_on_unsaved(edit player)
 }
 

@@ -1,5 +1,5 @@
 import ./sand { Place, Pose }
-import ./view { bar_height }
+import ./testing/screen { bar_height }
 
 fn reading(left: (Int, Int), right: (Int, Int)) -> Reading {
   Reading {

@@ -1,5 +1,5 @@
 // These tests play whole runs by the keys, through the real view.
-import ./view { Player }
+import ./testing/player { Player, straight_seed }
 
 test "each full belly leads to the next night, and the fifth to a new run" {
   var player = Player()
@@ -47,7 +47,7 @@ test "twenty misses don't end the first night, or count against the second" {
 }
 
 test "the sixth miss of the second night shows its trails, and then finishes the run" {
-  var player = Player(view.straight_seed)
+  var player = Player(straight_seed)
   player.reach_night(2)
   player.miss_and_go_on(5)
   is_after_dawn = each(false, true)

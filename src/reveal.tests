@@ -8,8 +8,8 @@ import ./fox { Leap }
 import ./hunt { Hunt }
 import ./palette
 import ./sand { Place }
-import ./sand_view { is_mark }
-import ./view { Cell, Player }
+import ./testing/player { Player }
+import ./testing/screen { Cell, cell_of, is_mark, read_ink }
 
 // Where the fox and the beetles were when it stopped to listen.
 data Sighting { fox_place: Place, beetles: List<Beetle> }
@@ -60,9 +60,6 @@ fn aim(edit night: Hunt) {
   }
 }
 
-// At 80 by 24, a cell is 200 by 400 millimeters.
-fn cell_of(place: Place) -> (Int, Int) { (place.x / 200, place.y / 400) }
-
 fn squared_distance(a: (Int, Int), b: (Int, Int)) -> Int {
   (a.0 - b.0).pow(2) + (2 * (a.1 - b.1)).pow(2)
 }
@@ -82,7 +79,7 @@ fn cells_with(cells: [List<Cell>], char: Char) -> List<(Int, Int)> {
 fn is_dotted(digger: Beetle, tick: Int) -> Bool { not digger.is_bolting() or tick % 3 == 0 }
 
 fn check_trails(screen: Str, notes: Notes, landing: Place) {
-  ink = sand_view.read_ink(screen, 50, 19)
+  ink = read_ink(screen, 50, 19)
   lines = screen.lines().map(line => line.char_list())
   dotted =
     Set.of(ink.dots.map(dot => (dot.x.to_int_clamped(0, 9999), dot.y.to_int_clamped(0, 7599))))

@@ -4,6 +4,7 @@ import random
 import ./beetle { Beetle, Kind }
 import ./fox { Footstep }
 import ./sand
+import ./testing/screen { Ink, Point, is_braille, is_mark, read_ink }
 
 const sizes: List<(Size, Size)> = [(50, 19), (84, 32)]
 
@@ -13,46 +14,12 @@ fn drawn(night: Hunt, size: (Size, Size) = sizes[0]) -> Plot {
   picture
 }
 
-pub data Point { x: F64, y: F64 }
-
 fn point_of(place: Place) -> Point { Point { x: F64(place.x), y: F64(place.y) } }
 
 fn Point.distance(self, other: Point) -> F64 { (@x - other.x).hypot(@y - other.y) }
 
-// The middles of a picture's Braille dots, and of its other characters.
-pub data Ink { dots: List<Point> = [], glyphs: List<Point> = [], dot_size: F64 }
-
-fn is_braille(char: Char) -> Bool { char is '\u{2800}'..='⣿' }
-
-pub fn is_mark(char: Char) -> Bool { char != ' ' and not is_braille(char) }
-
 fn ink_of(picture: Plot) -> Ink {
   read_ink(picture.frame().text(), picture.columns, picture.rows)
-}
-
-pub fn read_ink(text: Str, columns: Size, rows: Size) -> Ink {
-  // Unicode numbers a cell's dots in this order.
-  offsets = [(0, 0), (0, 1), (0, 2), (1, 0), (1, 1), (1, 2), (0, 3), (1, 3)]
-  (wide, high) = (5000.0 / F64(columns), 1900.0 / F64(rows))
-  var ink = Ink { dot_size: wide }
-  for row, line in text.lines() {
-    for column, char in line.char_list() {
-      (x, y) = (F64(column * 2) * wide, F64(row * 4) * high)
-      if is_braille(char) {
-        for bit, (across, down) in offsets {
-          if ((Int(char) >> bit) & 1) == 0 { continue }
-          ink.dots.push(Point {
-            x: x + (F64(across) + 0.5) * wide,
-            y: y + (F64(down) + 0.5) * high,
-          })
-        }
-      } else if is_mark(char) {
-        ink.glyphs.push(Point { x: x + wide, y: y + 2.0 * high })
-      }
-    }
-  }
-
-  ink
 }
 
 data Circle { center: Point, radius: F64 }

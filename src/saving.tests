@@ -7,8 +7,8 @@ import server/scenarios {
 import ./beetle { Kind }
 import ./fox { Leap }
 import ./main
-import ./stalker
-import ./view { Player, straight_seed }
+import ./testing/stalker
+import ./testing/player { Player, straight_seed }
 
 fn on_machine(scene: fn()) {
   // The night waits for a terminal that's slow to take a frame, and would fall behind its twin.

@@ -3,50 +3,17 @@ import ./beetle { Kind }
 import ./fox { Leap }
 import ./hunt
 import ./level { Level }
-import ./stalker
-import ./view { Player }
-
-// Fills the belly with four catches in a row and 1:33 to spare, and goes on to the card.
-pub fn earn_403(edit player: Player) {
-  catches: List<(Kind, Leap, Int)> = [
-    (:darkling, :short, 10),
-    (:scarab, :middle, 60),
-    (:tiger, :long, 180),
-  ]
-  for (kind, leap, points) in catches {
-    player.land_on(kind, leap)
-    expect player.sees(", {points} points.")
-    player.leave_trails()
-  }
-
-  player.land_on(:scarab, :short, seconds_left: 93)
-  expect player.sees_all([", 60 points.", "dawn 1:33", "Score 403 "])
-  player.leave_trails()
-  expect player.sees_all(["1:33 to spare", "Score 403 ", "The next night allows 6 misses."])
-}
-
-// Plays the start of the second night, up to the trails of its fourth pounce.
-pub fn earn_80_more(edit player: Player) {
-  player.land_on(:darkling, :long)
-  expect player.sees_all([", 20 points.", "Next catch ×2"])
-  player.leave_trails()
-  player.miss_and_go_on(1)
-  expect player.sees("Next catch ×1")
-  player.land_on(:darkling, :long)
-  expect player.sees(", 20 points.")
-  player.leave_trails()
-  player.land_on(:scarab, :short)
-  expect player.sees(", 40 points.")
-}
+import ./testing/stalker
+import ./testing/player { Player, straight_seed }
 
 test "the score carries into the second night, and the row doesn't" {
-  var player = Player(view.straight_seed)
-  earn_403(edit player)
+  var player = Player(straight_seed)
+  player.earn_403()
   player.leave_card()
   expect player.sees_all(["Night 2 of 5", "dawn 3:00", "0/8"])
   expect player.sees("Score 403   Next catch ×1   6 misses left")
   expect player.darkling_travel_in_10s() == 2400
-  earn_80_more(edit player)
+  player.earn_80_more()
   expect player.sees("Score 483   Next catch ×3   5 misses left")
 }
 

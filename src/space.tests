@@ -2,7 +2,7 @@
 import ./app { App }
 import ./best { Best }
 import ./hunt
-import ./view { Player }
+import ./testing/player { Player }
 
 fn at_first_guide() -> Player {
   var player = Player()

@@ -5,7 +5,7 @@ import ./fox { Footstep, Side }
 import ./hunt { Hunt, Move, beetle_at }
 import ./level { Level }
 import ./prey { Scratch }
-import ./view { Player }
+import ./testing/player { Player }
 
 fn Player.scratch_of(self, kind: Kind) -> Scratch {
   @game.night.scratches().first_where(each => each.kind == kind) else panic("it hasn't been heard")

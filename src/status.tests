@@ -1,6 +1,6 @@
 import ./beetle { Beetle }
 import ./prey { Prey }
-import ./view { Player }
+import ./testing/player { Player }
 
 fn verdict_on(right: Int, ahead: Int, is_catch: Bool) -> Text {
   place = sand.Place { x: sand.middle.x + right, y: sand.middle.y - ahead }

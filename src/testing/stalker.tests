@@ -1,10 +1,10 @@
 // A fox that can see under the sand works out which keys to press, so that a test can make just the
 // catches and misses that it wants in a real night. A plan has the keys to press before each tick,
 // and ends as the fox lands.
-import ./beetle { Kind }
-import ./fox { Leap }
-import ./hunt { Hunt }
-import ./sand { Heading, Place }
+import ../beetle { Kind }
+import ../fox { Leap }
+import ../hunt { Hunt }
+import ../sand { Heading, Place }
 
 // `night` is what the plan has led to so far, and `keys` have been pressed since its last tick.
 type Stalker { night: Hunt, plan: List<Text> = [], keys: Text = "" }
