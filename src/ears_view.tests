@@ -1,4 +1,7 @@
+import ./balance
+import ./fox { Side }
 import ./sand { Place, Pose }
+import ./testing/player { Player }
 import ./testing/screen { bar_height }
 
 fn reading(left: (Int, Int), right: (Int, Int)) -> Reading {
@@ -120,4 +123,88 @@ test "a scratch from where the fox would land just reaches the leap line" {
   screen = frame.text()
   line = screen.lines().first_where(each => each.contains("……")) else panic("there's no line")
   expect line.contains("▂▂") and line.contains("leap {heard.strength()}")
+}
+
+test "the nearer ear's meter jumps sooner and higher" {
+  var player = Player()
+  var seen = List<(Int, Int)>()
+  for _ in 0..47 {
+    player.wait(1)
+    seen.push(player.bars()[0])
+  }
+
+  // A full meter is 64 eighths high.
+  reading = player.game.night.scratches()[0].reading
+  expect (reading.left.strength, reading.right.strength) == (32, 16)
+  seen.dedup()
+  expect seen[..3] == [(0, 0), (21, 0), (21, 11)] and seen.last() == (0, 0)
+}
+
+table Press  | keys: Str {
+  turn_left  | "a"
+  turn_right | "d"
+  creep      | "w"
+  shorten    | "1"
+  lengthen   | "3"
+  space      | " "
+}
+
+type Pause = Size where it <= 30
+type Script = List<(Press, Pause)> where it.size <= 12
+
+// A bar is rounded up, but stays below the other ear's if that's stronger.
+fn full_height(strength: Int, in_other_ear: Int) -> Int {
+  height = (strength * 64).ceil_div(100)
+  if strength < in_other_ear { min(height, (in_other_ear * 64).ceil_div(100) - 1) } else { height }
+}
+
+test "each scratch of three beetles is held at its full height in both ears" (script: Script) {
+  set_time_limit(120s)
+  var player = Player()
+  player.game.night = balance.play(1, does_lead: true, until_catches: 2)
+
+  // Every script ends with a pounce, and with going on from it as early as the game allows.
+  var keys = List<Text>()
+  for (press, pause) in script {
+    keys.push(press.keys)
+    keys.grow_by(pause, "")
+  }
+
+  keys.grow_by(100, " ")
+  var heard = List<(Int, Kind, Side, Int, Int)>(), bars = List<List<List<(Int, Int)>>>()
+  for tick, key in keys {
+    player.press_eagerly(key)
+    player.wait(1)
+    bars.push(Side.all.map(half => player.bars(half)))
+    for scratch in player.game.night.scratches().filter(each => each.age_ms == 0) {
+      is_sharing = player.game.night.overtaken_scratches().any(each => each.kind == scratch.kind)
+      half: Side = if is_sharing { :right } else { :left }
+      heard.push(
+        (tick, scratch.kind, half, scratch.reading.left.strength, scratch.reading.right.strength)
+      )
+    }
+  }
+
+  expect Kind.all.all(kind => heard.any(each => each.1 == kind))
+  for (tick, kind, half, in_left, in_right) in heard.filter(each => each.0 + 20 <= bars.size) {
+    next_second = bars[tick..tick + 20].map(each => each[Int(half)][Int(kind)])
+    expect next_second.count(each => each.0 == full_height(in_left, in_right)) >= 8
+    expect next_second.count(each => each.1 == full_height(in_right, in_left)) >= 8
+  }
+}
+
+test "each of three beetles has its own note, which a turn makes stale" {
+  var player = Player()
+  player.game.night = balance.play(1, does_lead: true, until_catches: 2)
+  player.wait(30)
+  lines = player.frame().text().lines().map(line => "{line}")
+  expect player.game.night.scratches().size == 3 and not player.sees("you've moved")
+  for scratch in player.game.night.scratches() {
+    row = player.row_of(scratch.kind.name) else panic("it has no note")
+    strengths = lines[row + 1].words().filter_map(word => word.to_int())
+    expect strengths == [scratch.reading.left.strength, scratch.reading.right.strength]
+  }
+
+  player.press("a")
+  expect player.frame().text().count("you've moved") == 3
 }

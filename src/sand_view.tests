@@ -4,6 +4,7 @@ import random
 import ./beetle { Beetle, Kind }
 import ./fox { Footstep }
 import ./sand
+import ./testing/player { Player }
 import ./testing/screen { Ink, Point, is_braille, is_mark, read_ink }
 
 const sizes: List<(Size, Size)> = [(50, 19), (84, 32)]
@@ -101,6 +102,37 @@ test "any walk's rings are whole, and no others are drawn" (walk: Walk) {
   check_rings(walk, sizes[0])
 }
 
+test "a footstep's ring spreads to exactly its reach, and then goes" {
+  var player = Player()
+  player.press("w")
+  player.wait(4)
+  (on_ring, outside) = (sand.Place { x: 6400, y: 3500 }, sand.Place { x: 6600, y: 3500 })
+  expect player.glyph_at(on_ring) != ' ' and player.glyph_at(outside) == ' '
+  player.wait(8)
+  expect player.glyph_at(on_ring) == ' '
+}
+
+test "a hurried step's ring shows its whole reach, around the soft step's" {
+  var player = Player()
+  player.press("w")
+  player.wait(3)
+  player.press("w")
+  player.wait(4)
+  side = each(-1, 1)
+  expect player.sees("It carries 4.6 m.")
+  expect player.glyph_at(sand.Place { x: 5000 + side * 1400, y: 3500 }) != ' '
+  expect player.glyph_at(sand.Place { x: 5000 + side * 4550, y: 3200 }) != ' '
+  expect player.glyph_at(sand.Place { x: 5000 + side * each(4300, 4800), y: 3200 }) == ' '
+}
+
+test "a landing's ring spreads while the trails appear" {
+  var player = Player()
+  player.press(" ")
+  player.wait(28 + 4)
+  expect player.glyph_at(sand.Place { x: 8000, y: 1600 }) != ' '
+  expect player.glyph_at(sand.Place { x: 8200, y: 1600 }) == ' '
+}
+
 test "the paws are drawn around where the leap really lands, even if the edge cuts it short" {
   var hunter = Fox(sand.Pose { place: Place { x: 2000, y: 3800 }, heading: each(0..24) })
   hunter.choose_leap(each(fox.Leap.all))
@@ -167,6 +199,64 @@ test "an older stop's brackets never enclose a number on the trail" {
   mark = Label { column: 1, row: 0, shape: :symbol }
   draw_stops(edit picture, Layout { numbers: [], on_trail: [on_trail], plain: [mark] })
   expect picture.frame().text().lines()[0] == shown
+}
+
+test "a pounce reveals the whole trail beside the places where the fox listened" {
+  var player = Player()
+  player.wait(100)
+  for _ in 0..3 {
+    player.press("w")
+    player.wait(10)
+  }
+
+  player.wait(100)
+  player.press(" ")
+  player.wait(28 + hunt.reveal_ticks)
+  :revealing(attempt) = copy player.game.night.phase else panic("the fox has landed")
+  (trail, stops) = (attempt.quarry.trail, player.game.night.stops)
+  expect trail.size == 258 and stops.map(stop => stop.place.y) == [3800, 2900]
+  for track in trail { expect player.glyph_at(track.place) != ' ' }
+  for i, number in ['1', '2'] {
+    expect player.glyph_at(stops[i].place) == number
+    expect player.glyph_at(trail[stops[i].tick].place) == number
+  }
+
+  expect player.glyph_at(attempt.quarry.beetle.pose.place) == '●' and player.sees("Only sand.")
+  player.press(each(" ", "\r"))
+  expect not player.sand_text().contains("●") and not player.sand_text().contains("1")
+}
+
+test "only the latest nine stops have numbers" {
+  var player = Player()
+  player.press("dddddd")
+  for _ in 0..11 {
+    player.wait(48)
+    player.press("w")
+  }
+
+  player.press("dddddd ")
+  player.wait(28 + hunt.reveal_ticks)
+  stops = copy player.game.night.stops
+  expect stops.map(stop => stop.place.x / 200) == [25, 26, 28, 29, 31, 32, 34, 35, 37, 38, 40]
+  expect player.sand_text().lines()[8..10] == [
+    "                            (2)(4)(6)(8)          ",
+    "                        (··(1)(3)(5)(7)(9)        ",
+  ]
+}
+
+test "a place is revealed if the fox heard a scratch there just before it froze" {
+  var player = Player()
+  player.wait(9)
+  player.press("w")
+  place = player.game.night.fox.pose.place
+
+  // The darkling scratches in the 24th tick and the 48th.
+  player.wait(16)
+  expect player.game.night.fox.is_frozen() and player.bars()[0].0 > 0
+  player.wait(22)
+  player.press(" ")
+  player.wait(28 + hunt.reveal_ticks)
+  expect player.glyph_at(place) == '1'
 }
 
 test "a number appears on the trail once the replay has passed it" {
