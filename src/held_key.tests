@@ -1,45 +1,19 @@
 // These tests hold keys down in the real event loop, on a machine that takes time over a picture.
-import sockets { FakeSignals }
-import system { FakeDisk, FakeEnv, FakeLog, FakeStdin, FakeStdout }
 import tasks
-import unix { FakeTerminal }
 import extra/tui
 import ./app { App }
-import ./best { Best }
-import ./freeze { FakeLink, Freeze, Link, LinkStdout, Pace, new_game, screen_at }
 import ./hunt { Move }
 import ./main
 import ./sand
+import ./testing/event_loop { Spell, at_guide, new_game, play, schedule, screen_at }
+import ./testing/link { Freeze, Link, Pace }
 import ./ticks
 import ./waiting/relay { GameClock }
 
-with Env = FakeEnv.new(),
-  Log = FakeLog.new(),
-  Signals = FakeSignals.new(),
-  Stdin = FakeStdin { input: [], stays_open: true },
-  Fs, Disk, FileInfo, FileControl = FakeDisk.new(),
-  Link = FakeLink {},
-  Stdout = LinkStdout {},
-  Console = FakeStdout.new(),
-  Terminal = FakeTerminal.new()
+with main
 
 fn hold(key: Str, count: Size) -> List<(Duration, Text)> {
   List.filled_by(count, i => (Duration.from_ms(i * 1000 / 30), copy key))
-}
-
-// Plays from the start of a night, and quits at `end`.
-fn play(
-  picture_time: Duration,
-  keys: [(Duration, Text)],
-  end: Duration,
-  freezes: [Freeze] = [],
-  pace: Pace? = none,
-) -> App {
-  var game = new_game()
-  freeze.set_up(freezes, keys + [(end, "q")])
-  if pace is some(given) { Link.set_pace(given) }
-  main.play_slowly(edit game, picture_time)
-  game
 }
 
 fn night_time(game: App) -> Duration {
@@ -49,24 +23,28 @@ fn night_time(game: App) -> Duration {
 test "the clock keeps time while I hold a key" {
   set_time_limit(120s)
   run_as_written()
-  _ = play(12ms, hold(each("d", "a", "\x1b[C", "w"), 315), end: 10500ms)
-  expect screen_at(Link.delivered(), 10500ms).contains("dawn 2:50")
+  _ = play(hold(each("d", "a", "\x1b[C", "w"), 315), end: 10500ms, picture_time: 12ms)
+  expect screen_at(10500ms).contains("dawn 2:50")
 }
 
 test "after 246 turns at 30 a second, I leap due east" {
   set_time_limit(120s)
   run_as_written()
-  game = play(12ms, hold("d", 246) + [(8200ms, "3 ")], end: 10200ms)
+  game = play(hold("d", 246) + [(8200ms, "3 ")], end: 10200ms, picture_time: 12ms)
   expect game.night.fox.pose.heading == sand.east
-  expect screen_at(Link.delivered(), 10200ms)
-    .contains("Only sand. The darkling beetle was 3.5 m to your left.")
+  expect screen_at(10200ms).contains("Only sand. The darkling beetle was 3.5 m to your left.")
 }
 
 test "a freeze while I hold a key takes just its own length off the night" {
   set_time_limit(120s)
   run_as_written()
-  _ = play(12ms, hold("d", 465), end: 15500ms, [Freeze { start: 2500ms, length: 10s }])
-  expect screen_at(Link.delivered(), 15500ms).contains("dawn 2:55")
+  _ = play(
+    hold("d", 465),
+    end: 15500ms,
+    [Freeze { start: 2500ms, length: 10s }],
+    picture_time: 12ms,
+  )
+  expect screen_at(15500ms).contains("dawn 2:55")
 }
 
 table Press | keys: Str | move: Move? {
@@ -96,7 +74,7 @@ test "if a picture takes less than a tick, no keys slow the night, and they all 
     if press.move is some(move) { expected.make(move) }
   }
 
-  game = play(Duration.from_ms(picture_ms), keys, end: 1025ms)
+  game = play(keys, end: 1025ms, picture_time: Duration.from_ms(picture_ms))
   expect 1s <= night_time(game) <= 1050ms
   expect game.night.fox.pose.heading == expected.fox.pose.heading
   expect game.night.fox.leap == expected.fox.leap
@@ -136,10 +114,9 @@ fn check_never_blank(scraps: Scraps) {
   }
 
   // Unlike a q, a signal can't be taken for part of a paste.
-  var game = new_game(), screen = tui.Pane.new(80, 24, 0)
+  var screen = tui.Pane.new(80, 24, 0)
   Signals.after(time + 100ms, :term)
-  freeze.set_up([], keys)
-  main.play_on_screen(edit game)
+  _ = play(keys)
   for output in Link.delivered() {
     _ = screen.push(output.bytes)
     is_frame = output.bytes.ends_with("\x1b[?2026l")
@@ -165,7 +142,7 @@ test "an arrow has its picture after an Esc that the event loop gave up on" {
 
 test "pictures do take time on the slow machine, and at two ticks each the night is half as fast" {
   run_as_written()
-  game = play(100ms, hold("d", 60), end: 2s)
+  game = play(hold("d", 60), end: 2s, picture_time: 100ms)
   expect night_time(game) == 1s and game.night.fox.pose.heading == 6
 }
 
@@ -179,7 +156,7 @@ test "a picture that's being drawn as the terminal thaws is no part of the wait"
   run_as_written()
 
   // The turn's picture is refused at 60 ms, and the first tick's is drawn from 65 to 85.
-  _ = play(20ms, [(40ms, "d")], end: 300ms, [Freeze { start: 50ms, length: 25ms }])
+  _ = play([(40ms, "d")], end: 300ms, [Freeze { start: 50ms, length: 25ms }], picture_time: 20ms)
   expect time_waited() <= 15ms
 }
 
@@ -187,22 +164,17 @@ test "a turn in a wait's first second is kept, though the game was still drawing
   run_as_written()
 
   // The first picture is refused at 40 ms.
-  game = play(40ms, [(1030ms, "d"), (1035ms, "d")], end: 3s, [Freeze { start: 10ms, length: 2s }])
+  game = play(
+    [(1030ms, "d"), (1035ms, "d")],
+    end: 3s,
+    [Freeze { start: 10ms, length: 2s }],
+    picture_time: 40ms,
+  )
   expect game.night.fox.pose.heading == new_game().night.fox.pose.heading + 2
 }
 
 type SpellMs = Size where it <= 150
 type Stutters = List<(SpellMs, SpellMs)> where 1 <= it.size <= 4
-
-// No game could see a thaw that came and went behind one picture, so the freezes are well apart.
-fn schedule(stutters: Stutters) -> List<Freeze> {
-  var end = 0s
-  stutters.map(((gap_ms, length_ms)) => {
-    (start, length) = (end + 200ms + Duration.from_ms(gap_ms), Duration.from_ms(length_ms))
-    end = start + length
-    Freeze { start, length }
-  })
-}
 
 test "while I hold a key, the night waits for what the terminal refuses, and for nothing else" (
   stutters: Stutters,
@@ -211,7 +183,10 @@ test "while I hold a key, the night waits for what the terminal refuses, and for
   set_time_limit(120s)
   run_as_written()
   picture_time = Duration.from_ms(picture_ms)
-  _ = play(picture_time, hold("d", 63), end: 2100ms, schedule(stutters))
+
+  // No game could see a thaw that came and went behind one picture, so the freezes are well apart.
+  spells: List<Spell> = stutters.map(((gap_ms, length_ms)) => (200 + gap_ms, length_ms, 0))
+  _ = play(hold("d", 63), end: 2100ms, schedule(spells), picture_time: picture_time)
 
   // A picture that's drawn just before a thaw can't be told from one that's drawn just after.
   unsure = picture_time * 2 * stutters.size
@@ -226,7 +201,8 @@ fn check_keys_kept(picture_ms: SlowPictureMs, wait_ms: FreezeMs) {
   (ready, thaw) = (Duration.from_ms(picture_ms), Duration.from_ms(picture_ms + wait_ms))
   turns = hold("d", 150)
     .filter(((time, _)) => { time <= thaw + 300ms and (time < ready + 1s or time > thaw) })
-  game = play(ready, turns, end: thaw + 300ms, [Freeze { start: 1ms, length: thaw - 1ms }])
+  game =
+    play(turns, end: thaw + 300ms, [Freeze { start: 1ms, length: thaw - 1ms }], picture_time: ready)
   expect game.night.fox.pose.heading == (new_game().night.fox.pose.heading + turns.size) % 24
 }
 
@@ -254,7 +230,7 @@ fn enlarge_terminal() {
 test "the night keeps time on a terminal that takes each frame in pieces" {
   run_as_written()
   enlarge_terminal()
-  game = play(5ms, hold("d", 60), end: 2025ms, pace: Pace { gap: 10ms, bytes: 12288 })
+  game = play(hold("d", 60), end: 2025ms, pace: Pace { gap: 10ms, bytes: 12288 }, picture_time: 5ms)
   expect night_time(game) == 2s
 }
 
@@ -272,7 +248,7 @@ test "a held key doesn't slow the night on any terminal that can keep up with it
 
   // The first frame fills the whole screen, and may well be a wait.
   (_, waited_at_first) = tasks.all(
-    () => play(2ms, hold("d", 45), end: 1500ms, pace: pace),
+    () => play(hold("d", 45), end: 1500ms, pace: pace, picture_time: 2ms),
     () => {
       _ = tasks.sleep(1s)
 
@@ -295,7 +271,7 @@ test "a short freeze is still a wait on a large terminal with a key held" {
 
   // The turn's frame is refused at 200 ms.
   length = each(1ms, 20ms, 49ms, 50ms, 120ms)
-  _ = play(0s, hold("d", 12), end: 400ms, [Freeze { start: 200ms, length }])
+  _ = play(hold("d", 12), end: 400ms, [Freeze { start: 200ms, length }])
   expect time_waited() == length
 }
 
@@ -310,9 +286,8 @@ test "the keys that a slow terminal holds up don't make steady taps of Space loo
   run_as_written()
   enlarge_terminal()
   taps = List.filled_by(4, i => (Duration.from_ms(i * tap_ms), copy " "))
-  var game = App(3, Best(:memory))
-  freeze.set_up([], (taps + hold("d", 45)).sorted_by(key => key.0) + [(1500ms, "q")])
-  Link.set_pace(Pace { gap: Duration.from_ms(gap_ms), bytes: rate * gap_ms })
-  main.play_on_screen(edit game)
+  keys = (taps + hold("d", 45)).sorted_by(key => key.0)
+  pace = Pace { gap: Duration.from_ms(gap_ms), bytes: rate * gap_ms }
+  game = play(keys, end: 1500ms, pace: pace, from: at_guide())
   expect not game.is_showing_guide and game.night.fox.flight is none
 }

@@ -28,25 +28,20 @@ Options is cli.Cli
 // How long the program has to finish after a signal such as SIGTERM.
 const time_to_stop = 5s
 
-fn show(edit app: App) { view.show(edit app, relay.begin_pass()) }
-
-fn run_view(
-  edit app: App,
-  screen: terminal.Screen,
-  pass: concurrent fn(edit App, edit ui.ViewProvider),
-) -> ui.Ending {
-  with ScreenIo = screen.io(), ScreenIo = relay.ScreenRelay {} {
-    ui.run(edit app, ui.Options { uses_mouse: false, redraw_on: long_wait.ended }, pass)
-  }
-}
-
 // Takes over the terminal, runs the view until it ends, and then puts the terminal back.
-fn run_on_screen(edit app: App) -> ui.Ending {
+//
+// `after_pass` is called after each pass of the view. It's there for the tests, whose simulated
+// machine would otherwise draw a picture in no time.
+fn run_on_screen(edit app: App, after_pass: concurrent fn()) -> ui.Ending {
+  options = ui.Options { uses_mouse: false, redraw_on: long_wait.ended }
   (ending, received) = with Stdout = relay.StdoutRelay {}, Clock = relay.GameClock {} {
     terminal.full_screen(time_to_stop, screen => outbox.send_during(() => {
-      view_ending = run_view(edit app, screen, (edit draft, edit provider) => {
-        with ui.View = edit provider { show(edit draft) }
-      })
+      view_ending = with ScreenIo = screen.io(), ScreenIo = relay.ScreenRelay {} {
+        ui.run(edit app, options, (edit draft, edit provider) => with ui.View = edit provider {
+          view.show(edit draft, relay.begin_pass())
+          after_pass()
+        })
+      }
 
       // This can't wait until the screen is restored, which a frozen terminal may never allow.
       as_cleanup(() => app.record_score())
@@ -75,7 +70,7 @@ fn main() -> u8 {
   options = cli.read<Options>("ears") catch e { return cli.report(e) }
   storage = best_storage(options)
   var app = App(options.seed else Random.bytes(8).load_le64(0), Best(storage))
-  ending: ui.Ending? = run_on_screen(edit app) catch e {
+  ending: ui.Ending? = run_on_screen(edit app, after_pass: () => {}) catch e {
     Log.line("ears: can't use the terminal: {e}")
     none
   }

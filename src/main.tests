@@ -3,33 +3,13 @@ import io
 import sockets { FakeSignals }
 import system { FakeDisk, FakeEnv, FakeLog, FakeStdin, FakeStdout }
 import unix { FakeTerminal, SignalKind }
+import ./testing/link { Link }
 
-with Env = FakeEnv.new(),
-  Fs, Disk, FileInfo, FileControl = FakeDisk.new(),
-  Log = FakeLog.new(),
-  Signals = FakeSignals.new(),
-  Stdin = FakeStdin { input: [], stays_open: true },
-  Stdout, Console = FakeStdout.new(),
-  Terminal = FakeTerminal.new()
+with main
 
-pub fn play_on_screen(edit game: App) { _ = run_on_screen(edit game) }
-
-// Like `play_on_screen`, but each pass of the view that draws a picture takes this long.
-pub fn play_slowly(edit game: App, picture_time: Duration) {
-  with Stdout = relay.StdoutRelay {}, Clock = relay.GameClock {} {
-    _ = terminal.full_screen(time_to_stop, screen => outbox.send_during(() => {
-      run_view(edit game, screen, (edit draft, edit provider) => with ui.View = edit provider {
-        elements = ui.View.close_node.calls.size
-        show(edit draft)
-
-        // A new canvas isn't painted until the next pass, when its state has its size.
-        has_canvas = ui.View.close_node.calls.size > elements + 1
-        if has_canvas and ui.View.take_state.calls.last()?.result is some(some(_)) {
-          Timer.block_core(picture_time)
-        }
-      })
-    }))
-  }
+// This lets src/testing/event_loop.tests reach a private function.
+pub fn run_for_test(edit game: App, after_pass: concurrent fn()) {
+  _ = run_on_screen(edit game, after_pass)
 }
 
 test "q quits, and the terminal is put back" {
@@ -38,7 +18,7 @@ test "q quits, and the terminal is put back" {
   Stdin.after(1s, " ")
   Stdin.after(2s, "q")
   expect main() == 0 and Terminal.mode is :normal
-  expect Stdout.out.contains("pounce")
+  expect Link.delivered().any(output => output.bytes.contains("pounce"))
 }
 
 test "Ctrl-C isn't a success" {
