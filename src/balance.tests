@@ -1,94 +1,12 @@
-// A fox that goes by its ears alone plays whole nights, at a person's speed. That shows that the
-// game can be won as the guide says to play it.
-import ./beetle { Kind }
+// A fox that goes by its ears alone plays whole nights. That shows that the game can be won as the
+// guide says to play it.
 import ./best { Best }
-import ./fox { Leap }
-import ./hearing { Reading }
 import ./hunt { Hunt, Move }
-import ./prey { Scratch }
 import ./status
-
-const key_ticks = 4
-
-// A guess at a place, in millimeters from the fox.
-data Guess { ahead: F64, right: F64 }
-
-fn guess(distance: F64, degrees: F64) -> Guess {
-  angle = degrees.to_radians()
-  Guess { ahead: distance * angle.cos(), right: distance * angle.sin() }
-}
-
-fn distance_of(reading: Reading) -> F64 { 3000.0 * (100.0 / F64(reading.strength()) - 1.0).sqrt() }
-
-fn source_of(reading: Reading) -> Guess {
-  guess(distance_of(reading), F64(reading.right_lead_ms()) / 4.0)
-}
-
-fn press(edit night: Hunt, move: Move, ticks: Size = key_ticks) {
-  for _ in 0..ticks { night.tick() }
-  night.make(move)
-}
-
-fn turn(edit night: Hunt, turns: Int) {
-  for _ in 0..turns.abs() {
-    press(edit night, :turn(if turns < 0 { :left } else { :right }))
-  }
-}
-
-// Waits for the next scratch of whichever beetle is loudest.
-fn listen(edit night: Hunt) -> Scratch? {
-  while night.phase is :hunting {
-    night.tick()
-    scratches = night.scratches()
-    loudest = scratches.max_by(each => each.reading.strength()) else continue
-    if loudest.age_ms == 0 and not loudest.is_scurry { return loudest }
-  }
-
-  none
-}
-
-// Takes the leap that lands nearest to where the beetle is expected, if that's near enough.
-fn try_pounce(edit night: Hunt, kind: Kind, before: Guess, now: Guess, does_lead: Bool) {
-  var best: (Leap, Int)? = none, least_miss = 250.0
-  for leap in Leap.all {
-    for turns in -4..=4 {
-      ticks = if does_lead { leap.ticks + key_ticks * (turns.abs() + 2) } else { 0 }
-      scratches = F64(ticks) / F64(kind.scratch_ticks)
-      landing = guess(F64(leap.length), F64(15 * turns))
-      short = now.ahead + (now.ahead - before.ahead) * scratches - landing.ahead
-      wide = now.right + (now.right - before.right) * scratches - landing.right
-      if short.hypot(wide) < least_miss { (best, least_miss) = ((leap, turns), short.hypot(wide)) }
-    }
-  }
-
-  (leap, turns) = best else return
-  turn(edit night, turns)
-  press(edit night, :choose(leap))
-  press(edit night, :pounce)
-  for _ in 0..leap.ticks + hunt.reveal_ticks { night.tick() }
-  night.carry_on()
-}
-
-pub fn play(seed: u64, does_lead: Bool, until_catches: Size? = none) -> Hunt {
-  var night = Hunt(seed)
-  while until_catches != night.supper.size and listen(edit night) is some(scratch) {
-    reading = scratch.reading
-    turns = reading.right_lead_ms() / 60
-    if turns.abs() >= 2 {
-      turn(edit night, turns)
-    } else if distance_of(reading) > 3000.0 {
-      turn(edit night, turns)
-      for _ in 0..4 { press(edit night, :step, fox.quiet_step_ticks) }
-    } else if scratch.earlier.last() is some(before) {
-      try_pounce(edit night, scratch.kind, source_of(before), source_of(reading), does_lead)
-    }
-  }
-
-  night
-}
+import ./testing/by_ear
 
 fn forty_nights(does_lead: Bool) -> List<Hunt> {
-  List.filled_by(40, seed => play(u64(seed), does_lead))
+  List.filled_by(40, seed => by_ear.play(u64(seed), does_lead))
 }
 
 test "a fox that leaps to where the sound will be usually fills its belly" {

@@ -2,7 +2,8 @@ import io
 import system { FakeDisk }
 import ./hunt { Hunt }
 import ./status
-import ./testing/player { Player, straight_seed }
+import ./testing/hunts { easy_seed, straight_seed }
+import ./testing/player { Player }
 
 with Fs, Disk, FileInfo, FileControl = FakeDisk.new()
 
@@ -133,7 +134,7 @@ test "a save that fails is reported, and the next night's can work" {
 
 // Earns 20 with no folder to save it in, waits for dawn and starts a new run.
 fn after_unsaved_run() -> Player {
-  var player = Player(101689, :file("x/b"))
+  var player = Player(easy_seed, :file("x/b"))
   player.eat([:darkling])
   player.wait_for_dawn()
   expect player.sees_all(["Score 20   Best 20", "A new best!", "Best not saved."])

@@ -1,5 +1,6 @@
 // These tests end a night through the real view, and watch its closing card.
 import ./hunt
+import ./testing/hunts { pass_ticks }
 import ./testing/player { Player }
 
 test "the moon sets, and Enter starts a different night" {
@@ -7,7 +8,7 @@ test "the moon sets, and Enter starts a different night" {
   player.wait(24)
   first = copy player.game.night.scratches()
   expect player.sees("dusk ☾···") and player.sees("dawn 2:59") and player.sees("· 0/8")
-  for _ in 0..hunt.night_ticks { player.game.night.tick() }
+  pass_ticks(edit player.game.night, hunt.night_ticks)
   player.press(" ")
   expect player.sees("☾ dawn 0:00") and player.sees("empty belly") and player.sees("in 0 pounces")
 
@@ -19,7 +20,7 @@ test "the moon sets, and Enter starts a different night" {
 
 test "Enter can't cut short a sound that was made just before dawn" {
   var player = Player()
-  for _ in 1..hunt.night_ticks { player.game.night.tick() }
+  player.idle_until(ticks_to_dawn: 1)
   player.press("w")
 
   // The night is a whole number of a darkling's scratches long, so it ends with one.
@@ -40,7 +41,7 @@ test "Enter can't cut short a sound that was made just before dawn" {
 
 test "the closing card waits for the last footstep's ring" {
   var player = Player()
-  for _ in 1..hunt.night_ticks { player.game.night.tick() }
+  player.idle_until(ticks_to_dawn: 1)
   player.press("w")
   player.wait(11)
   expect player.sees("The night is over.") and not player.sees("The sun is up.")
@@ -72,7 +73,7 @@ test "with Enter held down, the trails stay for 1.2 s and then the closing card 
 
 test "an early Enter is dropped, and time in the guide isn't time on the closing card" {
   var player = Player()
-  for _ in 1..hunt.night_ticks { player.game.night.tick() }
+  player.idle_until(ticks_to_dawn: 1)
   player.wait(1 + 20)
   player.press("\rp")
   player.wait(100)

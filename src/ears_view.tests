@@ -1,6 +1,6 @@
-import ./balance
 import ./fox { Side }
 import ./sand { Place, Pose }
+import ./testing/hunts { three_beetles }
 import ./testing/player { Player }
 import ./testing/screen { bar_height }
 
@@ -161,7 +161,7 @@ fn full_height(strength: Int, in_other_ear: Int) -> Int {
 test "each scratch of three beetles is held at its full height in both ears" (script: Script) {
   set_time_limit(120s)
   var player = Player()
-  player.game.night = balance.play(1, does_lead: true, until_catches: 2)
+  player.game.night = three_beetles()
 
   // Every script ends with a pounce, and with going on from it as early as the game allows.
   var keys = List<Text>()
@@ -195,7 +195,7 @@ test "each scratch of three beetles is held at its full height in both ears" (sc
 
 test "each of three beetles has its own note, which a turn makes stale" {
   var player = Player()
-  player.game.night = balance.play(1, does_lead: true, until_catches: 2)
+  player.game.night = three_beetles()
   player.wait(30)
   lines = player.frame().text().lines().map(line => "{line}")
   expect player.game.night.scratches().size == 3 and not player.sees("you've moved")

@@ -1,11 +1,11 @@
 // These tests run the real event loop on a terminal that stops taking output for a while.
 import io
 import unix { SignalKind }
-import ./balance
 import ./main
 import ./testing/event_loop {
   LengthMs, Room, Spell, StartMs, at_guide, new_game, play, schedule, screen_at, set_up,
 }
+import ./testing/hunts { easy_seed, pass_ticks_until, three_beetles }
 import ./testing/link { Freeze, Link, Output }
 
 with main
@@ -20,7 +20,7 @@ test "a freeze of 24 s takes nothing off the clock, and a Space in it makes no l
 test "dawn doesn't come in a freeze, so Enter can't skip the closing card" {
   run_as_written()
   var game = new_game()
-  while game.night.seconds_to_dawn() > 1 { game.night.tick() }
+  pass_ticks_until(edit game.night, ticks_to_dawn: 20)
   _ = play(
     [(10ms, "a"), (35s, "\r")],
     end: 39s,
@@ -41,8 +41,8 @@ type Freezes = List<Spell> where 1 <= it.size <= 3
 // Three beetles scratch through the night's last second, a ring fades, and the card has its time.
 fn watch_dawn(freezes: [Freeze]) -> List<Output> {
   var game = new_game()
-  game.night = balance.play(1, does_lead: true, until_catches: 2)
-  while game.night.seconds_to_dawn() > 1 { game.night.tick() }
+  game.night = three_beetles()
+  pass_ticks_until(edit game.night, ticks_to_dawn: 20)
   game.night.make(:step)
   end = 3500ms + Duration.from_ms(freezes.sum(freeze => freeze.length.ms()))
   _ = play([], end, freezes, from: game)
@@ -140,7 +140,7 @@ type Fidgets = List<(Fidget, StartMs)> where it.size <= 3
 // The terminal freezes on the trails of a catch, and thaws just before the signal would kill.
 fn check_signal_saves(start: Duration, room: Size, fidgets: Fidgets, request: StopRequest) {
   io.save("b", "5")
-  Env.arguments = ["--seed", "101689", "--best", "b"]
+  Env.arguments = ["--seed", "{easy_seed}", "--best", "b"]
   var keys: List<(Duration, Text)> = [(0s, "\r3 ")], time = start
   for (fidget, pause_ms) in fidgets {
     if fidget.signal is some(signal) {

@@ -1,3 +1,5 @@
+import ./testing/hunts { pass_ticks }
+
 // The fox starts in the middle, facing north. This beetle is placed from there, and heads east.
 pub fn beetle_at(kind: beetle.Kind, right: Int, ahead: Int) -> Beetle {
   place = sand.Place { x: sand.middle.x + right, y: sand.middle.y - ahead }
@@ -8,34 +10,30 @@ pub fn hunt_for(beetles: [Beetle], level: Level = :first) -> Hunt {
   Hunt { level, prey: beetles.map(each => Prey(each)), rng: random.new(1) }
 }
 
-fn Hunt.wait(edit self, count: Size) {
-  for _ in 0..count { @tick() }
-}
-
 fn Hunt.bolting(self) -> List<Bool> { @prey.map(each => each.beetle.is_bolting()) }
 
 test "a scratch is heard from where the beetle is as it scratches" {
   var hunt = hunt_for([beetle_at(:darkling, -240, 3000)])
-  hunt.wait(23)
+  pass_ticks(edit hunt, 23)
   expect hunt.scratches().is_empty()
-  hunt.wait(1)
+  pass_ticks(edit hunt, 1)
   reading = hunt.scratches()[0].reading
   expect reading.strength() == 50 and reading.left == reading.right
 }
 
 test "two beetles that scratch at once are both heard" {
   var hunt = hunt_for([beetle_at(:darkling, -4000, 3000), beetle_at(:tiger, 0, 3000)])
-  hunt.wait(168)
+  pass_ticks(edit hunt, 168)
   heard = hunt.scratches().map(each => (each.kind, each.age_ms, each.reading.right_lead_ms() > 0))
   expect heard == [(:darkling, 0, false), (:tiger, 0, true)]
 }
 
 test "a fox that keeps still can compare scratches, and one that turns can't" {
   var hunt = hunt_for([beetle_at(:darkling, -480, 3000)])
-  hunt.wait(24 * 5)
+  pass_ticks(edit hunt, 24 * 5)
   expect hunt.scratches()[0].earlier.map(each => each.right_lead_ms()) == [0, 28, 52]
   hunt.make(:turn(:right))
-  hunt.wait(24)
+  pass_ticks(edit hunt, 24)
   expect hunt.scratches()[0].earlier.is_empty()
 }
 
@@ -47,12 +45,12 @@ test "a quiet step scares only what's close, and a hurried one scares more" {
   ])
   hunt.make(:step)
   expect hunt.bolting() == [true, false, false]
-  hunt.wait(3)
+  pass_ticks(edit hunt, 3)
   hunt.make(:step)
   expect hunt.bolting() == [true, true, false]
   expect hunt.ripples.map(each => each.footstep.reach) == [1400, 4550]
 
-  hunt.wait(24)
+  pass_ticks(edit hunt, 24)
   expect hunt.scratches().map(each => each.is_scurry) == [true, true, false]
   expect hunt.ripples.is_empty()
 }
@@ -60,9 +58,9 @@ test "a quiet step scares only what's close, and a hurried one scares more" {
 test "the night isn't silent until a step's ripple is gone" {
   var hunt = Hunt(1)
   hunt.make(:step)
-  hunt.wait(ripple_ticks - 1)
+  pass_ticks(edit hunt, ripple_ticks - 1)
   expect not hunt.is_silent()
-  hunt.wait(1)
+  pass_ticks(edit hunt, 1)
   expect hunt.is_silent()
 }
 
@@ -78,7 +76,7 @@ test "a beetle digs right under a fox that only turns" {
 // The usual leap lands 2200 ahead after 28 ticks, in which a darkling digs 280 and a scarab 448.
 fn Hunt.pounce(edit self) -> Attempt {
   @make(:pounce)
-  @wait(@fox.leap.ticks)
+  pass_ticks(edit self, @fox.leap.ticks)
   :revealing(attempt) = @phase else panic("the fox should have landed")
   attempt
 }
@@ -93,7 +91,7 @@ test "a pounce catches a beetle where it is on landing, up to the edge of the pa
 test "of two beetles under the paws, the nearer is caught and the other bolts" {
   var hunt = hunt_for([beetle_at(:darkling, -280, 2300), beetle_at(:scarab, -448, 2200)])
   expect hunt.pounce().others.size == 1
-  hunt.wait(reveal_ticks)
+  pass_ticks(edit hunt, reveal_ticks)
   hunt.carry_on()
   expect hunt.supper == [:scarab] and hunt.bolting() == [true, false]
   expect hunt.prey[0].beetle.pose.place.distance(hunt.fox.pose.place) == 100
@@ -102,7 +100,7 @@ test "of two beetles under the paws, the nearer is caught and the other bolts" {
 test "of two beetles in the very same place, only one is caught" {
   var hunt = hunt_for([beetle_at(:darkling, -280, 2200), beetle_at(:scarab, -448, 2200)])
   _ = hunt.pounce()
-  hunt.wait(reveal_ticks)
+  pass_ticks(edit hunt, reveal_ticks)
   hunt.carry_on()
   expect hunt.supper == [:darkling] and hunt.prey[0].beetle.pose.place == hunt.fox.pose.place
 }
@@ -127,13 +125,13 @@ test "a landing scares every beetle that it reaches, even one that's already bol
 
 test "each place where the fox froze and heard something is noted once" {
   var hunt = hunt_for([beetle_at(:darkling, -4000, 0)])
-  hunt.wait(50)
+  pass_ticks(edit hunt, 50)
   for _ in 0..4 {
     hunt.make(:step)
-    hunt.wait(10)
+    pass_ticks(edit hunt, 10)
   }
 
-  hunt.wait(60)
+  pass_ticks(edit hunt, 60)
   expect hunt.stops.map(stop => (stop.place.y, stop.tick)) == [(3800, 23), (2600, 95)]
   expect hunt.pounce().quarry.trail[95].place == Place { x: 1960, y: 3800 }
 }
@@ -153,7 +151,7 @@ test "each stay of 0.8 s with a scratch in it is a stop, dated by its first scra
     while hunt.fox.pose.ahead(300) is none { hunt.make(:turn(:right)) }
     if stay.is_leap {
       _ = hunt.pounce()
-      hunt.wait(reveal_ticks)
+      pass_ticks(edit hunt, reveal_ticks)
       hunt.carry_on()
       if hunt.phase is :over { return }
       (expected, now) = ([], 0)
@@ -185,7 +183,7 @@ test "a scratch that was heard in passing doesn't make a stop of a later stay in
   for (turns, rest) in stays {
     for _ in 0..turns { hunt.make(:turn(:right)) }
     hunt.make(:step)
-    hunt.wait(rest)
+    pass_ticks(edit hunt, rest)
   }
 
   expect hunt.scratches()[0].listener.place == hunt.fox.pose.place and hunt.fox.is_frozen()
@@ -197,10 +195,10 @@ test "the cue is the last scratch before the leap, and none in the air or as the
   cases: List<(Size, Size?)> = [(0, none), (20, none), (23, none), (24, 23), (44, 23), (48, 47)]
   (delay, cue_tick) = each(cases)
   var hunt = hunt_for([beetle_at(:darkling, -4000, 0)])
-  hunt.wait(delay)
+  pass_ticks(edit hunt, delay)
   expect hunt.pounce().quarry.cue_tick == cue_tick
 
-  hunt.wait(reveal_ticks)
+  pass_ticks(edit hunt, reveal_ticks)
   hunt.carry_on()
   expect hunt.pounce().quarry.cue_tick is none
 }
@@ -209,7 +207,7 @@ test "a scratch that was heard in passing is a cue, though it makes no stop" {
   var hunt = hunt_for([beetle_at(:darkling, -4000, 0)])
   for _ in 0..3 {
     hunt.make(:step)
-    hunt.wait(10)
+    pass_ticks(edit hunt, 10)
   }
 
   expect hunt.pounce().quarry.cue_tick == 23 and hunt.stops.is_empty()
@@ -219,12 +217,12 @@ test "nothing moves while the trails are shown, and they can't be skipped" {
   var hunt = hunt_for([beetle_at(:darkling, 2000, 2200)])
   attempt = hunt.pounce()
   landed = hunt.fox
-  hunt.wait(reveal_ticks - 1)
+  pass_ticks(edit hunt, reveal_ticks - 1)
   hunt.carry_on()
   hunt.make(each(Move.step, Move.pounce, Move.turn(:left)))
   expect hunt.fox == landed and hunt.prey[0].beetle == attempt.quarry.beetle
 
-  hunt.wait(1)
+  pass_ticks(edit hunt, 1)
   hunt.carry_on()
   expect hunt.phase is :hunting and hunt.prey[0].trail.is_empty() and hunt.stops.is_empty()
 }
@@ -237,7 +235,7 @@ test "going on from the trails keeps the other beetles and their readings" {
     beetle_at(:tiger, 0, 0),
   ])
   _ = hunt.pounce()
-  hunt.wait(reveal_ticks)
+  pass_ticks(edit hunt, reveal_ticks)
   kept = hunt.prey.filter(each => not hunt.supper.has(each.beetle.kind))
   hunt.carry_on()
   expect hunt.phase is :hunting and hunt.scratches().size == survivors
@@ -248,7 +246,7 @@ test "going on from the trails keeps the other beetles and their readings" {
 test "a catch is replaced, and wakes the next kind" {
   var hunt = hunt_for([beetle_at(:darkling, -280, 2200)])
   _ = hunt.pounce()
-  hunt.wait(reveal_ticks)
+  pass_ticks(edit hunt, reveal_ticks)
   hunt.carry_on()
   expect hunt.prey.map(each => each.beetle.kind) == [:darkling, :scarab]
   expect hunt.bolting() == [false, false]
@@ -256,9 +254,9 @@ test "a catch is replaced, and wakes the next kind" {
 
 test "the night lasts three minutes, and nothing moves after it" {
   var hunt = Hunt(1)
-  hunt.wait(3599)
+  pass_ticks(edit hunt, 3599)
   expect hunt.phase is :hunting
-  hunt.wait(1)
+  pass_ticks(edit hunt, 1)
   hunt.make(:pounce)
   hunt.carry_on()
   expect hunt.phase is :over and hunt.fox.flight is none
@@ -267,14 +265,14 @@ test "the night lasts three minutes, and nothing moves after it" {
 test "looking at the trails costs no time" {
   var hunt = Hunt(1)
   _ = hunt.pounce()
-  hunt.wait(500)
+  pass_ticks(edit hunt, 500)
   expect hunt.ticks_to_dawn == night_ticks - 28
 }
 
 test "the fox rests during the trails, but a beetle that it scared has its whole bolt to run" {
   var hunt = hunt_for([beetle_at(:darkling, 2000, 2200)])
   _ = hunt.pounce()
-  hunt.wait(100)
+  pass_ticks(edit hunt, 100)
   hunt.carry_on()
   expect hunt.fox.is_frozen() and hunt.prey[0].beetle.bolt_ticks_left == 30
 }
@@ -283,7 +281,7 @@ test "a leap that begins before dawn still counts" {
   var hunt = hunt_for([beetle_at(:darkling, -280, 2200)])
   hunt.ticks_to_dawn = each(1, 28)
   expect hunt.pounce().is_catch
-  hunt.wait(reveal_ticks)
+  pass_ticks(edit hunt, reveal_ticks)
   hunt.carry_on()
   expect hunt.phase is :over and hunt.bites() == 1 and hunt.pounces == 1
 }
@@ -301,7 +299,7 @@ test "a full belly ends the night early" {
   var hunt = one_bite_short()
   expect not hunt.is_belly_full()
   _ = hunt.pounce()
-  hunt.wait(reveal_ticks)
+  pass_ticks(edit hunt, reveal_ticks)
   hunt.carry_on()
   expect hunt.phase is :over and hunt.is_belly_full()
 }
@@ -312,7 +310,7 @@ test "each night adds 0.04 m/s to a calm beetle's speed, and it scratches as oft
   nights_before = each(0..5)
   start = beetle_at(kind, -4000, 0)
   var hunt = hunt_for([start], Level.all[nights_before])
-  hunt.wait(20)
+  pass_ticks(edit hunt, 20)
   expect hunt.prey[0].beetle.pose.place.distance(start.pose.place) == speed + 40 * nights_before
   for tick in 21..200 {
     hunt.tick()
@@ -333,9 +331,9 @@ test "the seconds to spare are those on the clock once the fox has landed" {
   hunt.ticks_to_dawn = ticks_left + 28
   _ = hunt.pounce()
   expect hunt.score == 15 + seconds
-  hunt.wait(reveal_ticks)
+  pass_ticks(edit hunt, reveal_ticks)
   hunt.carry_on()
-  hunt.wait(100)
+  pass_ticks(edit hunt, 100)
   expect hunt.score == 15 + seconds and hunt.seconds_to_dawn() == seconds
 }
 
@@ -376,8 +374,8 @@ test "a beetle that's scared near the edge doesn't run back to the fox" {
   _ = hunt.pounce()
   paws = hunt.fox.pose.place
   expect hunt.prey[0].beetle.pose.place.distance(paws) == 1500
-  hunt.wait(reveal_ticks)
+  pass_ticks(edit hunt, reveal_ticks)
   hunt.carry_on()
-  hunt.wait(30)
+  pass_ticks(edit hunt, 30)
   expect hunt.prey[0].beetle.pose.place.distance(paws) > 1500
 }

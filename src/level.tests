@@ -1,5 +1,6 @@
 // These tests play whole runs by the keys, through the real view.
-import ./testing/player { Player, straight_seed }
+import ./testing/hunts { straight_seed }
+import ./testing/player { Player }
 
 test "each full belly leads to the next night, and the fifth to a new run" {
   var player = Player()

@@ -3,6 +3,7 @@ import io
 import sockets { FakeSignals }
 import system { FakeDisk, FakeEnv, FakeLog, FakeStdin, FakeStdout }
 import unix { FakeTerminal, SignalKind }
+import ./testing/hunts { easy_seed }
 import ./testing/link { Link }
 
 with main
@@ -55,7 +56,7 @@ test "however I leave, my score is in the file or I'm told that it isn't" {
   ]
   ((way, usual_code), obstacle, does_earn) = (each(ways), each(Obstacle.all), each(false, true))
   if obstacle is not :no_folder { io.make_folders("my den") }
-  Env.arguments = ["--seed", "101689", "--best", "my den/b"]
+  Env.arguments = ["--seed", "{easy_seed}", "--best", "my den/b"]
   match obstacle {
     :nothing | :no_folder => {}
     :full_disk => Fs.free_bytes = 0
@@ -64,7 +65,7 @@ test "however I leave, my score is in the file or I'm told that it isn't" {
     :seed_only => Env.arguments.truncate(2)
     :no_home => {
       Env.arguments = []
-      Random.bytes.answer_next(u64(101689).le_bytes())
+      Random.bytes.answer_next(u64(easy_seed).le_bytes())
     }
   }
 

@@ -2,14 +2,16 @@
 // them after every pounce. It never looks at the game's own trails, stops or attempts.
 import random
 import extra/tui { Color }
-import ./balance
 import ./beetle { Beetle }
 import ./fox { Leap }
 import ./hunt { Hunt }
 import ./palette
 import ./sand { Place }
+import ./testing/hunts { pass_ticks, three_beetles }
 import ./testing/player { Player }
-import ./testing/screen { Cell, cell_of, is_mark, read_ink }
+import ./testing/screen {
+  Cell, cell_of, is_mark, read_ink, sand_columns, sand_rows, squared_distance,
+}
 
 // Where the fox and the beetles were when it stopped to listen.
 data Sighting { fox_place: Place, beetles: List<Beetle> }
@@ -54,14 +56,10 @@ fn aim(edit night: Hunt) {
   for _ in 0..sand.heading_count {
     var trial = copy night
     trial.make(:pounce)
-    for _ in 0..night.fox.leap.ticks { trial.tick() }
+    pass_ticks(edit trial, night.fox.leap.ticks)
     if trial.supper != night.supper { return }
     night.make(:turn(:right))
   }
-}
-
-fn squared_distance(a: (Int, Int), b: (Int, Int)) -> Int {
-  (a.0 - b.0).pow(2) + (2 * (a.1 - b.1)).pow(2)
 }
 
 fn cells_with(cells: [List<Cell>], char: Char) -> List<(Int, Int)> {
@@ -79,7 +77,7 @@ fn cells_with(cells: [List<Cell>], char: Char) -> List<(Int, Int)> {
 fn is_dotted(digger: Beetle, tick: Int) -> Bool { not digger.is_bolting() or tick % 3 == 0 }
 
 fn check_trails(screen: Str, notes: Notes, landing: Place) {
-  ink = read_ink(screen, 50, 19)
+  ink = read_ink(screen, sand_columns, sand_rows)
   lines = screen.lines().map(line => line.char_list())
   dotted =
     Set.of(ink.dots.map(dot => (dot.x.to_int_clamped(0, 9999), dot.y.to_int_clamped(0, 7599))))
@@ -211,7 +209,7 @@ fn check_older_stops(cells: [List<Cell>], notes: Notes) {
 }
 
 test "every pounce shows where three beetles went, and where the quarry was when it was heard" {
-  start = balance.play(1, does_lead: true, until_catches: 2)
+  start = three_beetles()
   var catches = 0, most_stops = 0
   for seed in 0..12 {
     var player = Player(), rng = random.new(seed)
@@ -230,7 +228,7 @@ test "every pounce shows where three beetles went, and where the quarry was when
       aim(edit night)
       night.make(:pounce)
       notes.watch(edit night, night.fox.leap.ticks)
-      for _ in 0..hunt.reveal_ticks { night.tick() }
+      pass_ticks(edit night, hunt.reveal_ticks)
 
       landing = night.fox.pose.place
       expect notes.moments.all(beetles => beetles.size == 3)
@@ -254,7 +252,7 @@ fn leap_after(edit player: Player, ticks: Size, leap: Leap) -> Notes {
   night.make(:choose(leap))
   night.make(:pounce)
   notes.watch(edit night, leap.ticks)
-  for _ in 0..hunt.reveal_ticks { night.tick() }
+  pass_ticks(edit night, hunt.reveal_ticks)
   notes
 }
 

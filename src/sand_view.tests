@@ -4,10 +4,13 @@ import random
 import ./beetle { Beetle, Kind }
 import ./fox { Footstep }
 import ./sand
+import ./testing/hunts { pass_ticks }
 import ./testing/player { Player }
-import ./testing/screen { Ink, Point, is_braille, is_mark, read_ink }
+import ./testing/screen {
+  Ink, Point, cell_of, is_braille, is_mark, read_ink, sand_columns, sand_rows, squared_distance,
+}
 
-const sizes: List<(Size, Size)> = [(50, 19), (84, 32)]
+const sizes: List<(Size, Size)> = [(sand_columns, sand_rows), (84, 32)]
 
 fn drawn(night: Hunt, size: (Size, Size) = sizes[0]) -> Plot {
   var picture = Plot(size.0, size.1)
@@ -136,7 +139,7 @@ test "a landing's ring spreads while the trails appear" {
 test "the paws are drawn around where the leap really lands, even if the edge cuts it short" {
   var hunter = Fox(sand.Pose { place: Place { x: 2000, y: 3800 }, heading: each(0..24) })
   hunter.choose_leap(each(fox.Leap.all))
-  var picture = Plot(50, 19)
+  var picture = Plot(sand_columns, sand_rows)
   draw_aim(edit picture, hunter)
 
   hunter.pounce()
@@ -158,7 +161,7 @@ fn played(keys: Str, seed: u64 = 1) -> Hunt {
     }
 
     if move is some(chosen) { night.make(chosen) }
-    for _ in 0..ticks { night.tick() }
+    pass_ticks(edit night, ticks)
   }
 
   night
@@ -176,24 +179,24 @@ fn around_the_start(night: Hunt) -> List<Text> {
 
 test "two stops in cells side by side don't read as one number" {
   night = played(".ddddddww.ddddddddddddw.{each("wwwwwwww", " ")}")
-  expect night.stops.map(stop => stop.place.x / 200) == [25, 28, 26]
+  expect night.stops.map(stop => cell_of(stop.place).0) == [25, 28, 26]
   expect around_the_start(night)[1..3] == ["     (3)   ", "    (1)(2) "]
 }
 
 test "two stops in the same cell are both shown" {
   night = played("w.w.dddddd{each("wwwwww", " ")}")
-  expect night.stops.map(stop => stop.place.y / 400) == [8, 8]
+  expect night.stops.map(stop => cell_of(stop.place).1) == [8, 8]
   expect around_the_start(night)[..2] == ["    (2)    ", "    (1)    "]
 }
 
 test "the first of ten stops isn't hidden by the next one's number" {
   night = played("dddddd{".w".repeat(9)}.dddddd ")
-  expect night.stops.size == 10 and night.stops[..2].map(stop => stop.place.x / 200) == [25, 26]
+  expect night.stops.size == 10 and night.stops[..2].map(stop => cell_of(stop.place).0) == [25, 26]
   expect drawn(night).frame().text().count("·") == 1
 }
 
 test "an older stop's brackets never enclose a number on the trail" {
-  var picture = Plot(50, 19)
+  var picture = Plot(sand_columns, sand_rows)
   (column, shown) = each((1, " ·"), (2, " ·"), (3, "(·)"))
   on_trail = Label { column, row: 0, shape: :digit }
   mark = Label { column: 1, row: 0, shape: :symbol }
@@ -237,7 +240,7 @@ test "only the latest nine stops have numbers" {
   player.press("dddddd ")
   player.wait(28 + hunt.reveal_ticks)
   stops = copy player.game.night.stops
-  expect stops.map(stop => stop.place.x / 200) == [25, 26, 28, 29, 31, 32, 34, 35, 37, 38, 40]
+  expect stops.map(stop => cell_of(stop.place).0) == [25, 26, 28, 29, 31, 32, 34, 35, 37, 38, 40]
   expect player.sand_text().lines()[8..10] == [
     "                            (2)(4)(6)(8)          ",
     "                        (··(1)(3)(5)(7)(9)        ",
@@ -262,7 +265,7 @@ test "a place is revealed if the fox heard a scratch there just before it froze"
 test "a number appears on the trail once the replay has passed it" {
   var night = played("dddddd..ww.")
   night.make(:pounce)
-  for _ in 0..night.fox.leap.ticks { night.tick() }
+  pass_ticks(edit night, night.fox.leap.ticks)
   var seen = List<(Int, Int)>()
   for _ in 0..=hunt.reveal_ticks {
     text = drawn(night).frame().text()
@@ -277,7 +280,7 @@ test "a number appears on the trail once the replay has passed it" {
 test "the * appears when the replay reaches its scratch" {
   var night = played(".", seed: 3)
   night.make(:pounce)
-  for _ in 0..night.fox.leap.ticks { night.tick() }
+  pass_ticks(edit night, night.fox.leap.ticks)
 
   // The scratch is the 24th of 58 tracks, which the replay reaches in its tenth tick.
   for age in 0..=hunt.reveal_ticks {
@@ -333,12 +336,11 @@ test "in a crowded corner, the * takes the nearest free cell, and moves or hides
   _ = marks.swap_remove(star)
   expect marks == without
 
-  (column, row) = blank.cell_of(quarry.trail[cue_tick].place)
-  shift = (star.0 - column).pow(2) + 4 * (star.1 - row).pow(2)
+  wanted = blank.cell_of(quarry.trail[cue_tick].place)
+  shift = squared_distance(wanted, star)
   for down in 0..blank.rows {
     for across in 0..blank.columns {
-      expect (across - column).pow(2) + 4 * (down - row).pow(2) >= shift
-        or without.has((across, down))
+      expect squared_distance(wanted, (across, down)) >= shift or without.has((across, down))
     }
   }
 }

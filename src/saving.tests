@@ -7,8 +7,9 @@ import server/scenarios {
 import ./beetle { Kind }
 import ./fox { Leap }
 import ./main
+import ./testing/hunts { easy_seed, straight_seed }
+import ./testing/player { Player }
 import ./testing/stalker
-import ./testing/player { Player, straight_seed }
 
 fn on_machine(scene: fn()) {
   // The night waits for a terminal that's slow to take a frame, and would fall behind its twin.
@@ -74,9 +75,6 @@ fn Game.earn_403(edit self) {
   @eat(:tiger, :long)
   @eat(:scarab, :short, seconds_left: 93)
 }
-
-// With this seed, the darkling is under a long leap from the start.
-const easy_seed = 101689
 
 fn Game.earn_20(edit self) {
   @process.type_text("\r3 ")

@@ -3,8 +3,9 @@ import ./beetle { Kind }
 import ./fox { Leap }
 import ./hunt
 import ./level { Level }
+import ./testing/hunts { straight_seed }
+import ./testing/player { Player }
 import ./testing/stalker
-import ./testing/player { Player, straight_seed }
 
 test "the score carries into the second night, and the row doesn't" {
   var player = Player(straight_seed)

@@ -2,6 +2,7 @@
 import ./app { App }
 import ./best { Best }
 import ./hunt
+import ./testing/hunts { easy_seed }
 import ./testing/player { Player }
 
 fn at_first_guide() -> Player {
@@ -12,7 +13,7 @@ fn at_first_guide() -> Player {
 }
 
 fn at_landing() -> Player {
-  var player = Player(101689)
+  var player = Player(easy_seed)
   player.press("3 ")
   while not player.sees("Crunch!") { player.wait(1) }
   player

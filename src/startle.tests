@@ -5,7 +5,10 @@ import ./fox { Footstep, Side }
 import ./hunt { Hunt, Move, beetle_at }
 import ./level { Level }
 import ./prey { Scratch }
+import ./sand { Place }
+import ./testing/hunts { pass_ticks }
 import ./testing/player { Player }
+import ./testing/screen { cell_of }
 
 fn Player.scratch_of(self, kind: Kind) -> Scratch {
   @game.night.scratches().first_where(each => each.kind == kind) else panic("it hasn't been heard")
@@ -95,10 +98,13 @@ test "a startled scratch makes a stop, and has the * beside its number" {
   player.press("1 ")
   player.wait(20 + hunt.reveal_ticks)
 
-  // A row is 0.4 m. The second stop was 3.5 m from the top, and the darkling scratched at 2.44 m.
+  // The second stop was 3.5 m from the top, and the darkling scratched at 2.44 m.
+  (column, stop_row) = cell_of(Place { x: 5000, y: 3500 })
+  (_, heard_row) = cell_of(Place { x: 5000, y: 2440 })
   rows = player.sand_text().lines().map(line => line.char_list())
-  expect rows[8][24..27] == ['(', '2', ')'] and rows[6][25] == '2'
-  expect rows[6][24..27].has('*') and player.sand_text().count("*") == 1
+  expect rows[stop_row][column - 1..=column + 1] == ['(', '2', ')']
+    and rows[heard_row][column] == '2'
+  expect rows[heard_row][column - 1..=column + 1].has('*') and player.sand_text().count("*") == 1
 }
 
 test "a fox that leaps in the same instant as its step hears the startled scratch in the air" {
@@ -136,7 +142,7 @@ test "with seed 3, a long leap at 12.3 s lands 3.4 m to the darkling's left" {
   expect player.sees("The darkling beetle was 3.4 m to your right.")
 }
 
-fn three_beetles() -> List<Beetle> {
+fn beetles_around_the_fox() -> List<Beetle> {
   [beetle_at(:darkling, 0, 1500), beetle_at(:scarab, -2000, 0), beetle_at(:tiger, 2000, -1000)]
 }
 
@@ -152,7 +158,9 @@ fn random_move(edit rng: random.Rng) -> Move? {
 
 // Sums up where every beetle is in every tick of a night of random moves.
 fn checksum_of_paths(level: Level) -> Int {
-  var night = hunt.hunt_for(three_beetles(), level), rng = random.new(level.number), checksum = 0
+  var night = hunt.hunt_for(beetles_around_the_fox(), level)
+  var rng = random.new(level.number)
+  var checksum = 0
   while night.phase is not :over {
     if random_move(edit rng) is some(move) { night.make(move) }
     night.tick()
@@ -195,7 +203,7 @@ fn just_reached(night: Hunt) -> List<Kind> {
 test "through whole nights of random moves, each beetle is heard just when the model says" {
   var startles = 0
   for seed in 0..40 {
-    var night = hunt.hunt_for(three_beetles(), Level.all[seed % 5]), rng = random.new(seed)
+    var night = hunt.hunt_for(beetles_around_the_fox(), Level.all[seed % 5]), rng = random.new(seed)
     var timings = Kind.all.map(kind => timing_from(kind, 0)), now_ms = 0
 
     // The model doesn't know of the beetles that a catch brings.
@@ -244,7 +252,7 @@ test "a startled scratch and the one before it both pulse in full, however close
   delay = each(0..24)
   var player = Player()
   var night = hunt.hunt_for([beetle_at(:darkling, right - 10 * (24 + delay), ahead)])
-  for _ in 0..24 + delay { night.tick() }
+  pass_ticks(edit night, 24 + delay)
 
   // The older scratch is alone if the fox keeps still, and the newer if the older is forgotten.
   older_alone = player.watch_bars(night, :left)

@@ -1,5 +1,6 @@
 import ./beetle { Beetle }
 import ./prey { Prey }
+import ./testing/hunts { pass_ticks }
 import ./testing/player { Player }
 
 fn verdict_on(right: Int, ahead: Int, is_catch: Bool) -> Text {
@@ -22,7 +23,7 @@ test "each step says how far it carries" {
   expect message(night) == "Frozen, and listening."
   night.make(:step)
   expect message(night) == "A soft step. It carries 1.4 m."
-  for _ in 0..6 { night.tick() }
+  pass_ticks(edit night, 6)
   night.make(:step)
   expect message(night) == "A hurried step! It carries 3.2 m."
 }

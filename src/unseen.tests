@@ -1,7 +1,7 @@
 // These tests look for anything on the screen that gives a hidden beetle away.
 import random
-import ./balance
 import ./hunt
+import ./testing/hunts { after_catches, pass_ticks }
 import ./testing/player { Player }
 import ./testing/screen { Cell }
 
@@ -43,13 +43,13 @@ test "outside a reveal, nothing on the screen but the ears tells of the beetles"
   set_time_limit(120s)
   catches = each(0, 1, 2)
   var player = Player(), rng = random.new(catches)
-  player.game.night = balance.play(1, does_lead: true, until_catches: catches)
+  player.game.night = after_catches(catches)
   while player.game.night.phase is not :over {
     player.press_eagerly(
       rng.choice(["a", "ddd", "w", "w", "w", "", "1", "3", " "]) else panic("it has keys")
     )
     for ticks in [0, rng.below(40)] {
-      for _ in 0..ticks { player.game.night.tick() }
+      pass_ticks(edit player.game.night, ticks)
       if player.game.night.phase is not :revealing(_) { player.check_nothing_shows(edit rng) }
     }
   }

@@ -1,6 +1,7 @@
 // These tests try the keys, the guide and the terminal's size through the real view.
 import random
 import ./sand
+import ./testing/hunts { pass_ticks }
 import ./testing/player { Player }
 
 const up = "\x1b[A"
@@ -59,7 +60,7 @@ test "a whole night of random keys can be drawn at any size" {
     player.press_eagerly(
       rng.choice(["a", "ddd", "w", "w", "w", "w", "w", "1", "3", " "]) else panic("it has keys")
     )
-    for _ in 0..rng.below(40) { player.game.night.tick() }
+    pass_ticks(edit player.game.night, rng.below(40))
   }
 
   player.wait(hunt.ripple_ticks + 40)

@@ -7,6 +7,9 @@ import subprocess
 import termios
 import time
 
+# With this seed, the darkling is under a long leap for the first four seconds.
+EASY_SEED = "101689"
+
 
 class Game:
     def __init__(self, *arguments, columns=80, rows=24):
@@ -51,7 +54,7 @@ class Game:
             self.read_for(0.01)
 
     def earn_20(self):
-        """With seed 101689, the darkling is under a long leap for the first four seconds."""
+        """The game has to have been started with EASY_SEED."""
         self.read_until("Best")
         self.type("\r3 ")
         self.read_until("Crunch!")

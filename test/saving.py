@@ -5,14 +5,14 @@ import stat
 from concurrent.futures import ThreadPoolExecutor
 from pathlib import Path
 
-from game import Game
+from game import EASY_SEED, Game
 
 GOOD_PATHS = [".ears-best", "link"]
 BAD_PATHS = ["diary", "folder", "pipe", "huge", "nowhere/b", "/dev/zero"]
 
 
 def earn_20(path):
-    with Game("--seed", "101689", "--best", path) as game:
+    with Game("--seed", EASY_SEED, "--best", path) as game:
         game.earn_20()
         expected = (0, "") if path in GOOD_PATHS else (1, f"ears: score 20 not saved to {path}\r\n")
         outcome = game.quit()

@@ -6,14 +6,14 @@ from itertools import product
 from pathlib import Path
 from signal import SIG_DFL, SIGCONT, SIGHUP, SIGTERM, signal
 
-from game import Game
+from game import EASY_SEED, Game
 
 
 def check(case):
     stop, freeze = case
     best = Path(f"{stop.name}-{freeze}")
     best.write_text("5")
-    with Game("--seed", "101689", "--best", best) as game:
+    with Game("--seed", EASY_SEED, "--best", best) as game:
         game.earn_20()
         game.read_for(2)
         game.type("\r")

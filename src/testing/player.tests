@@ -9,6 +9,7 @@ import ../hunt
 import ../sand { Place }
 import ../view
 import ../waiting/relay { Wait }
+import ./hunts { pass_ticks_until }
 import ./screen { Cell, bar_height, cell_of }
 import ./stalker
 
@@ -94,7 +95,7 @@ pub fn Player.wait(edit self, count: Size) { @pause(50ms * count) }
 
 // This is quicker than waiting, since it draws nothing.
 pub fn Player.idle_until(edit self, ticks_to_dawn: Size) {
-  while @game.night.ticks_to_dawn > ticks_to_dawn { @game.night.tick() }
+  pass_ticks_until(edit @game.night, ticks_to_dawn)
 }
 
 pub fn Player.wait_for_dawn(edit self) {
@@ -149,9 +150,6 @@ pub fn Player.reach_night(edit self, number: Size) {
     @leave_card()
   }
 }
-
-// With this seed, the darkling of the second and third nights heads straight over open sand.
-pub const straight_seed = 31
 
 pub fn Player.darkling_travel_in_10s(edit self) -> Int {
   [before] = hunt.hidden_beetles(@game.night) else panic("only one beetle is awake")

@@ -4,6 +4,10 @@ import ../sand { Place }
 
 pub data Cell { char: Char, style: Style }
 
+// How many cells the sand has at 80 by 24.
+pub const sand_columns = 50
+pub const sand_rows = 19
+
 // Returns the column and row on the sand. At 80 by 24, a cell is 200 by 400 millimeters.
 pub fn cell_of(place: Place) -> (Int, Int) { (place.x / 200, place.y / 400) }
 
@@ -46,4 +50,9 @@ pub fn read_ink(text: Str, columns: Size, rows: Size) -> Ink {
   }
 
   ink
+}
+
+// A row is as long as two columns.
+pub fn squared_distance(a: (Int, Int), b: (Int, Int)) -> Int {
+  (a.0 - b.0).pow(2) + (2 * (a.1 - b.1)).pow(2)
 }
