@@ -4,12 +4,9 @@ import extra/tui
 import server/scenarios {
   CommandResult, HostProcess, read_file, run_command, start_command, wait, write_file,
 }
-import ./beetle { Kind }
-import ./fox { Leap }
 import ./main
 import ./testing/hunts { easy_seed, straight_seed }
 import ./testing/player { Player }
-import ./testing/stalker
 
 fn on_machine(scene: fn()) {
   // The night waits for a terminal that's slow to take a frame, and would fall behind its twin.
@@ -45,35 +42,16 @@ fn Game.begin(self) {
   wait(25ms)
 }
 
-fn Game.follow(edit self, plan: [Text]) {
-  for keys in plan {
-    if not keys.is_empty() { @process.type_text(keys) }
-    wait(50ms)
+// Has the twin make the moves, and then types the same keys with the same pauses.
+fn Game.play(edit self, moves: fn(edit Player)) {
+  @twin.actions.clear()
+  moves(edit @twin)
+  for action in @twin.actions {
+    match action {
+      :press(keys) => @process.type_text(keys)
+      :pause(time) => wait(time)
+    }
   }
-
-  @twin.follow(plan)
-}
-
-fn Game.eat(edit self, kind: Kind, leap: Leap, seconds_left: Size = 180) {
-  @follow(stalker.plan_catch(@twin.game.night, kind, leap, seconds_left))
-  @leave_trails()
-}
-
-fn Game.leave_trails(edit self) {
-  wait(1200ms)
-  @process.type_text("\r")
-  @twin.leave_trails()
-}
-
-fn Game.fill_belly(edit self) {
-  for kind in Kind.all[..] + [Kind.scarab] { @eat(kind, :long) }
-}
-
-fn Game.earn_403(edit self) {
-  @eat(:darkling, :short)
-  @eat(:scarab, :middle)
-  @eat(:tiger, :long)
-  @eat(:scarab, :short, seconds_left: 93)
 }
 
 fn Game.earn_20(edit self) {
@@ -108,17 +86,17 @@ test "--best is saved when a night ends and when I quit, and the guide then show
   on_machine(() => {
     var game = Game("--seed {straight_seed} --best b", straight_seed)
     game.begin()
-    game.earn_403()
+    game.play((edit player) => player.earn_403())
     wait(2100ms)
     expect game.sees("A new best!") and read_file("b") == "403\n"
     game.process.type_text("\r")
     game.twin.leave_card()
 
-    game.eat(:darkling, :long)
-    game.follow(stalker.plan_miss(game.twin.game.night))
-    game.leave_trails()
-    game.eat(:darkling, :long)
-    game.eat(:scarab, :short)
+    game.play((edit player) => {
+      player.earn_80_more()
+      player.leave_trails()
+    })
+
     expect read_file("b") == "403\n"
     expect game.quit(key) == exit_code and read_file("b") == "483\n"
     game = Game("--best b")
@@ -132,7 +110,7 @@ test "quitting leaves a file that has become something else, and says so" with s
     var game = Game("--seed 3 --best b")
     game.begin()
     write_file("b", "dear diary")
-    game.eat(:darkling, :middle)
+    game.play((edit player) => player.eat([:darkling], :middle))
     expect game.sees("Score 15 ") and game.quit() == 1 and read_file("b") == "dear diary"
     expect game.last_words() == "ears: score 15 not saved to b\n"
   })
@@ -147,10 +125,12 @@ test "with --seed alone, the night is as it always was, and nothing is read or w
     var game = Game("--seed 3")
     expect game.sees("Best 0")
     game.begin()
-    game.follow(List.filled(246, Text()) + ["3 "] + List.filled(35, Text()))
+    game.play(
+      (edit player) => player.follow(List.filled(246, Text()) + ["3 "] + List.filled(35, Text()))
+    )
     expect game.sees("The darkling beetle was 3.4 m to your right.")
-    game.leave_trails()
-    game.fill_belly()
+    game.play((edit player) => player.leave_trails())
+    game.play((edit player) => player.fill_belly())
     wait(50ms)
     expect game.sees("A full belly!") and game.sees("A new best!")
     expect game.quit() == 0 and read_file("/den/.ears-best") == saved
@@ -163,7 +143,7 @@ test "with neither option, the best is kept in the home folder" with scenarios {
     Random.bytes.answer_next([3, 0, 0, 0, 0, 0, 0, 0])
     var game = Game("")
     game.begin()
-    game.eat(:darkling, :middle)
+    game.play((edit player) => player.eat([:darkling], :middle))
     if is_hangup { game.process.signal(:hup) } else { game.process.type_text("q") }
     expect game.process.wait_for_exit(10s) is not none and read_file("/den/.ears-best") == "15\n"
   })
@@ -175,7 +155,7 @@ test "a slow save takes no time from the closing card" with scenarios {
     var game = Game("--seed {straight_seed} --best b", straight_seed)
     game.begin()
     scenarios.set_disk_fault(:slow(37ms))
-    game.fill_belly()
+    game.play((edit player) => player.fill_belly())
     while not game.sees("A full belly!") { wait(1ms) }
     wait(1998ms)
     expect not game.sees("Enter next night")
@@ -201,7 +181,7 @@ test "quitting a new run at 0 saves the last run's best if it now can, or else t
   on_machine(() => {
     var game = Game("--seed {easy_seed} --best x/b")
     game.earn_20()
-    game.leave_trails()
+    game.play((edit player) => player.leave_trails())
     wait(182s)
     expect game.sees("Best not saved.")
     if mended is some(text) { write_file("x/b", text) }

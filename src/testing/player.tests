@@ -13,7 +13,14 @@ import ./hunts { pass_ticks_until }
 import ./screen { Cell, bar_height, cell_of }
 import ./stalker
 
-pub type Player { pub game: App, pub session: ui.Session }
+pub type Action = press(Text) | pause(Duration)
+
+pub type Player {
+  pub game: App,
+  pub session: ui.Session,
+  // The keys and the pauses of the moves so far, so that a test can repeat them on a real process.
+  pub actions: List<Action> = [],
+}
 
 pub fn Player.new(seed: u64 = 1, storage: Storage = :memory) -> Player {
   var player = Player { game: App(seed, Best(storage)), session: ui.Session.new((80, 24)) }
@@ -69,6 +76,7 @@ pub fn Player.glyph_at(edit self, place: Place) -> Char {
 }
 
 pub fn Player.press(edit self, keys: Str) {
+  @actions.push(:press(keys))
   @session.send_keys(keys)
   _ = @frame()
 }
@@ -85,6 +93,7 @@ pub fn Player.resize(edit self, size: (Int, Int)) {
 }
 
 pub fn Player.pause(edit self, time: Duration) {
+  @actions.push(:pause(time))
   for ms in 0..time.ms() by 50 {
     @session.advance(Duration.from_ms(min(time.ms() - ms, 50)))
     _ = @frame()
@@ -106,6 +115,7 @@ pub fn Player.wait_for_dawn(edit self) {
 pub fn Player.follow(edit self, plan: [Text]) {
   for keys in plan {
     if not keys.is_empty() { @press(keys) }
+    @actions.push(:pause(50ms))
     @game.night.tick()
   }
 }
