@@ -38,10 +38,10 @@ pub fn App.record_score(edit self) { @best.record(@night.score) }
 
 pub fn App.has_unrecorded_ending(self) -> Bool { @night.phase is :over and not @is_ending_recorded }
 
-pub fn App.record_ending(edit self) {
-  @record_score()
-  @is_ending_recorded = true
-}
+pub fn App.mark_ending_recorded(edit self) { @is_ending_recorded = true }
+
+// The closing card waits for the last footstep to fade, so as not to cover it.
+pub fn App.has_card(self) -> Bool { @night.phase is :over and @night.ripples.is_empty() }
 
 pub fn App.count_card_tick(edit self) { @card_ticks += 1 }
 

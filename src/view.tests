@@ -1,5 +1,6 @@
 // These tests try the keys, the guide and the terminal's size through the real view.
 import random
+import ./hunt { Hunt }
 import ./sand
 import ./testing/hunts { pass_ticks }
 import ./testing/player { Player }
