@@ -5,19 +5,19 @@ import ./hunt { Hunt }
 import ./ticks
 
 const min_card_ticks = 2 * ticks.per_second
-const space_rest = 500ms
+
+pub type Screen = guide | hunt | trails | ending
 
 pub type App {
   pub night: Hunt,
   pub readonly best: Best,
   // The guide is the first screen, and is also how the game is paused.
   pub is_showing_guide: Bool = true,
+  // Space is ignored before this time, by the clock in src/waiting/space_clock.stet.
+  pub space_held_off_until: Duration? = none,
   // How long this night's closing card has been on the screen.
   card_ticks: Size = 0,
   is_ending_recorded: Bool = false,
-  // Space has gone on from the trails or the guide, and hasn't had its rest since.
-  is_space_held_off: Bool = false,
-  last_space: Duration = 0s,
   later_seeds: Rng,
 }
 
@@ -25,13 +25,13 @@ pub fn App.new(seed: u64, best: Best) -> App {
   App { night: Hunt(seed), best, later_seeds: random.new(seed) }
 }
 
-pub fn App.hold_off_space(edit self) { @is_space_held_off = true }
-
-// Call this for every Space, whatever becomes of it. Returns whether it's to be ignored.
-pub fn App.note_space(edit self, now: Duration) -> Bool {
-  if now - @last_space >= space_rest { @is_space_held_off = false }
-  @last_space = now
-  @is_space_held_off
+pub fn App.screen(self) -> Screen {
+  if @is_showing_guide { return :guide }
+  match @night.phase {
+    :hunting => :hunt
+    :revealing(_) => :trails
+    :over => :ending
+  }
 }
 
 pub fn App.record_score(edit self) { @best.record(@night.score) }

@@ -6,6 +6,8 @@ import ./hunt { Move }
 import ./timers
 import ./waiting/relay { Wait }
 
+const space_rest = 500ms
+
 const controls: List<(Key, Move)> = [
   (:left, :turn(:left)),
   (:char('a'), :turn(:left)),
@@ -21,11 +23,26 @@ const controls: List<(Key, Move)> = [
 
 // Returns false to leave the event to the event loop.
 pub fn handle(edit game: App, event: Event, wait: Wait, does_fit: Bool) -> Bool {
-  // The gaps between taps are real time, since a thumb doesn't wait for the terminal.
-  if event is :key(:char(' '), :plain) and game.note_space(ui.elapsed() + wait.space_clock_lead) {
-    return true
+  if event is :key(:char(' '), :plain) {
+    handle_space(edit game, event, wait, does_fit)
+  } else {
+    act_on(edit game, event, wait, does_fit)
   }
+}
 
+// Once Space has gone on to another screen, it's ignored until it has had a rest, so that a double
+// tap isn't a pounce. Every Space starts that rest again, even one that would have been dropped.
+fn handle_space(edit game: App, space: Event, wait: Wait, does_fit: Bool) -> Bool {
+  now = ui.elapsed() + wait.space_clock_lead
+  is_held_off = game.space_held_off_until is some(end) and now < end
+  screen = game.screen()
+  is_handled = is_held_off or act_on(edit game, space, wait, does_fit)
+  needs_rest = is_held_off or game.screen() != screen
+  game.space_held_off_until = if needs_rest { now + space_rest } else { none }
+  is_handled
+}
+
+fn act_on(edit game: App, event: Event, wait: Wait, does_fit: Bool) -> Bool {
   match event {
     :key(:char('q'), :plain) => ui.quit()
     :key(:char('c'), :ctrl) => return false
@@ -43,24 +60,19 @@ pub fn handle(edit game: App, event: Event, wait: Wait, does_fit: Bool) -> Bool 
 }
 
 fn press(edit game: App, key: Key) {
-  is_space = key is :char(' ')
-  is_pause = key is :char('p') | :char('?')
-  if game.is_showing_guide {
-    if is_space or key is :enter or is_pause { game.is_showing_guide = false }
-    if is_space { game.hold_off_space() }
+  if key is :char('p') | :char('?') {
+    game.is_showing_guide = not game.is_showing_guide
     return
   }
 
-  if is_pause { game.is_showing_guide = true }
-  match game.night.phase {
-    :hunting => for (control, move) in controls {
+  does_go_on = key is :char(' ') | :enter
+  match game.screen() {
+    :guide => if does_go_on { game.is_showing_guide = false }
+    :hunt => for (control, move) in controls {
       if key == control { game.night.make(move) }
     }
-    :revealing(_) => {
-      if is_space or key is :enter { game.night.carry_on() }
-      if is_space and game.night.phase is not :revealing(_) { game.hold_off_space() }
-    }
+    :trails => if does_go_on { game.night.carry_on() }
     // Space might be a pounce that came just too late.
-    :over => if key is :enter { game.start_next_night() }
+    :ending => if key is :enter { game.start_next_night() }
   }
 }
