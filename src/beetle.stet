@@ -1,4 +1,6 @@
 // A beetle under the sand. Each kind has a habit that can be learned, so its path isn't random.
+part beetle/rhythm_proof
+
 import random { Rng }
 import ./fox { Footstep, Side }
 import ./sand { Distance, Heading, Place, Pose }
@@ -124,32 +126,6 @@ pub fn Beetle.tick(edit self, extra_pace: ExtraPace) {
     @follow_habit()
     @pose = dug(@pose, @kind.pace + extra_pace)
   }
-}
-
-fn differ_only_in_rhythm(a: Beetle, b: Beetle) -> Bool {
-  (a.kind, a.pose, a.bolt_ticks_left) == (b.kind, b.pose, b.bolt_ticks_left)
-    and (a.next_turn, a.age) == (b.next_turn, b.age)
-}
-
-// When a beetle scratches has no bearing on where it goes.
-pub fn rhythm_never_bends_a_path(
-  one: Beetle,
-  other: Beetle,
-  footstep: Footstep?,
-  extra_pace: ExtraPace,
-) -> Bool {
-  claim if differ_only_in_rhythm(one, other) { result }
-
-  var one_later = one, other_later = other
-  if footstep is some(heard) {
-    one_later.react_to(heard)
-    other_later.react_to(heard)
-  } else {
-    one_later.tick(extra_pace)
-    other_later.tick(extra_pace)
-  }
-
-  differ_only_in_rhythm(one_later, other_later)
 }
 
 fn Beetle.follow_habit(edit self) {

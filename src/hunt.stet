@@ -1,5 +1,10 @@
 // One night's hunt. The prey only leave this module in an Attempt, after a pounce, so the screen
 // can't give them away.
+//
+// All of the code is in this file. The claims' words are defined in hunt/, in a file for each
+// subject. Keep those apart from the code, however alike they look, or one slip would change both.
+part hunt/catching, hunt/footsteps, hunt/score, hunt/trails
+
 import random { Rng }
 import ./beetle { Beetle, Kind }
 import ./fox { Footstep, Fox, Leap, Side }
@@ -101,295 +106,6 @@ pub type Hunt {
   claim if is_too_many(@pounces - @supper.size, @level) {
     @phase is not :hunting and @fox.flight is none and @supper.sum(kind => kind.bites) < 8
   }
-
-// Six misses wear the fox out on the second night, and one fewer on each night after that.
-spec fn is_too_many(misses: Int, level: Level) -> Bool {
-  level.number >= 2 and misses >= 8 - level.number
-}
-
-spec fn is_fresh_attempt(hunt: Hunt) -> Bool {
-  hunt.phase is :hunting
-    and hunt.fox.is_frozen()
-    and hunt.stops.is_empty()
-    and hunt.prey.all(each => each.trail.is_empty())
-}
-
-spec fn is_fresh_night(hunt: Hunt) -> Bool {
-  is_fresh_attempt(hunt)
-    and hunt.ticks_to_dawn == night_ticks
-    and hunt.supper.is_empty()
-    and hunt.pounces == 0
-    and hunt.catches_in_a_row == 0
-}
-
-// The first night of a run.
-pub fn Hunt.new(seed: u64) -> Hunt {
-  claim is_fresh_night(result) and result.level is :first and result.score == 0
-
-  at_dusk(:first, seed, score: 0)
-}
-
-// The night after this one, which begins a new run if this one has finished its own.
-pub fn Hunt.next_night(self, seed: u64) -> Hunt {
-  claim is_fresh_night(result)
-  claim if @bites() >= 8 and @level.number < 5 {
-    result.level.number == @level.number + 1 and result.score == @score
-  } else {
-    result.level.number == 1 and result.score == 0
-  }
-
-  if @next_level() is some(next) { at_dusk(next, seed, @score) } else { Hunt(seed) }
-}
-
-// Returns none unless this night has earned another in the same run.
-pub fn Hunt.next_level(self) -> Level? {
-  if @is_belly_full() { @level.next() } else { none }
-}
-
-fn at_dusk(level: Level, seed: u64, score: Size) -> Hunt {
-  var hunt = Hunt { level, score, prey: [], rng: random.new(seed) }
-  hunt.restock()
-  hunt
-}
-
-// There's one beetle of each kind that's awake, and each catch wakes another kind.
-fn Hunt.restock(edit self) {
-  proved require is_fresh_attempt(self)
-  claim is_fresh_attempt(self)
-  claim every each in old @prey { @prey.has(each) }
-  claim every each in @prey { (old @prey).has(each) or is_newcomer(@fox, each) }
-
-  for kind in Kind.all.first_items(@supper.size + 1) {
-    if not @prey.any(each => each.beetle.kind == kind) {
-      @prey.push(Prey(Beetle.arrive(kind, @fox.pose.place, edit @rng)))
-    }
-  }
-}
-
-pub fn Hunt.bites(self) -> Int { @supper.sum(kind => kind.bites) }
-
-pub fn Hunt.is_belly_full(self) -> Bool { @bites() >= full_belly_bites }
-
-pub fn Hunt.seconds_to_dawn(self) -> Size { @ticks_to_dawn.ceil_div(ticks.per_second) }
-
-// What the next catch's points will be multiplied by.
-pub fn Hunt.multiplier(self) -> Size { min(@catches_in_a_row + 1, max_multiplier) }
-
-// Returns none if this night has no limit.
-pub fn Hunt.misses_left(self) -> Int? {
-  @level.miss_limit.map(limit => limit - (@pounces - @supper.size))
-}
-
-pub fn Hunt.is_worn_out(self) -> Bool {
-  claim result == is_too_many(@pounces - @supper.size, @level)
-
-  @misses_left() is some(left) and left <= 0
-}
-
-// The latest scratch of each beetle that has been heard.
-pub fn Hunt.scratches(self) -> List<Scratch> {
-  // None is left out, and none is made up.
-  claim every each in @prey {
-    if each.last_scratch is some(scratch) { result.has(scratch) }
-  }
-
-  claim every scratch in result { @prey.any(each => each.last_scratch == scratch) }
-
-  @prey.filter_map(each => each.last_scratch)
-}
-
-// The scratches that are still pulsing, though their beetles have scratched again.
-pub fn Hunt.overtaken_scratches(self) -> List<Scratch> {
-  claim every each in @prey {
-    if each.previous_scratch is some(scratch) {
-      scratch.reading.is_over(scratch.age_ms) or result.has(scratch)
-    }
-  }
-
-  claim every scratch in result { @prey.any(each => each.previous_scratch == scratch) }
-
-  @prey.filter_map(each => each.overtaken_scratch())
-}
-
-// Whether two nights differ only under the sand, and in what the ears have heard from there.
-pub spec fn are_alike_above_ground(a: Hunt, b: Hunt) -> Bool {
-  a.phase is not :revealing(_)
-    and (a.phase, a.ticks_to_dawn, a.fox, a.pounces) == (b.phase, b.ticks_to_dawn, b.fox, b.pounces)
-    and (a.level, a.score, a.catches_in_a_row) == (b.level, b.score, b.catches_in_a_row)
-    and a.ripples == b.ripples
-    and a.stops == b.stops
-    and a.supper == b.supper
-}
-
-// Whether every ripple and every pulse has played out.
-pub fn Hunt.is_silent(self) -> Bool {
-  @ripples.is_empty() and @scratches().all(scratch => scratch.age_ms >= hearing.reading_ms)
-}
-
-// A scare starts a bolt, or starts it over.
-spec fn is_no_more_scared(before: Prey, after: Prey) -> Bool {
-  after.beetle.bolt_ticks_left <= before.beetle.bolt_ticks_left
-}
-
-// Whether the fox has just put its foot down, and a ripple is starting from there.
-spec fn has_new_ripple(hunt: Hunt) -> Bool {
-  hunt.ripples.last() is some(ripple)
-    and ripple.age == 0
-    and ripple.footstep.place == hunt.fox.pose.place
-}
-
-spec fn is_reached(hunt: Hunt, target: Prey) -> Bool {
-  has_new_ripple(hunt)
-    and hunt.ripples.last() is some(ripple)
-    and beetle.reaches(ripple.footstep, target.beetle)
-}
-
-spec fn has_spread(before: Ripple, after: Ripple) -> Bool {
-  after.footstep == before.footstep and after.age == before.age + 1
-}
-
-spec fn has_landed(before: Hunt, after: Hunt) -> Bool {
-  before.fox.flight is not none and after.fox.flight is none
-}
-
-spec fn is_under_paws(hunter: Fox, target: Prey) -> Bool {
-  sand.squared_gap(hunter.pose.place, target.beetle.pose.place) <= paw_radius * paw_radius
-}
-
-spec fn is_at_most_scared(before: Prey, after: Prey) -> Bool {
-  after.beetle.kind == before.beetle.kind
-    and after.beetle.pose.place == before.beetle.pose.place
-    and beetle.ticks_since_scratch(after.beetle) == beetle.ticks_since_scratch(before.beetle)
-    and after.last_scratch == before.last_scratch
-    and after.previous_scratch == before.previous_scratch
-    and after.trail == before.trail
-    and after.cue_tick == before.cue_tick
-}
-
-spec fn is_startled_if_calm(before: Prey, after: Prey) -> Bool {
-  after.beetle.is_startled == (before.beetle.is_startled or not before.beetle.is_bolting())
-}
-
-pub fn Hunt.make(edit self, move: Move) {
-  // A step scares just the beetles that it reaches, and no other move affects any.
-  claim @prey.size == old @prey.size
-  claim every i in 0..@prey.size {
-    if move is :step and @ripples.size > old @ripples.size and is_reached(self, (old @prey)[i]) {
-      beetle.has_just_bolted(@prey[i].beetle) and is_startled_if_calm((old @prey)[i], @prey[i])
-    } else {
-      @prey[i] == (old @prey)[i]
-    }
-  }
-
-  // No move catches or reveals anything by itself.
-  claim @supper == old @supper and @phase == old @phase
-
-  // Nor does it shift a beetle, or change a reading, a trail, a cue or a stop.
-  claim every i in 0..@prey.size { is_at_most_scared((old @prey)[i], @prey[i]) }
-  claim @stops == old @stops
-
-  // The fox never gets anywhere without a ripple, cuts no other short, and can't steer in the air.
-  claim if @fox.pose.place != old @fox.pose.place {
-    @ripples.size > old @ripples.size and has_new_ripple(self)
-  }
-
-  claim every ripple in old @ripples { @ripples.has(ripple) }
-
-  claim if old @fox.flight is not none { @fox == old @fox }
-
-  // A frozen fox stays so until it leaps or takes a soft step.
-  claim if (old @fox).is_frozen() and move is not :pounce {
-    if @ripples == old @ripples {
-      @fox.is_frozen()
-    } else {
-      @ripples.last()?.footstep.reach == 1400
-    }
-  }
-
-  // A pounce isn't refused, and heads for where the fox was aiming.
-  claim if move is :pounce and @phase is :hunting { @fox.flight?.to == (old @fox).landing_place() }
-
-  if @phase is not :hunting { return }
-  match move {
-    :turn(side) => @fox.turn(side)
-    :step => if @fox.step() is some(footstep) { @sound(footstep) }
-    :choose(leap) => @fox.choose_leap(leap)
-    :pounce => @fox.pounce()
-  }
-}
-
-fn Hunt.sound(edit self, footstep: Footstep) {
-  proved require @phase is :hunting
-  claim @ripples == old @ripples + [Ripple { footstep }]
-  claim @prey.size == old @prey.size
-  claim every i in 0..@prey.size {
-    @prey[i] == (old @prey)[i] or beetle.reaches(footstep, @prey[i].beetle)
-  }
-
-  claim every each in @prey {
-    if beetle.reaches(footstep, each.beetle) { beetle.has_just_bolted(each.beetle) }
-  }
-
-  claim every i in 0..@prey.size { is_at_most_scared((old @prey)[i], @prey[i]) }
-  claim every i in 0..@prey.size {
-    if beetle.reaches(footstep, @prey[i].beetle) and not footstep.is_landing {
-      is_startled_if_calm((old @prey)[i], @prey[i])
-    } else {
-      @prey[i].beetle.is_startled == (old @prey)[i].beetle.is_startled
-    }
-  }
-
-  @ripples.push(Ripple { footstep })
-  for edit each in @prey { each.react_to(footstep) }
-}
-
-// Whether the fox heard its last scratch from where it is now, since the last pounce, and within
-// the time that it takes to freeze.
-spec fn was_heard_here(hunter: Fox, target: Prey) -> Bool {
-  target.last_scratch is some(scratch)
-    and scratch.listener.place == hunter.pose.place
-    and scratch.age_ms < min(target.trail.size, fox.freeze_ticks) * ticks.ms
-}
-
-// Whether the fox is frozen where it has heard a scratch, somewhere other than at its last stop.
-spec fn has_stopped_to_listen(before: Hunt, after: Hunt) -> Bool {
-  before.phase is :hunting
-    and after.fox.is_frozen()
-    and after.prey.any(each => was_heard_here(after.fox, each))
-    and before.stops.last()?.place != after.fox.pose.place
-}
-
-// Whether the stop is where the fox is, and is as far back in the trails as a scratch heard there.
-spec fn marks_a_scratch(stop: Stop, hunt: Hunt) -> Bool {
-  stop.place == hunt.fox.pose.place and any each in hunt.prey {
-    was_heard_here(hunt.fox, each)
-      and each.last_scratch is some(scratch)
-      and each.trail.size - 1 - stop.tick == scratch.age_ms / ticks.ms
-  }
-}
-
-// Whether the attempt has every beetle just as it is, with the nearest as its quarry.
-spec fn is_true_account(attempt: Attempt, hunt: Hunt) -> Bool {
-  paws = hunt.fox.pose.place
-  miss = sand.squared_gap(paws, attempt.quarry.beetle.pose.place)
-  is_permutation(attempt.others + [attempt.quarry], hunt.prey)
-    and hunt.prey.all(each => miss <= sand.squared_gap(paws, each.beetle.pose.place))
-    and attempt.is_catch == is_under_paws(hunt.fox, attempt.quarry)
-}
-
-spec fn worth(kind: Kind, leap: Leap, earlier_in_row: Int) -> Int {
-  single = match leap {
-    :short => 10 * kind.bites
-    :middle => 15 * kind.bites
-    :long => 20 * kind.bites
-  }
-
-  if earlier_in_row == 0 { single } else if earlier_in_row == 1 { 2 * single } else { 3 * single }
-}
-
-spec fn spare_seconds(hunt: Hunt) -> Int {
-  if hunt.bites() >= 8 { (hunt.ticks_to_dawn * ticks.ms + 999) / 1000 } else { 0 }
-}
 
 pub fn Hunt.tick(edit self) {
   // Only the thump of a landing can scare a beetle here, and only if it reaches it.
@@ -538,71 +254,52 @@ pub fn Hunt.tick(edit self) {
   if @is_belly_full() { @score += @seconds_to_dawn() }
 }
 
-fn Hunt.dig(edit self, is_on_ground: Bool) {
-  proved require @phase is :hunting and @prey.all(each => prey.has_scratch_aged(each, 1))
+pub fn Hunt.make(edit self, move: Move) {
+  // A step scares just the beetles that it reaches, and no other move affects any.
   claim @prey.size == old @prey.size
-  claim every i in 0..@prey.size { prey.has_left_track((old @prey)[i], @prey[i]) }
-  claim every i in 0..@prey.size { prey.has_latest_cue((old @prey)[i], @prey[i], is_on_ground) }
-  claim every i in 0..@prey.size { is_no_more_scared((old @prey)[i], @prey[i]) }
-  claim every i in 0..@prey.size { prey.is_heard_if_startled((old @prey)[i], @prey[i]) }
-  claim every i in 0..@prey.size { beetle.has_kept_time((old @prey)[i].beetle, @prey[i].beetle) }
   claim every i in 0..@prey.size {
-    if @prey[i].beetle.is_scratching() {
-      prey.has_room_to_scratch_in((old @prey)[i], 0)
-        and prey.is_heard_truly(@prey[i], @fox.pose)
-        and @prey[i].previous_scratch == (old @prey)[i].last_scratch
+    if move is :step and @ripples.size > old @ripples.size and is_reached(self, (old @prey)[i]) {
+      beetle.has_just_bolted(@prey[i].beetle) and is_startled_if_calm((old @prey)[i], @prey[i])
     } else {
-      @prey[i].last_scratch == (old @prey)[i].last_scratch
-        and @prey[i].previous_scratch == (old @prey)[i].previous_scratch
+      @prey[i] == (old @prey)[i]
     }
   }
 
-  for edit each in @prey { each.dig(@fox.pose, is_on_ground, @level.extra_pace) }
-}
+  // No move catches or reveals anything by itself.
+  claim @supper == old @supper and @phase == old @phase
 
-fn Hunt.note_stop(edit self) {
-  place = @fox.pose.place
-  if not @fox.is_frozen() or @stops.last()?.place == place { return }
-  heard = @prey.filter_map(each => each.tick_heard_from(place, last_ticks: fox.freeze_ticks))
-  if heard.min() is some(tick) { @stops.push(Stop { place, tick }) }
-}
+  // Nor does it shift a beetle, or change a reading, a trail, a cue or a stop.
+  claim every i in 0..@prey.size { is_at_most_scared((old @prey)[i], @prey[i]) }
+  claim @stops == old @stops
 
-fn Hunt.catch_nearest(edit self) {
-  proved require @phase is :hunting and @fox.flight is none
-  proved require @prey.all(each => not each.beetle.is_startled)
-  claim @phase is :revealing(shown) and is_true_account(shown, self)
+  // The fox never gets anywhere without a ripple, cuts no other short, and can't steer in the air.
+  claim if @fox.pose.place != old @fox.pose.place {
+    @ripples.size > old @ripples.size and has_new_ripple(self)
+  }
 
-  paws = @fox.pose.place
-  nearest = @prey.find_min_by(each => paws.squared_distance(each.beetle.pose.place))
-    else panic("the sand is restocked after every catch")
+  claim every ripple in old @ripples { @ripples.has(ripple) }
 
-  var others = @prey
-  quarry = others.remove(nearest)
-  is_catch = paws.is_within(paw_radius, quarry.beetle.pose.place)
-  kind = quarry.beetle.kind
-  points = if is_catch { kind.bites * @fox.leap.points_per_bite * @multiplier() } else { 0 }
-  if is_catch { @supper.push(kind) }
-  @score += points
-  @catches_in_a_row = if is_catch { @catches_in_a_row + 1 } else { 0 }
-  @pounces += 1
-  @phase = :revealing(Attempt { quarry, is_catch, others, points })
-}
+  claim if old @fox.flight is not none { @fox == old @fox }
 
-spec fn is_eaten(hunt: Hunt, target: Prey) -> Bool {
-  hunt.phase is :revealing(attempt) and attempt.is_catch and attempt.quarry.beetle == target.beetle
-}
+  // A frozen fox stays so until it leaps or takes a soft step.
+  claim if (old @fox).is_frozen() and move is not :pounce {
+    if @ripples == old @ripples {
+      @fox.is_frozen()
+    } else {
+      @ripples.last()?.footstep.reach == 1400
+    }
+  }
 
-spec fn is_undisturbed(before: Prey, after: Prey) -> Bool {
-  after.beetle == before.beetle
-    and after.last_scratch == before.last_scratch
-    and after.previous_scratch == before.previous_scratch
-}
+  // A pounce isn't refused, and heads for where the fox was aiming.
+  claim if move is :pounce and @phase is :hunting { @fox.flight?.to == (old @fox).landing_place() }
 
-// It's calm, hasn't been heard yet, and is more than 3.5 m from the fox.
-spec fn is_newcomer(hunter: Fox, target: Prey) -> Bool {
-  not target.beetle.is_bolting()
-    and target.last_scratch is none
-    and sand.squared_gap(target.beetle.pose.place, hunter.pose.place) > 3500 * 3500
+  if @phase is not :hunting { return }
+  match move {
+    :turn(side) => @fox.turn(side)
+    :step => if @fox.step() is some(footstep) { @sound(footstep) }
+    :choose(leap) => @fox.choose_leap(leap)
+    :pounce => @fox.pounce()
+  }
 }
 
 // Once the trails have been shown in full, this goes back to the hunt or ends the night.
@@ -668,6 +365,86 @@ pub fn Hunt.carry_on(edit self) {
   @restock()
 }
 
+// The first night of a run.
+pub fn Hunt.new(seed: u64) -> Hunt {
+  claim is_fresh_night(result) and result.level is :first and result.score == 0
+
+  at_dusk(:first, seed, score: 0)
+}
+
+// The night after this one, which begins a new run if this one has finished its own.
+pub fn Hunt.next_night(self, seed: u64) -> Hunt {
+  claim is_fresh_night(result)
+  claim if @bites() >= 8 and @level.number < 5 {
+    result.level.number == @level.number + 1 and result.score == @score
+  } else {
+    result.level.number == 1 and result.score == 0
+  }
+
+  if @next_level() is some(next) { at_dusk(next, seed, @score) } else { Hunt(seed) }
+}
+
+// Returns none unless this night has earned another in the same run.
+pub fn Hunt.next_level(self) -> Level? {
+  if @is_belly_full() { @level.next() } else { none }
+}
+
+fn at_dusk(level: Level, seed: u64, score: Size) -> Hunt {
+  var hunt = Hunt { level, score, prey: [], rng: random.new(seed) }
+  hunt.restock()
+  hunt
+}
+
+pub fn Hunt.bites(self) -> Int { @supper.sum(kind => kind.bites) }
+
+pub fn Hunt.is_belly_full(self) -> Bool { @bites() >= full_belly_bites }
+
+pub fn Hunt.seconds_to_dawn(self) -> Size { @ticks_to_dawn.ceil_div(ticks.per_second) }
+
+// What the next catch's points will be multiplied by.
+pub fn Hunt.multiplier(self) -> Size { min(@catches_in_a_row + 1, max_multiplier) }
+
+// Returns none if this night has no limit.
+pub fn Hunt.misses_left(self) -> Int? {
+  @level.miss_limit.map(limit => limit - (@pounces - @supper.size))
+}
+
+pub fn Hunt.is_worn_out(self) -> Bool {
+  claim result == is_too_many(@pounces - @supper.size, @level)
+
+  @misses_left() is some(left) and left <= 0
+}
+
+// The latest scratch of each beetle that has been heard.
+pub fn Hunt.scratches(self) -> List<Scratch> {
+  // None is left out, and none is made up.
+  claim every each in @prey {
+    if each.last_scratch is some(scratch) { result.has(scratch) }
+  }
+
+  claim every scratch in result { @prey.any(each => each.last_scratch == scratch) }
+
+  @prey.filter_map(each => each.last_scratch)
+}
+
+// The scratches that are still pulsing, though their beetles have scratched again.
+pub fn Hunt.overtaken_scratches(self) -> List<Scratch> {
+  claim every each in @prey {
+    if each.previous_scratch is some(scratch) {
+      scratch.reading.is_over(scratch.age_ms) or result.has(scratch)
+    }
+  }
+
+  claim every scratch in result { @prey.any(each => each.previous_scratch == scratch) }
+
+  @prey.filter_map(each => each.overtaken_scratch())
+}
+
+// Whether every ripple and every pulse has played out.
+pub fn Hunt.is_silent(self) -> Bool {
+  @ripples.is_empty() and @scratches().all(scratch => scratch.age_ms >= hearing.reading_ms)
+}
+
 fn Hunt.age_sounds(edit self) {
   claim @prey.size == old @prey.size
   claim every i in 0..@prey.size {
@@ -684,4 +461,93 @@ fn Hunt.age_sounds(edit self) {
   for edit each in @prey { each.age_scratches() }
   for edit ripple in @ripples { ripple.age += 1 }
   @ripples.retain(ripple => ripple.age < ripple_ticks)
+}
+
+fn Hunt.dig(edit self, is_on_ground: Bool) {
+  proved require @phase is :hunting and @prey.all(each => prey.has_scratch_aged(each, 1))
+  claim @prey.size == old @prey.size
+  claim every i in 0..@prey.size { prey.has_left_track((old @prey)[i], @prey[i]) }
+  claim every i in 0..@prey.size { prey.has_latest_cue((old @prey)[i], @prey[i], is_on_ground) }
+  claim every i in 0..@prey.size { is_no_more_scared((old @prey)[i], @prey[i]) }
+  claim every i in 0..@prey.size { prey.is_heard_if_startled((old @prey)[i], @prey[i]) }
+  claim every i in 0..@prey.size { beetle.has_kept_time((old @prey)[i].beetle, @prey[i].beetle) }
+  claim every i in 0..@prey.size {
+    if @prey[i].beetle.is_scratching() {
+      prey.has_room_to_scratch_in((old @prey)[i], 0)
+        and prey.is_heard_truly(@prey[i], @fox.pose)
+        and @prey[i].previous_scratch == (old @prey)[i].last_scratch
+    } else {
+      @prey[i].last_scratch == (old @prey)[i].last_scratch
+        and @prey[i].previous_scratch == (old @prey)[i].previous_scratch
+    }
+  }
+
+  for edit each in @prey { each.dig(@fox.pose, is_on_ground, @level.extra_pace) }
+}
+
+fn Hunt.note_stop(edit self) {
+  place = @fox.pose.place
+  if not @fox.is_frozen() or @stops.last()?.place == place { return }
+  heard = @prey.filter_map(each => each.tick_heard_from(place, last_ticks: fox.freeze_ticks))
+  if heard.min() is some(tick) { @stops.push(Stop { place, tick }) }
+}
+
+fn Hunt.sound(edit self, footstep: Footstep) {
+  proved require @phase is :hunting
+  claim @ripples == old @ripples + [Ripple { footstep }]
+  claim @prey.size == old @prey.size
+  claim every i in 0..@prey.size {
+    @prey[i] == (old @prey)[i] or beetle.reaches(footstep, @prey[i].beetle)
+  }
+
+  claim every each in @prey {
+    if beetle.reaches(footstep, each.beetle) { beetle.has_just_bolted(each.beetle) }
+  }
+
+  claim every i in 0..@prey.size { is_at_most_scared((old @prey)[i], @prey[i]) }
+  claim every i in 0..@prey.size {
+    if beetle.reaches(footstep, @prey[i].beetle) and not footstep.is_landing {
+      is_startled_if_calm((old @prey)[i], @prey[i])
+    } else {
+      @prey[i].beetle.is_startled == (old @prey)[i].beetle.is_startled
+    }
+  }
+
+  @ripples.push(Ripple { footstep })
+  for edit each in @prey { each.react_to(footstep) }
+}
+
+fn Hunt.catch_nearest(edit self) {
+  proved require @phase is :hunting and @fox.flight is none
+  proved require @prey.all(each => not each.beetle.is_startled)
+  claim @phase is :revealing(shown) and is_true_account(shown, self)
+
+  paws = @fox.pose.place
+  nearest = @prey.find_min_by(each => paws.squared_distance(each.beetle.pose.place))
+    else panic("the sand is restocked after every catch")
+
+  var others = @prey
+  quarry = others.remove(nearest)
+  is_catch = paws.is_within(paw_radius, quarry.beetle.pose.place)
+  kind = quarry.beetle.kind
+  points = if is_catch { kind.bites * @fox.leap.points_per_bite * @multiplier() } else { 0 }
+  if is_catch { @supper.push(kind) }
+  @score += points
+  @catches_in_a_row = if is_catch { @catches_in_a_row + 1 } else { 0 }
+  @pounces += 1
+  @phase = :revealing(Attempt { quarry, is_catch, others, points })
+}
+
+// There's one beetle of each kind that's awake, and each catch wakes another kind.
+fn Hunt.restock(edit self) {
+  proved require is_fresh_attempt(self)
+  claim is_fresh_attempt(self)
+  claim every each in old @prey { @prey.has(each) }
+  claim every each in @prey { (old @prey).has(each) or is_newcomer(@fox, each) }
+
+  for kind in Kind.all.first_items(@supper.size + 1) {
+    if not @prey.any(each => each.beetle.kind == kind) {
+      @prey.push(Prey(Beetle.arrive(kind, @fox.pose.place, edit @rng)))
+    }
+  }
 }
