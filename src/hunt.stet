@@ -1,9 +1,9 @@
 // One night's hunt. The prey only leave this module in an Attempt, after a pounce, so the screen
 // can't give them away.
 //
-// All of the code is in this file. The claims' words are defined in hunt/, in a file for each
+// All of the code is in this file. The rules that its claims name are in hunt/, in a file for each
 // subject. Keep those apart from the code, however alike they look, or one slip would change both.
-part hunt/catching, hunt/footsteps, hunt/score, hunt/trails
+part hunt/catching, hunt/footsteps, hunt/score, hunt/scratches, hunt/trails
 
 import random { Rng }
 import ./beetle { Beetle, Kind }
@@ -108,127 +108,12 @@ pub type Hunt {
   }
 
 pub fn Hunt.tick(edit self) {
-  // Only the thump of a landing can scare a beetle here, and only if it reaches it.
   claim @prey.size == old @prey.size
-  claim every i in 0..@prey.size {
-    is_no_more_scared((old @prey)[i], @prey[i])
-      or (has_landed(old self, self) and is_reached(self, @prey[i]))
-  }
-
-  // Every landing makes a thump that carries 3 m, and scares all that it reaches.
-  claim if has_landed(old self, self) {
-    has_new_ripple(self) and @ripples.last()?.footstep.reach == 3000
-  }
-
-  claim every each in @prey {
-    if has_landed(old self, self) and is_reached(self, each) { beetle.has_just_bolted(each.beetle) }
-  }
-
-  // Every scratch reaches the ears, from where the beetle and the fox really are.
-  claim every each in @prey {
-    if old @phase is :hunting and each.beetle.is_scratching() {
-      prey.is_heard_truly(each, @fox.pose)
-    }
-  }
-
-  // A beetle scratches just when it's startled or due, and a landing startles none.
-  claim every i in 0..@prey.size {
-    if old @phase is :hunting { beetle.has_kept_time((old @prey)[i].beetle, @prey[i].beetle) }
-  }
-
-  // No startled beetle gets away unheard, or sounds calm.
-  claim every i in 0..@prey.size { prey.is_heard_if_startled((old @prey)[i], @prey[i]) }
-
-  // A reading is kept until that beetle has scratched twice more, and by then its pulses are over.
-  claim every i in 0..@prey.size {
-    if old @phase is :hunting and @prey[i].beetle.is_scratching() {
-      prey.has_room_to_scratch_in((old @prey)[i], 1)
-        and prey.is_a_tick_older((old @prey)[i].last_scratch, @prey[i].previous_scratch)
-    } else {
-      prey.is_still_heard((old @prey)[i], @prey[i])
-    }
-  }
-
-  // Every ripple lasts its full time.
-  claim every before in old @ripples {
-    before.age + 1 >= ripple_ticks or @ripples.any(ripple => has_spread(before, ripple))
-  }
-
-  // A leap keeps its aim until it lands there, and a fox on the ground stays put.
-  claim if old @fox.flight is some(flight) {
-    flight.to == (@fox.flight?.to else @fox.pose.place)
-  } else {
-    @fox.flight is none and @fox.pose == old @fox.pose
-  }
-
-  claim if (old @fox).is_frozen() { @fox.is_frozen() }
-
-  // A landing catches one beetle if there are any under the paws. Nothing else is ever caught.
-  claim if has_landed(old self, self) and @prey.any(each => is_under_paws(@fox, each)) {
-    any each in @prey {
-      is_under_paws(@fox, each) and @supper == old @supper + [each.beetle.kind]
-    }
-  } else {
-    @supper == old @supper
-  }
-
-  // Every landing is counted, so those that aren't in the supper are the misses.
-  claim @pounces == old @pounces + if has_landed(old self, self) { 1 } else { 0 }
-
-  // A catch earns its worth and any seconds to spare, a miss ends the row, and nothing else scores.
-  claim @fox.leap == old @fox.leap
-  claim if not has_landed(old self, self) {
-    @score == old @score and @catches_in_a_row == old @catches_in_a_row
-  } else if @phase is :revealing(shown) and shown.is_catch {
-    shown.points == worth(shown.quarry.beetle.kind, @fox.leap, old @catches_in_a_row)
-      and @score == old @score + shown.points + spare_seconds(self)
-      and @catches_in_a_row == old @catches_in_a_row + 1
-  } else {
-    @score == old @score and @catches_in_a_row == 0
-  }
-
-  // No points are ever taken away, and there are none to be had without eating.
-  claim @score >= old @score and (@score > old @score) == (@supper.size > old @supper.size)
-
-  // Each trail grows by where its beetle now is. Outside the hunt, both stand still.
-  claim every i in 0..@prey.size {
-    if old @phase is :hunting {
-      prey.has_left_track((old @prey)[i], @prey[i])
-    } else {
-      @prey[i].beetle == (old @prey)[i].beetle and @prey[i].trail == (old @prey)[i].trail
-    }
-  }
-
-  // Each beetle's cue is its own latest scratch, until the fox leaves the ground.
-  claim every i in 0..@prey.size {
-    prey.has_latest_cue(
-      (old @prey)[i],
-      @prey[i],
-      old @phase is :hunting and old @fox.flight is none,
-    )
-  }
-
-  // A stop is noted just when the fox listens in a new place, and no earlier stop changes.
-  claim if has_stopped_to_listen(old self, self) {
-    @stops.last() is some(stop) and @stops == old @stops + [stop] and marks_a_scratch(stop, self)
-  } else {
-    @stops == old @stops
-  }
-
-  // A landing reveals the true beetles. Nothing else reveals any, or changes what was revealed.
-  claim if has_landed(old self, self) {
-    @phase is :revealing(shown)
-      and shown.age == 0
-      and is_true_account(shown, self)
-      and @supper
-        == if shown.is_catch { old @supper + [shown.quarry.beetle.kind] } else { old @supper }
-  } else if old @phase is :revealing(earlier) {
-    @phase is :revealing(shown)
-      and shown.age == earlier.age + 1
-      and shown == Attempt { ..earlier, age: shown.age }
-  } else {
-    @phase is not :revealing(_)
-  }
+  claim tick_keeps_footstep_rules(old self, self)
+  claim tick_keeps_scratch_rules(old self, self)
+  claim tick_keeps_catching_rules(old self, self)
+  claim tick_keeps_score_rules(old self, self)
+  claim tick_keeps_trail_rules(old self, self)
 
   @age_sounds()
   if edit @phase is :revealing(attempt) { attempt.age += 1 }
@@ -255,43 +140,13 @@ pub fn Hunt.tick(edit self) {
 }
 
 pub fn Hunt.make(edit self, move: Move) {
-  // A step scares just the beetles that it reaches, and no other move affects any.
   claim @prey.size == old @prey.size
-  claim every i in 0..@prey.size {
-    if move is :step and @ripples.size > old @ripples.size and is_reached(self, (old @prey)[i]) {
-      beetle.has_just_bolted(@prey[i].beetle) and is_startled_if_calm((old @prey)[i], @prey[i])
-    } else {
-      @prey[i] == (old @prey)[i]
-    }
-  }
+  claim move_keeps_footstep_rules(old self, self, move)
+  claim move_keeps_catching_rules(old self, self, move)
 
-  // No move catches or reveals anything by itself.
+  // No move catches or reveals anything by itself, or makes a stop.
   claim @supper == old @supper and @phase == old @phase
-
-  // Nor does it shift a beetle, or change a reading, a trail, a cue or a stop.
-  claim every i in 0..@prey.size { is_at_most_scared((old @prey)[i], @prey[i]) }
   claim @stops == old @stops
-
-  // The fox never gets anywhere without a ripple, cuts no other short, and can't steer in the air.
-  claim if @fox.pose.place != old @fox.pose.place {
-    @ripples.size > old @ripples.size and has_new_ripple(self)
-  }
-
-  claim every ripple in old @ripples { @ripples.has(ripple) }
-
-  claim if old @fox.flight is not none { @fox == old @fox }
-
-  // A frozen fox stays so until it leaps or takes a soft step.
-  claim if (old @fox).is_frozen() and move is not :pounce {
-    if @ripples == old @ripples {
-      @fox.is_frozen()
-    } else {
-      @ripples.last()?.footstep.reach == 1400
-    }
-  }
-
-  // A pounce isn't refused, and heads for where the fox was aiming.
-  claim if move is :pounce and @phase is :hunting { @fox.flight?.to == (old @fox).landing_place() }
 
   if @phase is not :hunting { return }
   match move {
@@ -306,46 +161,10 @@ pub fn Hunt.make(edit self, move: Move) {
 pub fn Hunt.carry_on(edit self) {
   claim @supper == old @supper and @ripples == old @ripples
   claim @fox.pose == old @fox.pose and @fox.leap == old @fox.leap and @fox.flight == old @fox.flight
-
-  // It can't cut the trails short, and only ends the night at dawn, or if the fox is full or worn
-  // out.
-  spec has_shown_all = old @phase is :revealing(shown) and shown.age >= reveal_ticks
-  spec does_resume = has_shown_all
-    and old @ticks_to_dawn > 0
-    and not (old self).is_belly_full()
-    and not (old self).is_worn_out()
-  claim if does_resume {
-    is_fresh_attempt(self)
-  } else {
-    @prey == old @prey
-      and @fox == old @fox
-      and @stops == old @stops
-      and if has_shown_all { @phase is :over } else { @phase == old @phase }
-  }
-
-  // Every beetle but the caught one stays as it was, with its readings.
-  claim every before in old @prey {
-    is_eaten(old self, before) or @prey.any(each => is_undisturbed(before, each))
-  }
-
-  // The caught one leaves, but not before its pulses are over.
-  claim every before in old @prey {
-    prey.is_silent_in(before, 0) or @prey.any(each => is_undisturbed(before, each))
-  }
-
-  claim if does_resume {
-    every each in @prey {
-      is_newcomer(@fox, each)
-        or (old @prey).any(
-          before => is_undisturbed(before, each) and not is_eaten(old self, before)
-        )
-    }
-  }
-
-  // This scares nothing: a beetle that's bolting afterward is just as it was before.
-  claim every each in @prey {
-    if each.beetle.is_bolting() { (old @prey).any(before => before.beetle == each.beetle) }
-  }
+  claim carry_on_keeps_trail_rules(old self, self)
+  claim carry_on_keeps_catching_rules(old self, self)
+  claim carry_on_keeps_scratch_rules(old self, self)
+  claim carry_on_keeps_footstep_rules(old self, self)
 
   :revealing(attempt) = @phase else return
   if attempt.age < reveal_ticks { return }
@@ -454,9 +273,7 @@ fn Hunt.age_sounds(edit self) {
       and prey.is_still_heard((old @prey)[i], @prey[i])
   }
 
-  claim every before in old @ripples {
-    before.age + 1 >= ripple_ticks or @ripples.any(ripple => has_spread(before, ripple))
-  }
+  claim ripples_last_their_full_time(old self, self)
 
   for edit each in @prey { each.age_scratches() }
   for edit ripple in @ripples { ripple.age += 1 }
@@ -504,7 +321,7 @@ fn Hunt.sound(edit self, footstep: Footstep) {
     if beetle.reaches(footstep, each.beetle) { beetle.has_just_bolted(each.beetle) }
   }
 
-  claim every i in 0..@prey.size { is_at_most_scared((old @prey)[i], @prey[i]) }
+  claim beetles_are_at_most_scared(old self, self)
   claim every i in 0..@prey.size {
     if beetle.reaches(footstep, @prey[i].beetle) and not footstep.is_landing {
       is_startled_if_calm((old @prey)[i], @prey[i])

@@ -1,6 +1,82 @@
 // What a hunt promises about the trails, the stops and what a pounce reveals.
 part of hunt
 
+spec fn tick_keeps_trail_rules(before: Hunt, after: Hunt) -> Bool {
+  trails_follow_their_beetles(before, after)
+    and cues_follow_the_scratches(before, after)
+    and stops_are_where_the_fox_listened(before, after)
+    and only_a_landing_reveals(before, after)
+}
+
+// Going on can't cut the trails short, and only ends the hunt at dawn, or if the fox is full or
+// worn out.
+spec fn carry_on_keeps_trail_rules(before: Hunt, after: Hunt) -> Bool {
+  if can_resume(before) {
+    is_fresh_attempt(after)
+  } else {
+    after.prey == before.prey
+      and after.fox == before.fox
+      and after.stops == before.stops
+      and if has_shown_all(before) { after.phase is :over } else { after.phase == before.phase }
+  }
+}
+
+// Each trail grows by where its beetle now is. Unless the fox is hunting, both stand still.
+spec fn trails_follow_their_beetles(before: Hunt, after: Hunt) -> Bool {
+  every i in 0..after.prey.size {
+    if before.phase is :hunting {
+      prey.has_left_track(before.prey[i], after.prey[i])
+    } else {
+      after.prey[i].beetle == before.prey[i].beetle and after.prey[i].trail == before.prey[i].trail
+    }
+  }
+}
+
+// Each beetle's cue is at its own latest scratch, until the fox leaves the ground.
+spec fn cues_follow_the_scratches(before: Hunt, after: Hunt) -> Bool {
+  can_aim = before.phase is :hunting and before.fox.flight is none
+  every i in 0..after.prey.size { prey.has_latest_cue(before.prey[i], after.prey[i], can_aim) }
+}
+
+// A stop is noted just when the fox listens in a new place, and no other stop changes.
+spec fn stops_are_where_the_fox_listened(before: Hunt, after: Hunt) -> Bool {
+  if has_stopped_to_listen(before, after) {
+    after.stops.last() is some(stop)
+      and after.stops == before.stops + [stop]
+      and marks_a_scratch(stop, after)
+  } else {
+    after.stops == before.stops
+  }
+}
+
+// A landing reveals the true beetles. Nothing else reveals any, or changes what was revealed.
+spec fn only_a_landing_reveals(before: Hunt, after: Hunt) -> Bool {
+  if has_landed(before, after) {
+    after.phase is :revealing(shown)
+      and shown.age == 0
+      and is_true_account(shown, after)
+      and after.supper
+        == if shown.is_catch { before.supper + [shown.quarry.beetle.kind] } else { before.supper }
+  } else if before.phase is :revealing(was) {
+    after.phase is :revealing(shown)
+      and shown.age == was.age + 1
+      and shown == Attempt { ..was, age: shown.age }
+  } else {
+    after.phase is not :revealing(_)
+  }
+}
+
+spec fn has_shown_all(hunt: Hunt) -> Bool {
+  hunt.phase is :revealing(shown) and shown.age >= reveal_ticks
+}
+
+spec fn can_resume(hunt: Hunt) -> Bool {
+  has_shown_all(hunt)
+    and hunt.ticks_to_dawn > 0
+    and not hunt.is_belly_full()
+    and not hunt.is_worn_out()
+}
+
 // Whether the fox heard its last scratch from where it is now, since the last pounce, and within
 // the time that it takes to freeze.
 spec fn was_heard_here(hunter: Fox, target: Prey) -> Bool {
