@@ -1,4 +1,4 @@
-// What a hunt promises about the score, the misses and the start of a night.
+// What a hunt promises about the score and the misses, and how it starts.
 part of hunt
 
 spec fn tick_keeps_score_rules(before: Hunt, after: Hunt) -> Bool {
