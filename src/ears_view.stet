@@ -54,7 +54,7 @@ pub fn draw(
   hunter: Fox,
   is_hunting: Bool,
   scratches: [Scratch],
-  overtaken: [Scratch] = [],
+  previous: [Scratch] = [],
 ) {
   for row in 0..rows {
     frame.put(0, row, " ".repeat(columns), on_night(palette.fur))
@@ -67,9 +67,9 @@ pub fn draw(
   frame.put(ear_columns, eye_row, eyes, on_night(palette.moonlight))
 
   if is_hunting and hunter.flight is none { draw_leap_mark(edit frame, hunter) }
-  for scratch in overtaken { draw_pulses(edit frame, scratch, :left_half) }
+  for scratch in previous { draw_pulses(edit frame, scratch, :left_half) }
   for scratch in scratches {
-    is_sharing = overtaken.any(older => older.kind == scratch.kind)
+    is_sharing = previous.any(each => each.kind == scratch.kind)
     draw_pulses(edit frame, scratch, if is_sharing { :right_half } else { :whole })
     draw_note(edit frame, scratch, is_stale: scratch.listener != hunter.pose)
   }
@@ -146,7 +146,7 @@ fn draw_note(edit frame: Frame, scratch: Scratch, is_stale: Bool) {
 
   half = "─".repeat(needle_notches)
   frame.put(needle_column - needle_notches, row + 1, "{half}┼{half}", on_night(palette.dusk))
-  for earlier in scratch.earlier { frame.put(needle(earlier), row + 1, "•", style) }
+  for reading in scratch.history { frame.put(needle(reading), row + 1, "•", style) }
   frame.put(needle(scratch.reading), row + 1, look.glyph, Style { ..style, bold: true })
 }
 
@@ -160,7 +160,7 @@ fn needle(reading: Reading) -> Int {
 // Says how the sound has changed since the last scratch that was heard from the same pose.
 fn drift(scratch: Scratch) -> Text {
   if scratch.is_scurry { return "scurrying!" }
-  before = scratch.earlier.last() else return ""
+  before = scratch.history.last() else return ""
   swing = scratch.reading.right_lead_ms() - before.right_lead_ms()
   gain = scratch.reading.strength() - before.strength()
 

@@ -16,7 +16,7 @@ const from_the_right = Scratch {
   reading: reading((40, 120), (50, 0)),
   listener: Pose { place: sand.middle, heading: sand.north },
   is_scurry: false,
-  earlier: [],
+  history: [],
 }
 
 fn note(scratch: Scratch, is_stale: Bool) -> List<Text> {
@@ -26,7 +26,7 @@ fn note(scratch: Scratch, is_stale: Bool) -> List<Text> {
 }
 
 test "a note keeps both strengths, and leans toward the ear that was first" {
-  scratch = Scratch { ..from_the_right, earlier: [reading((45, 0), (42, 40))] }
+  scratch = Scratch { ..from_the_right, history: [reading((45, 0), (42, 40))] }
   expect note(scratch, false) == ["● darkling         → nearer", "40 ────────•┼──●────── 50"]
   expect note(scratch, true)[0] == "● darkling   (you've moved)"
 }
@@ -40,8 +40,8 @@ test "the loudest and most lopsided notes fit" {
 
 expect drift(from_the_right) == ""
 expect drift(Scratch { ..from_the_right, is_scurry: true }) == "scurrying!"
-expect drift(Scratch { ..from_the_right, earlier: [from_the_right.reading] }) == "steady"
-expect drift(Scratch { ..from_the_right, earlier: [reading((40, 160), (55, 0))] }) == "← away"
+expect drift(Scratch { ..from_the_right, history: [from_the_right.reading] }) == "steady"
+expect drift(Scratch { ..from_the_right, history: [reading((40, 160), (55, 0))] }) == "← away"
 
 // Reads the left and right bars off the screen, in each tick of the second after one scratch.
 fn bars_seen(kind: Kind, listener: Pose, source: Place) -> (List<Int>, List<Int>) {
@@ -49,7 +49,7 @@ fn bars_seen(kind: Kind, listener: Pose, source: Place) -> (List<Int>, List<Int>
   var left = List<Int>(), right = List<Int>()
   for age_ms in 0..=1000 by 50 {
     var frame = Frame.new((columns, rows))
-    scratch = Scratch { kind, reading, listener, is_scurry: false, earlier: [], age_ms }
+    scratch = Scratch { kind, reading, listener, is_scurry: false, history: [], age_ms }
     draw(edit frame, Fox(listener), is_hunting: true, scratches: [scratch])
     left.push(bar_height(frame.text(), 1 + 3 * Int(kind)))
     right.push(bar_height(frame.text(), 19 + 3 * Int(kind)))
@@ -90,19 +90,23 @@ test "the nearer ear's bar is sooner and higher at every distance, however sligh
 }
 
 test "two scratches of one beetle share its bar, and another beetle keeps all of its own" {
-  older = Scratch { ..from_the_right, age_ms: 300 }
-  newer = Scratch {
+  previous = Scratch { ..from_the_right, age_ms: 300 }
+  startled = Scratch {
     ..from_the_right,
     reading: reading((25, 40), (75, 0)),
     is_scurry: true,
     age_ms: 100,
   }
 
-  other = Scratch { ..older, kind: :scarab }
+  other = Scratch { ..previous, kind: :scarab }
   var frame = Frame.new((columns, rows))
-  draw(edit frame, Fox(newer.listener), is_hunting: true, scratches: [newer, other], overtaken: [
-    older,
-  ])
+  draw(
+    edit frame,
+    Fox(startled.listener),
+    is_hunting: true,
+    scratches: [startled, other],
+    previous: [previous],
+  )
 
   screen = frame.text()
   expect [1, 2, 3, 4, 5].map(column => bar_height(screen, column)) == [26, 16, 0, 26, 26]
@@ -177,7 +181,8 @@ test "each scratch of three beetles is held at its full height in both ears" (sc
     player.wait(1)
     bars.push(Side.all.map(half => player.bars(half)))
     for scratch in player.game.night.scratches().filter(each => each.age_ms == 0) {
-      is_sharing = player.game.night.overtaken_scratches().any(each => each.kind == scratch.kind)
+      is_sharing =
+        player.game.night.pulsing_previous_scratches().any(each => each.kind == scratch.kind)
       half: Side = if is_sharing { :right } else { :left }
       heard.push(
         (tick, scratch.kind, half, scratch.reading.left.strength, scratch.reading.right.strength)

@@ -246,8 +246,8 @@ pub fn Hunt.scratches(self) -> List<Scratch> {
   @prey.filter_map(each => each.last_scratch)
 }
 
-// The scratches that are still pulsing, though their beetles have scratched again.
-pub fn Hunt.overtaken_scratches(self) -> List<Scratch> {
+// Each beetle's scratch before its last, for as long as that's still pulsing.
+pub fn Hunt.pulsing_previous_scratches(self) -> List<Scratch> {
   claim every each in @prey {
     if each.previous_scratch is some(scratch) {
       scratch.reading.is_over(scratch.age_ms) or result.has(scratch)
@@ -256,7 +256,7 @@ pub fn Hunt.overtaken_scratches(self) -> List<Scratch> {
 
   claim every scratch in result { @prey.any(each => each.previous_scratch == scratch) }
 
-  @prey.filter_map(each => each.overtaken_scratch())
+  @prey.filter_map(each => each.pulsing_previous_scratch())
 }
 
 // Whether every ripple and every pulse has played out.
@@ -269,7 +269,7 @@ fn Hunt.age_sounds(edit self) {
   claim every i in 0..@prey.size {
     @prey[i].beetle == (old @prey)[i].beetle
       and @prey[i].trail == (old @prey)[i].trail
-      and @prey[i].cue_tick == (old @prey)[i].cue_tick
+      and @prey[i].star_tick == (old @prey)[i].star_tick
       and prey.is_still_heard((old @prey)[i], @prey[i])
   }
 
@@ -284,7 +284,7 @@ fn Hunt.dig(edit self, is_on_ground: Bool) {
   proved require @phase is :hunting and @prey.all(each => prey.has_scratch_aged(each, 1))
   claim @prey.size == old @prey.size
   claim every i in 0..@prey.size { prey.has_left_track((old @prey)[i], @prey[i]) }
-  claim every i in 0..@prey.size { prey.has_latest_cue((old @prey)[i], @prey[i], is_on_ground) }
+  claim every i in 0..@prey.size { prey.has_latest_star((old @prey)[i], @prey[i], is_on_ground) }
   claim every i in 0..@prey.size { is_no_more_scared((old @prey)[i], @prey[i]) }
   claim every i in 0..@prey.size { prey.is_heard_if_startled((old @prey)[i], @prey[i]) }
   claim every i in 0..@prey.size { beetle.has_kept_time((old @prey)[i].beetle, @prey[i].beetle) }

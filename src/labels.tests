@@ -40,7 +40,7 @@ test "there's room even if a whole night's older stops are spaced so as to leave
   expect grid.arrange(wanted, fixed).size == wanted.size
 }
 
-test "there's room for the * even if a whole night's stops are packed around it, in brackets" {
+test "there's room for the star even if a whole night's stops are packed around it, in brackets" {
   // There are also nine numbers on the trail, three beetles and the fox.
   most_labels = hunt.night_ticks / fox.freeze_ticks + 1 + 13
   fixed =

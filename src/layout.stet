@@ -121,7 +121,7 @@ fn ears_panel(night: Hunt) {
         night.fox,
         night.phase is :hunting,
         night.scratches(),
-        night.overtaken_scratches(),
+        night.pulsing_previous_scratches(),
       )
     })
 

@@ -17,7 +17,7 @@ pub data Scratch {
   listener: Pose,
   is_scurry: Bool,
   // The readings before this one that were heard from the same pose, oldest first.
-  earlier: List<Reading>,
+  history: List<Reading>,
   age_ms: Size = 0,
 }
 
@@ -30,16 +30,16 @@ pub type Prey {
   // The scratch before the last is kept so that its pulses can play out.
   pub readonly previous_scratch: Scratch? = none,
   pub readonly trail: List<Track> = [],
-  // The cue is the sound that a leap is aimed by: the trail's last scratch that was heard from the
-  // ground. This is its position in the trail.
-  pub readonly cue_tick: Size? = none,
+  // The star, drawn as `*`, marks the sound that a leap is aimed by: the trail's last scratch that
+  // was heard from the ground. This is its position in the trail.
+  pub readonly star_tick: Size? = none,
 }
   claim if @last_scratch is some(scratch) { scratch.kind == @beetle.kind }
   claim if @previous_scratch is some(scratch) {
     scratch.kind == @beetle.kind and @last_scratch is some(last) and last.age_ms <= scratch.age_ms
   }
 
-  claim if @cue_tick is some(tick) { tick < @trail.size }
+  claim if @star_tick is some(tick) { tick < @trail.size }
 
 pub fn Prey.new(beetle: Beetle) -> Prey { Prey { beetle } }
 
@@ -68,17 +68,17 @@ pub spec fn has_scratch_aged(prey: Prey, extra_ticks: Int) -> Bool {
   }
 }
 
-pub spec fn is_a_tick_older(before: Scratch?, after: Scratch?) -> Bool {
-  earlier = before else return after is none
+pub spec fn has_aged_a_tick(before: Scratch?, after: Scratch?) -> Bool {
+  was = before else return after is none
   after is some(later)
-    and later.age_ms == earlier.age_ms + ticks.ms
-    and later == Scratch { ..earlier, age_ms: later.age_ms }
+    and later.age_ms == was.age_ms + ticks.ms
+    and later == Scratch { ..was, age_ms: later.age_ms }
 }
 
 // Whether its scratches are the same ones, a tick later.
 pub spec fn is_still_heard(before: Prey, after: Prey) -> Bool {
-  is_a_tick_older(before.last_scratch, after.last_scratch)
-    and is_a_tick_older(before.previous_scratch, after.previous_scratch)
+  has_aged_a_tick(before.last_scratch, after.last_scratch)
+    and has_aged_a_tick(before.previous_scratch, after.previous_scratch)
 }
 
 // Whether both of a scratch's pulses will be over in this many ticks.
@@ -103,12 +103,13 @@ pub spec fn has_left_track(before: Prey, after: Prey) -> Bool {
     and after.trail == before.trail + [Track { place: after.beetle.pose.place, is_bolting }]
 }
 
-// Whether the cue has moved to the newest track if that's a scratch to aim by, and else stayed put.
-pub spec fn has_latest_cue(before: Prey, after: Prey, can_aim: Bool) -> Bool {
+// Whether the star has moved to the newest track if that's a scratch to aim by, and else stayed
+// put.
+pub spec fn has_latest_star(before: Prey, after: Prey, can_aim: Bool) -> Bool {
   if can_aim and after.beetle.is_scratching() {
-    after.cue_tick is some(tick) and tick == after.trail.size - 1
+    after.star_tick is some(tick) and tick == after.trail.size - 1
   } else {
-    after.cue_tick == before.cue_tick
+    after.star_tick == before.star_tick
   }
 }
 
@@ -125,28 +126,28 @@ pub fn Prey.dig(edit self, listener: Pose, is_on_ground: Bool, extra_pace: Extra
     @last_scratch == old @last_scratch and @previous_scratch == old @previous_scratch
   }
 
-  claim has_latest_cue(old self, self, is_on_ground)
+  claim has_latest_star(old self, self, is_on_ground)
 
   @beetle.tick(extra_pace)
   @trail.push(Track { place: @beetle.pose.place, is_bolting: @beetle.is_bolting() })
   if @beetle.is_scratching() {
-    if is_on_ground { @cue_tick = @trail.size - 1 }
+    if is_on_ground { @star_tick = @trail.size - 1 }
     scratch = Scratch {
       kind: @beetle.kind,
       reading: hearing.hear(listener, @beetle.pose.place),
       listener,
       is_scurry: @beetle.is_bolting(),
-      earlier: @readings_from(listener),
+      history: @history_from(listener),
     }
 
     @previous_scratch = replace(edit @last_scratch, scratch)
   }
 }
 
-fn Prey.readings_from(self, listener: Pose) -> List<Reading> {
+fn Prey.history_from(self, listener: Pose) -> List<Reading> {
   scratch = @last_scratch else return []
   if scratch.listener != listener { return [] }
-  scratch.earlier.last_items(remembered_readings - 1) + [scratch.reading]
+  scratch.history.last_items(remembered_readings - 1) + [scratch.reading]
 }
 
 // Where in the trail its last scratch is, if that was heard from `place` in these last few ticks.
@@ -157,8 +158,7 @@ pub fn Prey.tick_heard_from(self, place: Place, last_ticks: Size) -> Size? {
   Size.of(@trail.size - 1 - age)
 }
 
-// The scratch before the last, if it's still pulsing.
-pub fn Prey.overtaken_scratch(self) -> Scratch? {
+pub fn Prey.pulsing_previous_scratch(self) -> Scratch? {
   scratch = try @previous_scratch
   if scratch.reading.is_over(scratch.age_ms) { none } else { scratch }
 }
@@ -172,5 +172,5 @@ pub fn Prey.react_to(edit self, footstep: Footstep) { @beetle.react_to(footstep)
 
 pub fn Prey.clear_trail(edit self) {
   @trail.clear()
-  @cue_tick = none
+  @star_tick = none
 }

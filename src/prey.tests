@@ -23,10 +23,10 @@ pub fn heard_anew(take changed: Prey) -> Prey {
   if edit changed.last_scratch is some(scratch) {
     scratch.reading = hearing.hear(scratch.listener, changed.beetle.pose.place)
     scratch.is_scurry = changed.beetle.is_bolting()
-    scratch.earlier.clear()
+    scratch.history.clear()
   }
 
   changed
 }
 
-pub fn with_cue(original: Prey, cue_tick: Size) -> Prey { Prey { ..original, cue_tick } }
+pub fn with_star(original: Prey, star_tick: Size) -> Prey { Prey { ..original, star_tick } }

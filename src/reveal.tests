@@ -144,7 +144,7 @@ fn check_number(take cells: List<List<Cell>>, number: Number, others: [Number]) 
   }
 }
 
-// There has to be one `*` if there was a scratch to aim by, with no room for it nearer its place.
+// There has to be one star if there was a scratch to aim by, with no room for it nearer its place.
 fn check_star(cells: [List<Cell>], scratcher: Beetle?) {
   stars = cells_with(cells, '*')
   expect stars.size == if scratcher is none { 0 } else { 1 }
@@ -168,7 +168,7 @@ fn check_marks(take cells: List<List<Cell>>, notes: Notes, landing: Place) {
   check_trail_colors(cells, notes, quarry)
   check_star(cells, notes.scratchers.last_where(each => each.kind == beetles[quarry].kind))
 
-  // The `*` is no reason for a number to have moved.
+  // The star is no reason for a number to have moved.
   for (column, row) in cells_with(cells, '*') { cells[row][column].char = ' ' }
 
   for i, each in beetles {
@@ -262,7 +262,7 @@ fn Notes.darkling_cell(self, after_ms: Size) -> (Int, Int) {
   cell_of(darkling.pose.place)
 }
 
-test "the * is at the last scratch before the leap, and isn't there after the next" {
+test "the star is at the last scratch before the leap, and isn't there after the next" {
   var player = Player(3)
   notes = leap_after(edit player, 246, :long)
   expect cells_with(player.sand_cells(), '*') == [notes.darkling_cell(12_000)]
@@ -277,14 +277,14 @@ test "the * is at the last scratch before the leap, and isn't there after the ne
   expect player.sees("Only sand.") and not player.sand_text().contains("*")
 }
 
-test "a scratch that's heard in the air gets no * and no number" {
+test "a scratch that's heard in the air gets no star and no number" {
   var player = Player(3)
   _ = leap_after(edit player, 4, :long)
   expect player.sees("● darkling") and player.sees("Only sand.")
   expect not player.sand_text().contains(each("*", "1"))
 }
 
-test "the * makes way for a number that marks the same scratch, and for the beetle" {
+test "the star makes way for a number that marks the same scratch, and for the beetle" {
   var player = Player(3)
   notes = leap_after(edit player, 30, :short)
   (cells, heard) = (player.sand_cells(), notes.darkling_cell(1200))
@@ -293,7 +293,7 @@ test "the * makes way for a number that marks the same scratch, and for the beet
   expect cells_with(cells, '*').map(star => squared_distance(star, heard)) == [1]
 }
 
-test "the * is at the quarry's own scratch, and not at another beetle's later one" {
+test "the star is at the quarry's own scratch, and not at another beetle's later one" {
   var player = Player()
   player.game.night = hunt.darkling_ahead_and_scarab_behind()
 

@@ -16,8 +16,9 @@ const spread_ticks = 4
 // A stop's number has to fit in one cell, so any stops before the latest nine have a plain mark.
 const numbered_stops = 9
 
-// Where the stops' numbers go, the same numbers on the quarry's trail, the plain marks and the `*`.
-data Layout { numbers: List<Label>, on_trail: List<Label>, plain: List<Label>, cue: Label? = none }
+// Where the stops' numbers go, the same numbers on the quarry's trail, the plain marks and the
+// star.
+data Layout { numbers: List<Label>, on_trail: List<Label>, plain: List<Label>, star: Label? = none }
 
 pub fn draw(edit picture: Plot, night: Hunt) {
   draw_ripples(edit picture, night.ripples)
@@ -62,8 +63,8 @@ fn draw_attempt(edit picture: Plot, attempt: Attempt, stops: [Stop], landing: Pl
     }
   }
 
-  if quarry.cue_tick is some(tick) and tick < shown_tracks(quarry, attempt.age) {
-    label = layout.cue else panic("every cue is given a room")
+  if quarry.star_tick is some(tick) and tick < shown_tracks(quarry, attempt.age) {
+    label = layout.star else panic("every star is given a room")
     picture.put(label.column, label.row, "*", color)
   }
 
@@ -77,17 +78,17 @@ fn draw_attempt(edit picture: Plot, attempt: Attempt, stops: [Stop], landing: Pl
 
 // The labels avoid where the beetles end up, so that they keep still while the trails are replayed.
 fn lay_out_attempt(picture: Plot, attempt: Attempt, stops: [Stop], landing: Place) -> Layout {
-  // Every cue gets a cell, which no number, stop or beetle is in.
-  claim (result.cue is none) == (attempt.quarry.cue_tick is none)
-  claim if result.cue is some(cue) {
+  // Every star gets a cell, which no number, stop or beetle is in.
+  claim (result.star is none) == (attempt.quarry.star_tick is none)
+  claim if result.star is some(star) {
     every label in result.numbers + result.on_trail + result.plain {
-      labels.are_distinct(cue, label)
+      labels.are_distinct(star, label)
     }
   }
 
-  claim if result.cue is some(cue) {
+  claim if result.star is some(star) {
     every each in attempt.others + [attempt.quarry] {
-      labels.are_distinct(cue, label_at(picture, each.beetle.pose.place, :symbol))
+      labels.are_distinct(star, label_at(picture, each.beetle.pose.place, :symbol))
     }
   }
 
@@ -97,11 +98,11 @@ fn lay_out_attempt(picture: Plot, attempt: Attempt, stops: [Stop], landing: Plac
   heard_at = stops.last_items(numbered_stops).map(stop => attempt.quarry.trail[stop.tick].place)
   layout = lay_out(picture, stops, heard_at.map(place => label_at(picture, place, :digit)), fixed)
 
-  // The cue is arranged by itself, since the others would leave room for it if it were among them.
-  cue_tick = attempt.quarry.cue_tick else return layout
-  wanted = label_at(picture, attempt.quarry.trail[cue_tick].place, :symbol)
+  // The star is arranged by itself, since the others would leave room for it if it were among them.
+  star_tick = attempt.quarry.star_tick else return layout
+  wanted = label_at(picture, attempt.quarry.trail[star_tick].place, :symbol)
   taken = fixed + layout.numbers + layout.on_trail + layout.plain + layout.brackets()
-  Layout { ..layout, cue: grid_of(picture).arrange([wanted], taken)[0] }
+  Layout { ..layout, star: grid_of(picture).arrange([wanted], taken)[0] }
 }
 
 fn lay_out(picture: Plot, stops: [Stop], on_trail: [Label], fixed: [Label]) -> Layout {

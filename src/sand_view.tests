@@ -277,7 +277,7 @@ test "a number appears on the trail once the replay has passed it" {
   expect seen == [(1, 1), (2, 1), (2, 2)]
 }
 
-test "the * appears when the replay reaches its scratch" {
+test "the star appears when the replay reaches its scratch" {
   var night = played(".", seed: 3)
   night.make(:pounce)
   pass_ticks(edit night, night.fox.leap.ticks)
@@ -309,7 +309,7 @@ fn marks_of(
 
 fn in_the_corner(edit rng: random.Rng) -> Place { Place { x: rng.below(2400), y: rng.below(2400) } }
 
-test "in a crowded corner, the * takes the nearest free cell, and moves or hides nothing" (
+test "in a crowded corner, the star takes the nearest free cell, and moves or hides nothing" (
   seed: u64,
 ) {
   var rng = random.new(seed), beetles = List<Prey>(), stops = List<Stop>()
@@ -324,19 +324,23 @@ test "in a crowded corner, the * takes the nearest free cell, and moves or hides
   }
 
   for tick in 0..rng.below(30) { stops.push(Stop { place: in_the_corner(edit rng), tick }) }
-  (landing, cue_tick, size) = (in_the_corner(edit rng), rng.below(60), each(sizes))
+  (landing, star_tick, size) = (in_the_corner(edit rng), rng.below(60), each(sizes))
   blank = Plot(size.0, size.1)
   quarry = beetles.remove(rng.below(3))
   attempt = Attempt { quarry, is_catch: false, others: beetles }
   without = marks_of(blank, attempt, stops, landing)
-  var marks =
-    marks_of(blank, Attempt { ..attempt, quarry: prey.with_cue(quarry, cue_tick) }, stops, landing)
+  var marks = marks_of(
+    blank,
+    Attempt { ..attempt, quarry: prey.with_star(quarry, star_tick) },
+    stops,
+    landing,
+  )
 
-  star = marks.keys().first_where(cell => marks[cell] == '*') else panic("there's no *")
+  star = marks.keys().first_where(cell => marks[cell] == '*') else panic("there's no star")
   _ = marks.swap_remove(star)
   expect marks == without
 
-  wanted = blank.cell_of(quarry.trail[cue_tick].place)
+  wanted = blank.cell_of(quarry.trail[star_tick].place)
   shift = squared_distance(wanted, star)
   for down in 0..blank.rows {
     for across in 0..blank.columns {

@@ -116,7 +116,7 @@ test "quitting leaves a file that has become something else, and says so" with s
   })
 }
 
-test "with --seed alone, the night is as it always was, and nothing is read or written"
+test "with --seed alone, the seed places the beetles, and no file is read or written"
     with scenarios {
   choices: List<Text?> = [none, "7"]
   saved = each(choices)

@@ -91,7 +91,7 @@ test "a second step starts the bolt over, with no scratch and no change of rhyth
   expect player.wait_for_scratch(:darkling) == 1200 - 150
 }
 
-test "a startled scratch makes a stop, and has the * beside its number" {
+test "a startled scratch makes a stop, and has the star beside its number" {
   var player = with_darkling_at(0, 1300)
   player.press("w")
   player.wait(20)
@@ -112,7 +112,7 @@ test "a fox that leaps in the same instant as its step hears the startled scratc
   player.press("w ")
   expect player.wait_for_scratch(:darkling) == 50 and player.sees_all(["scurrying!", "In the air"])
   player.wait(27)
-  expect player.game.night.phase is :revealing(attempt) and attempt.quarry.cue_tick == 71
+  expect player.game.night.phase is :revealing(attempt) and attempt.quarry.star_tick == 71
 }
 
 test "a darkling that a step doesn't reach keeps its own time" {
@@ -173,12 +173,14 @@ fn checksum_of_paths(level: Level) -> Int {
   checksum
 }
 
-test "the same moves give the paths that they gave before a step could bring a scratch" {
+test "the same moves send the beetles along their recorded paths, on every night" {
   recorded: List<Int> = [177653741, 162575703, 485497860, 990582666, 311551946]
   expect Level.all.map(level => checksum_of_paths(level)) == recorded
 }
 
-// A plain model of one beetle's timing, from the ticket's words.
+// A plain model of one beetle's timing, with its own numbers. A beetle scratches at its kind's
+// rhythm. A footstep scares it for 1.5 s, and if that's a step and it was calm, it scratches 50 ms
+// later and keeps time from then.
 data Timing { rhythm_ms: Int, next_scratch_ms: Int, calm_from_ms: Int = 0 }
 
 fn timing_from(kind: Kind, now_ms: Int) -> Timing {
@@ -247,23 +249,23 @@ fn Player.watch_bars(edit self, night: Hunt, half: Side) -> List<(Int, Int)> {
   })
 }
 
-test "a startled scratch and the one before it both pulse in full, however close they come" {
+test "a startled scratch and the previous one both pulse in full, however close they come" {
   (right, ahead) = each((0, 1300), (1000, 300), (-700, 900))
   delay = each(0..24)
   var player = Player()
   var night = hunt.hunt_for([beetle_at(:darkling, right - 10 * (24 + delay), ahead)])
   pass_ticks(edit night, 24 + delay)
 
-  // The older scratch is alone if the fox keeps still, and the newer if the older is forgotten.
-  older_alone = player.watch_bars(night, :left)
+  // The previous scratch is alone if the fox keeps still, and the startled one if that's forgotten.
+  previous_alone = player.watch_bars(night, :left)
   var forgotten = hunt.hunt_for(hunt.hidden_beetles(night))
   forgotten.make(:step)
-  newer_alone = player.watch_bars(forgotten, :right)
-  expect newer_alone[0] != (0, 0)
+  startled_alone = player.watch_bars(forgotten, :right)
+  expect startled_alone[0] != (0, 0)
 
   end_ms = 600 + night.scratches()[0].reading.right_lead_ms().abs()
   shared = max(end_ms.ceil_div(50) - delay - 1, 0)
   night.make(:step)
-  expect player.watch_bars(night, :left) == older_alone[..shared] + newer_alone[shared..]
-  expect player.watch_bars(night, :right) == newer_alone
+  expect player.watch_bars(night, :left) == previous_alone[..shared] + startled_alone[shared..]
+  expect player.watch_bars(night, :right) == startled_alone
 }

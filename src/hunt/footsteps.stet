@@ -69,7 +69,7 @@ spec fn a_step_scares_just_what_it_reaches(before: Hunt, after: Hunt, move: Move
   }
 }
 
-// No beetle is shifted, and no reading, trail or cue changes.
+// No beetle is shifted, and no reading, trail or star changes.
 spec fn beetles_are_at_most_scared(before: Hunt, after: Hunt) -> Bool {
   every i in 0..after.prey.size { is_at_most_scared(before.prey[i], after.prey[i]) }
 }
@@ -107,7 +107,7 @@ spec fn is_at_most_scared(before: Prey, after: Prey) -> Bool {
     and after.last_scratch == before.last_scratch
     and after.previous_scratch == before.previous_scratch
     and after.trail == before.trail
-    and after.cue_tick == before.cue_tick
+    and after.star_tick == before.star_tick
 }
 
 spec fn is_startled_if_calm(before: Prey, after: Prey) -> Bool {

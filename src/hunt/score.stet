@@ -32,14 +32,14 @@ spec fn only_eating_scores(before: Hunt, after: Hunt) -> Bool {
     and (after.score > before.score) == (after.supper.size > before.supper.size)
 }
 
-spec fn worth(kind: Kind, leap: Leap, earlier_in_row: Int) -> Int {
+spec fn worth(kind: Kind, leap: Leap, row_so_far: Int) -> Int {
   single = match leap {
     :short => 10 * kind.bites
     :middle => 15 * kind.bites
     :long => 20 * kind.bites
   }
 
-  if earlier_in_row == 0 { single } else if earlier_in_row == 1 { 2 * single } else { 3 * single }
+  if row_so_far == 0 { single } else if row_so_far == 1 { 2 * single } else { 3 * single }
 }
 
 spec fn spare_seconds(hunt: Hunt) -> Int {

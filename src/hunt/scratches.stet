@@ -43,7 +43,7 @@ spec fn no_pulse_is_cut_short(before: Hunt, after: Hunt) -> Bool {
   every i in 0..after.prey.size {
     if before.phase is :hunting and after.prey[i].beetle.is_scratching() {
       prey.has_room_to_scratch_in(before.prey[i], 1)
-        and prey.is_a_tick_older(before.prey[i].last_scratch, after.prey[i].previous_scratch)
+        and prey.has_aged_a_tick(before.prey[i].last_scratch, after.prey[i].previous_scratch)
     } else {
       prey.is_still_heard(before.prey[i], after.prey[i])
     }

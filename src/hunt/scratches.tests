@@ -19,10 +19,10 @@ test "two beetles that scratch at once are both heard" {
 test "a fox that keeps still can compare scratches, and one that turns can't" {
   var hunt = hunt_for([beetle_at(:darkling, -480, 3000)])
   pass_ticks(edit hunt, 24 * 5)
-  expect hunt.scratches()[0].earlier.map(each => each.right_lead_ms()) == [0, 28, 52]
+  expect hunt.scratches()[0].history.map(each => each.right_lead_ms()) == [0, 28, 52]
   hunt.make(:turn(:right))
   pass_ticks(edit hunt, 24)
-  expect hunt.scratches()[0].earlier.is_empty()
+  expect hunt.scratches()[0].history.is_empty()
 }
 
 test "each night adds 0.04 m/s to a calm beetle's speed, and it scratches as often as ever" {

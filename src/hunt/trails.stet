@@ -3,7 +3,7 @@ part of hunt
 
 spec fn tick_keeps_trail_rules(before: Hunt, after: Hunt) -> Bool {
   trails_follow_their_beetles(before, after)
-    and cues_follow_the_scratches(before, after)
+    and stars_follow_the_scratches(before, after)
     and stops_are_where_the_fox_listened(before, after)
     and only_a_landing_reveals(before, after)
 }
@@ -32,10 +32,10 @@ spec fn trails_follow_their_beetles(before: Hunt, after: Hunt) -> Bool {
   }
 }
 
-// Each beetle's cue is at its own latest scratch, until the fox leaves the ground.
-spec fn cues_follow_the_scratches(before: Hunt, after: Hunt) -> Bool {
+// Each beetle's star is at its own latest scratch, until the fox leaves the ground.
+spec fn stars_follow_the_scratches(before: Hunt, after: Hunt) -> Bool {
   can_aim = before.phase is :hunting and before.fox.flight is none
-  every i in 0..after.prey.size { prey.has_latest_cue(before.prey[i], after.prey[i], can_aim) }
+  every i in 0..after.prey.size { prey.has_latest_star(before.prey[i], after.prey[i], can_aim) }
 }
 
 // A stop is noted just when the fox listens in a new place, and no other stop changes.

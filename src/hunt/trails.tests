@@ -67,27 +67,27 @@ test "a scratch that was heard in passing doesn't make a stop of a later stay in
   expect hunt.stops.is_empty()
 }
 
-test "the cue is the last scratch before the leap, and none in the air or as the fox lands" {
+test "the star is the last scratch before the leap, and none in the air or as the fox lands" {
   // The darkling scratches in every 24th tick, and the leap takes 28.
   cases: List<(Size, Size?)> = [(0, none), (20, none), (23, none), (24, 23), (44, 23), (48, 47)]
-  (delay, cue_tick) = each(cases)
+  (delay, star_tick) = each(cases)
   var hunt = hunt_for([beetle_at(:darkling, -4000, 0)])
   pass_ticks(edit hunt, delay)
-  expect hunt.pounce().quarry.cue_tick == cue_tick
+  expect hunt.pounce().quarry.star_tick == star_tick
 
   pass_ticks(edit hunt, reveal_ticks)
   hunt.carry_on()
-  expect hunt.pounce().quarry.cue_tick is none
+  expect hunt.pounce().quarry.star_tick is none
 }
 
-test "a scratch that was heard in passing is a cue, though it makes no stop" {
+test "a scratch that was heard in passing is a star, though it makes no stop" {
   var hunt = hunt_for([beetle_at(:darkling, -4000, 0)])
   for _ in 0..3 {
     hunt.make(:step)
     pass_ticks(edit hunt, 10)
   }
 
-  expect hunt.pounce().quarry.cue_tick == 23 and hunt.stops.is_empty()
+  expect hunt.pounce().quarry.star_tick == 23 and hunt.stops.is_empty()
 }
 
 test "nothing moves while the trails are shown, and they can't be skipped" {

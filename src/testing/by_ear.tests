@@ -77,7 +77,7 @@ pub fn play(seed: u64, does_lead: Bool, until_catches: Size? = none) -> Hunt {
     } else if distance_of(reading) > 3000.0 {
       turn(edit night, turns)
       for _ in 0..4 { press(edit night, :step, fox.quiet_step_ticks) }
-    } else if scratch.earlier.last() is some(before) {
+    } else if scratch.history.last() is some(before) {
       try_pounce(edit night, scratch.kind, source_of(before), source_of(reading), does_lead)
     }
   }
