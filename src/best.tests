@@ -22,8 +22,8 @@ test "a new best is on each card of the run that set it, and a tie sets nothing"
   expect player.sees_all(["E A R S", "Best 403"])
   player.press("p")
 
-  // The same night, played the same way, makes a tie.
-  player.game.night = Hunt(straight_seed)
+  // The same hunt, played the same way, makes a tie.
+  player.game.hunt = Hunt(straight_seed)
   player.earn_403()
   expect player.sees("Score 403   Best 403") and not player.sees("A new best!")
 }
@@ -43,7 +43,7 @@ test "the best is saved as the card appears, and not before" {
   player.wait(100)
   expect not io.exists("b")
   player.press(" ")
-  expect player.sees("A new best!") and io.read_text("b") == "{player.game.night.score}\n"
+  expect player.sees("A new best!") and io.read_text("b") == "{player.game.hunt.score}\n"
 }
 
 test "a run that ties the saved best sets nothing" {

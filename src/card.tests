@@ -1,4 +1,4 @@
-// These tests end a night through the real view, and watch its closing card.
+// These tests end a hunt through the real view, and watch its closing card.
 import ./hunt
 import ./testing/hunts { pass_ticks }
 import ./testing/player { Player }
@@ -6,16 +6,16 @@ import ./testing/player { Player }
 test "the moon sets, and Enter starts a different night" {
   var player = Player()
   player.wait(24)
-  first = copy player.game.night.scratches()
+  first = copy player.game.hunt.scratches()
   expect player.sees("dusk ☾···") and player.sees("dawn 2:59") and player.sees("· 0/8")
-  pass_ticks(edit player.game.night, hunt.night_ticks)
+  pass_ticks(edit player.game.hunt, hunt.night_ticks)
   player.press(" ")
   expect player.sees("☾ dawn 0:00") and player.sees("empty belly") and player.sees("in 0 pounces")
 
   player.wait(40)
   player.press("\r")
   player.wait(24)
-  expect player.sees("dawn 2:59") and player.game.night.scratches() != first
+  expect player.sees("dawn 2:59") and player.game.hunt.scratches() != first
 }
 
 test "Enter can't cut short a sound that was made just before dawn" {
@@ -25,7 +25,7 @@ test "Enter can't cut short a sound that was made just before dawn" {
 
   // The night is a whole number of a darkling's scratches long, so it ends with one.
   player.wait(1)
-  expect player.game.night.scratches()[0].age_ms == 0
+  expect player.game.hunt.scratches()[0].age_ms == 0
 
   // The step's ring takes 11 more ticks to fade, and then the card has its 40.
   for _ in 0..11 + 40 {
@@ -51,7 +51,7 @@ test "the closing card waits for the last footstep's ring" {
 
 test "with Enter held down, the trails stay for 1.2 s and then the closing card for 2 s" {
   var player = Player()
-  player.game.night = hunt.one_bite_short()
+  player.game.hunt = hunt.one_bite_short()
   player.press(" ")
   player.wait(28)
   for _ in 0..24 {
@@ -86,11 +86,11 @@ test "an early Enter is dropped, and time in the guide isn't time on the closing
 
 type LastMove = keep_still | step | late_leap | last_bite
 
-// Plays out the night, up to the first frame in which it's over. The fox leaves any trails `delay`
+// Plays out the hunt, up to the first frame in which it's over. The fox leaves any trails `delay`
 // after a tick.
 fn Player.end_night(edit self, last_move: LastMove, delay: Duration) {
   if last_move is :last_bite {
-    @game.night = hunt.one_bite_short()
+    @game.hunt = hunt.one_bite_short()
   } else {
     @idle_until(ticks_to_dawn: 1)
   }

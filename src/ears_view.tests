@@ -138,7 +138,7 @@ test "the nearer ear's meter jumps sooner and higher" {
   }
 
   // A full meter is 64 eighths high.
-  reading = player.game.night.scratches()[0].reading
+  reading = player.game.hunt.scratches()[0].reading
   expect (reading.left.strength, reading.right.strength) == (32, 16)
   seen.dedup()
   expect seen[..3] == [(0, 0), (21, 0), (21, 11)] and seen.last() == (0, 0)
@@ -165,7 +165,7 @@ fn full_height(strength: Int, in_other_ear: Int) -> Int {
 test "each scratch of three beetles is held at its full height in both ears" (script: Script) {
   set_time_limit(120s)
   var player = Player()
-  player.game.night = three_beetles()
+  player.game.hunt = three_beetles()
 
   // Every script ends with a pounce, and with going on from it as early as the game allows.
   var keys = List<Text>()
@@ -180,9 +180,9 @@ test "each scratch of three beetles is held at its full height in both ears" (sc
     player.press_eagerly(key)
     player.wait(1)
     bars.push(Side.all.map(half => player.bars(half)))
-    for scratch in player.game.night.scratches().filter(each => each.age_ms == 0) {
+    for scratch in player.game.hunt.scratches().filter(each => each.age_ms == 0) {
       is_sharing =
-        player.game.night.pulsing_previous_scratches().any(each => each.kind == scratch.kind)
+        player.game.hunt.pulsing_previous_scratches().any(each => each.kind == scratch.kind)
       half: Side = if is_sharing { :right } else { :left }
       heard.push(
         (tick, scratch.kind, half, scratch.reading.left.strength, scratch.reading.right.strength)
@@ -200,11 +200,11 @@ test "each scratch of three beetles is held at its full height in both ears" (sc
 
 test "each of three beetles has its own note, which a turn makes stale" {
   var player = Player()
-  player.game.night = three_beetles()
+  player.game.hunt = three_beetles()
   player.wait(30)
   lines = player.frame().text().lines().map(line => "{line}")
-  expect player.game.night.scratches().size == 3 and not player.sees("you've moved")
-  for scratch in player.game.night.scratches() {
+  expect player.game.hunt.scratches().size == 3 and not player.sees("you've moved")
+  for scratch in player.game.hunt.scratches() {
     row = player.row_of(scratch.kind.name) else panic("it has no note")
     strengths = lines[row + 1].words().filter_map(word => word.to_int())
     expect strengths == [scratch.reading.left.strength, scratch.reading.right.strength]

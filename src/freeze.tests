@@ -14,13 +14,13 @@ test "a freeze of 24 s takes nothing off the clock, and a Space in it makes no l
   run_as_written()
   game = play([(12300ms, " ")], end: 29s, [Freeze { start: 2300ms, length: 24s }])
   expect screen_at(26500ms).contains("dawn 2:58")
-  expect game.night.pounces == 0 and game.night.fox.flight is none
+  expect game.hunt.pounces == 0 and game.hunt.fox.flight is none
 }
 
 test "dawn doesn't come in a freeze, so Enter can't skip the closing card" {
   run_as_written()
   var game = new_game()
-  pass_ticks_until(edit game.night, ticks_to_dawn: 20)
+  pass_ticks_until(edit game.hunt, ticks_to_dawn: 20)
   _ = play(
     [(10ms, "a"), (35s, "\r")],
     end: 39s,
@@ -38,12 +38,12 @@ test "dawn doesn't come in a freeze, so Enter can't skip the closing card" {
 
 type Freezes = List<Spell> where 1 <= it.size <= 3
 
-// Three beetles scratch through the night's last second, a ring fades, and the card has its time.
+// Three beetles scratch through the hunt's last second, a ring fades, and the card has its time.
 fn watch_dawn(freezes: [Freeze]) -> List<Output> {
   var game = new_game()
-  game.night = three_beetles()
-  pass_ticks_until(edit game.night, ticks_to_dawn: 20)
-  game.night.make(:step)
+  game.hunt = three_beetles()
+  pass_ticks_until(edit game.hunt, ticks_to_dawn: 20)
+  game.hunt.make(:step)
   end = 3500ms + Duration.from_ms(freezes.sum(freeze => freeze.length.ms()))
   _ = play([], end, freezes, from: game)
   Link.delivered().filter(output => output.time < end)
@@ -82,7 +82,7 @@ test "a wait drops keys from its first second's end until it's over, and at no o
   keys: List<(Duration, Text)> = [(10ms, "a"), (10ms + typed_at, key)]
   game = play(keys, end: 20ms + length, [Freeze { start: 10ms, length }])
   unfrozen = play([(10ms, if is_kept { "a{key}q" } else { "aq" })])
-  expect game.night.fox == unfrozen.night.fox
+  expect game.hunt.fox == unfrozen.hunt.fox
   expect game.is_showing_guide == unfrozen.is_showing_guide
 }
 
@@ -195,8 +195,8 @@ test "tapping Space through any freezes makes no leap, until I pause for half a 
 
   keys.push((time + if does_pause { 500ms } else { 499ms }, " q"))
   game = play(keys, freezes: schedule(drawn), from: at_guide())
-  expect not game.is_showing_guide and game.night.pounces == 0
-  expect (game.night.fox.flight is not none) == does_pause
+  expect not game.is_showing_guide and game.hunt.pounces == 0
+  expect (game.hunt.fox.flight is not none) == does_pause
 }
 
 test "the taps that Ctrl-Z holds up in a freeze don't look like a pause" {
@@ -205,5 +205,5 @@ test "the taps that Ctrl-Z holds up in a freeze don't look like a pause" {
   keys.insert(2, (400ms, "\x1a"))
   freeze = Freeze { start: 400ms, length: each(900ms, 2s) }
   game = play(keys, end: 3400ms, [freeze], from: at_guide())
-  expect game.night.pounces == 0 and game.night.fox.flight is none
+  expect game.hunt.pounces == 0 and game.hunt.fox.flight is none
 }

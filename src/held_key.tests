@@ -16,8 +16,8 @@ fn hold(key: Str, count: Size) -> List<(Duration, Text)> {
   List.filled_by(count, i => (Duration.from_ms(i * 1000 / 30), copy key))
 }
 
-fn night_time(game: App) -> Duration {
-  Duration.from_ms(ticks.ms) * (hunt.night_ticks - game.night.ticks_to_dawn)
+fn time_hunted(game: App) -> Duration {
+  Duration.from_ms(ticks.ms) * (hunt.night_ticks - game.hunt.ticks_to_dawn)
 }
 
 test "the clock keeps time while I hold a key" {
@@ -31,7 +31,7 @@ test "after 246 turns at 30 a second, I leap due east" {
   set_time_limit(120s)
   run_as_written()
   game = play(hold("d", 246) + [(8200ms, "3 ")], end: 10200ms, picture_time: 12ms)
-  expect game.night.fox.pose.heading == sand.east
+  expect game.hunt.fox.pose.heading == sand.east
   expect screen_at(10200ms).contains("Only sand. The darkling beetle was 3.5 m to your left.")
 }
 
@@ -67,7 +67,7 @@ test "if a picture takes less than a tick, no keys slow the night, and they all 
 ) {
   set_time_limit(120s)
   run_as_written()
-  var keys = List<(Duration, Text)>(), expected = new_game().night
+  var keys = List<(Duration, Text)>(), expected = new_game().hunt
   for i in 0..1000 / gap_ms {
     press = presses[i % presses.size]
     keys.push((Duration.from_ms(i * gap_ms), press.keys))
@@ -75,9 +75,9 @@ test "if a picture takes less than a tick, no keys slow the night, and they all 
   }
 
   game = play(keys, end: 1025ms, picture_time: Duration.from_ms(picture_ms))
-  expect 1s <= night_time(game) <= 1050ms
-  expect game.night.fox.pose.heading == expected.fox.pose.heading
-  expect game.night.fox.leap == expected.fox.leap
+  expect 1s <= time_hunted(game) <= 1050ms
+  expect game.hunt.fox.pose.heading == expected.fox.pose.heading
+  expect game.hunt.fox.leap == expected.fox.leap
 }
 
 table Scrap  | bytes: Str {
@@ -143,7 +143,7 @@ test "an arrow has its picture after an Esc that the event loop gave up on" {
 test "pictures do take time on the slow machine, and at two ticks each the night is half as fast" {
   run_as_written()
   game = play(hold("d", 60), end: 2s, picture_time: 100ms)
-  expect night_time(game) == 1s and game.night.fox.pose.heading == 6
+  expect time_hunted(game) == 1s and game.hunt.fox.pose.heading == 6
 }
 
 // How far the game's clock has fallen behind.
@@ -170,7 +170,7 @@ test "a turn in a wait's first second is kept, though the game was still drawing
     [Freeze { start: 10ms, length: 2s }],
     picture_time: 40ms,
   )
-  expect game.night.fox.pose.heading == new_game().night.fox.pose.heading + 2
+  expect game.hunt.fox.pose.heading == new_game().hunt.fox.pose.heading + 2
 }
 
 type SpellMs = Size where it <= 150
@@ -203,7 +203,7 @@ fn check_keys_kept(picture_ms: SlowPictureMs, wait_ms: FreezeMs) {
     .filter(((time, _)) => { time <= thaw + 300ms and (time < ready + 1s or time > thaw) })
   game =
     play(turns, end: thaw + 300ms, [Freeze { start: 1ms, length: thaw - 1ms }], picture_time: ready)
-  expect game.night.fox.pose.heading == (new_game().night.fox.pose.heading + turns.size) % 24
+  expect game.hunt.fox.pose.heading == (new_game().hunt.fox.pose.heading + turns.size) % 24
 }
 
 test "however slow the pictures, no key is dropped in a wait's first second or after its thaw" (
@@ -231,7 +231,7 @@ test "the night keeps time on a terminal that takes each frame in pieces" {
   run_as_written()
   enlarge_terminal()
   game = play(hold("d", 60), end: 2025ms, pace: Pace { gap: 10ms, bytes: 12288 }, picture_time: 5ms)
-  expect night_time(game) == 2s
+  expect time_hunted(game) == 2s
 }
 
 type ReadGapMs = Size where 1 <= it <= 25
@@ -289,5 +289,5 @@ test "the keys that a slow terminal holds up don't make steady taps of Space loo
   keys = (taps + hold("d", 45)).sorted_by(key => key.0)
   pace = Pace { gap: Duration.from_ms(gap_ms), bytes: rate * gap_ms }
   game = play(keys, end: 1500ms, pace: pace, from: at_guide())
-  expect not game.is_showing_guide and game.night.fox.flight is none
+  expect not game.is_showing_guide and game.hunt.fox.flight is none
 }

@@ -9,7 +9,7 @@ import random { Rng }
 import ./beetle { Beetle, Kind }
 import ./fox { Footstep, Fox, Leap, Side }
 import ./hearing
-import ./level { Level }
+import ./night { Night }
 import ./prey { Prey, Scratch }
 import ./sand { Place, Pose }
 import ./ticks
@@ -49,7 +49,7 @@ pub data Attempt {
 pub type Phase = hunting | revealing(Attempt) | over
 
 pub type Hunt {
-  pub readonly level: Level = :first,
+  pub readonly night: Night = :first,
   pub readonly phase: Phase = :hunting,
   pub readonly ticks_to_dawn: Size = night_ticks,
   pub readonly fox: Fox = Fox(Pose { place: sand.middle, heading: sand.north }),
@@ -91,19 +91,18 @@ pub type Hunt {
     any each in @prey { each.beetle == attempt.quarry.beetle }
   }
 
-  // Only a tick, in which the fox may land, changes the tallies. A night keeps its place in the
-  // run.
+  // Only a tick, in which the fox may land, changes the tallies. A hunt keeps its night.
   claim every method except [tick, catch_nearest] {
     (@score, @catches_in_a_row, @pounces) == (old @score, old @catches_in_a_row, old @pounces)
   }
 
-  claim every method { @level == old @level }
+  claim every method { @night == old @night }
 
   // A full belly ends the hunting, so the seconds to spare can't be earned twice.
   claim if @phase is :hunting { @supper.sum(kind => kind.bites) < 8 }
 
   // A worn-out fox has hunted its last that night, and goes home hungry.
-  claim if is_too_many(@pounces - @supper.size, @level) {
+  claim if is_too_many(@pounces - @supper.size, @night) {
     @phase is not :hunting and @fox.flight is none and @supper.sum(kind => kind.bites) < 8
   }
 
@@ -157,7 +156,7 @@ pub fn Hunt.make(edit self, move: Move) {
   }
 }
 
-// Once the trails have been shown in full, this goes back to the hunt or ends the night.
+// Once the trails have been shown in full, this goes back to hunting or ends the hunt.
 pub fn Hunt.carry_on(edit self) {
   claim @supper == old @supper and @ripples == old @ripples
   claim @fox.pose == old @fox.pose and @fox.leap == old @fox.leap and @fox.flight == old @fox.flight
@@ -184,32 +183,32 @@ pub fn Hunt.carry_on(edit self) {
   @restock()
 }
 
-// The first night of a run.
+// The first hunt of a run.
 pub fn Hunt.new(seed: u64) -> Hunt {
-  claim is_fresh_night(result) and result.level is :first and result.score == 0
+  claim is_fresh_hunt(result) and result.night is :first and result.score == 0
 
   at_dusk(:first, seed, score: 0)
 }
 
-// The night after this one, which begins a new run if this one has finished its own.
-pub fn Hunt.next_night(self, seed: u64) -> Hunt {
-  claim is_fresh_night(result)
-  claim if @bites() >= 8 and @level.number < 5 {
-    result.level.number == @level.number + 1 and result.score == @score
+// The hunt after this one, which begins a new run if this one has finished its own.
+pub fn Hunt.next_hunt(self, seed: u64) -> Hunt {
+  claim is_fresh_hunt(result)
+  claim if @bites() >= 8 and @night.number < 5 {
+    result.night.number == @night.number + 1 and result.score == @score
   } else {
-    result.level.number == 1 and result.score == 0
+    result.night.number == 1 and result.score == 0
   }
 
-  if @next_level() is some(next) { at_dusk(next, seed, @score) } else { Hunt(seed) }
+  if @next_night() is some(next) { at_dusk(next, seed, @score) } else { Hunt(seed) }
 }
 
-// Returns none unless this night has earned another in the same run.
-pub fn Hunt.next_level(self) -> Level? {
-  if @is_belly_full() { @level.next() } else { none }
+// Returns none unless this hunt has earned another night in the same run.
+pub fn Hunt.next_night(self) -> Night? {
+  if @is_belly_full() { @night.next() } else { none }
 }
 
-fn at_dusk(level: Level, seed: u64, score: Size) -> Hunt {
-  var hunt = Hunt { level, score, prey: [], rng: random.new(seed) }
+fn at_dusk(night: Night, seed: u64, score: Size) -> Hunt {
+  var hunt = Hunt { night, score, prey: [], rng: random.new(seed) }
   hunt.restock()
   hunt
 }
@@ -225,11 +224,11 @@ pub fn Hunt.multiplier(self) -> Size { min(@catches_in_a_row + 1, max_multiplier
 
 // Returns none if this night has no limit.
 pub fn Hunt.misses_left(self) -> Int? {
-  @level.miss_limit.map(limit => limit - (@pounces - @supper.size))
+  @night.miss_limit.map(limit => limit - (@pounces - @supper.size))
 }
 
 pub fn Hunt.is_worn_out(self) -> Bool {
-  claim result == is_too_many(@pounces - @supper.size, @level)
+  claim result == is_too_many(@pounces - @supper.size, @night)
 
   @misses_left() is some(left) and left <= 0
 }
@@ -299,7 +298,7 @@ fn Hunt.dig(edit self, is_on_ground: Bool) {
     }
   }
 
-  for edit each in @prey { each.dig(@fox.pose, is_on_ground, @level.extra_pace) }
+  for edit each in @prey { each.dig(@fox.pose, is_on_ground, @night.extra_pace) }
 }
 
 fn Hunt.note_stop(edit self) {

@@ -7,8 +7,8 @@ pub fn beetle_at(kind: beetle.Kind, right: Int, ahead: Int) -> Beetle {
   Beetle(kind, Pose { place, heading: sand.east })
 }
 
-pub fn hunt_for(beetles: [Beetle], level: Level = :first) -> Hunt {
-  Hunt { level, prey: beetles.map(each => Prey(each)), rng: random.new(1) }
+pub fn hunt_for(beetles: [Beetle], night: Night = :first) -> Hunt {
+  Hunt { night, prey: beetles.map(each => Prey(each)), rng: random.new(1) }
 }
 
 fn Hunt.bolting(self) -> List<Bool> { @prey.map(each => each.beetle.is_bolting()) }
@@ -37,11 +37,11 @@ pub fn darkling_ahead_and_scarab_behind() -> Hunt {
   hunt_for([beetle_at(:darkling, -1000, 2200), beetle_at(:scarab, -3000, -2000)])
 }
 
-pub fn starting_at(level: Level) -> Hunt { at_dusk(level, seed: 1, score: 0) }
+pub fn starting_at(night: Night) -> Hunt { at_dusk(night, seed: 1, score: 0) }
 
 // Leaves one beetle in the sand, which this leap will catch.
 pub fn with_easy_catch(hunt: Hunt, kind: Kind, leap: Leap) -> Hunt {
-  quarry = beetle_at(kind, -leap.ticks * (kind.pace + hunt.level.extra_pace), leap.length)
+  quarry = beetle_at(kind, -leap.ticks * (kind.pace + hunt.night.extra_pace), leap.length)
   Hunt { ..hunt, fox: Hunt(1).fox, prey: [Prey(quarry)] }
 }
 

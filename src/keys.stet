@@ -69,10 +69,10 @@ fn press(edit game: App, key: Key) {
   match game.screen() {
     :guide => if does_go_on { game.is_showing_guide = false }
     :hunt => for (control, move) in controls {
-      if key == control { game.night.make(move) }
+      if key == control { game.hunt.make(move) }
     }
-    :trails => if does_go_on { game.night.carry_on() }
+    :trails => if does_go_on { game.hunt.carry_on() }
     // Space might be a pounce that came just too late.
-    :ending => if key is :enter { game.start_next_night() }
+    :ending => if key is :enter { game.start_next_hunt() }
   }
 }

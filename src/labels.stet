@@ -12,7 +12,7 @@ pub data Grid { columns: Size, rows: Size }
 
 // Every way that a label may be shifted, as columns and rows, shortest first. A row is as long as
 // two columns. They span the smallest plot, so even from a corner it would take over 250 stops to
-// block them all, which is more than a night has time for.
+// block them all, which is more than a hunt has time for.
 const shifts: List<(Int, Int)> = List
   .filled_by(99 * 37, i => (i % 99 - 49, i / 99 - 18))
   .sorted_by(((across, down)) => (across * across + 4 * down * down, across.abs()))

@@ -53,37 +53,37 @@ fn centered(children: fn()) {
 }
 
 fn hunt_screen(game: App, columns: Size, rows: Size) {
-  night = game.night
+  hunt = game.hunt
 
   // The sand has a border, with one row above it and two below.
   var picture = Plot(columns - 2 - ears_view.columns, rows - 2 - 3)
-  sand_view.draw(edit picture, night)
+  sand_view.draw(edit picture, hunt)
   sand_columns = picture.columns + 2
-  card: List<Text> = if game.has_card() { status.ending(night, game.best) } else { [] }
+  card: List<Text> = if game.has_card() { status.ending(hunt, game.best) } else { [] }
 
   centered(() => ui.column(width: :fixed(sand_columns + ears_view.columns), () => {
     ui.row(() => {
-      ui.column(width: :fixed(sand_columns), () => ui.styled_text(status.sky(night)))
-      ui.styled_text(status.belly(night))
+      ui.column(width: :fixed(sand_columns), () => ui.styled_text(status.sky(hunt)))
+      ui.styled_text(status.belly(hunt))
     })
 
     ui.row(height: :fixed(picture.rows + 2), () => {
-      sand_panel(status.standing(night), picture, card)
-      ears_panel(night)
+      sand_panel(status.standing(hunt), picture, card)
+      ears_panel(hunt)
     })
 
-    ui.label(" {status.message(night)}", Style { ..on_night(palette.moonlight), bold: true })
+    ui.label(" {status.message(hunt)}", Style { ..on_night(palette.moonlight), bold: true })
     ui.label(" {key_line(game)}", on_night(palette.dusk))
   }))
 }
 
 fn key_line(game: App) -> Text {
-  match game.night.phase {
-    :hunting => "←→ turn   ↑ creep   Space pounce   1 2 3 leap: {game.night.fox.leap.name.pad_end(6)}   p pause   q quit"
+  match game.hunt.phase {
+    :hunting => "←→ turn   ↑ creep   Space pounce   1 2 3 leap: {game.hunt.fox.leap.name.pad_end(6)}   p pause   q quit"
     :revealing(_) =>
       "(1) you listened  1 it was here  * last sound before leap  ⠂⠂ bolt  Space go on"
-    :over if not game.can_start_next_night() => "q quit"
-    :over if game.night.next_level() is none => "Enter new run   q quit"
+    :over if not game.can_start_next_hunt() => "q quit"
+    :over if game.hunt.next_night() is none => "Enter new run   q quit"
     :over => "Enter next night   q quit"
   }
 }
@@ -112,16 +112,16 @@ fn draw_card(edit frame: Frame, lines: [Text]) {
   }
 }
 
-fn ears_panel(night: Hunt) {
+fn ears_panel(hunt: Hunt) {
   ui.column(width: :fixed(ears_view.columns), () => {
     ui.spacer()
     ui.canvas(height: :fixed(ears_view.rows), (edit frame) => {
       ears_view.draw(
         edit frame,
-        night.fox,
-        night.phase is :hunting,
-        night.scratches(),
-        night.pulsing_previous_scratches(),
+        hunt.fox,
+        hunt.phase is :hunting,
+        hunt.scratches(),
+        hunt.pulsing_previous_scratches(),
       )
     })
 

@@ -1,10 +1,10 @@
-// A witness who can see under the sand keeps its own notes of a night, and holds the screen against
+// A witness who can see under the sand keeps its own notes of a hunt, and holds the screen against
 // them after every pounce. It never looks at the game's own trails, stops or attempts.
 import random
 import extra/tui { Color }
 import ./beetle { Beetle }
 import ./fox { Leap }
-import ./hunt { Hunt }
+import ./hunt { Hunt, darkling_ahead_and_scarab_behind, hidden_beetles, reveal_ticks }
 import ./palette
 import ./sand { Place }
 import ./testing/hunts { pass_ticks, three_beetles }
@@ -28,12 +28,12 @@ data Notes {
   scratchers: List<Beetle> = [],
 }
 
-fn Notes.watch(edit self, edit night: Hunt, ticks: Size) {
+fn Notes.watch(edit self, edit hunt: Hunt, ticks: Size) {
   for _ in 0..ticks {
-    is_on_ground = night.fox.flight is none
+    is_on_ground = hunt.fox.flight is none
     @rested = if is_on_ground { @rested + 1 } else { 0 }
-    night.tick()
-    (fox_place, beetles) = (night.fox.pose.place, hunt.hidden_beetles(night))
+    hunt.tick()
+    (fox_place, beetles) = (hunt.fox.pose.place, hidden_beetles(hunt))
     @moments.push(beetles)
     if is_on_ground {
       @scratchers.append(beetles.filter(each => each.is_scratching()))
@@ -52,13 +52,13 @@ fn Notes.watch(edit self, edit night: Hunt, ticks: Size) {
 }
 
 // Turns the fox to a leap that will catch something, or else all the way around.
-fn aim(edit night: Hunt) {
+fn aim(edit hunt: Hunt) {
   for _ in 0..sand.heading_count {
-    var trial = copy night
+    var trial = copy hunt
     trial.make(:pounce)
-    pass_ticks(edit trial, night.fox.leap.ticks)
-    if trial.supper != night.supper { return }
-    night.make(:turn(:right))
+    pass_ticks(edit trial, hunt.fox.leap.ticks)
+    if trial.supper != hunt.supper { return }
+    hunt.make(:turn(:right))
   }
 }
 
@@ -213,24 +213,24 @@ test "every pounce shows where three beetles went, and where the quarry was when
   var catches = 0, most_stops = 0
   for seed in 0..12 {
     var player = Player(), rng = random.new(seed)
-    player.game.night = start
-    while player.game.night.phase is :hunting and player.game.night.ticks_to_dawn > 900 {
-      edit night = player.game.night
+    player.game.hunt = start
+    while player.game.hunt.phase is :hunting and player.game.hunt.ticks_to_dawn > 900 {
+      edit hunt = player.game.hunt
       var notes = Notes {}
       for _ in 0..rng.below(15) {
-        for _ in 0..rng.below(sand.heading_count) { night.make(:turn(:right)) }
-        night.make(:step)
-        if night.ripples.last()?.age == 0 { notes.rested = 0 }
-        notes.watch(edit night, if rng.below(5) == 0 { 3 } else { 30 + rng.below(30) })
+        for _ in 0..rng.below(sand.heading_count) { hunt.make(:turn(:right)) }
+        hunt.make(:step)
+        if hunt.ripples.last()?.age == 0 { notes.rested = 0 }
+        notes.watch(edit hunt, if rng.below(5) == 0 { 3 } else { 30 + rng.below(30) })
       }
 
-      night.make(:choose(Leap.all[rng.below(3)]))
-      aim(edit night)
-      night.make(:pounce)
-      notes.watch(edit night, night.fox.leap.ticks)
-      pass_ticks(edit night, hunt.reveal_ticks)
+      hunt.make(:choose(Leap.all[rng.below(3)]))
+      aim(edit hunt)
+      hunt.make(:pounce)
+      notes.watch(edit hunt, hunt.fox.leap.ticks)
+      pass_ticks(edit hunt, reveal_ticks)
 
-      landing = night.fox.pose.place
+      landing = hunt.fox.pose.place
       expect notes.moments.all(beetles => beetles.size == 3)
       check_trails(player.sand_text(), notes, landing)
       check_marks(player.sand_cells(), notes, landing)
@@ -246,13 +246,13 @@ test "every pounce shows where three beetles went, and where the quarry was when
 
 // Keeps still for this many ticks, leaps, and waits for the whole of the trails.
 fn leap_after(edit player: Player, ticks: Size, leap: Leap) -> Notes {
-  edit night = player.game.night
+  edit hunt = player.game.hunt
   var notes = Notes {}
-  notes.watch(edit night, ticks)
-  night.make(:choose(leap))
-  night.make(:pounce)
-  notes.watch(edit night, leap.ticks)
-  pass_ticks(edit night, hunt.reveal_ticks)
+  notes.watch(edit hunt, ticks)
+  hunt.make(:choose(leap))
+  hunt.make(:pounce)
+  notes.watch(edit hunt, leap.ticks)
+  pass_ticks(edit hunt, reveal_ticks)
   notes
 }
 
@@ -295,7 +295,7 @@ test "the star makes way for a number that marks the same scratch, and for the b
 
 test "the star is at the quarry's own scratch, and not at another beetle's later one" {
   var player = Player()
-  player.game.night = hunt.darkling_ahead_and_scarab_behind()
+  player.game.hunt = darkling_ahead_and_scarab_behind()
 
   // The darkling's sixth scratch is at 7.2 s, and the scarab's is at 8.1 s.
   notes = leap_after(edit player, 164, :middle)

@@ -1,7 +1,7 @@
 // Draws the sand, with the fox, its aim and its footsteps, and after a pounce the hidden trails.
 import extra/tui { Color }
 import ./fox { Flight, Fox }
-import ./hunt { Attempt, Hunt, Ripple, Stop }
+import ./hunt { Attempt, Hunt, Ripple, Stop, are_alike_above_ground, paw_radius, reveal_ticks }
 import ./labels { Grid, Label, Shape }
 import ./palette
 import ./plot { Plot }
@@ -20,27 +20,25 @@ const numbered_stops = 9
 // star.
 data Layout { numbers: List<Label>, on_trail: List<Label>, plain: List<Label>, star: Label? = none }
 
-pub fn draw(edit picture: Plot, night: Hunt) {
-  draw_ripples(edit picture, night.ripples)
-  if night.phase is :revealing(attempt) {
-    draw_attempt(edit picture, attempt, night.stops, night.fox.pose.place)
+pub fn draw(edit picture: Plot, hunt: Hunt) {
+  draw_ripples(edit picture, hunt.ripples)
+  if hunt.phase is :revealing(attempt) {
+    draw_attempt(edit picture, attempt, hunt.stops, hunt.fox.pose.place)
   } else {
-    draw_stops(edit picture, lay_out(picture, night.stops, on_trail: [], fixed: []))
-    draw_aim(edit picture, night.fox)
-    draw_fox(edit picture, night.fox)
+    draw_stops(edit picture, lay_out(picture, hunt.stops, on_trail: [], fixed: []))
+    draw_aim(edit picture, hunt.fox)
+    draw_fox(edit picture, hunt.fox)
   }
 }
 
 // Outside a reveal, no dot, mark or color on the sand depends on the beetles.
-pub fn hides_the_beetles(blank: Plot, night: Hunt, other_night: Hunt) -> ProofOnly<Bool> {
+pub fn hides_the_beetles(blank: Plot, hunt: Hunt, other_hunt: Hunt) -> ProofOnly<Bool> {
   claim result
 
   var picture = copy blank, other_picture = copy blank
-  draw(edit picture, night)
-  draw(edit other_picture, other_night)
-  proof_only(
-    if hunt.are_alike_above_ground(night, other_night) { identical(picture, other_picture) }
-  )
+  draw(edit picture, hunt)
+  draw(edit other_picture, other_hunt)
+  proof_only(if are_alike_above_ground(hunt, other_hunt) { identical(picture, other_picture) })
 }
 
 // Later marks cover earlier ones, so these go from the least important to the most.
@@ -149,7 +147,7 @@ fn draw_stops(edit picture: Plot, layout: Layout) {
 
 // The reveal replays each trail from its start.
 fn shown_tracks(revealed: Prey, age: Size) -> Int {
-  revealed.trail.size * min(age, hunt.reveal_ticks) / hunt.reveal_ticks
+  revealed.trail.size * min(age, reveal_ticks) / reveal_ticks
 }
 
 fn draw_trail(edit picture: Plot, revealed: Prey, age: Size, color: Color) {
@@ -180,7 +178,7 @@ fn draw_ripples(edit picture: Plot, ripples: [Ripple]) {
 fn draw_aim(edit picture: Plot, hunter: Fox) {
   landing = hunter.landing_place()
   if hunter.flight is none {
-    for length in 400..(hunter.pose.place.distance(landing) - hunt.paw_radius) by 200 {
+    for length in 400..(hunter.pose.place.distance(landing) - paw_radius) by 200 {
       if hunter.pose.ahead(length) is some(place) { picture.dot(place, palette.dry_grass) }
     }
   }
@@ -189,7 +187,7 @@ fn draw_aim(edit picture: Plot, hunter: Fox) {
 }
 
 fn draw_paws(edit picture: Plot, landing: Place) {
-  picture.ring(landing, hunt.paw_radius, 110, palette.fur)
+  picture.ring(landing, paw_radius, 110, palette.fur)
 }
 
 fn draw_fox(edit picture: Plot, hunter: Fox) {

@@ -12,9 +12,9 @@ import ./testing/screen {
 
 const sizes: List<(Size, Size)> = [(sand_columns, sand_rows), (84, 32)]
 
-fn drawn(night: Hunt, size: (Size, Size) = sizes[0]) -> Plot {
+fn drawn(hunt: Hunt, size: (Size, Size) = sizes[0]) -> Plot {
   var picture = Plot(size.0, size.1)
-  draw(edit picture, night)
+  draw(edit picture, hunt)
   picture
 }
 
@@ -57,16 +57,16 @@ type Walk = List<Stride> where 1 <= it.size <= 6
 
 // In every tick, each step's ring has to be whole, and there can be no other dots but the aim's.
 fn check_rings(walk: [Stride], size: (Size, Size)) {
-  var night = Hunt(1), steps = List<(Footstep, Int)>(), now = 0, rested = 10
+  var hunt = Hunt(1), steps = List<(Footstep, Int)>(), now = 0, rested = 10
   for stride in walk {
-    for _ in 0..stride.turns { night.make(:turn(:right)) }
-    night.make(:step)
+    for _ in 0..stride.turns { hunt.make(:turn(:right)) }
+    hunt.make(:step)
     reach = 1400 + 450 * max(10 - rested, 0)
-    steps.push((Footstep { place: night.fox.pose.place, reach }, now))
+    steps.push((Footstep { place: hunt.fox.pose.place, reach }, now))
     rested = stride.rest
 
     var aim = Plot(size.0, size.1)
-    draw_aim(edit aim, night.fox)
+    draw_aim(edit aim, hunt.fox)
     aim_dots = ink_of(aim).dots
     for _ in 0..stride.rest {
       // A ring reaches its full size in its fourth tick, and lasts for twelve.
@@ -76,13 +76,13 @@ fn check_rings(walk: [Stride], size: (Size, Size)) {
         radius: F64(step.reach * min(now - then + 1, 4)) / 4.0,
       })
 
-      ink = ink_of(drawn(night, size))
+      ink = ink_of(drawn(hunt, size))
       for circle in circles { expect ink.shows(circle) }
       for dot in ink.dots {
         expect circles.any(circle => circle.passes(dot, ink.dot_size)) or aim_dots.has(dot)
       }
 
-      night.tick()
+      hunt.tick()
       now += 1
     }
   }
@@ -147,29 +147,29 @@ test "the paws are drawn around where the leap really lands, even if the edge cu
   expect ink_of(picture).shows(Circle { center: point_of(hunter.pose.place), radius: 450.0 })
 }
 
-// Plays a night by its keys. A dot waits until a scratch has been heard, and a space pounces and
+// Plays a hunt by its keys. A dot waits until a scratch has been heard, and a space pounces and
 // waits for the whole of the trails.
 fn played(keys: Str, seed: u64 = 1) -> Hunt {
-  var night = Hunt(seed)
+  var hunt = Hunt(seed)
   for key in keys.chars {
     (move, ticks): (hunt.Move?, Size) = match key {
       'a' => (:turn(:left), 0)
       'd' => (:turn(:right), 0)
       'w' => (:step, fox.quiet_step_ticks)
-      ' ' => (:pounce, night.fox.leap.ticks + hunt.reveal_ticks)
+      ' ' => (:pounce, hunt.fox.leap.ticks + reveal_ticks)
       else => (none, 30)
     }
 
-    if move is some(chosen) { night.make(chosen) }
-    pass_ticks(edit night, ticks)
+    if move is some(chosen) { hunt.make(chosen) }
+    pass_ticks(edit hunt, ticks)
   }
 
-  night
+  hunt
 }
 
 // The cells around the place where the fox starts, which is the middle one, without their dots.
-fn around_the_start(night: Hunt) -> List<Text> {
-  lines = drawn(night).frame().text().lines().map(line => line.pad_end(50))
+fn around_the_start(hunt: Hunt) -> List<Text> {
+  lines = drawn(hunt).frame().text().lines().map(line => line.pad_end(50))
   lines[7..12].map(
     line => line.char_list()[20..31]
       .map(char => if is_braille(char) { " " } else { "{char}" })
@@ -178,21 +178,21 @@ fn around_the_start(night: Hunt) -> List<Text> {
 }
 
 test "two stops in cells side by side don't read as one number" {
-  night = played(".ddddddww.ddddddddddddw.{each("wwwwwwww", " ")}")
-  expect night.stops.map(stop => cell_of(stop.place).0) == [25, 28, 26]
-  expect around_the_start(night)[1..3] == ["     (3)   ", "    (1)(2) "]
+  hunt = played(".ddddddww.ddddddddddddw.{each("wwwwwwww", " ")}")
+  expect hunt.stops.map(stop => cell_of(stop.place).0) == [25, 28, 26]
+  expect around_the_start(hunt)[1..3] == ["     (3)   ", "    (1)(2) "]
 }
 
 test "two stops in the same cell are both shown" {
-  night = played("w.w.dddddd{each("wwwwww", " ")}")
-  expect night.stops.map(stop => cell_of(stop.place).1) == [8, 8]
-  expect around_the_start(night)[..2] == ["    (2)    ", "    (1)    "]
+  hunt = played("w.w.dddddd{each("wwwwww", " ")}")
+  expect hunt.stops.map(stop => cell_of(stop.place).1) == [8, 8]
+  expect around_the_start(hunt)[..2] == ["    (2)    ", "    (1)    "]
 }
 
 test "the first of ten stops isn't hidden by the next one's number" {
-  night = played("dddddd{".w".repeat(9)}.dddddd ")
-  expect night.stops.size == 10 and night.stops[..2].map(stop => cell_of(stop.place).0) == [25, 26]
-  expect drawn(night).frame().text().count("·") == 1
+  hunt = played("dddddd{".w".repeat(9)}.dddddd ")
+  expect hunt.stops.size == 10 and hunt.stops[..2].map(stop => cell_of(stop.place).0) == [25, 26]
+  expect drawn(hunt).frame().text().count("·") == 1
 }
 
 test "an older stop's brackets never enclose a number on the trail" {
@@ -214,9 +214,9 @@ test "a pounce reveals the whole trail beside the places where the fox listened"
 
   player.wait(100)
   player.press(" ")
-  player.wait(28 + hunt.reveal_ticks)
-  :revealing(attempt) = copy player.game.night.phase else panic("the fox has landed")
-  (trail, stops) = (attempt.quarry.trail, player.game.night.stops)
+  player.wait(28 + reveal_ticks)
+  :revealing(attempt) = copy player.game.hunt.phase else panic("the fox has landed")
+  (trail, stops) = (attempt.quarry.trail, player.game.hunt.stops)
   expect trail.size == 258 and stops.map(stop => stop.place.y) == [3800, 2900]
   for track in trail { expect player.glyph_at(track.place) != ' ' }
   for i, number in ['1', '2'] {
@@ -238,8 +238,8 @@ test "only the latest nine stops have numbers" {
   }
 
   player.press("dddddd ")
-  player.wait(28 + hunt.reveal_ticks)
-  stops = copy player.game.night.stops
+  player.wait(28 + reveal_ticks)
+  stops = copy player.game.hunt.stops
   expect stops.map(stop => cell_of(stop.place).0) == [25, 26, 28, 29, 31, 32, 34, 35, 37, 38, 40]
   expect player.sand_text().lines()[8..10] == [
     "                            (2)(4)(6)(8)          ",
@@ -251,26 +251,26 @@ test "a place is revealed if the fox heard a scratch there just before it froze"
   var player = Player()
   player.wait(9)
   player.press("w")
-  place = player.game.night.fox.pose.place
+  place = player.game.hunt.fox.pose.place
 
   // The darkling scratches in the 24th tick and the 48th.
   player.wait(16)
-  expect player.game.night.fox.is_frozen() and player.bars()[0].0 > 0
+  expect player.game.hunt.fox.is_frozen() and player.bars()[0].0 > 0
   player.wait(22)
   player.press(" ")
-  player.wait(28 + hunt.reveal_ticks)
+  player.wait(28 + reveal_ticks)
   expect player.glyph_at(place) == '1'
 }
 
 test "a number appears on the trail once the replay has passed it" {
-  var night = played("dddddd..ww.")
-  night.make(:pounce)
-  pass_ticks(edit night, night.fox.leap.ticks)
+  var hunt = played("dddddd..ww.")
+  hunt.make(:pounce)
+  pass_ticks(edit hunt, hunt.fox.leap.ticks)
   var seen = List<(Int, Int)>()
-  for _ in 0..=hunt.reveal_ticks {
-    text = drawn(night).frame().text()
+  for _ in 0..=reveal_ticks {
+    text = drawn(hunt).frame().text()
     seen.push((text.count("1"), text.count("2")))
-    night.tick()
+    hunt.tick()
   }
 
   seen.dedup()
@@ -278,14 +278,14 @@ test "a number appears on the trail once the replay has passed it" {
 }
 
 test "the star appears when the replay reaches its scratch" {
-  var night = played(".", seed: 3)
-  night.make(:pounce)
-  pass_ticks(edit night, night.fox.leap.ticks)
+  var hunt = played(".", seed: 3)
+  hunt.make(:pounce)
+  pass_ticks(edit hunt, hunt.fox.leap.ticks)
 
   // The scratch is the 24th of 58 tracks, which the replay reaches in its tenth tick.
-  for age in 0..=hunt.reveal_ticks {
-    expect drawn(night).frame().text().count("*") == if age < 10 { 0 } else { 1 }
-    night.tick()
+  for age in 0..=reveal_ticks {
+    expect drawn(hunt).frame().text().count("*") == if age < 10 { 0 } else { 1 }
+    hunt.tick()
   }
 }
 
@@ -296,7 +296,7 @@ fn marks_of(
   stops: [Stop],
   landing: Place,
 ) -> Map<(Int, Int), Char> {
-  draw_attempt(edit picture, Attempt { ..attempt, age: hunt.reveal_ticks }, stops, landing)
+  draw_attempt(edit picture, Attempt { ..attempt, age: reveal_ticks }, stops, landing)
   var marks = Map<(Int, Int), Char>()
   for row, line in picture.frame().text().lines() {
     for column, char in line.char_list() {

@@ -9,7 +9,7 @@ import ./testing/hunts { easy_seed, straight_seed }
 import ./testing/player { Player }
 
 fn on_machine(scene: fn()) {
-  // The night waits for a terminal that's slow to take a frame, and would fall behind its twin.
+  // The hunt waits for a terminal that's slow to take a frame, and would fall behind its twin.
   sim.set_max_delay(0ms)
   scenarios.run(
     main.main,
@@ -20,7 +20,7 @@ fn on_machine(scene: fn()) {
   )
 }
 
-// `twin` keeps in step with the program's night, so that the stalker can plan from it.
+// `twin` keeps in step with the program's hunt, so that the stalker can plan from it.
 type Game { process: HostProcess, twin: Player, screen: tui.Pane, bytes_shown: Size = 0 }
 
 fn Game.new(arguments: Str, seed: u64 = 3) -> Game {

@@ -2,7 +2,7 @@
 import ./beetle { Kind }
 import ./fox { Leap }
 import ./hunt
-import ./level { Level }
+import ./night { Night }
 import ./testing/hunts { straight_seed }
 import ./testing/player { Player }
 import ./testing/stalker
@@ -20,7 +20,7 @@ test "the score carries into the second night, and the row doesn't" {
 
 test "choosing another leap in the air earns nothing more" {
   var player = Player()
-  var plan = stalker.plan_catch(player.game.night, :darkling, :short)
+  var plan = stalker.plan_catch(player.game.hunt, :darkling, :short)
   plan[plan.size - each(1, 19)] = "3"
   player.follow(plan)
   expect player.sees_all([", 10 points.", "Score 10 "])
@@ -31,7 +31,7 @@ test "a last bite after the fifth dawn earns nothing for time, and finishes the 
   player.reach_night(5)
   player.eat_seven_bites()
   player.miss_and_go_on(1)
-  before = player.game.night.score
+  before = player.game.hunt.score
   player.land_on(:tiger, :long, seconds_left: 0)
   expect player.sees_all([", 60 points.", "dawn 0:00", "10/8"])
   player.leave_trails()
@@ -45,14 +45,14 @@ data Pounce { quarry: Kind?, leap: Leap }
 
 test "the score and the misses match a plain count, from any night on" (
   pounces: [Pounce; 12],
-  start: Level,
+  start: Night,
 ) {
   var player = Player()
-  player.game.night = hunt.starting_at(start)
+  player.game.hunt = hunt.starting_at(start)
   var number = Int(start) + 1, score = 0, row = 0, misses = 0, eaten = List<Int>()
   for pounce in pounces {
     if pounce.quarry is some(kind) and Int(kind) <= eaten.size {
-      player.game.night = hunt.with_easy_catch(player.game.night, kind, pounce.leap)
+      player.game.hunt = hunt.with_easy_catch(player.game.hunt, kind, pounce.leap)
       player.follow(["{Int(pounce.leap) + 1} "] + List.filled(pounce.leap.ticks - 1, Text()))
       bites = Int(kind) + 1
       eaten.push(bites)
@@ -64,7 +64,7 @@ test "the score and the misses match a plain count, from any night on" (
     }
 
     is_full = eaten.sum() >= 8
-    if is_full { score += (player.game.night.ticks_to_dawn + 19) / 20 }
+    if is_full { score += (player.game.hunt.ticks_to_dawn + 19) / 20 }
     expect player.sees_all(["Night {number} ", "Score {score} ", "×{min(row + 1, 3)}"])
     expect number == 1 or player.sees(" {8 - number - misses} miss")
     player.leave_trails()

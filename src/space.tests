@@ -47,7 +47,7 @@ test "leaving the guide by Space holds off only Space, and no other key holds of
   player.press(first)
   player.pause(150ms)
   player.press(second)
-  expect player.sees(message) and player.game.night.ticks_to_dawn == hunt.night_ticks - 3
+  expect player.sees(message) and player.game.hunt.ticks_to_dawn == hunt.night_ticks - 3
 }
 
 test "a Space that's too early to leave the trails holds off nothing" {
@@ -85,7 +85,7 @@ fn Player.act(edit self, act: Act) {
 
 // All that a Space could change.
 fn doings(game: App) -> (Bool, Bool, Bool) {
-  (game.is_showing_guide, game.night.phase is :hunting, game.night.fox.flight is none)
+  (game.is_showing_guide, game.hunt.phase is :hunting, game.hunt.fox.flight is none)
 }
 
 type GapTicks = Size where it <= 11

@@ -2,8 +2,8 @@
 import random
 import ./beetle { Beetle, Kind }
 import ./fox { Footstep, Side }
-import ./hunt { Hunt, Move, beetle_at }
-import ./level { Level }
+import ./hunt { Hunt, Move, beetle_at, hidden_beetles, hunt_for, reveal_ticks }
+import ./night { Night }
 import ./prey { Scratch }
 import ./sand { Place }
 import ./testing/hunts { pass_ticks }
@@ -11,7 +11,7 @@ import ./testing/player { Player }
 import ./testing/screen { cell_of }
 
 fn Player.scratch_of(self, kind: Kind) -> Scratch {
-  @game.night.scratches().first_where(each => each.kind == kind) else panic("it hasn't been heard")
+  @game.hunt.scratches().first_where(each => each.kind == kind) else panic("it hasn't been heard")
 }
 
 // Returns how many milliseconds that took.
@@ -27,7 +27,7 @@ fn Player.wait_for_scratch(edit self, kind: Kind) -> Int {
 // A calm darkling made its third scratch 1 s ago, and is now this far from the fox.
 fn with_darkling_at(right: Int, ahead: Int) -> Player {
   var player = Player()
-  player.game.night = hunt.hunt_for([beetle_at(:darkling, right - 920, ahead)])
+  player.game.hunt = hunt_for([beetle_at(:darkling, right - 920, ahead)])
   player.wait(92)
   expect player.scratch_of(:darkling).age_ms == 1000
   player
@@ -55,17 +55,14 @@ test "a hurried step startles each calm beetle that it reaches, and no other" {
   var scarab = beetle_at(:scarab, 3000 - 734, 600 + 72)
   for _ in 0..3 { scarab.tick(extra_pace: 0) }
   var player = Player()
-  player.game.night = hunt.hunt_for([
-    beetle_at(:darkling, -2000 - 440, 600),
-    scarab,
-    beetle_at(:tiger, 3000 - 968, -3400),
-  ])
+  player.game.hunt =
+    hunt_for([beetle_at(:darkling, -2000 - 440, 600), scarab, beetle_at(:tiger, 3000 - 968, -3400)])
   player.wait(41)
   player.press("w")
   player.wait(3)
   player.press("w")
-  paws = player.game.night.fox.pose.place
-  distances = hunt.hidden_beetles(player.game.night).map(each => each.pose.place.distance(paws))
+  paws = player.game.hunt.fox.pose.place
+  distances = hidden_beetles(player.game.hunt).map(each => each.pose.place.distance(paws))
   expect distances == [2000, 3000, 5000] and player.sees("It carries 4.6 m.")
   expect Kind.all.map(kind => player.scratch_of(kind).age_ms) == [1000, 1000, 100]
 
@@ -87,7 +84,7 @@ test "a second step starts the bolt over, with no scratch and no change of rhyth
   player.press("w")
   player.wait(4)
   player.press("w")
-  expect hunt.hidden_beetles(player.game.night)[0].bolt_ticks_left == 30
+  expect hidden_beetles(player.game.hunt)[0].bolt_ticks_left == 30
   expect player.wait_for_scratch(:darkling) == 1200 - 150
 }
 
@@ -96,7 +93,7 @@ test "a startled scratch makes a stop, and has the star beside its number" {
   player.press("w")
   player.wait(20)
   player.press("1 ")
-  player.wait(20 + hunt.reveal_ticks)
+  player.wait(20 + reveal_ticks)
 
   // The second stop was 3.5 m from the top, and the darkling scratched at 2.44 m.
   (column, stop_row) = cell_of(Place { x: 5000, y: 3500 })
@@ -112,7 +109,7 @@ test "a fox that leaps in the same instant as its step hears the startled scratc
   player.press("w ")
   expect player.wait_for_scratch(:darkling) == 50 and player.sees_all(["scurrying!", "In the air"])
   player.wait(27)
-  expect player.game.night.phase is :revealing(attempt) and attempt.quarry.star_tick == 71
+  expect player.game.hunt.phase is :revealing(attempt) and attempt.quarry.star_tick == 71
 }
 
 test "a darkling that a step doesn't reach keeps its own time" {
@@ -123,7 +120,7 @@ test "a darkling that a step doesn't reach keeps its own time" {
 
 test "a landing brings no extra scratch, on the trails or after them" {
   var player = Player()
-  player.game.night = hunt.hunt_for([beetle_at(:darkling, 2000 - 440, 1600)])
+  player.game.hunt = hunt_for([beetle_at(:darkling, 2000 - 440, 1600)])
   player.wait(24)
   player.press("1 ")
   player.wait(20)
@@ -146,7 +143,7 @@ fn beetles_around_the_fox() -> List<Beetle> {
   [beetle_at(:darkling, 0, 1500), beetle_at(:scarab, -2000, 0), beetle_at(:tiger, 2000, -1000)]
 }
 
-// Most ticks have no move, and few have a pounce, so that a night lasts.
+// Most ticks have no move, and few have a pounce, so that a hunt lasts.
 fn random_move(edit rng: random.Rng) -> Move? {
   match rng.below(600) {
     0 => :pounce
@@ -156,16 +153,16 @@ fn random_move(edit rng: random.Rng) -> Move? {
   }
 }
 
-// Sums up where every beetle is in every tick of a night of random moves.
-fn checksum_of_paths(level: Level) -> Int {
-  var night = hunt.hunt_for(beetles_around_the_fox(), level)
-  var rng = random.new(level.number)
+// Sums up where every beetle is in every tick of a hunt of random moves.
+fn checksum_of_paths(night: Night) -> Int {
+  var hunt = hunt_for(beetles_around_the_fox(), night)
+  var rng = random.new(night.number)
   var checksum = 0
-  while night.phase is not :over {
-    if random_move(edit rng) is some(move) { night.make(move) }
-    night.tick()
-    night.carry_on()
-    for each in hunt.hidden_beetles(night) {
+  while hunt.phase is not :over {
+    if random_move(edit rng) is some(move) { hunt.make(move) }
+    hunt.tick()
+    hunt.carry_on()
+    for each in hidden_beetles(hunt) {
       checksum = (checksum * 31 + each.pose.place.x * 7600 + each.pose.place.y) % 1_000_000_007
     }
   }
@@ -175,7 +172,7 @@ fn checksum_of_paths(level: Level) -> Int {
 
 test "the same moves send the beetles along their recorded paths, on every night" {
   recorded: List<Int> = [177653741, 162575703, 485497860, 990582666, 311551946]
-  expect Level.all.map(level => checksum_of_paths(level)) == recorded
+  expect Night.all.map(night => checksum_of_paths(night)) == recorded
 }
 
 // A plain model of one beetle's timing, with its own numbers. A beetle scratches at its kind's
@@ -194,10 +191,10 @@ fn timing_from(kind: Kind, now_ms: Int) -> Timing {
 }
 
 // The beetles within reach of a footstep that has been made since the sounds last aged.
-fn just_reached(night: Hunt) -> List<Kind> {
-  ripple = night.ripples.last_where(each => each.age == 0) else return []
+fn just_reached(hunt: Hunt) -> List<Kind> {
+  ripple = hunt.ripples.last_where(each => each.age == 0) else return []
   Footstep { place, reach, .. } = ripple.footstep
-  hunt.hidden_beetles(night)
+  hidden_beetles(hunt)
     .filter(each => place.is_within(reach, each.pose.place))
     .map(each => each.kind)
 }
@@ -205,13 +202,13 @@ fn just_reached(night: Hunt) -> List<Kind> {
 test "through whole nights of random moves, each beetle is heard just when the model says" {
   var startles = 0
   for seed in 0..40 {
-    var night = hunt.hunt_for(beetles_around_the_fox(), Level.all[seed % 5]), rng = random.new(seed)
+    var hunt = hunt_for(beetles_around_the_fox(), Night.all[seed % 5]), rng = random.new(seed)
     var timings = Kind.all.map(kind => timing_from(kind, 0)), now_ms = 0
 
     // The model doesn't know of the beetles that a catch brings.
-    while night.phase is :hunting and night.supper.is_empty() {
-      if random_move(edit rng) is some(move) { night.make(move) }
-      for kind in just_reached(night) {
+    while hunt.phase is :hunting and hunt.supper.is_empty() {
+      if random_move(edit rng) is some(move) { hunt.make(move) }
+      for kind in just_reached(hunt) {
         edit timing = timings[Int(kind)]
         if now_ms >= timing.calm_from_ms {
           timing.next_scratch_ms = now_ms + 50
@@ -221,18 +218,18 @@ test "through whole nights of random moves, each beetle is heard just when the m
         timing.calm_from_ms = now_ms + 1500
       }
 
-      night.tick()
+      hunt.tick()
       now_ms += 50
       due = Kind.all.filter(kind => timings[Int(kind)].next_scratch_ms == now_ms)
-      expect night.scratches().filter(each => each.age_ms == 0).map(each => each.kind) == due
+      expect hunt.scratches().filter(each => each.age_ms == 0).map(each => each.kind) == due
       for kind in due {
         timings[Int(kind)].next_scratch_ms += timings[Int(kind)].rhythm_ms
       }
 
-      for kind in just_reached(night) { timings[Int(kind)].calm_from_ms = now_ms + 1500 }
-      while night.phase is :revealing(_) {
-        night.tick()
-        night.carry_on()
+      for kind in just_reached(hunt) { timings[Int(kind)].calm_from_ms = now_ms + 1500 }
+      while hunt.phase is :revealing(_) {
+        hunt.tick()
+        hunt.carry_on()
       }
     }
   }
@@ -241,8 +238,8 @@ test "through whole nights of random moves, each beetle is heard just when the m
 }
 
 // One half of the darkling's bar in each ear, in each tick of the next second.
-fn Player.watch_bars(edit self, night: Hunt, half: Side) -> List<(Int, Int)> {
-  @game.night = night
+fn Player.watch_bars(edit self, hunt: Hunt, half: Side) -> List<(Int, Int)> {
+  @game.hunt = hunt
   List.filled_by(20, _ => {
     @wait(1)
     @bars(half)[0]
@@ -253,19 +250,19 @@ test "a startled scratch and the previous one both pulse in full, however close 
   (right, ahead) = each((0, 1300), (1000, 300), (-700, 900))
   delay = each(0..24)
   var player = Player()
-  var night = hunt.hunt_for([beetle_at(:darkling, right - 10 * (24 + delay), ahead)])
-  pass_ticks(edit night, 24 + delay)
+  var hunt = hunt_for([beetle_at(:darkling, right - 10 * (24 + delay), ahead)])
+  pass_ticks(edit hunt, 24 + delay)
 
   // The previous scratch is alone if the fox keeps still, and the startled one if that's forgotten.
-  previous_alone = player.watch_bars(night, :left)
-  var forgotten = hunt.hunt_for(hunt.hidden_beetles(night))
+  previous_alone = player.watch_bars(hunt, :left)
+  var forgotten = hunt_for(hidden_beetles(hunt))
   forgotten.make(:step)
   startled_alone = player.watch_bars(forgotten, :right)
   expect startled_alone[0] != (0, 0)
 
-  end_ms = 600 + night.scratches()[0].reading.right_lead_ms().abs()
+  end_ms = 600 + hunt.scratches()[0].reading.right_lead_ms().abs()
   shared = max(end_ms.ceil_div(50) - delay - 1, 0)
-  night.make(:step)
-  expect player.watch_bars(night, :left) == previous_alone[..shared] + startled_alone[shared..]
-  expect player.watch_bars(night, :right) == startled_alone
+  hunt.make(:step)
+  expect player.watch_bars(hunt, :left) == previous_alone[..shared] + startled_alone[shared..]
+  expect player.watch_bars(hunt, :right) == startled_alone
 }

@@ -19,13 +19,13 @@ expect verdict_on(400, 300, false) == "Only sand. The scarab beetle was 0.5 m to
 expect verdict_on(-950, 0, false) == "Only sand. The scarab beetle was 1.0 m to your left."
 
 test "each step says how far it carries" {
-  var night = Hunt(1)
-  expect message(night) == "Frozen, and listening."
-  night.make(:step)
-  expect message(night) == "A soft step. It carries 1.4 m."
-  pass_ticks(edit night, 6)
-  night.make(:step)
-  expect message(night) == "A hurried step! It carries 3.2 m."
+  var hunt = Hunt(1)
+  expect message(hunt) == "Frozen, and listening."
+  hunt.make(:step)
+  expect message(hunt) == "A soft step. It carries 1.4 m."
+  pass_ticks(edit hunt, 6)
+  hunt.make(:step)
+  expect message(hunt) == "A hurried step! It carries 3.2 m."
 }
 
 test "the hint is shown to a frozen fox that has heard something, until its first pounce" {

@@ -7,7 +7,7 @@ import ./ticks
 // Returns whether a timer was due.
 pub fn run(edit game: App) -> Bool {
   is_tick = ui.every("tick", ticks.length)
-  if is_tick { game.night.tick() }
+  if is_tick { game.hunt.tick() }
 
   // The card can appear between two of the hunt's ticks, so it has a timer that starts with it.
   is_card_tick = game.has_card() and ui.every("card", ticks.length)

@@ -1,6 +1,6 @@
 // These tests look for anything on the screen that gives a hidden beetle away.
 import random
-import ./hunt
+import ./hunt { with_beetles_elsewhere, with_readings_to_match }
 import ./testing/hunts { after_catches, pass_ticks }
 import ./testing/player { Player }
 import ./testing/screen { Cell }
@@ -27,34 +27,34 @@ fn without_ears(cells: [List<Cell>]) -> List<List<Cell>> {
   cells[..1] + cells[1..22].map(line => copy line[..52]) + cells[22..]
 }
 
-// Compares every character and color with those of nights that differ only under the sand.
+// Compares every character and color with those of hunts that differ only under the sand.
 fn Player.check_nothing_shows(edit self, edit rng: random.Rng) {
-  (night, seen) = (copy @game.night, @cells())
-  @game.night = hunt.with_beetles_elsewhere(night, edit rng)
+  (hunt, seen) = (copy @game.hunt, @cells())
+  @game.hunt = with_beetles_elsewhere(hunt, edit rng)
   expect @cells() == seen
 
   // A reading all but gives the place, so only the ears may depend on what it says.
-  @game.night = hunt.with_readings_to_match(@game.night)
+  @game.hunt = with_readings_to_match(@game.hunt)
   expect without_ears(@cells()) == without_ears(seen)
-  @game.night = night
+  @game.hunt = hunt
 }
 
 test "outside a reveal, nothing on the screen but the ears tells of the beetles" {
   set_time_limit(120s)
   catches = each(0, 1, 2)
   var player = Player(), rng = random.new(catches)
-  player.game.night = after_catches(catches)
-  while player.game.night.phase is not :over {
+  player.game.hunt = after_catches(catches)
+  while player.game.hunt.phase is not :over {
     player.press_eagerly(
       rng.choice(["a", "ddd", "w", "w", "w", "", "1", "3", " "]) else panic("it has keys")
     )
     for ticks in [0, rng.below(40)] {
-      pass_ticks(edit player.game.night, ticks)
-      if player.game.night.phase is not :revealing(_) { player.check_nothing_shows(edit rng) }
+      pass_ticks(edit player.game.hunt, ticks)
+      if player.game.hunt.phase is not :revealing(_) { player.check_nothing_shows(edit rng) }
     }
   }
 
   player.wait(20)
   player.check_nothing_shows(edit rng)
-  expect player.game.night.pounces >= 5
+  expect player.game.hunt.pounces >= 5
 }

@@ -13,14 +13,14 @@ test "the arrows and the letters turn and creep" {
   var player = Player()
   player.press(each("{left}{right.repeat(7)}{up}", "adddddddw"))
   place = sand.Place { x: 5300, y: 3800 }
-  expect player.game.night.fox.pose == sand.Pose { place, heading: sand.east }
+  expect player.game.hunt.fox.pose == sand.Pose { place, heading: sand.east }
 }
 
 test "the digits choose a leap" {
   (key, length) = each(("1", 1600), ("32", 2200), ("3", 2800))
   var player = Player()
   player.press(key)
-  expect player.game.night.fox.landing_place().distance(sand.middle) == length
+  expect player.game.hunt.fox.landing_place().distance(sand.middle) == length
 }
 
 test "a pounce arcs above its shadow" {
@@ -35,11 +35,11 @@ test "the night waits while the terminal is too small" {
   var player = Player()
   player.resize(each((79, 24), (80, 23), (20, 5)))
   player.wait(10)
-  expect player.sees("Paused") and player.game.night.ticks_to_dawn == hunt.night_ticks
+  expect player.sees("Paused") and player.game.hunt.ticks_to_dawn == hunt.night_ticks
   player.resize(each((80, 24), (200, 60)))
   expect player.sees(`\▼/`)
   player.wait(10)
-  expect player.game.night.ticks_to_dawn == hunt.night_ticks - 10
+  expect player.game.hunt.ticks_to_dawn == hunt.night_ticks - 10
 }
 
 test "the guide pauses the night, and leaving it isn't a pounce" {
@@ -49,19 +49,19 @@ test "the guide pauses the night, and leaving it isn't a pounce" {
   player.wait(40)
   expect player.sees("races in long zigzags (3 bites)")
   player.press(each(" ", "\r", "p"))
-  expect player.sees("Frozen") and player.game.night.fox == Hunt(1).fox
-  expect player.game.night.ticks_to_dawn == hunt.night_ticks
+  expect player.sees("Frozen") and player.game.hunt.fox == Hunt(1).fox
+  expect player.game.hunt.ticks_to_dawn == hunt.night_ticks
 }
 
 test "a whole night of random keys can be drawn at any size" {
   size = each((80, 24), (81, 50), (133, 37))
   var player = Player(u64(size.0)), rng = random.new(size.0)
   player.resize(size)
-  while player.game.night.phase is not :over {
+  while player.game.hunt.phase is not :over {
     player.press_eagerly(
       rng.choice(["a", "ddd", "w", "w", "w", "w", "w", "1", "3", " "]) else panic("it has keys")
     )
-    pass_ticks(edit player.game.night, rng.below(40))
+    pass_ticks(edit player.game.hunt, rng.below(40))
   }
 
   player.wait(hunt.ripple_ticks + 40)
@@ -73,11 +73,11 @@ test "the first step after the trails is soft, and the next can be hurried" {
   player.wait(10)
   player.press("1 ")
   player.wait(20 + each(hunt.reveal_ticks, 100))
-  landing = player.game.night.fox.pose.place
+  landing = player.game.hunt.fox.pose.place
   player.press(each(" ", "\r"))
   player.wait(each(0, 1, 4))
   player.press("w")
-  expect player.game.night.fox.pose.place.distance(landing) == 300
+  expect player.game.hunt.fox.pose.place.distance(landing) == 300
   expect player.sees("A soft step. It carries 1.4 m.")
   player.wait(4)
   player.press("w")

@@ -64,7 +64,7 @@ test "the fox rests during the trails, but a beetle that it scared has its whole
 
 test "a bolt covers 1.8 m on every night" {
   start = beetle_at(each(Kind.all), 1000, 300)
-  var hunt = hunt_for([start], each(Level.all))
+  var hunt = hunt_for([start], each(Night.all))
   hunt.make(:step)
   while hunt.bolting() == [true] { hunt.tick() }
   expect hunt.prey[0].beetle.pose.place.distance(start.pose.place) == 1800

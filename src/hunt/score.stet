@@ -47,11 +47,11 @@ spec fn spare_seconds(hunt: Hunt) -> Int {
 }
 
 // Six misses wear the fox out on the second night, and one fewer on each night after that.
-spec fn is_too_many(misses: Int, level: Level) -> Bool {
-  level.number >= 2 and misses >= 8 - level.number
+spec fn is_too_many(misses: Int, night: Night) -> Bool {
+  night.number >= 2 and misses >= 8 - night.number
 }
 
-spec fn is_fresh_night(hunt: Hunt) -> Bool {
+spec fn is_fresh_hunt(hunt: Hunt) -> Bool {
   is_fresh_attempt(hunt)
     and hunt.ticks_to_dawn == night_ticks
     and hunt.supper.is_empty()

@@ -30,7 +30,7 @@ test "each night adds 0.04 m/s to a calm beetle's speed, and it scratches as oft
   (kind, speed, scratch_ticks) = each(habits)
   nights_before = each(0..5)
   start = beetle_at(kind, -4000, 0)
-  var hunt = hunt_for([start], Level.all[nights_before])
+  var hunt = hunt_for([start], Night.all[nights_before])
   pass_ticks(edit hunt, 20)
   expect hunt.prey[0].beetle.pose.place.distance(start.pose.place) == speed + 40 * nights_before
   for tick in 21..200 {

@@ -118,11 +118,11 @@ spec fn is_fresh_attempt(hunt: Hunt) -> Bool {
     and hunt.prey.all(each => each.trail.is_empty())
 }
 
-// Whether two nights differ only under the sand, and in what the ears have heard from there.
+// Whether two hunts differ only under the sand, and in what the ears have heard from there.
 pub spec fn are_alike_above_ground(a: Hunt, b: Hunt) -> Bool {
   a.phase is not :revealing(_)
     and (a.phase, a.ticks_to_dawn, a.fox, a.pounces) == (b.phase, b.ticks_to_dawn, b.fox, b.pounces)
-    and (a.level, a.score, a.catches_in_a_row) == (b.level, b.score, b.catches_in_a_row)
+    and (a.night, a.score, a.catches_in_a_row) == (b.night, b.score, b.catches_in_a_row)
     and a.ripples == b.ripples
     and a.stops == b.stops
     and a.supper == b.supper

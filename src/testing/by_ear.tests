@@ -2,7 +2,7 @@
 import ../beetle { Kind }
 import ../fox { Leap }
 import ../hearing { Reading }
-import ../hunt { Hunt, Move }
+import ../hunt { Hunt, Move, reveal_ticks }
 import ../prey { Scratch }
 import ./hunts { pass_ticks }
 
@@ -22,22 +22,22 @@ fn source_of(reading: Reading) -> Guess {
   guess(distance_of(reading), F64(reading.right_lead_ms()) / 4.0)
 }
 
-fn press(edit night: Hunt, move: Move, ticks: Size = key_ticks) {
-  pass_ticks(edit night, ticks)
-  night.make(move)
+fn press(edit hunt: Hunt, move: Move, ticks: Size = key_ticks) {
+  pass_ticks(edit hunt, ticks)
+  hunt.make(move)
 }
 
-fn turn(edit night: Hunt, turns: Int) {
+fn turn(edit hunt: Hunt, turns: Int) {
   for _ in 0..turns.abs() {
-    press(edit night, :turn(if turns < 0 { :left } else { :right }))
+    press(edit hunt, :turn(if turns < 0 { :left } else { :right }))
   }
 }
 
 // Waits for the next scratch of whichever beetle is loudest.
-fn listen(edit night: Hunt) -> Scratch? {
-  while night.phase is :hunting {
-    night.tick()
-    scratches = night.scratches()
+fn listen(edit hunt: Hunt) -> Scratch? {
+  while hunt.phase is :hunting {
+    hunt.tick()
+    scratches = hunt.scratches()
     loudest = scratches.max_by(each => each.reading.strength()) else continue
     if loudest.age_ms == 0 and not loudest.is_scurry { return loudest }
   }
@@ -46,7 +46,7 @@ fn listen(edit night: Hunt) -> Scratch? {
 }
 
 // Takes the leap that lands nearest to where the beetle is expected, if that's near enough.
-fn try_pounce(edit night: Hunt, kind: Kind, before: Guess, now: Guess, does_lead: Bool) {
+fn try_pounce(edit hunt: Hunt, kind: Kind, before: Guess, now: Guess, does_lead: Bool) {
   var best: (Leap, Int)? = none, least_miss = 250.0
   for leap in Leap.all {
     for turns in -4..=4 {
@@ -60,27 +60,27 @@ fn try_pounce(edit night: Hunt, kind: Kind, before: Guess, now: Guess, does_lead
   }
 
   (leap, turns) = best else return
-  turn(edit night, turns)
-  press(edit night, :choose(leap))
-  press(edit night, :pounce)
-  pass_ticks(edit night, leap.ticks + hunt.reveal_ticks)
-  night.carry_on()
+  turn(edit hunt, turns)
+  press(edit hunt, :choose(leap))
+  press(edit hunt, :pounce)
+  pass_ticks(edit hunt, leap.ticks + reveal_ticks)
+  hunt.carry_on()
 }
 
 pub fn play(seed: u64, does_lead: Bool, until_catches: Size? = none) -> Hunt {
-  var night = Hunt(seed)
-  while until_catches != night.supper.size and listen(edit night) is some(scratch) {
+  var hunt = Hunt(seed)
+  while until_catches != hunt.supper.size and listen(edit hunt) is some(scratch) {
     reading = scratch.reading
     turns = reading.right_lead_ms() / 60
     if turns.abs() >= 2 {
-      turn(edit night, turns)
+      turn(edit hunt, turns)
     } else if distance_of(reading) > 3000.0 {
-      turn(edit night, turns)
-      for _ in 0..4 { press(edit night, :step, fox.quiet_step_ticks) }
+      turn(edit hunt, turns)
+      for _ in 0..4 { press(edit hunt, :step, fox.quiet_step_ticks) }
     } else if scratch.history.last() is some(before) {
-      try_pounce(edit night, scratch.kind, source_of(before), source_of(reading), does_lead)
+      try_pounce(edit hunt, scratch.kind, source_of(before), source_of(reading), does_lead)
     }
   }
 
-  night
+  hunt
 }

@@ -14,10 +14,10 @@ pub fn after_catches(count: Size) -> Hunt { by_ear.play(1, does_lead: true, unti
 
 pub fn three_beetles() -> Hunt { after_catches(2) }
 
-pub fn pass_ticks(edit night: Hunt, count: Int) {
-  for _ in 0..count { night.tick() }
+pub fn pass_ticks(edit hunt: Hunt, count: Int) {
+  for _ in 0..count { hunt.tick() }
 }
 
-pub fn pass_ticks_until(edit night: Hunt, ticks_to_dawn: Size) {
-  while night.ticks_to_dawn > ticks_to_dawn { night.tick() }
+pub fn pass_ticks_until(edit hunt: Hunt, ticks_to_dawn: Size) {
+  while hunt.ticks_to_dawn > ticks_to_dawn { hunt.tick() }
 }

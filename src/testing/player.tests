@@ -83,7 +83,7 @@ pub fn Player.press(edit self, keys: Str) {
 
 // Enter stands in for a Space on the trails, so that the next Space can be a pounce.
 pub fn Player.press_eagerly(edit self, keys: Str) {
-  @press(if keys == " " and @game.night.phase is :revealing(_) { "\r" } else { keys })
+  @press(if keys == " " and @game.hunt.phase is :revealing(_) { "\r" } else { keys })
 }
 
 // As in the real event loop, a resize gets a frame of its own, in which the view learns its size.
@@ -104,7 +104,7 @@ pub fn Player.wait(edit self, count: Size) { @pause(50ms * count) }
 
 // This is quicker than waiting, since it draws nothing.
 pub fn Player.idle_until(edit self, ticks_to_dawn: Size) {
-  pass_ticks_until(edit @game.night, ticks_to_dawn)
+  pass_ticks_until(edit @game.hunt, ticks_to_dawn)
 }
 
 pub fn Player.wait_for_dawn(edit self) {
@@ -116,15 +116,15 @@ pub fn Player.follow(edit self, plan: [Text]) {
   for keys in plan {
     if not keys.is_empty() { @press(keys) }
     @actions.push(:pause(50ms))
-    @game.night.tick()
+    @game.hunt.tick()
   }
 }
 
 pub fn Player.land_on(edit self, kind: Kind, leap: Leap, seconds_left: Size = 180) {
-  @follow(stalker.plan_catch(@game.night, kind, leap, seconds_left))
+  @follow(stalker.plan_catch(@game.hunt, kind, leap, seconds_left))
 }
 
-pub fn Player.miss(edit self) { @follow(stalker.plan_miss(@game.night)) }
+pub fn Player.miss(edit self) { @follow(stalker.plan_miss(@game.hunt)) }
 
 pub fn Player.leave_trails(edit self) {
   @wait(hunt.reveal_ticks)
@@ -155,17 +155,17 @@ pub fn Player.eat_seven_bites(edit self) { @eat([:darkling, :scarab, :tiger, :da
 pub fn Player.fill_belly(edit self) { @eat([:darkling, :scarab, :tiger, :scarab]) }
 
 pub fn Player.reach_night(edit self, number: Size) {
-  for _ in @game.night.level.number..number {
+  for _ in @game.hunt.night.number..number {
     @fill_belly()
     @leave_card()
   }
 }
 
 pub fn Player.darkling_travel_in_10s(edit self) -> Int {
-  [before] = hunt.hidden_beetles(@game.night) else panic("only one beetle is awake")
+  [before] = hunt.hidden_beetles(@game.hunt) else panic("only one beetle is awake")
   expect before.kind is :darkling
   @wait(200)
-  hunt.hidden_beetles(@game.night)[0].pose.place.distance(before.pose.place)
+  hunt.hidden_beetles(@game.hunt)[0].pose.place.distance(before.pose.place)
 }
 
 // Fills the belly with four catches in a row and 1:33 to spare, and goes on to the card.

@@ -1,56 +1,56 @@
 // A fox that can see under the sand works out which keys to press, so that a test can make just the
-// catches and misses that it wants in a real night. A plan has the keys to press before each tick,
+// catches and misses that it wants in a real hunt. A plan has the keys to press before each tick,
 // and ends as the fox lands.
 import ../beetle { Kind }
 import ../fox { Leap }
-import ../hunt { Hunt }
+import ../hunt { Hunt, hidden_beetles }
 import ../sand { Heading, Place }
 
-// `night` is what the plan has led to so far, and `keys` have been pressed since its last tick.
-type Stalker { night: Hunt, plan: List<Text> = [], keys: Text = "" }
+// `hunt` is what the plan has led to so far, and `keys` have been pressed since its last tick.
+type Stalker { hunt: Hunt, plan: List<Text> = [], keys: Text = "" }
 
 fn Stalker.tick(edit self) {
   @plan.push(replace(edit @keys, ""))
-  @night.tick()
+  @hunt.tick()
 }
 
 fn Stalker.face(edit self, heading: Heading) {
-  while @night.fox.pose.heading != heading {
-    @night.make(:turn(:right))
+  while @hunt.fox.pose.heading != heading {
+    @hunt.make(:turn(:right))
     @keys += "d"
   }
 }
 
 fn Stalker.step(edit self, heading: Heading) {
   @face(heading)
-  @night.make(:step)
+  @hunt.make(:step)
   @keys += "w"
 }
 
 fn Stalker.after_leap(take self, heading: Heading, leap: Leap) -> Stalker {
   @face(heading)
-  @night.make(:choose(leap))
-  @night.make(:pounce)
+  @hunt.make(:choose(leap))
+  @hunt.make(:pounce)
   @keys += "{Int(leap) + 1} "
   for _ in 0..leap.ticks { @tick() }
   self
 }
 
-fn place_at_landing(night: Hunt, kind: Kind, leap: Leap) -> Place {
-  var quarry = hunt.hidden_beetles(night).filter(each => each.kind == kind)[0]
-  for _ in 0..leap.ticks { quarry.tick(night.level.extra_pace) }
+fn place_at_landing(hunt: Hunt, kind: Kind, leap: Leap) -> Place {
+  var quarry = hidden_beetles(hunt).filter(each => each.kind == kind)[0]
+  for _ in 0..leap.ticks { quarry.tick(hunt.night.extra_pace) }
   quarry.pose.place
 }
 
 // The fox keeps a leap's length from the beetle, and lands with `seconds_left` or fewer to go.
-pub fn plan_catch(night: Hunt, kind: Kind, leap: Leap, seconds_left: Size = 180) -> List<Text> {
-  var stalker = Stalker { night }
-  while stalker.night.phase is :hunting {
-    (here, target) = (stalker.night.fox.pose.place, place_at_landing(stalker.night, kind, leap))
+pub fn plan_catch(hunt: Hunt, kind: Kind, leap: Leap, seconds_left: Size = 180) -> List<Text> {
+  var stalker = Stalker { hunt }
+  while stalker.hunt.phase is :hunting {
+    (here, target) = (stalker.hunt.fox.pose.place, place_at_landing(stalker.hunt, kind, leap))
     (heading, excess) = (here.heading_to(target), here.distance(target) - leap.length)
-    if excess.abs() < 300 and stalker.night.ticks_to_dawn - leap.ticks < seconds_left * 20 {
+    if excess.abs() < 300 and stalker.hunt.ticks_to_dawn - leap.ticks < seconds_left * 20 {
       trial = stalker.after_leap(heading, leap)
-      if trial.night.supper == night.supper + [kind] { return trial.plan }
+      if trial.hunt.supper == hunt.supper + [kind] { return trial.plan }
     }
 
     if excess.abs() > 150 and stalker.plan.size % fox.quiet_step_ticks == 0 {
@@ -63,11 +63,11 @@ pub fn plan_catch(night: Hunt, kind: Kind, leap: Leap, seconds_left: Size = 180)
   panic("the {kind.name} got away")
 }
 
-pub fn plan_miss(night: Hunt) -> List<Text> {
-  inward = night.fox.pose.place.heading_to(sand.middle)
+pub fn plan_miss(hunt: Hunt) -> List<Text> {
+  inward = hunt.fox.pose.place.heading_to(sand.middle)
   for turns in 0..sand.heading_count {
-    trial = Stalker { night }.after_leap(sand.turned(inward, turns), :short)
-    if trial.night.supper == night.supper { return trial.plan }
+    trial = Stalker { hunt }.after_leap(sand.turned(inward, turns), :short)
+    if trial.hunt.supper == hunt.supper { return trial.plan }
   }
 
   panic("three beetles can't surround the fox")

@@ -1,8 +1,9 @@
-// The five nights of a run, and what makes each harder than the last.
+// The five nights of a run, and what makes each harder than the last. What happens in one of them
+// is a Hunt.
 import ./beetle { ExtraPace }
 
 // `miss_limit` is how many misses wear the fox out.
-pub table Level | number: Size | extra_pace: ExtraPace | miss_limit: Size? {
+pub table Night | number: Size | extra_pace: ExtraPace | miss_limit: Size? {
   first         | 1            | 0                     | none
   second        | 2            | 2                     | 6
   third         | 3            | 4                     | 5
@@ -10,4 +11,4 @@ pub table Level | number: Size | extra_pace: ExtraPace | miss_limit: Size? {
   fifth         | 5            | 8                     | 3
 }
 
-pub fn Level.next(self) -> Level? { Level.all.get(Int(self) + 1) }
+pub fn Night.next(self) -> Night? { Night.all.get(Int(self) + 1) }

@@ -42,7 +42,7 @@ test "dawn with 7 bites and 2 misses finishes the run" {
 test "twenty misses don't end the first night, or count against the second" {
   var player = Player()
   player.miss_and_go_on(20)
-  expect player.game.night.pounces == 20 and player.sees("Frozen, and listening.")
+  expect player.game.hunt.pounces == 20 and player.sees("Frozen, and listening.")
   player.reach_night(2)
   expect player.sees("6 misses left")
 }
@@ -62,7 +62,7 @@ test "the sixth miss of the second night shows its trails, and then finishes the
 
   for _ in 0..40 {
     player.press(" \r")
-    expect player.sees("Too tired to pounce.") and player.game.night.fox.flight is none
+    expect player.sees("Too tired to pounce.") and player.game.hunt.fox.flight is none
     player.wait(1)
   }
 
