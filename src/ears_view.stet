@@ -62,8 +62,8 @@ pub fn draw(
 
   for row, line in head { frame.put(0, row, line, on_night(palette.fur)) }
 
-  // A frozen fox shuts its eyes to listen.
-  eyes = if hunter.is_frozen() { "──    ──" } else { " ●    ● " }
+  // A still fox shuts its eyes to listen.
+  eyes = if hunter.is_still() { "──    ──" } else { " ●    ● " }
   frame.put(ear_columns, eye_row, eyes, on_night(palette.moonlight))
 
   if is_hunting and hunter.flight is none { draw_leap_mark(edit frame, hunter) }

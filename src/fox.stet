@@ -14,8 +14,8 @@ const reach_per_hurried_tick = 450
 // This is farther than the longest leap, so a near miss never leaves an easy second try.
 pub const landing_reach = 3000
 
-// This is longer than the rest between two quiet steps, so creeping doesn't count as freezing.
-pub const freeze_ticks = 16
+// This is longer than the rest between two quiet steps, so a creeping fox is never still.
+pub const still_ticks = 16
 
 pub table Leap | length: Distance | ticks: Size | points_per_bite: Size {
   short        | 1600             | 20          | 10
@@ -48,14 +48,15 @@ pub type Fox {
   pub readonly pose: Pose,
   pub readonly leap: Leap = :middle,
   pub readonly flight: Flight? = none,
-  ticks_at_rest: Size = freeze_ticks,
+  ticks_at_rest: Size = still_ticks,
 }
 
 pub fn Fox.new(pose: Pose) -> Fox { Fox { pose } }
 
-pub fn Fox.is_frozen(self) -> Bool { @flight is none and @ticks_at_rest >= freeze_ticks }
+// The screen calls this "Frozen", but in the code only the terminal freezes.
+pub fn Fox.is_still(self) -> Bool { @flight is none and @ticks_at_rest >= still_ticks }
 
-pub fn Fox.freeze(edit self) { @ticks_at_rest = freeze_ticks }
+pub fn Fox.settle(edit self) { @ticks_at_rest = still_ticks }
 
 pub fn Fox.turn(edit self, side: Side) {
   claim if old @flight is not none { self == old self }
@@ -80,8 +81,8 @@ pub fn Fox.step(edit self) -> Footstep? {
     if old @ticks_at_rest >= 10 and result is some(footstep) { footstep.reach < leap.length }
   }
 
-  // A frozen fox's step is soft, and only the edge can stop it.
-  claim if (old self).is_frozen() {
+  // A still fox's step is soft, and only the edge can stop it.
+  claim if (old self).is_still() {
     if result is some(footstep) { footstep.reach == 1400 } else { @pose.ahead(300) is none }
   }
 

@@ -26,14 +26,14 @@ test "the fox doesn't step off the sand" {
   expect fox.step() is none and fox.pose.place.x == 9800
 }
 
-test "the fox freezes a moment after its last step, and can turn without stirring" {
+test "the fox is still a moment after its last step, and can turn without stirring" {
   var fox = fox_at(1000)
   _ = fox.step()
-  fox.wait(freeze_ticks - 1)
-  expect not fox.is_frozen()
+  fox.wait(still_ticks - 1)
+  expect not fox.is_still()
   fox.wait(1)
   fox.turn(:left)
-  expect fox.is_frozen() and fox.pose.heading == 23
+  expect fox.is_still() and fox.pose.heading == 23
 }
 
 test "a leap takes its time, can't be steered, and lands with a thump" {

@@ -178,7 +178,7 @@ pub fn Hunt.carry_on(edit self) {
 
   for edit each in @prey { each.clear_trail() }
   @stops.clear()
-  @fox.freeze()  // It has sat still for all the time that the trails were shown.
+  @fox.settle()  // It has sat still for all the time that the trails were shown.
   @phase = :hunting
   @restock()
 }
@@ -269,7 +269,7 @@ fn Hunt.age_sounds(edit self) {
     @prey[i].beetle == (old @prey)[i].beetle
       and @prey[i].trail == (old @prey)[i].trail
       and @prey[i].star_tick == (old @prey)[i].star_tick
-      and prey.is_still_heard((old @prey)[i], @prey[i])
+      and prey.have_scratches_aged_a_tick((old @prey)[i], @prey[i])
   }
 
   claim ripples_last_their_full_time(old self, self)
@@ -303,8 +303,8 @@ fn Hunt.dig(edit self, is_on_ground: Bool) {
 
 fn Hunt.note_stop(edit self) {
   place = @fox.pose.place
-  if not @fox.is_frozen() or @stops.last()?.place == place { return }
-  heard = @prey.filter_map(each => each.tick_heard_from(place, last_ticks: fox.freeze_ticks))
+  if not @fox.is_still() or @stops.last()?.place == place { return }
+  heard = @prey.filter_map(each => each.tick_heard_from(place, last_ticks: fox.still_ticks))
   if heard.min() is some(tick) { @stops.push(Stop { place, tick }) }
 }
 

@@ -32,7 +32,7 @@ test "there's room for all of a picture's labels, even if they all want one corn
 
 test "there's room even if a whole night's older stops are spaced so as to leave the least" {
   wide = Label { column: 0, row: 0, shape: :wide }
-  most_stops = hunt.night_ticks / fox.freeze_ticks + 1
+  most_stops = hunt.night_ticks / fox.still_ticks + 1
   plain =
     List.filled_by(most_stops, i => Label { column: 2 + i % 16 * 3, row: i / 16, shape: :symbol })
   wanted = List.filled(9, wide) + List.filled(9, Label { ..wide, shape: :digit }) + plain
@@ -42,7 +42,7 @@ test "there's room even if a whole night's older stops are spaced so as to leave
 
 test "there's room for the star even if a whole night's stops are packed around it, in brackets" {
   // There are also nine numbers on the trail, three beetles and the fox.
-  most_labels = hunt.night_ticks / fox.freeze_ticks + 1 + 13
+  most_labels = hunt.night_ticks / fox.still_ticks + 1 + 13
   fixed =
     List.filled_by(most_labels, i => Label { column: 1 + i / 19 * 3, row: i % 19, shape: :wide })
   expect grid.arrange([Label { column: 0, row: 0, shape: :symbol }], fixed).size == 1

@@ -76,7 +76,7 @@ pub spec fn has_aged_a_tick(before: Scratch?, after: Scratch?) -> Bool {
 }
 
 // Whether its scratches are the same ones, a tick later.
-pub spec fn is_still_heard(before: Prey, after: Prey) -> Bool {
+pub spec fn have_scratches_aged_a_tick(before: Prey, after: Prey) -> Bool {
   has_aged_a_tick(before.last_scratch, after.last_scratch)
     and has_aged_a_tick(before.previous_scratch, after.previous_scratch)
 }

@@ -20,7 +20,7 @@ data Sighting { fox_place: Place, beetles: List<Beetle> }
 data Notes {
   moments: List<List<Beetle>> = [],
   sightings: List<Sighting> = [],
-  // The fox goes on from the trails frozen.
+  // The fox has kept still through the trails.
   rested: Int = 16,
   // The first scratch since the fox last moved.
   first_heard: Sighting? = none,

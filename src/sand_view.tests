@@ -247,7 +247,7 @@ test "only the latest nine stops have numbers" {
   ]
 }
 
-test "a place is revealed if the fox heard a scratch there just before it froze" {
+test "a place is revealed if the fox heard a scratch there just before it settled" {
   var player = Player()
   player.wait(9)
   player.press("w")
@@ -255,7 +255,7 @@ test "a place is revealed if the fox heard a scratch there just before it froze"
 
   // The darkling scratches in the 24th tick and the 48th.
   player.wait(16)
-  expect player.game.hunt.fox.is_frozen() and player.bars()[0].0 > 0
+  expect player.game.hunt.fox.is_still() and player.bars()[0].0 > 0
   player.wait(22)
   player.press(" ")
   player.wait(28 + reveal_ticks)

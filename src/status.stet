@@ -105,7 +105,7 @@ fn advice(hunt: Hunt) -> Text {
     return "A soft step. It carries {meters(reach)}."
   }
 
-  if not hunt.fox.is_frozen() { return "Keep still…" }
+  if not hunt.fox.is_still() { return "Keep still…" }
   if hunt.pounces == 0 and not hunt.scratches().is_empty() {
     return "Turn toward the ear that jumps first. Pounce when both reach the leap line."
   }

@@ -28,7 +28,7 @@ test "each step says how far it carries" {
   expect message(hunt) == "A hurried step! It carries 3.2 m."
 }
 
-test "the hint is shown to a frozen fox that has heard something, until its first pounce" {
+test "the hint is shown to a still fox that has heard something, until its first pounce" {
   hint = "Turn toward the ear that jumps first. Pounce when both reach the leap line."
   var player = Player(3)
   player.pause(500ms)

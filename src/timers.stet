@@ -1,5 +1,4 @@
-// What happens as time passes: the hunt moves on, the closing card is timed, and the score is
-// saved.
+// Moves the hunt on, times the closing card, and saves the score when the hunt ends.
 import extra/term_ui as ui
 import ./app { App }
 import ./ticks

@@ -6,7 +6,7 @@ spec fn tick_keeps_footstep_rules(before: Hunt, after: Hunt) -> Bool {
     and a_landing_thumps(before, after)
     and a_landing_scares_all_it_reaches(before, after)
     and ripples_last_their_full_time(before, after)
-    and a_frozen_fox_stays_frozen(before, after)
+    and a_still_fox_stays_still(before, after)
 }
 
 spec fn move_keeps_footstep_rules(before: Hunt, after: Hunt, move: Move) -> Bool {
@@ -14,7 +14,7 @@ spec fn move_keeps_footstep_rules(before: Hunt, after: Hunt, move: Move) -> Bool
     and beetles_are_at_most_scared(before, after)
     and the_fox_gets_nowhere_without_a_ripple(before, after)
     and no_ripple_is_cut_short(before, after)
-    and a_frozen_fox_steps_softly(before, after, move)
+    and a_still_fox_steps_softly(before, after, move)
 }
 
 // Going on scares nothing: a beetle that's bolting afterward is just as it was before.
@@ -51,8 +51,8 @@ spec fn ripples_last_their_full_time(before: Hunt, after: Hunt) -> Bool {
   }
 }
 
-spec fn a_frozen_fox_stays_frozen(before: Hunt, after: Hunt) -> Bool {
-  if before.fox.is_frozen() { after.fox.is_frozen() }
+spec fn a_still_fox_stays_still(before: Hunt, after: Hunt) -> Bool {
+  if before.fox.is_still() { after.fox.is_still() }
 }
 
 // No other move affects any beetle.
@@ -84,11 +84,11 @@ spec fn no_ripple_is_cut_short(before: Hunt, after: Hunt) -> Bool {
   every ripple in before.ripples { after.ripples.has(ripple) }
 }
 
-// A frozen fox stays so until it leaps or takes a soft step.
-spec fn a_frozen_fox_steps_softly(before: Hunt, after: Hunt, move: Move) -> Bool {
-  if before.fox.is_frozen() and move is not :pounce {
+// A still fox stays so until it leaps or takes a soft step.
+spec fn a_still_fox_steps_softly(before: Hunt, after: Hunt, move: Move) -> Bool {
+  if before.fox.is_still() and move is not :pounce {
     if after.ripples == before.ripples {
-      after.fox.is_frozen()
+      after.fox.is_still()
     } else {
       after.ripples.last()?.footstep.reach == 1400
     }

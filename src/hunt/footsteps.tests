@@ -59,7 +59,7 @@ test "the fox rests during the trails, but a beetle that it scared has its whole
   _ = hunt.pounce()
   pass_ticks(edit hunt, 100)
   hunt.carry_on()
-  expect hunt.fox.is_frozen() and hunt.prey[0].beetle.bolt_ticks_left == 30
+  expect hunt.fox.is_still() and hunt.prey[0].beetle.bolt_ticks_left == 30
 }
 
 test "a bolt covers 1.8 m on every night" {

@@ -45,7 +45,7 @@ spec fn no_pulse_is_cut_short(before: Hunt, after: Hunt) -> Bool {
       prey.has_room_to_scratch_in(before.prey[i], 1)
         and prey.has_aged_a_tick(before.prey[i].last_scratch, after.prey[i].previous_scratch)
     } else {
-      prey.is_still_heard(before.prey[i], after.prey[i])
+      prey.have_scratches_aged_a_tick(before.prey[i], after.prey[i])
     }
   }
 }

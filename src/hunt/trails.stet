@@ -78,17 +78,18 @@ spec fn can_resume(hunt: Hunt) -> Bool {
 }
 
 // Whether the fox heard its last scratch from where it is now, since the last pounce, and within
-// the time that it takes to freeze.
+// the time that it takes to settle.
 spec fn was_heard_here(hunter: Fox, target: Prey) -> Bool {
   target.last_scratch is some(scratch)
     and scratch.listener.place == hunter.pose.place
-    and scratch.age_ms < min(target.trail.size, fox.freeze_ticks) * ticks.ms
+    and scratch.age_ms < min(target.trail.size, fox.still_ticks) * ticks.ms
 }
 
-// Whether the fox is frozen where it has heard a scratch, somewhere other than at its last stop.
+// Whether the fox is keeping still where it has heard a scratch, somewhere other than at its last
+// stop.
 spec fn has_stopped_to_listen(before: Hunt, after: Hunt) -> Bool {
   before.phase is :hunting
-    and after.fox.is_frozen()
+    and after.fox.is_still()
     and after.prey.any(each => was_heard_here(after.fox, each))
     and before.stops.last()?.place != after.fox.pose.place
 }
@@ -113,7 +114,7 @@ spec fn is_true_account(attempt: Attempt, hunt: Hunt) -> Bool {
 
 spec fn is_fresh_attempt(hunt: Hunt) -> Bool {
   hunt.phase is :hunting
-    and hunt.fox.is_frozen()
+    and hunt.fox.is_still()
     and hunt.stops.is_empty()
     and hunt.prey.all(each => each.trail.is_empty())
 }

@@ -1,6 +1,6 @@
 import ../testing/hunts { pass_ticks }
 
-test "each place where the fox froze and heard something is noted once" {
+test "each place where the fox kept still and heard something is noted once" {
   var hunt = hunt_for([beetle_at(:darkling, -4000, 0)])
   pass_ticks(edit hunt, 50)
   for _ in 0..4 {
@@ -63,7 +63,7 @@ test "a scratch that was heard in passing doesn't make a stop of a later stay in
     pass_ticks(edit hunt, rest)
   }
 
-  expect hunt.scratches()[0].listener.place == hunt.fox.pose.place and hunt.fox.is_frozen()
+  expect hunt.scratches()[0].listener.place == hunt.fox.pose.place and hunt.fox.is_still()
   expect hunt.stops.is_empty()
 }
 
